@@ -1,0 +1,23 @@
+# Notes
+
+## Open questions about the spec
+- **Which list does a "listed member" have to be on?** We take it to be the broad record's own.
+  Beside an old *Carex nigra*, an old *Carex* sp. adds nothing, so a new *Carex flacca* is a gain,
+  and the report points out that it rests on this rule. A member on the other list is only a
+  possible match: an old *Carex* sp. and a new *Carex nigra* give 0 to 1 lost.
+- **Can one record stand for several species?** A split name can, since the surveyor would have
+  written it once for all of its parts. A broad record stands for one.
+- **What settles a split?** Only what the department says outright: that a part never grew at the
+  site, or that a record can be narrowed. Finding just one part in the new survey settles nothing.
+- **Does the table list every member of a group?** Not unless it says so. Otherwise a genus with one
+  species in the table would turn a broad record into a certain survivor.
+
+## Rules that must always hold
+1. The limits are firm and tight: however the records are read, the numbers lost and gained are
+   within them, and some reading reaches each limit.
+2. A pure renaming never counts as a loss or a gain.
+3. A broad identification never adds a species when a listed member could account for it.
+4. An old name that was split stays ambiguous unless the supplied data settles it.
+5. A certain survivor is in both surveys however the records are read, and a record with no possible
+   counterpart shares no species with the other survey.
+6. A name that the table doesn't explain is never guessed at or dropped. The run is refused.
