@@ -1,0 +1,62 @@
+import random
+import ./samples { Samples, all_readings, broad, named, records_of, species_count }
+
+fn span(least: Int, most: Int) -> Span { Span { least, most } }
+
+fn span_of(counts: [Int]) -> Span {
+  span(counts.min() else panic("there's a reading"), counts.max() else panic("there's a reading"))
+}
+
+// Compares every reading of the old survey with every reading of the new one.
+fn model_limits(old_records: [Record], new_records: [Record]) -> Limits {
+  befores = all_readings(old_records)
+  afters = all_readings(new_records)
+  Limits {
+    lost: span_of(befores.flat_map(before => afters.map(after => before.difference(after).size))),
+    gained: span_of(befores.flat_map(before => afters.map(after => after.difference(before).size))),
+    survived: span_of(befores.flat_map(before => afters.map(it => it.intersection(before).size))),
+    in_old: span_of(befores.map(before => before.size)),
+    in_new: span_of(afters.map(after => after.size)),
+  }
+}
+
+fn changes(old_records: [Record], new_records: [Record]) -> (Span, Span) {
+  limits = sweep(old_records, new_records, List.filled_by(species_count, at => at), 1000)
+  (limits.lost, limits.gained)
+}
+
+test "the limits are those of the model, in any order" (before: Samples, after: Samples, seed: u8) {
+  var order = List.filled_by(species_count, at => at), rng = random.new(seed)
+  rng.shuffle(edit order)
+  expect sweep(records_of(before), records_of(after), order, 1_000_000)
+    == model_limits(records_of(before), records_of(after))
+}
+
+test "an empty survey has lost or gained everything" {
+  expect changes([], []) == (span(0, 0), span(0, 0))
+  expect changes([named([1]), broad([2, 3])], []) == (span(2, 2), span(0, 0))
+  expect changes([], [named([1, 2, 3])]) == (span(0, 0), span(1, 3))
+}
+
+test "names that were merged are one species" {
+  expect changes([named([1]), named([1])], [named([1])]) == (span(0, 0), span(0, 0))
+}
+
+test "a split name may have covered any of its parts" {
+  expect changes([named([1, 2])], [named([1])]) == (span(0, 1), span(0, 1))
+  expect changes([named([1, 2])], [named([1]), named([2])]) == (span(0, 0), span(0, 1))
+}
+
+test "a broad record matches only one of the other survey's species" {
+  expect changes([broad([1, 2, 3])], [named([1]), named([2])]) == (span(0, 1), span(1, 2))
+}
+
+test "a broad record adds nothing in the readings where a split name is a member" {
+  expect changes([named([1, 2]), broad([2, 3, 4])], []) == (span(1, 2), span(0, 0))
+}
+
+test "a frontier that grows too large is refused" {
+  records = [named([0, 3]), named([1, 4]), named([2, 5])]
+  expect sweep(records, [], [0, 1, 2, 3, 4, 5], 7) fails TooTangled { species: 2 }
+  expect sweep(records, [], [0, 3, 1, 4, 2, 5], 2).lost == span(3, 6)
+}
