@@ -1,0 +1,35 @@
+fn names(text: Str) -> List<Text> {
+  read_rows(text, ["name"], ["could be"])
+    .map(row => "{row.line}:{row.cell("name")}:{row.cell("could be")}")
+}
+
+fn problems(text: Str) -> List<Text> {
+  _ = names(text) catch e {
+    return e.problems.map(problem => "{problem.line}: {problem.message}")
+  }
+
+  []
+}
+
+test "columns are found by their titles, and others are ignored" {
+  expect names("Plot,Could_Be, NAME\n4,a; b,Poa\n") == ["2:Poa:a; b"]
+  expect names("name\nPoa annua\n") == ["2:Poa annua:"]
+  expect names("name\n").is_empty()
+}
+
+test "a spreadsheet's export is read as it is" {
+  separator = each(",", ";", "\t")
+  expect names("\u{feff}name{separator}cover\r\n\"Poa, tall\"{separator}5\r\n") == ["2:Poa, tall:"]
+}
+
+test "blank rows, short rows and stray spaces do no harm" {
+  expect names("name,could be,\n\n , ,\n Poa \u{a0} annua \nBriza,,,\n")
+    == ["4:Poa annua:", "5:Briza:"]
+}
+
+test "a file that could be misread is refused" {
+  expect problems(each("", "Poa annua\nBriza media\n")) == [`1: the header needs a "name" column`]
+  expect problems("name,Name\n") == [`1: the header has two "name" columns`]
+  expect problems("name\nPoa,Briza\n") == ["2: this row has more cells than the header"]
+  expect problems("name\nPoa\n\"Briza\n") == ["3: a quote isn't closed"]
+}
