@@ -14,12 +14,20 @@ pub fn Row.cell(self, column: Str) -> Str { @cells.get(column) else "" }
 
 pub fn Row.problem(self, take message: Text) -> Problem { Problem { line: @line, message } }
 
-pub fn refuse_any(take problems: List<Problem>) {
-  claim fails == not (old problems).is_empty()
+// Carries on past an item that has a problem, and then fails with them all.
+pub fn check_each<T>(items: [T], check: fn(T) fails Problem) {
+  var problems = List<Problem>()
+  for item in items {
+    check(item) catch problem { problems.push(problem) }
+  }
 
-  if problems.is_empty() { return }
-  problems.sort_by(problem => problem.line)
-  fail BadFile { problems }
+  refuse_any(problems)
+}
+
+fn refuse_any(take problems: List<Problem>) {
+  claim fails == ((old problems).size > 0)
+
+  if not problems.is_empty() { fail BadFile { problems } }
 }
 
 // Returns the rows under the header, with the columns that were asked for. Blank rows are left out.
