@@ -9,15 +9,32 @@ import ./sheet { Problem, Row }
 // A position in a taxonomy's entries.
 pub type NameId = Int
 
-type Status = species | group
+pub type Era = old | new
+
+// What a name is today. A modern name may have been split too, if one of the parts kept it.
+table Status | description: Str   | is_modern: Bool {
+  species    | "a modern species" | true
+  group      | "a modern group"   | true
+  synonym    | "a synonym"        | false
+  merged     | "a merged name"    | false
+  split      | "a split name"     | false
+}
 
 type Entry {
   name: Text,
   line: Int,
   status: Status,
+  is_broad: Bool,
+  successor: NameId? = none,  // What a synonym or a merged name became.
   members: List<NameId> = [],
-  is_complete: Bool = false,  // The group has no direct members but those in the table.
-  is_absent: Bool = false,    // The species never grew at the site.
+  former_members: List<NameId> = [],  // Former names that begin with this genus.
+  parts: List<NameId> = [],           // What the name was split into.
+  is_complete: Bool = false,          // The group has no direct members but those in the table.
+  is_absent: Bool = false,            // The species never grew at the site.
+}
+
+fn Entry.successors(self) -> List<NameId> {
+  if @successor is some(next) { [next] } else { [] }
 }
 
 // The entries are found by `unicode.name_key`. A species has its entry's position as its number.
@@ -28,21 +45,42 @@ fn Taxonomy.entry(self, id: NameId) -> edit Entry { @entries.value_at(id) }
 
 pub fn Taxonomy.find(self, name: Str) -> NameId? { @entries.position(unicode.name_key(name)) }
 
-pub fn Taxonomy.is_broad(self, id: NameId) -> Bool { @entry(id).status is :group }
+pub fn Taxonomy.is_broad(self, id: NameId) -> Bool { @entry(id).is_broad }
 
 // Returns none for a species that the table doesn't list.
 pub fn Taxonomy.species_name(self, species: Species) -> Str? {
   if species < @entries.size { @entry(species).name } else { none }
 }
 
-// Returns the modern species that the name could mean.
-pub fn Taxonomy.meaning(self, id: NameId) -> Set<Species> {
+// Follows synonyms and mergers to their end. Reading the table has ruled out a loop.
+fn Taxonomy.current(self, id: NameId) -> NameId {
+  var latest = id
+  while @entry(latest).successor is some(next) { latest = next }
+  latest
+}
+
+// Only the new survey can use a name in its modern sense, which is narrower if the name was split.
+fn Taxonomy.has_modern_sense(self, id: NameId, era: Era) -> Bool {
+  era is :new and @entry(@current(id)).status.is_modern
+}
+
+// Returns the modern species that the name could mean in a survey of that era. The table has no
+// dates, so the old sense follows every change that could have come after the one before it.
+pub fn Taxonomy.meaning(self, id: NameId, era: Era) -> Set<Species> {
+  is_modern = @has_modern_sense(id, era)
+  covered = graph.reachable([@current(id)], next => {
+    entry = @entry(next)
+    if is_modern { return entry.members }
+    entry.members + entry.former_members + entry.parts + entry.successors()
+  })
+
   var species = Set<Species>()
-  for reached in graph.reachable([id], next => @entry(next).members) {
+  for reached in covered {
     entry = @entry(reached)
     match entry.status {
       :species => if not entry.is_absent { species.add(reached) }
       :group => if not entry.is_complete { species.extend(@unlisted_members(reached)) }
+      :synonym | :merged | :split => {}
     }
   }
 

@@ -1,10 +1,13 @@
 fn table_of(rows: [Str]) -> Taxonomy { read_table("name,relation,target\n" + rows.join("\n")) }
 
 // Lists what the name could mean, with a ? for each species that the table doesn't list.
-fn meant(rows: [Str], name: Str) -> Text {
+fn meant(rows: [Str], name: Str, era: Era = :old) -> Text {
   taxonomy = table_of(rows)
   id = taxonomy.find(name) else return "unknown"
-  taxonomy.meaning(id).map(species => taxonomy.species_name(species) else "?").sorted().join(",")
+  taxonomy.meaning(id, era)
+    .map(species => taxonomy.species_name(species) else "?")
+    .sorted()
+    .join(",")
 }
 
 fn problems(rows: [Str]) -> List<Text> {
@@ -35,18 +38,84 @@ test "the table can rule out unlisted members, and absent species" {
 }
 
 test "every malformed row is reported" {
-  expect problems([",species", "Poa,genus", "Poa,complete,yes"]) == [
+  expect problems([",species", "Poa,genus", "Poa,complete,yes", "Poa,split"]) == [
     "2: this row has no name",
-    `3: the relation "genus" isn't one of: species, group, complete, absent`,
+    `3: the relation "genus" isn't one of: species, group, synonym, merged, split, complete, absent`,
     `4: the relation "complete" takes no target`,
+    `5: the relation "split" needs a target`,
   ]
 }
 
 test "a classification with a gap or a contradiction is refused" {
   expect problems(["Poa,group,Poacae"]) == [`2: no row says what "Poacae" is`]
-  expect problems(["Poa,group", "poa,species"]) == [`3: "poa" is already a group, on line 2`]
+  expect problems(["Poa,group", "poa,species"])
+    == [`3: "poa" is a modern group on line 2, so it can't be a modern species`]
   expect problems(["A a,species", "A b,species,A a", "A a,complete"])
     == [`3: "A a" isn't a modern group`, `4: "A a" isn't a modern group`]
   expect problems(["Poa,group", "Poa,absent"]) == [`3: "Poa" isn't a modern species`]
   expect problems(["A,group,B", "B,group,A"]) == [`2: "A" is classified inside itself`]
+}
+
+test "synonyms and mergers are followed to their end, in either survey" {
+  rows = ["A a,synonym,B a", "B a,merged,C c", "C c,merged,C c", "C c,species"]
+  expect meant(rows, each("A a", "B a", "C c"), each(Era.all)) == "C c"
+}
+
+test "a split name that's still in use is only narrow in the new survey" {
+  rows = ["A a,species", "A b,species", "A a,split,A b", "Z z,synonym,A a"]
+  name = each("A a", "Z z")
+  expect meant(rows, name, :old) == "A a,A b" and meant(rows, name, :new) == "A a"
+  expect meant(rows, "A b", :old) == "A b"
+}
+
+test "a split name that's out of use means every part, and every part of those" {
+  rows = ["Z z,split,A a", "Z z,split,A b", "A a,species", "A b,species", "A c,species"]
+  expect meant(rows + ["A b,split,A c"], "Z z", each(Era.all)) == "A a,A b,A c"
+  expect meant(rows + ["A b,absent"], "Z z") == "A a"
+}
+
+test "two species whose boundary was redrawn could each have been the other" {
+  rows = ["A a,species", "A b,species", "A a,split,A b", "A b,split,A a"]
+  expect meant(rows, each("A a", "A b")) == "A a,A b"
+}
+
+test "parts that were merged again are one species" {
+  rows = ["Z z,split,A a", "Z z,split,A b", "A a,species", "A b,merged,A a"]
+  expect meant(rows, "Z z") == "A a"
+}
+
+test "an old record of a genus covers the species that have left it" {
+  rows = ["A,group", "A,complete", "A a,species", "A b,synonym,B b", "B b,species"]
+  expect meant(rows, "A", :old) == "A a,B b" and meant(rows, "A", :new) == "A a"
+}
+
+test "groups are renamed and split as species are, and stay broad" {
+  rows = [
+    "F,group", "G,group", "Old F,synonym,F", "Z,split,Old F", "Z,split,G", "A a,species,Old F",
+  ]
+  expect meant(rows, each("F", "Old F")) == "?,?,A a" and meant(rows, "Z") == "?,?,?,?,A a"
+  taxonomy = table_of(rows)
+  expect taxonomy.find(each("Old F", "Z")) is some(id) and taxonomy.is_broad(id)
+}
+
+test "changes that contradict each other are refused" {
+  modern = ["A a,species", "A b,species", "G,group"]
+  expect problems(modern + ["A a,synonym,A b"])
+    == [`5: "A a" is a modern species on line 2, so it can't be a synonym`]
+  expect problems(modern + ["Z,synonym,A a", "Z,split,A b"])
+    == [`6: "Z" is a synonym on line 5, so it can't be a split name`]
+  expect problems(modern + ["Z,synonym,A a", "Z,synonym,A b"])
+    == [`6: "Z" already became "A a": if it became both, write split rows`]
+  expect problems(modern + ["A a,split,G"])
+    == [`5: "A a" is a species, so it can't be split into a group`]
+  expect problems(["Y,synonym,Z", "Z,merged,Y"]) == [`2: "Y" is changed back into itself`]
+}
+
+test "a change with something missing is refused" {
+  expect problems(["Z,synonym,A a"]) == [`2: no row says what "A a" is`]
+  expect problems(["A a,species", "Z,split,A a", "Z,split,Z"])
+    == [`4: "Z" is one of its own parts, so it needs a species or group row`]
+  name = each("Z", "A a")
+  expect problems(["A a,species", "{name},split,A a"])
+    == [`3: "` + name + `" is split into only one part: add a row for each of the others`]
 }

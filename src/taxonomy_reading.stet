@@ -6,6 +6,9 @@ type Target = required | optional | forbidden
 table Relation | target: Target {
   species      | :optional
   group        | :optional
+  synonym      | :required
+  merged       | :required
+  split        | :required
   complete     | :forbidden
   absent       | :forbidden
 }
@@ -21,8 +24,13 @@ pub fn read_table(text: Str) -> Taxonomy {
   var facts = List<Fact>(), taxonomy = Taxonomy { entries: Map() }
   sheet.check_each(rows, row => facts.push(read_fact(row)))
   sheet.check_each(facts, fact => taxonomy.declare_modern(fact))
+  sheet.check_each(facts, fact => taxonomy.declare_former(fact))
+  sheet.check_each(facts, fact => taxonomy.link_successor(fact))
+  taxonomy.refuse_loop(entry => entry.successors(), "is changed back into itself")
   sheet.check_each(facts, fact => taxonomy.link(fact))
   taxonomy.refuse_loop(entry => entry.members, "is classified inside itself")
+  taxonomy.mark_former_groups()
+  sheet.check_each(facts, fact => taxonomy.check_split(fact))
   taxonomy.place_in_genera()
   taxonomy
 }
@@ -48,24 +56,46 @@ fn read_fact(row: Row) -> Fact {
   Fact { line: row.line, name, relation, target }
 }
 
-// Returns the name's entry, which is new unless an earlier row made one.
-fn Taxonomy.declare(edit self, fact: Fact, status: Status) -> NameId {
-  entry = Entry { name: fact.name, line: fact.line, status }
-  @entries.position_or_insert(unicode.name_key(fact.name), entry)
+fn Taxonomy.declare(edit self, fact: Fact, status: Status) {
+  fresh = Entry { name: fact.name, line: fact.line, status, is_broad: status is :group }
+  entry = @entries.get_or_insert(unicode.name_key(fact.name), fresh)
+  if entry.status == status { return }
+  known = "\"{fact.name}\" is {entry.status.description} on line {entry.line}"
+  fail fact.problem("{known}, so it can't be {status.description}")
 }
 
 fn Taxonomy.declare_modern(edit self, fact: Fact) {
-  status: Status = match fact.relation {
-    :species => :species
-    :group => :group
-    :complete | :absent => return
+  if fact.relation is :species { @declare(fact, :species) }
+  if fact.relation is :group { @declare(fact, :group) }
+}
+
+// A modern name can be split, or be one of the names that were merged under it.
+fn Taxonomy.declare_former(edit self, fact: Fact) {
+  is_modern = @find(fact.name) is some(id) and @entry(id).status.is_modern
+  is_own_target = unicode.name_key(fact.name) == unicode.name_key(fact.target)
+  if is_modern and (is_own_target or fact.relation is :split) { return }
+  match fact.relation {
+    :synonym => @declare(fact, :synonym)
+    :merged => @declare(fact, :merged)
+    :split if is_own_target => fail fact.problem(
+      "\"{fact.name}\" is one of its own parts, so it needs a species or group row"
+    )
+    :split => @declare(fact, :split)
+    :species | :group | :complete | :absent => {}
+  }
+}
+
+fn Taxonomy.link_successor(edit self, fact: Fact) {
+  if fact.relation is not :synonym | :merged { return }
+  id = @look_up(fact, fact.name)
+  target = @look_up(fact, fact.target)
+  if @entry(id).status.is_modern { return }
+  if @entry(id).successor is some(other) and other != target {
+    known = "\"{fact.name}\" already became \"{@entry(other).name}\""
+    fail fact.problem("{known}: if it became both, write split rows")
   }
 
-  id = @declare(fact, status)
-  entry = @entry(id)
-  if entry.status != status {
-    fail fact.problem("\"{fact.name}\" is already a {entry.status.name}, on line {entry.line}")
-  }
+  @entry(id).successor = target
 }
 
 fn Taxonomy.link(edit self, fact: Fact) {
@@ -75,6 +105,12 @@ fn Taxonomy.link(edit self, fact: Fact) {
       group = @look_up_as(:group, fact, fact.target)
       @entry(group).members.push(member)
     }
+    :split => {
+      whole = @look_up(fact, fact.name)
+      piece = @look_up(fact, fact.target)
+      @entry(whole).parts.push(piece)
+    }
+    :synonym | :merged => {}
     :complete => {
       group = @look_up_as(:group, fact, fact.name)
       @entry(group).is_complete = true
@@ -91,8 +127,8 @@ fn Taxonomy.look_up(self, fact: Fact, name: Str) -> NameId {
 }
 
 fn Taxonomy.look_up_as(self, status: Status, fact: Fact, name: Str) -> NameId {
-  id = @look_up(fact, name)
-  if @entry(id).status != status { fail fact.problem("\"{name}\" isn't a modern {status.name}") }
+  id = @current(@look_up(fact, name))
+  if @entry(id).status != status { fail fact.problem("\"{name}\" isn't {status.description}") }
   id
 }
 
@@ -105,11 +141,41 @@ fn Taxonomy.refuse_loop(self, next: fn(Entry) -> List<NameId>, complaint: Str) {
   }
 }
 
-// The first word of a species' name is its genus, whether or not a row says so.
+// A former name that leads to a group was a group itself.
+fn Taxonomy.mark_former_groups(edit self) {
+  splits = graph.Graph.of_lists(@entries.map((_, entry) => entry.parts + entry.successors()))
+  for id, is_broad in splits.ancestors(@entries.map((_, entry) => entry.is_broad)) {
+    if not @entry(id).status.is_modern { @entry(id).is_broad = is_broad }
+  }
+}
+
+// A split with a row missing would look settled. A name that's still in use is one of its own
+// parts.
+fn Taxonomy.check_split(self, fact: Fact) {
+  if fact.relation is not :split { return }
+  id = @look_up(fact, fact.name)
+  entry = @entry(id)
+  first_part = if entry.status.is_modern { id } else { entry.parts[0] }
+  if entry.parts.all(piece => piece == first_part) {
+    fail fact.problem(
+      "\"{fact.name}\" is split into only one part: add a row for each of the others"
+    )
+  }
+
+  if entry.status is :species and @is_broad(@look_up(fact, fact.target)) {
+    fail fact.problem("\"{fact.name}\" is a species, so it can't be split into a group")
+  }
+}
+
+// The first word of a species' name is its genus, whether or not a row says so. That goes for
+// former names too, so an old record of a genus can mean a species that has since left it.
 fn Taxonomy.place_in_genera(edit self) {
   for id in 0..@entries.size {
     if @is_broad(id) { continue }
-    genus = @find(@entry(id).name.cut(' ').0) else continue
-    if @is_broad(genus) { @entry(genus).members.push(id) }
+    genus = @current(@find(@entry(id).name.cut(' ').0) else continue)
+    if not @is_broad(genus) { continue }
+    is_modern = @entry(id).status.is_modern
+    edit entry = @entry(genus)
+    if is_modern { entry.members.push(id) } else { entry.former_members.push(id) }
   }
 }
