@@ -1,0 +1,65 @@
+const names_table = """
+  name,relation,target
+  Carex,group
+  Carex nigra,species
+  Carex flacca,species
+  Carex glauca,synonym,Carex flacca
+  Festuca ovina,species
+  Festuca filiformis,species
+  Festuca ovina,split,Festuca filiformis
+  Festuca alpina,species
+  Festuca alpina,absent
+  """
+
+// Lists what each record could mean, with a ? for each species that the table doesn't list.
+fn meant(rows: [Str], era: Era = :old) -> List<Text> {
+  names = taxonomy.read_table(names_table)
+  read_survey("name,could be\n" + rows.join("\n"), era, names).records.map(record => {
+    record.species.map(species => names.species_name(species) else "?").sorted().join(",")
+  })
+}
+
+fn problems(rows: [Str]) -> List<Text> {
+  _ = meant(rows) catch e { return e.problems.map(it => "{it.line}: {it.message}") }
+  []
+}
+
+test "a name is read in the sense of its survey's era" {
+  expect meant(["Festuca ovina"], :old) == ["Festuca filiformis,Festuca ovina"]
+  expect meant(["Festuca ovina"], :new) == ["Festuca ovina"]
+}
+
+test "a group can be written in the usual ways" {
+  expect meant([each("Carex", "Carex sp.", "carex SP", "Carex indet.")])
+    == ["?,?,Carex flacca,Carex nigra"]
+}
+
+test "a repeated row is one record, unless it's narrowed differently" {
+  expect meant(["Carex nigra", "carex  nigra"]).size == 1
+  expect meant(["Festuca ovina,Festuca ovina", "Festuca ovina,Festuca filiformis"])
+    == ["Festuca ovina", "Festuca filiformis"]
+}
+
+test "a record can be narrowed to several species, but never widened" {
+  expect meant(["Carex sp.,Carex nigra; Carex glauca"]) == ["Carex flacca,Carex nigra"]
+  expect meant(["Carex nigra,Carex"]) == ["Carex nigra"]
+  expect problems(["Carex sp.,Carex nigra; Festuca ovina"])
+    == [`2: "Carex sp." can't be "Festuca ovina", according to the table`]
+}
+
+test "every record that the table doesn't explain is reported" {
+  expect problems(["Carex nigar", "Carex nigra sp.", ",Carex", "Carex,Poa", "Festuca alpina"]) == [
+    `2: "Carex nigar" isn't in the table`,
+    `3: "Carex nigra sp." isn't in the table`,
+    "4: this row has no name",
+    `5: "Carex" is narrowed to "Poa", which isn't in the table`,
+    `6: "Festuca alpina" can't be any species that the table allows`,
+  ]
+}
+
+test "spp. is never counted as one species" {
+  refusal = `3: "Carex spp." could be any number of species: `
+    + "write sp. to count it as one, or split it in the table"
+  expect problems([each("Festuca ovina", "Carex sp."), "Carex spp."]) == [refusal]
+  expect problems(["Carex nigra", "Carex spp."]).is_empty()
+}
