@@ -105,7 +105,7 @@ fn choices(progress: Progress, holders: [Holder]) -> List<Choice> {
 
   for holder in holders {
     if progress.met.has(holder.record) { continue }
-    seen = Progress { met, spent: with_records(progress.spent, [holder]) }
+    seen = Progress { met: copy met, spent: with_records(progress.spent, [holder]) }
     found.push(Choice { is_seen: true, progress: seen.without_finished(holders) })
   }
 

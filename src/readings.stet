@@ -10,6 +10,8 @@ pub type Species = Int
 // stands for one or more, since a name that was split was written once for all of its parts.
 pub data Record { species: Set<Species>, is_broad: Bool } where species.size > 0
 
+pub fn Record.is_exact(self) -> Bool { @species.size == 1 }
+
 pub spec fn is_reading(records: [Record], seen: Set<Species>) -> Bool {
   (every record in records { is_met(record, seen) }) and every species in seen {
     any record in records { vouches_for(record, species, seen) }
