@@ -10,6 +10,16 @@ pub data Label { line: Int, name: Text, could_be: Text, id: NameId, is_plural: B
 pub data Survey { era: Era, labels: List<Label>, records: List<Record> }
   where labels.size == records.size
 
+// Returns the names of the records that could mean the species.
+pub fn Survey.names_for(self, species: Species) -> List<Text> {
+  var names = List<Text>()
+  for at, record in @records {
+    if record.species.has(species) { names.push(@labels[at].name) }
+  }
+
+  names
+}
+
 const broad_endings: List<Text> = ["sp.", "sp", "spec.", "indet.", "indet", "spp.", "spp"]
 
 // A row that repeats an earlier one, as when a list covers several plots, isn't a second record.
