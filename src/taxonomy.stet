@@ -52,6 +52,21 @@ pub fn Taxonomy.species_name(self, species: Species) -> Str? {
   if species < @entries.size { @entry(species).name } else { none }
 }
 
+// Returns the species' names in order, and then one item for any that the table doesn't list.
+pub fn Taxonomy.describe(self, species: Set<Species>) -> List<Text> {
+  var names: List<Text> = species.filter_map(one => @species_name(one)).map(name => "{name}")
+  names.sort()
+  if names.size < species.size { names.push("an unlisted species") }
+  names
+}
+
+// Returns a word for what has happened to the name since a survey of that era, if anything has.
+pub fn Taxonomy.change_name(self, id: NameId, era: Era) -> Str? {
+  if not @has_modern_sense(id, era) and not @entry(@current(id)).parts.is_empty() { return "split" }
+  status = @entry(id).status
+  if status.is_modern { none } else { status.name }
+}
+
 // Follows synonyms and mergers to their end. Reading the table has ruled out a loop.
 fn Taxonomy.current(self, id: NameId) -> NameId {
   var latest = id
