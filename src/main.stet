@@ -4,6 +4,7 @@
 import cli
 import io
 import ./comparison
+import ./listing
 import ./report
 import ./sheet
 import ./survey
@@ -15,7 +16,12 @@ import ./taxonomy
 // A list has a "name" column, and may have a "could be" column that narrows a record. The table has
 // the columns "name", "relation" and "target". A relation is species, group, synonym, merged,
 // split, complete or absent.
-data Options { old_list: cli.File, new_list: cli.File, names: cli.File }
+data Options {
+  old_list: cli.File,
+  new_list: cli.File,
+  names: cli.File,
+  csv: Bool,  // print a row of CSV for each record, in place of the report
+}
 
 Options is cli.Cli { old_list as "OLD", new_list as "NEW", names as "TABLE" }
 
@@ -52,7 +58,7 @@ fn run(options: Options) -> Text {
     fail Refusal { complaints: ["resurvey: {advice} {tangle.names.join(", ")}"] }
   }
 
-  report.text(compared, names)
+  if options.csv { listing.text(compared, names) } else { report.text(compared, names) }
 }
 
 fn main() -> u8 {

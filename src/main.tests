@@ -21,6 +21,25 @@ test "the example meadow" with scenarios {
   })
 }
 
+test "--csv has a row for each record" with scenarios {
+  with_example(() => {
+    write_file("old", "name\nCarex glauca\nCarex sp.\nFestuca ovina\nOrchis morio\n")
+    write_file("new", "name\nCarex flacca\nCarex hirta\nFestuca filiformis\n")
+    stdout = """
+      list,line,name,verdict,could mean,counterparts,accounted for by
+      old,2,Carex glauca,survivor,Carex flacca,Carex flacca,
+      "old","3","Carex sp.","accounted for","Carex flacca; Carex hirta; an unlisted species","Carex flacca; Carex hirta","Carex glauca"
+      "old","4","Festuca ovina","possible match","Festuca filiformis; Festuca ovina","Festuca filiformis",""
+      old,5,Orchis morio,no counterpart,Anacamptis morio,,
+      "new","2","Carex flacca","survivor","Carex flacca","Carex glauca; Carex sp.",""
+      new,3,Carex hirta,outmatched,Carex hirta,Carex sp.,
+      new,4,Festuca filiformis,possible match,Festuca filiformis,Festuca ovina,
+
+      """
+    expect run_command("old new table --csv") == CommandResult { stdout }
+  })
+}
+
 test "unknown names in both lists are reported together, with no report" with scenarios {
   with_example(() => {
     write_file("old", "name\nBriza media\nBriza meda\n")
