@@ -1,0 +1,40 @@
+#!/bin/sh
+# Runs the built program, $PROGRAM, on far more than a meadow, and on a table that it has to refuse.
+set -eu
+
+# A flora of 100,000 species in 2,000 genera. Each genus has one species that was renamed, one that
+# was lost, one that was gained and one that was split, and a broad record that adds nothing.
+awk 'BEGIN {
+  print "name,relation,target\nPlantae,group" > "table.csv"
+  print "name\nPlantae" > "old.csv"
+  print "name" > "new.csv"
+  for (g = 0; g < 2000; g++) {
+    print "G" g ",group,Plantae" > "table.csv"
+    for (s = 0; s < 50; s++) print "G" g " s" s ",species" > "table.csv"
+    print "Old" g " s0,synonym,G" g " s0\nG" g " s3,split,G" g " s4" > "table.csv"
+    print "Old" g " s0\nG" g " s1\nG" g " s3\nG" g " sp." > "old.csv"
+    print "G" g " s0\nG" g " s2\nG" g " s4" > "new.csv"
+  }
+}'
+"$PROGRAM" old.csv new.csv table.csv > out
+grep -qx 'Species lost  *2000 to 4000' out
+grep -qx 'Species gained  *2000 to 4000' out
+grep -qx 'Certain survivors (2000)' out
+
+# Every pair of 30 old names shares a part, so no order keeps the sweep small.
+awk 'BEGIN {
+  print "name,relation,target" > "table.csv"
+  print "name" > "old.csv"
+  for (a = 0; a < 30; a++) {
+    print "N" a > "old.csv"
+    for (b = 0; b < a; b++) {
+      part = "P" a "x" b
+      print part ",species\nN" a ",split," part "\nN" b ",split," part > "table.csv"
+    }
+  }
+}'
+code=0
+"$PROGRAM" old.csv old.csv table.csv > out 2> err || code=$?
+test "$code" = 1
+test ! -s out
+grep -q 'too many ambiguous records overlap' err
