@@ -21,3 +21,23 @@
 5. A certain survivor is in both surveys however the records are read, and a record with no possible
    counterpart shares no species with the other survey.
 6. A name that the table doesn't explain is never guessed at or dropped. The run is refused.
+
+## Other rules
+- The table has no dates, so changes chain in every order that's possible. If A is a synonym of B and
+  B was split, an old A could be any of B's parts.
+- A name that's out of use means the same in both lists, except that a synonym or a merged name in the
+  new list takes its target's modern sense.
+- A modern name can't also be a synonym. If a name was reused for another species, write the old use
+  differently in the old list and the table, as in "Orchis latifolia auct.".
+- A split group can have species among its parts, to say that it used to hold them. A former name
+  that leads to a group is a broad identification.
+- If only some parts of a split name are in a broad record's group, the broad record adds a species
+  in just those readings that have none of them.
+- "Carex spp." is refused unless a narrower record accounts for it or it can only be one species,
+  since counting it as one wouldn't be firm. Split rows for "Carex spp." can say what it covered.
+- `could be` only narrows. A specimen that was misidentified has to be renamed in its list.
+- Repeated rows are one record. Authorities, "cf." and "sp. 1" aren't understood, so such a name needs
+  its own row in the table. A subspecies needs a `merged` row.
+- If so many ambiguous records overlap that over 500,000 possibilities are open at once, the run is
+  refused with exit code 1, and names some records to narrow. It never prints approximate limits.
+- In `--csv`, the verdict `outmatched` is the report's "counted as changes".
