@@ -21,23 +21,29 @@ data Holder { record: Int, is_broad: Bool, is_last: Bool }
 // others may be seen, since that one would have accounted for it.
 data Progress { met: List<Int> = [], spent: List<Int> = [] }
 
-// The progress in the old survey and the new one, with the limits of the readings that lead there.
-type Frontier = Map<(Progress, Progress), Limits>
+// The progress in the old survey and the new one.
+type State = (Progress, Progress)
 
-data Choice { is_seen: Bool, progress: Progress }
+// Each state that the sweep can be in, with the limits of the readings that lead there.
+type Frontier = Map<State, Limits>
 
-// `order` has each of the records' species once. It only affects how large the frontier grows.
+// What one survey can say about a species: it wasn't seen, it was seen under a name of its own or a
+// split one, or it was added by this broad record.
+type Move = unseen | named | added_by(Int)
+
+// `order` has to have all the records' species. It only affects how large the frontier grows.
 pub fn sweep(
   old_records: [Record],
   new_records: [Record],
-  order: [Species],
+  order: Set<Species>,
   max_frontier: Int,
 ) -> Limits {
   old_holders = holders_along(old_records, order)
   new_holders = holders_along(new_records, order)
   zero = Span { least: 0, most: 0 }
+  at_rest = (Progress {}, Progress {})
   var frontier: Frontier = Map()
-  frontier[(Progress {}, Progress {})] = Limits {
+  frontier[at_rest] = Limits {
     lost: zero,
     gained: zero,
     survived: zero,
@@ -45,24 +51,20 @@ pub fn sweep(
     in_new: zero,
   }
 
-  for at, species in order {
+  for at in 0..order.size {
     frontier = advance(frontier, old_holders[at], new_holders[at])
-    if frontier.size > max_frontier { fail TooTangled { species } }
+    if frontier.size > max_frontier { fail TooTangled { species: order.key_at(at) } }
   }
 
-  frontier.get((Progress {}, Progress {})) else panic("every survey has a reading")
+  frontier.get(at_rest) else panic("every survey has a reading")
 }
 
 // Returns the holders of each species in `order`.
-fn holders_along(records: [Record], order: [Species]) -> List<List<Holder>> {
-  positions = Set.of(order)
+fn holders_along(records: [Record], order: Set<Species>) -> List<List<Holder>> {
   var holders = List.filled(order.size, List<Holder>())
   for index, record in records {
-    steps = record.species.map(species => {
-      positions.position(species) else panic("the order has every species")
-    })
-
-    last = steps.max()
+    steps = steps_of(record, order)
+    last = steps.max() else panic("a record has a species")
     for step in steps {
       holders[step].push(Holder { record: index, is_broad: record.is_broad, is_last: step == last })
     }
@@ -71,63 +73,71 @@ fn holders_along(records: [Record], order: [Species]) -> List<List<Holder>> {
   holders
 }
 
+fn steps_of(record: Record, order: Set<Species>) -> List<Int> {
+  record.species.map(species => order.position(species) else panic("the order has every species"))
+}
+
 fn advance(frontier: Frontier, old_holders: [Holder], new_holders: [Holder]) -> Frontier {
   var next: Frontier = Map()
-  for (old_progress, new_progress), limits in frontier {
-    new_choices = choices(new_progress, new_holders)
-    for before in choices(old_progress, old_holders) {
-      for after in new_choices {
-        counted = limits.counting(before.is_seen, after.is_seen)
-        edit merged = next.get_or_insert((before.progress, after.progress), counted)
-        merged = merged.covering(counted)
-      }
-    }
+  for state, limits in frontier {
+    merge(edit next, successors(state, limits, old_holders, new_holders))
   }
 
   next
 }
 
-// Returns the ways in which one survey can go on, with the species or without it.
-fn choices(progress: Progress, holders: [Holder]) -> List<Choice> {
-  var found = List<Choice>()
-  if holders.all(holder => not holder.is_last or progress.met.has(holder.record)) {
-    found.push(Choice { is_seen: false, progress: progress.without_finished(holders) })
-  }
-
-  if holders.any(holder => progress.spent.has(holder.record)) { return found }
-
-  met = with_records(progress.met, holders)
-  if holders.any(holder => not holder.is_broad) {
-    seen = Progress { met, spent: progress.spent }
-    found.push(Choice { is_seen: true, progress: seen.without_finished(holders) })
-    return found
-  }
-
-  for holder in holders {
-    if progress.met.has(holder.record) { continue }
-    seen = Progress { met: copy met, spent: with_records(progress.spent, [holder]) }
-    found.push(Choice { is_seen: true, progress: seen.without_finished(holders) })
+fn successors(
+  state: State,
+  limits: Limits,
+  old_holders: [Holder],
+  new_holders: [Holder],
+) -> List<(State, Limits)> {
+  new_moves = state.1.moves(new_holders)
+  var found = List<(State, Limits)>()
+  for old_move in state.0.moves(old_holders) {
+    for new_move in new_moves {
+      next = (state.0.after(old_move, old_holders), state.1.after(new_move, new_holders))
+      found.push((next, limits.counting(old_move is not :unseen, new_move is not :unseen)))
+    }
   }
 
   found
 }
 
-fn with_records(records: [Int], holders: [Holder]) -> List<Int> {
-  var all = copy records
-  for holder in holders { all.push_unique(holder.record) }
-  all.sort()
-  all
-}
-
-fn Progress.without_finished(self, holders: [Holder]) -> Progress {
-  Progress {
-    met: @met.filter(record => not finishes(holders, record)),
-    spent: @spent.filter(record => not finishes(holders, record)),
+fn merge(edit frontier: Frontier, entries: [(State, Limits)]) {
+  for (state, limits) in entries {
+    edit merged = frontier.get_or_insert(state, limits)
+    merged = merged.covering(limits)
   }
 }
 
-fn finishes(holders: [Holder], record: Int) -> Bool {
-  holders.any(holder => holder.record == record and holder.is_last)
+fn Progress.moves(self, holders: [Holder]) -> List<Move> {
+  var moves = List<Move>()
+  if holders.all(holder => not holder.is_last or @met.has(holder.record)) { moves.push(:unseen) }
+  if holders.any(holder => @spent.has(holder.record)) { return moves }
+  if holders.any(holder => not holder.is_broad) { return moves + [Move.named] }
+  for holder in holders {
+    if not @met.has(holder.record) { moves.push(:added_by(holder.record)) }
+  }
+
+  moves
+}
+
+// Sorting the lists, and forgetting the records that are finished, lets more readings be merged.
+fn Progress.after(self, move: Move, holders: [Holder]) -> Progress {
+  var met = copy @met, spent = copy @spent
+  if move is not :unseen {
+    for holder in holders { met.push_unique(holder.record) }
+  }
+
+  if move is :added_by(record) { spent.push(record) }
+  Progress { met: unfinished(met, holders), spent: unfinished(spent, holders) }
+}
+
+fn unfinished(records: [Int], holders: [Holder]) -> List<Int> {
+  records
+    .filter(record => not holders.any(holder => holder.record == record and holder.is_last))
+    .sorted()
 }
 
 // Counts one more species, given which of the surveys saw it.

@@ -21,14 +21,14 @@ fn model_limits(old_records: [Record], new_records: [Record]) -> Limits {
 }
 
 fn changes(old_records: [Record], new_records: [Record]) -> (Span, Span) {
-  limits = sweep(old_records, new_records, List.filled_by(species_count, at => at), 1000)
+  limits = sweep(old_records, new_records, Set.of(List.filled_by(species_count, at => at)), 1000)
   (limits.lost, limits.gained)
 }
 
 test "the limits are those of the model, in any order" (before: Samples, after: Samples, seed: u8) {
   var order = List.filled_by(species_count, at => at), rng = random.new(seed)
   rng.shuffle(edit order)
-  expect sweep(records_of(before), records_of(after), order, 1_000_000)
+  expect sweep(records_of(before), records_of(after), Set.of(order), 1_000_000)
     == model_limits(records_of(before), records_of(after))
 }
 
@@ -57,6 +57,6 @@ test "a broad record adds nothing in the readings where a split name is a member
 
 test "a frontier that grows too large is refused" {
   records = [named([0, 3]), named([1, 4]), named([2, 5])]
-  expect sweep(records, [], [0, 1, 2, 3, 4, 5], 7) fails TooTangled { species: 2 }
-  expect sweep(records, [], [0, 3, 1, 4, 2, 5], 2).lost == span(3, 6)
+  expect sweep(records, [], Set.of([0, 1, 2, 3, 4, 5]), 7) fails TooTangled { species: 2 }
+  expect sweep(records, [], Set.of([0, 3, 1, 4, 2, 5]), 2).lost == span(3, 6)
 }

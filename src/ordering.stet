@@ -5,16 +5,16 @@ import ./readings { Record, Species }
 // Species that the same ambiguous records could mean. They're kept together.
 data Block { records: List<Int>, species: List<Species> }
 
-// Returns each of the records' species once. Of the records that have been begun, it always goes on
+// Returns the records' species in order. Of the records that have been begun, it always goes on
 // with the one that's nearest to its end.
-pub fn species_order(records: [Record]) -> List<Species> {
+pub fn species_order(records: [Record]) -> Set<Species> {
   blocks = blocks_of(records)
   var blocks_left = List.filled(records.size, Set<Int>())
   for at, block in blocks {
     for record in block.records { blocks_left[record].add(at) }
   }
 
-  var order = List<Species>(), is_placed = List.filled(blocks.size, false), begun = List<Int>()
+  var order = Set<Species>(), is_placed = List.filled(blocks.size, false), begun = List<Int>()
   for start in 0..blocks.size {
     var next: Int? = if is_placed[start] { none } else { start }
     while next is some(at) {

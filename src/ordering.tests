@@ -8,7 +8,7 @@ fn lost(old_records: [Record], new_records: [Record], max_frontier: Int) -> Span
 test "the order has each species once" (samples: Samples) {
   records = records_of(samples)
   every_species = Set.of(records.flat_map(record => record.species.keys()))
-  expect species_order(records).sorted() == every_species.keys().sorted()
+  expect species_order(records) == every_species
 }
 
 test "a long chain of overlapping splits is swept a link at a time" {
