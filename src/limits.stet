@@ -3,11 +3,30 @@
 // There are far too many readings to list. So a sweep decides one species at a time, and only
 // remembers what the later decisions depend on: the progress of the records that it's partway
 // through. Readings that have made the same progress are merged, and keep only their limits.
-import ./readings { Record, Species }
+part limits_proof
+
+import ./readings { Record, Species, is_reading }
 
 pub data Span { least: Int, most: Int }
 
 pub data Limits { lost: Span, gained: Span, survived: Span, in_old: Span, in_new: Span }
+
+pub spec fn Span.has(self, count: Int) -> Bool { @least <= count <= @most }
+
+// Whether each count is within its limits, if these are the species that the surveys saw.
+pub spec fn Limits.admit(self, before: Set<Species>, after: Set<Species>) -> Bool {
+  @lost.has(before.keys().count(species => not after.has(species)))
+    and @gained.has(after.keys().count(species => not before.has(species)))
+    and @survived.has(before.keys().count(species => after.has(species)))
+    and @in_old.has(before.size)
+    and @in_new.has(after.size)
+}
+
+pub spec fn Limits.are_firm(self, old_records: [Record], new_records: [Record]) -> Bool {
+  every before: Set<Species>, after: Set<Species> {
+    if is_reading(old_records, before) and is_reading(new_records, after) { @admit(before, after) }
+  }
+}
 
 // The sweep had too many possibilities to remember when it came to this species.
 pub data TooTangled { species: Species }
@@ -38,6 +57,8 @@ pub fn sweep(
   order: Set<Species>,
   max_frontier: Int,
 ) -> Limits {
+  claim if succeeds { result.are_firm(old_records, new_records) }
+
   old_holders = holders_along(old_records, order)
   new_holders = holders_along(new_records, order)
   zero = Span { least: 0, most: 0 }
@@ -51,21 +72,51 @@ pub fn sweep(
     in_new: zero,
   }
 
+  proof starts_on_track(frontier, at_rest, old_records, new_records, order)
   for at in 0..order.size {
-    frontier = advance(frontier, old_holders[at], new_holders[at])
-    if frontier.size > max_frontier { fail TooTangled { species: order.key_at(at) } }
+    invariant tracks_all(frontier, old_records, new_records, order, at)
+
+    next = advance(frontier, old_holders[at], new_holders[at])
+    if next.size > max_frontier { fail TooTangled { species: order.key_at(at) } }
+    proof stays_on_track(
+      frontier, next, old_records, new_records, old_holders, new_holders, order, at,
+    )
+    frontier = next
   }
 
+  proof ends_firm(frontier, at_rest, old_records, new_records, order)
   frontier.get(at_rest) else panic("every survey has a reading")
 }
 
 // Returns the holders of each species in `order`.
 fn holders_along(records: [Record], order: Set<Species>) -> List<List<Holder>> {
+  claim result.size == order.size
+  claim every at, found in result { are_holders(found, records, order, at) }
+  claim every record in records { is_finished(record, order, order.size) }
+
   var holders = List.filled(order.size, List<Holder>())
   for index, record in records {
+    invariant holders.size == order.size
+    invariant every at, found in holders { are_holders(found, records[..index], order, at) }
+    invariant every earlier in records[..index] { is_finished(earlier, order, order.size) }
+
     steps = steps_of(record, order)
     last = steps.max() else panic("a record has a species")
-    for step in steps {
+    prove every step in steps { (step == last) == is_finished(record, order, step + 1) }
+    for done, step in steps {
+      invariant holders.size == order.size
+      invariant every at, found in holders {
+        every holder in found { is_holder(holder, records[..index + 1], order, at) }
+      }
+
+      invariant every at, found in holders {
+        every earlier in 0..index {
+          if records[earlier].species.has(order.key_at(at)) { holds(found, earlier) }
+        }
+      }
+
+      invariant every at in steps[..done] { holds(holders[at], index) }
+
       holders[step].push(Holder { record: index, is_broad: record.is_broad, is_last: step == last })
     }
   }
@@ -74,12 +125,30 @@ fn holders_along(records: [Record], order: Set<Species>) -> List<List<Holder>> {
 }
 
 fn steps_of(record: Record, order: Set<Species>) -> List<Int> {
+  claim every step in result {
+    0 <= step < order.size and record.species.has(order.key_at(step))
+  }
+
+  claim every species in record.species {
+    order.position(species) is some(step) and result.has(step)
+  }
+
   record.species.map(species => order.position(species) else panic("the order has every species"))
 }
 
 fn advance(frontier: Frontier, old_holders: [Holder], new_holders: [Holder]) -> Frontier {
+  claim follows(result, frontier, old_holders, new_holders)
+
   var next: Frontier = Map()
   for state, limits in frontier {
+    invariant every step: Step {
+      if frontier.get(step.state) == step.limits
+          and not _rest.has(step.state)
+          and step.is_allowed(old_holders, new_holders) {
+        step.lands_in(next, old_holders, new_holders)
+      }
+    }
+
     merge(edit next, successors(state, limits, old_holders, new_holders))
   }
 
@@ -92,10 +161,35 @@ fn successors(
   old_holders: [Holder],
   new_holders: [Holder],
 ) -> List<(State, Limits)> {
+  claim every step: Step {
+    if step.state == state and step.limits == limits and step.is_allowed(old_holders, new_holders) {
+      any entry in result { step.reaches(entry.0, entry.1, old_holders, new_holders) }
+    }
+  }
+
   new_moves = state.1.moves(new_holders)
   var found = List<(State, Limits)>()
-  for old_move in state.0.moves(old_holders) {
-    for new_move in new_moves {
+  old_moves = state.0.moves(old_holders)
+  for i, old_move in old_moves {
+    invariant every step: Step {
+      if step.state == state
+          and step.limits == limits
+          and old_moves[..i].has(step.old_move)
+          and new_moves.has(step.new_move) {
+        any entry in found { step.reaches(entry.0, entry.1, old_holders, new_holders) }
+      }
+    }
+
+    for j, new_move in new_moves {
+      invariant every step: Step {
+        if step.state == state
+            and step.limits == limits
+            and (old_moves[..i].has(step.old_move) and new_moves.has(step.new_move)
+              or step.old_move == old_move and new_moves[..j].has(step.new_move)) {
+          any entry in found { step.reaches(entry.0, entry.1, old_holders, new_holders) }
+        }
+      }
+
       next = (state.0.after(old_move, old_holders), state.1.after(new_move, new_holders))
       found.push((next, limits.counting(old_move is not :unseen, new_move is not :unseen)))
     }
@@ -105,13 +199,21 @@ fn successors(
 }
 
 fn merge(edit frontier: Frontier, entries: [(State, Limits)]) {
-  for (state, limits) in entries {
+  claim every state, limits in old frontier { covers(frontier, state, limits) }
+  claim every entry in entries { covers(frontier, entry.0, entry.1) }
+
+  for at, (state, limits) in entries {
+    invariant every key, had in old frontier { covers(frontier, key, had) }
+    invariant every entry in entries[..at] { covers(frontier, entry.0, entry.1) }
+
     edit merged = frontier.get_or_insert(state, limits)
     merged = merged.covering(limits)
   }
 }
 
 fn Progress.moves(self, holders: [Holder]) -> List<Move> {
+  claim every move: Move { result.has(move) == is_allowed(move, self, holders) }
+
   var moves = List<Move>()
   if holders.all(holder => not holder.is_last or @met.has(holder.record)) { moves.push(:unseen) }
   if holders.any(holder => @spent.has(holder.record)) { return moves }
@@ -125,9 +227,17 @@ fn Progress.moves(self, holders: [Holder]) -> List<Move> {
 
 // Sorting the lists, and forgetting the records that are finished, lets more readings be merged.
 fn Progress.after(self, move: Move, holders: [Holder]) -> Progress {
+  claim leads_to(self, move, holders, result)
+
   var met = copy @met, spent = copy @spent
   if move is not :unseen {
-    for holder in holders { met.push_unique(holder.record) }
+    for at, holder in holders {
+      invariant every record: Int {
+        met.has(record) == (@met.has(record) or holds(holders[..at], record))
+      }
+
+      met.push_unique(holder.record)
+    }
   }
 
   if move is :added_by(record) { spent.push(record) }
@@ -135,6 +245,10 @@ fn Progress.after(self, move: Move, holders: [Holder]) -> Progress {
 }
 
 fn unfinished(records: [Int], holders: [Holder]) -> List<Int> {
+  claim every record: Int {
+    result.has(record) == (records.has(record) and not finishes(holders, record))
+  }
+
   records
     .filter(record => not holders.any(holder => holder.record == record and holder.is_last))
     .sorted()
