@@ -53,9 +53,15 @@ an old *Orchis* sp. could be *Anacamptis morio*.
 
 ## What's proved, and what's tested
 Proved, given the species that each record could mean:
+- The limits are firm. However the two lists are read, each count is within its limits.
 - A record that's judged a certain survivor is in both surveys however they're read. One that's judged
   to have no possible counterpart shares no species with any reading of the other survey.
-- Adding a broad record to a list that has a member of its group changes none of the list's readings.
+- Adding a broad record to a list changes none of its readings, if another record there can only mean
+  members of that group.
+- In a list with no broad records, a split name can be read as any one or more of its parts.
 
-Only tested: that the limits are firm and tight (against a model that tries every reading), what a name
-could mean (so renamings, splits and mergers), the other verdicts, reading the files and printing.
+Only tested:
+- That the limits are tight, against a model that tries every reading.
+- Working out what a name could mean. So it's tests that show that a renaming is never a loss or a
+  gain, and that only the supplied data settles a split.
+- The other verdicts, reading the files and printing.

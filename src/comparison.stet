@@ -7,6 +7,12 @@ import ./verdicts { Finding }
 
 pub data Side { survey: Survey, findings: List<Finding> } where findings.size == survey.records.size
 
+pub spec fn Side.is_judged_against(self, other: Side) -> Bool {
+  every at, finding in @findings {
+    verdicts.is_right(finding.verdict, @survey.records[at], other.survey.records)
+  }
+}
+
 pub data Comparison { before: Side, after: Side, limits: Limits }
 
 // These records overlap in so many ways that the limits can't be worked out.
@@ -17,6 +23,18 @@ pub data Tangle { names: List<Text> }
 const max_frontier = 500_000
 
 pub fn compare(take before: Survey, take after: Survey) -> Comparison {
+  claim if succeeds {
+    identical(result.before.survey, old before) and identical(result.after.survey, old after)
+  }
+
+  claim if succeeds {
+    result.limits.are_firm((old before).records, (old after).records)
+  }
+
+  claim if succeeds {
+    result.before.is_judged_against(result.after) and result.after.is_judged_against(result.before)
+  }
+
   found = find_limits(before.records, after.records) catch e {
     fail Tangle { names: before.names_for(e.species) + after.names_for(e.species) }
   }
@@ -30,19 +48,12 @@ pub fn compare(take before: Survey, take after: Survey) -> Comparison {
   }
 }
 
+// Leaving out redundant records saves the sweep from walking through every member of a large group.
 fn find_limits(old_records: [Record], new_records: [Record]) -> Limits {
-  old_counted = without_redundant(old_records)
-  new_counted = without_redundant(new_records)
+  claim if succeeds { result.are_firm(old_records, new_records) }
+
+  old_counted = readings.without_redundant(old_records)
+  new_counted = readings.without_redundant(new_records)
   order = ordering.species_order(old_counted + new_counted)
   limits.sweep(old_counted, new_counted, order, max_frontier)
-}
-
-// This changes no reading, and saves the sweep from walking through every member of a large group.
-fn without_redundant(records: [Record]) -> List<Record> {
-  var counted = List<Record>()
-  for at, record in records {
-    if readings.find_listed_member(records, at) is none { counted.push(record) }
-  }
-
-  counted
 }

@@ -41,6 +41,25 @@ pub proof fn broad_record_adds_nothing(
   claim is_reading(records + [broad], seen) == is_reading(records, seen)
 }
 
+// Whatever else is listed by name, a split name can still have been any choice of its parts.
+pub proof fn split_stays_ambiguous(
+  records: [Record],
+  seen: Set<Species>,
+  split: Record,
+  parts: Set<Species>,
+  both: Set<Species>,
+) {
+  require is_reading(records, seen), every record in records { not record.is_broad }
+  require not split.is_broad, parts.size > 0, split.species.has_all(parts)
+  require every species: Species {
+    both.has(species) == (seen.has(species) or parts.has(species))
+  }
+
+  claim is_reading(records + [split], both)
+
+  prove both.has(parts.key_at(0))
+}
+
 // Whether the record at `member` makes the one at `broad` redundant. Of two broad records that mean
 // the same, the earlier one counts.
 fn accounts_for(records: [Record], member: Size, broad: Size) -> Bool {
@@ -56,16 +75,114 @@ fn accounts_for(records: [Record], member: Size, broad: Size) -> Bool {
 // Returns the position of the narrowest record that accounts for the broad one at `at`, if any.
 pub fn find_listed_member(records: [Record], at: Size) -> Size? {
   require at < records.size
+  claim (result is not none) == is_redundant(records, at)
+  claim if result is some(member) {
+    member < records.size
+      and accounts_for(records, member, at)
+      and not is_redundant(records, member)
+  }
 
   if not records[at].is_broad { return none }
   var best: Size? = none
   for member, record in records {
+    invariant if best is some(found) { found < member and accounts_for(records, found, at) }
+    invariant every other in 0..member {
+      if accounts_for(records, other, at) {
+        best is some(found)
+          and (vagueness(records[found]) < vagueness(records[other])
+            or vagueness(records[found]) == vagueness(records[other]) and found <= other)
+      }
+    }
+
     if not accounts_for(records, member, at) { continue }
     if best is some(rival) and vagueness(records[rival]) <= vagueness(record) { continue }
     best = member
+  }
+
+  prove if best is some(found) { not is_redundant(records, found) } by {
+    if best is some(found) {
+      prove every other in 0..records.size { not accounts_for(records, other, found) } by {
+        if accounts_for(records, other, found) {
+          accounting_is_transitive(records, other, found, at)
+        }
+      }
+    }
   }
 
   best
 }
 
 fn vagueness(record: Record) -> (Bool, Int) { (record.is_broad, record.species.size) }
+
+// Returns the records that nothing accounts for.
+pub fn without_redundant(records: [Record]) -> List<Record> {
+  claim every seen: Set<Species> {
+    if is_reading(records, seen) { is_reading(result, seen) }
+  }
+
+  var kept = List<Record>()
+  for at, record in records {
+    invariant every one in kept { records.has(one) }
+    invariant every done in 0..at { is_redundant(records, done) or kept.has(records[done]) }
+    invariant every done in 0..at {
+      not is_redundant(records, done) or has_member_that_counts(records, done)
+    }
+
+    if find_listed_member(records, at) is none { kept.push(record) }
+  }
+
+  prove every seen: Set<Species> {
+    if is_reading(records, seen) { is_reading(kept, seen) }
+  } by {
+    keeps_reading(records, kept, seen)
+  }
+
+  kept
+}
+
+spec fn is_redundant(records: [Record], at: Int) -> Bool {
+  any member in 0..records.size { accounts_for(records, member, at) }
+}
+
+spec fn has_member_that_counts(records: [Record], at: Int) -> Bool {
+  any member in 0..records.size {
+    accounts_for(records, member, at) and not is_redundant(records, member)
+  }
+}
+
+proof fn keeps_reading(records: [Record], kept: [Record], seen: Set<Species>) {
+  require is_reading(records, seen), every one in kept { records.has(one) }
+  require every at in 0..records.size { is_redundant(records, at) or kept.has(records[at]) }
+  require every at in 0..records.size {
+    not is_redundant(records, at) or has_member_that_counts(records, at)
+  }
+
+  claim is_reading(kept, seen)
+
+  prove every species in seen {
+    any record in kept { vouches_for(record, species, seen) }
+  } by {
+    prove every at in 0..records.size {
+      if vouches_for(records[at], species, seen) {
+        any record in kept { vouches_for(record, species, seen) }
+      }
+    } by {
+      prove every member in 0..records.size {
+        if accounts_for(records, member, at) { vouches_for(records[member], species, seen) }
+      } by {
+        prove is_met(records[member], seen)
+      }
+    }
+  }
+}
+
+proof fn accounting_is_transitive(records: [Record], narrow: Size, middle: Size, wide: Size) {
+  require narrow < records.size, middle < records.size, wide < records.size
+  require accounts_for(records, narrow, middle), accounts_for(records, middle, wide)
+
+  claim accounts_for(records, narrow, wide)
+  claim records[narrow].species.size <= records[middle].species.size
+
+  pigeonhole(records[narrow].species.keys(), species => species, records[middle].species.keys())
+  pigeonhole(records[middle].species.keys(), species => species, records[wide].species.keys())
+}

@@ -18,14 +18,11 @@ test "a split name is never redundant, and only accounts for a group that has al
 
 test "leaving out the records that are accounted for changes no reading" (samples: Samples) {
   records = records_of(samples)
-  var kept = List<Record>()
-  for at, record in records {
+  for at in 0..records.size {
     if find_listed_member(records, at) is some(member) {
       expect find_listed_member(records, member) is none
-    } else {
-      kept.push(record)
     }
   }
 
-  expect all_readings(kept) == all_readings(records)
+  expect all_readings(without_redundant(records)) == all_readings(records)
 }
