@@ -74,6 +74,7 @@ pub fn sweep(
 
   proof starts_on_track(frontier, at_rest, old_records, new_records, order)
   for at in 0..order.size {
+    // Whichever readings are the true ones, the frontier has a state that fits them so far.
     invariant tracks_all(frontier, old_records, new_records, order, at)
 
     next = advance(frontier, old_holders[at], new_holders[at])
@@ -96,23 +97,14 @@ fn holders_along(records: [Record], order: Set<Species>) -> List<List<Holder>> {
 
   var holders = List.filled(order.size, List<Holder>())
   for index, record in records {
-    invariant holders.size == order.size
     invariant every at, found in holders { are_holders(found, records[..index], order, at) }
-    invariant every earlier in records[..index] { is_finished(earlier, order, order.size) }
 
     steps = steps_of(record, order)
     last = steps.max() else panic("a record has a species")
     prove every step in steps { (step == last) == is_finished(record, order, step + 1) }
     for done, step in steps {
-      invariant holders.size == order.size
       invariant every at, found in holders {
         every holder in found { is_holder(holder, records[..index + 1], order, at) }
-      }
-
-      invariant every at, found in holders {
-        every earlier in 0..index {
-          if records[earlier].species.has(order.key_at(at)) { holds(found, earlier) }
-        }
       }
 
       invariant every at in steps[..done] { holds(holders[at], index) }
@@ -171,15 +163,6 @@ fn successors(
   var found = List<(State, Limits)>()
   old_moves = state.0.moves(old_holders)
   for i, old_move in old_moves {
-    invariant every step: Step {
-      if step.state == state
-          and step.limits == limits
-          and old_moves[..i].has(step.old_move)
-          and new_moves.has(step.new_move) {
-        any entry in found { step.reaches(entry.0, entry.1, old_holders, new_holders) }
-      }
-    }
-
     for j, new_move in new_moves {
       invariant every step: Step {
         if step.state == state

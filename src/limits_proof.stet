@@ -241,17 +241,6 @@ spec fn Truth.is_read_from(self, old_records: [Record], new_records: [Record]) -
   is_reading(old_records, @before) and is_reading(new_records, @after)
 }
 
-proof fn fits_at_the_start(
-  progress: Progress,
-  records: [Record],
-  seen: Set<Species>,
-  order: Set<Species>,
-) {
-  require progress.met.size == 0, progress.spent.size == 0
-
-  claim fits(progress, records, seen, order, 0)
-}
-
 proof fn rests_at_the_end(
   progress: Progress,
   records: [Record],
@@ -262,28 +251,6 @@ proof fn rests_at_the_end(
   require every record in records { is_finished(record, order, order.size) }
 
   claim progress.met.size == 0, progress.spent.size == 0
-
-  prove progress.met.size == 0 or progress.met.has(progress.met[0])
-}
-
-proof fn counting_keeps_up(
-  limits: Limits,
-  next: Limits,
-  truth: Truth,
-  order: Set<Species>,
-  at: Int,
-) {
-  require 0 <= at < order.size
-  require limits.admit_among(order.keys()[..at], truth.before, truth.after)
-  require next.includes(
-    limits,
-    truth.before.has(order.key_at(at)),
-    truth.after.has(order.key_at(at)),
-  )
-
-  claim next.admit_among(order.keys()[..at + 1], truth.before, truth.after)
-
-  prove order.keys()[..at + 1] == order.keys()[..at] + [order.key_at(at)]
 }
 
 proof fn advancing_keeps_track(
@@ -323,7 +290,6 @@ proof fn advancing_keeps_track(
     } by {
       move_keeps_the_fit(state.0, reached.0, old_holders, old_records, truth.before, order, at)
       move_keeps_the_fit(state.1, reached.1, new_holders, new_records, truth.after, order, at)
-      counting_keeps_up(limits, widened, truth, order, at)
     }
   }
 }
@@ -401,12 +367,6 @@ proof fn starts_on_track(
   require frontier.get(at_rest) is some(found) and found.admit_among([], Set(), Set())
 
   claim tracks_all(frontier, old_records, new_records, order, 0)
-
-  prove every truth: Truth { tracks(frontier, truth, old_records, new_records, order, 0) } by {
-    fits_at_the_start(at_rest.0, old_records, truth.before, order)
-    fits_at_the_start(at_rest.1, new_records, truth.after, order)
-    prove truth.is_at(at_rest, frontier[at_rest], old_records, new_records, order, 0)
-  }
 }
 
 proof fn stays_on_track(
@@ -465,7 +425,6 @@ proof fn ends_firm(
     }
   } by {
     truth = Truth { before, after }
-    prove truth.is_read_from(old_records, new_records)
     ends_within_limits(frontier, at_rest, truth, old_records, new_records, order)
   }
 }

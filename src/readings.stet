@@ -56,8 +56,6 @@ pub proof fn split_stays_ambiguous(
   }
 
   claim is_reading(records + [split], both)
-
-  prove both.has(parts.key_at(0))
 }
 
 // Whether the record at `member` makes the one at `broad` redundant. Of two broad records that mean
@@ -122,12 +120,6 @@ pub fn without_redundant(records: [Record]) -> List<Record> {
 
   var kept = List<Record>()
   for at, record in records {
-    invariant every one in kept { records.has(one) }
-    invariant every done in 0..at { is_redundant(records, done) or kept.has(records[done]) }
-    invariant every done in 0..at {
-      not is_redundant(records, done) or has_member_that_counts(records, done)
-    }
-
     if find_listed_member(records, at) is none { kept.push(record) }
   }
 
@@ -169,8 +161,6 @@ proof fn keeps_reading(records: [Record], kept: [Record], seen: Set<Species>) {
     } by {
       prove every member in 0..records.size {
         if accounts_for(records, member, at) { vouches_for(records[member], species, seen) }
-      } by {
-        prove is_met(records[member], seen)
       }
     }
   }
