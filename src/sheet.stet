@@ -60,13 +60,21 @@ pub fn read_rows(text: Str, required: [Str], optional: [Str] = []) -> List<Row> 
 data Line { number: Int, cells: List<Text> }
 
 fn read_lines(text: Str) -> List<Line> {
-  var reader = csv.reader(text, csv.guess_separator(text)), lines = List<Line>()
+  var reader = csv.reader(text, separator_of(text)), lines = List<Line>()
   while reader.next() {
     last = reader.row.find_last_where(cell => not tidy(cell).is_empty()) else continue
     lines.push(Line { number: reader.line, cells: reader.row[..=last].map(cell => tidy(cell)) })
   }
 
   lines
+}
+
+// Only the header decides. csv.guess_separator looks at the rows too, and is misled by the
+// semicolons in a "could be" column.
+fn separator_of(text: Str) -> csv.Separator {
+  header = text.split('\n').first_where(line => not line.is_blank()) else return ','
+  if header.count("\t") > max(header.count(","), header.count(";")) { return '\t' }
+  if header.count(";") > header.count(",") { ';' } else { ',' }
 }
 
 fn find_columns(header: Line, required: [Str], optional: [Str]) -> Map<Text, Int> {

@@ -33,3 +33,8 @@ test "a file that could be misread is refused" {
   expect problems("name\nPoa,Briza\n") == ["2: this row has more cells than the header"]
   expect problems("name\nPoa\n\"Briza\n") == ["3: a quote isn't closed"]
 }
+
+test "semicolons in the cells don't change the separator" {
+  expect names("name,could be\nBriza\nPoa,a; b\nCarex,c; d\n")
+    == ["2:Briza:", "3:Poa:a; b", "4:Carex:c; d"]
+}
