@@ -29,6 +29,8 @@
   new list takes its target's modern sense.
 - A modern name can't also be a synonym. If a name was reused for another species, write the old use
   differently in the old list and the table, as in "Orchis latifolia auct.".
+- An old record of a group could be any of its modern members, or of the group that it was merged into,
+  so any of those can account for it. Use `could be` where the old group is known to have been smaller.
 - A split group can have species among its parts, to say that it used to hold them. A former name
   that leads to a group is a broad identification.
 - If only some parts of a split name are in a broad record's group, the broad record adds a species
