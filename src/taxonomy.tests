@@ -1,3 +1,7 @@
+import random
+import ./meadows { Table, draw_table }
+import ./model { Model }
+
 fn table_of(rows: [Str]) -> Taxonomy { read_table("name,relation,target\n" + rows.join("\n")) }
 
 // Lists what the name could mean, with a ? for each species that the table doesn't list.
@@ -118,4 +122,49 @@ test "a change with something missing is refused" {
   name = each("Z", "A a")
   expect problems(["A a,species", "{name},split,A a"])
     == [`3: "` + name + `" is split into only one part: add a row for each of the others`]
+}
+
+fn drawn_table(seed: u64) -> Table {
+  var rng = random.new(seed)
+  draw_table(edit rng)
+}
+
+fn Taxonomy.id_of(self, name: Str) -> NameId { @find(name) else panic("the table has the name") }
+
+// Spells the species as the model does.
+fn Taxonomy.spelled_meaning(self, name: Str, era: Era) -> Set<Text> {
+  Set.of(@meaning(@id_of(name), era).map(species => {
+    if @species_name(species) is some(listed) { return "{listed}" }
+    stand_in = species - @entries.size
+    "?{@entry(stand_in / 2).name} {stand_in % 2}"
+  }))
+}
+
+test "each name in a drawn table means what it does in the model" (seed: u64) {
+  model = Model { table: drawn_table(seed), stand_ins: 2 }
+  taxonomy = read_table(model.table.text())
+  for name in model.table.names() {
+    expect taxonomy.is_broad(taxonomy.id_of(name)) == model.is_broad(name)
+    for era in Era.all {
+      expect taxonomy.spelled_meaning(name, era) == model.meaning(name, era is :new)
+    }
+  }
+}
+
+test "a split in a drawn table covers each of its parts, but for absent species" (seed: u64) {
+  drawn = drawn_table(seed)
+  taxonomy = read_table(drawn.text())
+  for row in drawn.rows.filter(row => row.relation == "split") {
+    whole = taxonomy.spelled_meaning(row.name, :old)
+    expect whole.has_all(taxonomy.spelled_meaning(row.target, :old))
+  }
+
+  unsettled = read_table(Table { rows: drawn.rows.filter(row => row.relation != "absent") }.text())
+  absent = drawn.rows
+    .filter(row => row.relation == "absent")
+    .flat_map(row => unsettled.spelled_meaning(row.name, :new).keys())
+  for name in drawn.names() {
+    expect taxonomy.spelled_meaning(name, :old)
+      == unsettled.spelled_meaning(name, :old).difference(Set.of(absent))
+  }
 }

@@ -1,0 +1,106 @@
+// Draws tables of names for tests. They have so few names that the changes chain and overlap in
+// every way. Each table is one that the program has to accept.
+import random { Rng }
+
+pub data TableRow { name: Text, relation: Text, target: Text = "" }
+
+pub data Table { rows: List<TableRow> }
+
+pub fn Table.text(self) -> Text {
+  "name,relation,target\n" + @rows.map(row => "{row.name},{row.relation},{row.target}\n").join("")
+}
+
+pub fn Table.names(self) -> List<Text> { Set.of(@rows.map(row => row.name)).keys() }
+
+pub fn Table.says(self, name: Str, relation: Str) -> Bool {
+  @rows.any(row => row.name == name and row.relation == relation)
+}
+
+// The genus C is a former name, or isn't in the table.
+const modern_species: List<Text> = ["A a", "A b", "B c", "B d", "C e"]
+const modern_groups: List<Text> = ["F", "A", "B"]
+const former_species: List<Text> = ["A x", "B y", "C z"]
+const former_groups: List<Text> = ["C", "Z"]
+
+fn one_in(edit rng: Rng, odds: Int) -> Bool { rng.below(odds) == 0 }
+
+fn pick(edit rng: Rng, names: [Text]) -> Text { names[rng.below(names.size)] }
+
+pub fn draw_table(edit rng: Rng) -> Table {
+  var table = Table { rows: [] }, narrow = copy modern_species, broad = copy modern_groups
+  for name in former_species {
+    if one_in(edit rng, 4) { continue }
+    table.add_former(edit rng, name, narrow, narrow)
+    narrow.push(name)
+  }
+
+  for name in former_groups {
+    if one_in(edit rng, 3) { continue }
+    table.add_former(edit rng, name, broad, broad + narrow)
+    broad.push(name)
+  }
+
+  for name in modern_species {
+    table.add_modern(edit rng, name, "species", modern_groups, narrow)
+    if one_in(edit rng, 8) {
+      table.add(table.alias(edit rng, name, ["synonym"]), "absent")
+    }
+  }
+
+  for at, name in modern_groups {
+    table.add_modern(edit rng, name, "group", modern_groups[..at], broad + narrow)
+    if one_in(edit rng, 3) {
+      table.add(table.alias(edit rng, name, ["synonym"]), "complete")
+    }
+  }
+
+  rng.shuffle(edit table.rows)
+  table
+}
+
+fn Table.add(edit self, name: Str, relation: Str, target: Str = "") {
+  @rows.push(TableRow { name, relation, target })
+}
+
+// The name becomes one of `targets`, or is split into one of them and some of `other_parts`.
+fn Table.add_former(edit self, edit rng: Rng, name: Str, targets: [Text], other_parts: [Text]) {
+  relation = pick(edit rng, ["synonym", "merged", "split"])
+  target = pick(edit rng, targets)
+  @add(name, relation, target)
+  if relation != "split" { return }
+  for _ in 0..=rng.below(2) {
+    @add(name, "split", pick(edit rng, other_parts.filter(other => other != target)))
+  }
+}
+
+// The name is put in up to two of `groups`, and may have been split into one of `parts` and itself.
+fn Table.add_modern(
+  edit self,
+  edit rng: Rng,
+  name: Str,
+  relation: Str,
+  groups: [Text],
+  parts: [Text],
+) {
+  for _ in 0..=rng.below(2) {
+    if groups.is_empty() or one_in(edit rng, 2) {
+      @add(name, relation)
+    } else {
+      group = pick(edit rng, groups)
+      @add(name, relation, @alias(edit rng, group, ["synonym", "merged"]))
+    }
+  }
+
+  if one_in(edit rng, 5) {
+    @add(name, "split", pick(edit rng, parts.filter(other => other != name)))
+    if one_in(edit rng, 2) { @add(name, "split", name) }
+  }
+}
+
+// Returns the name, or one that became it by those relations.
+fn Table.alias(self, edit rng: Rng, name: Str, relations: [Str]) -> Text {
+  earlier = @rows.filter(row => relations.has(row.relation) and row.target == name)
+  if earlier.is_empty() or one_in(edit rng, 2) { return name }
+  former = pick(edit rng, earlier.map(row => row.name))
+  @alias(edit rng, former, relations)
+}
