@@ -37,6 +37,8 @@
   in just those readings that have none of them.
 - "Carex spp." is refused unless a narrower record accounts for it or it can only be one species,
   since counting it as one wouldn't be firm. Split rows for "Carex spp." can say what it covered.
+- An `absent` or `complete` row can use a synonym, but is refused for a merged name, which is only
+  part of the modern species or group.
 - `could be` only narrows. A specimen that was misidentified has to be renamed in its list.
 - Repeated rows are one record. Authorities, "cf." and "sp. 1" aren't understood, so such a name needs
   its own row in the table. A subspecies needs a `merged` row.

@@ -168,3 +168,16 @@ test "a split in a drawn table covers each of its parts, but for absent species"
       == unsettled.spelled_meaning(name, :old).difference(Set.of(absent))
   }
 }
+
+test "what's said of a merged name doesn't settle the rest of what it was merged into" {
+  rows = [
+    "A a,species", "A b,species", "A c,merged,A b", "A d,synonym,A c", "A e,synonym,A b",
+    "Z z,split,A a", "Z z,split,A b", "A,group", "K,merged,A",
+  ]
+  name = each("A c", "A d")
+  expect problems(rows + ["{name},absent"])
+    == ["11: \"{name}\" is only part of \"A b\": if all of that is absent, name it instead"]
+  expect problems(rows + ["K,complete"])
+    == [`11: "K" is only part of "A": if all of that is complete, name it instead`]
+  expect meant(rows + ["A e,absent"], "Z z") == "A a"
+}

@@ -112,11 +112,11 @@ fn Taxonomy.link(edit self, fact: Fact) {
     }
     :synonym | :merged => {}
     :complete => {
-      group = @look_up_as(:group, fact, fact.name)
+      group = @look_up_whole(:group, fact)
       @entry(group).is_complete = true
     }
     :absent => {
-      species = @look_up_as(:species, fact, fact.name)
+      species = @look_up_whole(:species, fact)
       @entry(species).is_absent = true
     }
   }
@@ -130,6 +130,22 @@ fn Taxonomy.look_up_as(self, status: Status, fact: Fact, name: Str) -> NameId {
   id = @current(@look_up(fact, name))
   if @entry(id).status != status { fail fact.problem("\"{name}\" isn't {status.description}") }
   id
+}
+
+// A merged name is only part of its target, so a row about it can't speak for the rest.
+fn Taxonomy.look_up_whole(self, status: Status, fact: Fact) -> NameId {
+  whole = @look_up_as(status, fact, fact.name)
+  var id = @look_up(fact, fact.name)
+  while @entry(id).successor is some(next) {
+    if @entry(id).status is :merged {
+      known = "\"{fact.name}\" is only part of \"{@entry(whole).name}\""
+      fail fact.problem("{known}: if all of that is {fact.relation.name}, name it instead")
+    }
+
+    id = next
+  }
+
+  whole
 }
 
 fn Taxonomy.refuse_loop(self, next: fn(Entry) -> List<NameId>, complaint: Str) {
