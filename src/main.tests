@@ -1,5 +1,7 @@
 // These tests run the real main on a simulated machine.
 import server/scenarios { CommandResult, run_command, write_file }
+import ./meadows { ListRow, list_text }
+import ./model { Meadow, draw_meadow }
 
 const old_list: [u8] = embed "../example/1976.csv"
 const new_list: [u8] = embed "../example/2026.csv"
@@ -82,5 +84,46 @@ test "damaged input gets a report or a refusal" (which: u8, position: u16, byte:
     expect ran.exit_code
       == if damaged.utf8() is none { 2 } else if ran.stdout == "" { 1 } else { 0 }
     expect (ran.stderr == "") == (ran.exit_code == 0)
+  })
+}
+
+fn run_on(meadow: Meadow, options: Str = "") -> CommandResult {
+  write_file("old", list_text(meadow.before))
+  write_file("new", list_text(meadow.after))
+  write_file("table", meadow.table.text())
+  run_command("old new table {options}")
+}
+
+// A report's columns are at least two spaces apart.
+fn cells_of(line: Str) -> List<Text> {
+  line.split_text("  ").map(cell => "{cell.trim()}").filter(cell => cell != "")
+}
+
+fn printed_limits(meadow: Meadow) -> List<Text> {
+  ran = run_on(meadow)
+  expect ran.stderr == "" and ran.exit_code == 0
+  rows = ran.stdout.lines()[..5].map(line => cells_of(line))
+  expect rows.map(row => row[0]) == [
+    "Species lost",
+    "Species gained",
+    "Species that survived",
+    "Species in the old survey",
+    "Species in the new survey",
+  ]
+
+  rows.map(row => row[1])
+}
+
+test "the printed limits are the least and the most over every reading" (seed: u64) with scenarios {
+  meadow = draw_meadow(seed)
+  scenarios.run(main, autostart: false, () => {
+    expect printed_limits(meadow) == meadow.limits(stand_ins: 2)
+  })
+}
+
+test "more stand-ins for unlisted species would give the same limits" (seed: u64) with scenarios {
+  meadow = draw_meadow(seed)
+  scenarios.run(main, autostart: false, () => {
+    expect printed_limits(meadow) == meadow.limits(stand_ins: 4)
   })
 }

@@ -1,5 +1,5 @@
-// Draws tables of names for tests. They have so few names that the changes chain and overlap in
-// every way. Each table is one that the program has to accept.
+// Draws tables of names, and species lists, for tests. They have so few names that the changes
+// chain and overlap in every way. Each table is one that the program has to accept.
 import random { Rng }
 
 pub data TableRow { name: Text, relation: Text, target: Text = "" }
@@ -14,6 +14,15 @@ pub fn Table.names(self) -> List<Text> { Set.of(@rows.map(row => row.name)).keys
 
 pub fn Table.says(self, name: Str, relation: Str) -> Bool {
   @rows.any(row => row.name == name and row.relation == relation)
+}
+
+// `ending` is empty, or a word such as " sp." that follows a group's name.
+pub data ListRow { name: Text, ending: Text = "", could_be: List<Text> = [] }
+
+pub fn ListRow.written(self) -> Text { @name + @ending }
+
+pub fn list_text(rows: [ListRow]) -> Text {
+  "name,could be\n" + rows.map(row => "{row.written()},{row.could_be.join("; ")}\n").join("")
 }
 
 // The genus C is a former name, or isn't in the table.
@@ -103,4 +112,22 @@ fn Table.alias(self, edit rng: Rng, name: Str, relations: [Str]) -> Text {
   if earlier.is_empty() or one_in(edit rng, 2) { return name }
   former = pick(edit rng, earlier.map(row => row.name))
   @alias(edit rng, former, relations)
+}
+
+// A row may repeat another, or be one that has to be refused.
+pub fn draw_list(edit rng: Rng, table: Table) -> List<ListRow> {
+  names = table.names()
+  var rows = List<ListRow>()
+  for _ in 0..rng.below(7) {
+    var row = ListRow { name: pick(edit rng, names) }
+    if one_in(edit rng, 20) { row.name = "A unknown" }
+    if one_in(edit rng, if row.name.has(' ') { 20 } else { 2 }) {
+      row.ending = pick(edit rng, [" sp.", " indet.", " spp."])
+    }
+
+    while one_in(edit rng, 4) { row.could_be.push(pick(edit rng, names)) }
+    rows.push(row)
+  }
+
+  rows
 }

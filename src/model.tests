@@ -1,6 +1,7 @@
 // A slow model of the whole program, written from README.md and NOTES.md. It works on names and
 // rows as they're written, and shares no code with the program.
-import ./meadows { Table }
+import random { Rng }
+import ./meadows { ListRow, Table, draw_list, draw_table }
 
 // The program has two stand-ins for the unlisted members of each group. The model can have any
 // number. Their names begin with a question mark.
@@ -61,4 +62,102 @@ pub fn Model.meaning(self, name: Str, is_new: Bool) -> Set<Text> {
   }
 
   species
+}
+
+// Returns what the row could mean, or none if the table doesn't explain it.
+pub fn Model.species_of(self, row: ListRow, is_new: Bool) -> Set<Text>? {
+  meaning = @meaning(row.name, is_new)
+  if meaning.is_empty() or (row.ending != "" and not @is_broad(row.name)) { return none }
+  if row.could_be.is_empty() { return meaning }
+  choices = row.could_be.map(name => @meaning(name, true).intersection(meaning))
+  if choices.any(choice => choice.is_empty()) { return none }
+  Set.of(choices.flat_map(choice => choice.keys()))
+}
+
+pub data ModelRecord { line: Int, row: ListRow, species: Set<Text>, is_broad: Bool }
+
+// Returns a record for each row that the table explains, unless it repeats an earlier one.
+pub fn Model.records(self, rows: [ListRow], is_new: Bool) -> List<ModelRecord> {
+  var records = List<ModelRecord>()
+  for at, row in rows {
+    if rows[..at].has(row) { continue }
+    species = @species_of(row, is_new) else continue
+    records.push(ModelRecord { line: at + 2, row, species, is_broad: @is_broad(row.name) })
+  }
+
+  records
+}
+
+// Whether it's an "spp." that could add any number of species.
+pub fn ModelRecord.is_uncountable(self, records: [ModelRecord]) -> Bool {
+  @row.ending == " spp." and @species.size > 1 and not records.any(other => {
+    @species.has_all(other.species) and (not other.is_broad or other.species != @species)
+  })
+}
+
+// Each named record stands for some of its species. Then each broad record that has no member yet
+// stands for one, which is only kept if some record would have no member without it.
+pub fn readings(records: [ModelRecord]) -> List<Set<Text>> {
+  var found: List<Set<Text>> = [Set()]
+  named = Set.of(records.filter(it => not it.is_broad).flat_map(it => it.species.keys()))
+  for species in named {
+    found.append(found.map(seen => seen.union(Set.of([species]))))
+  }
+
+  for record in records.filter(it => it.is_broad) {
+    found = found.flat_map(seen => {
+      if seen.has_any(record.species) { return [seen] }
+      record.species.difference(named).map(species => seen.union(Set.of([species])))
+    })
+  }
+
+  found.filter(seen => {
+    meets_all(records, seen) and seen.all(species => {
+      named.has(species) or not meets_all(records, seen.filter(other => other != species))
+    })
+  })
+}
+
+fn meets_all(records: [ModelRecord], seen: Set<Text>) -> Bool {
+  records.all(record => record.species.has_any(seen))
+}
+
+// Three files that the program has to accept.
+pub data Meadow { table: Table, before: List<ListRow>, after: List<ListRow> }
+
+pub fn draw_meadow(seed: u64) -> Meadow {
+  var rng = random.new(seed)
+  model = Model { table: draw_table(edit rng), stand_ins: 2 }
+  before = model.draw_valid_list(edit rng, false)
+  after = model.draw_valid_list(edit rng, true)
+  Meadow { table: model.table, before, after }
+}
+
+fn Model.draw_valid_list(self, edit rng: Rng, is_new: Bool) -> List<ListRow> {
+  var rows = draw_list(edit rng, @table).filter(row => @species_of(row, is_new) is not none)
+  loop {
+    // Leaving out one "spp." can leave another with nothing to account for it.
+    records = @records(rows, is_new)
+    uncountable = records.first_where(record => record.is_uncountable(records)) else return rows
+    rows.retain(row => row != uncountable.row)
+  }
+}
+
+// Returns the limits as the report words them, from every pair of readings: lost, gained, survived,
+// in the old survey and in the new one.
+pub fn Meadow.limits(self, stand_ins: Int) -> List<Text> {
+  model = Model { table: @table, stand_ins }
+  afters = readings(model.records(@after, true))
+  counts = readings(model.records(@before, false)).flat_map(before => {
+    afters.map(after => {
+      both = before.count(species => after.has(species))
+      [before.size - both, after.size - both, both, before.size, after.size]
+    })
+  })
+
+  List.filled_by(5, at => {
+    values = counts.map(five => five[at]).sorted()
+    (least, most) = (values[0], values[values.size - 1])
+    if least == most { "exactly {least}" } else { "{least} to {most}" }
+  })
 }
