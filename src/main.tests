@@ -1,7 +1,9 @@
 // These tests run the real main on a simulated machine.
+import csv
+import random
 import server/scenarios { CommandResult, run_command, write_file }
-import ./meadows { ListRow, list_text }
-import ./model { Meadow, draw_meadow }
+import ./meadows { ListRow, draw_list, draw_table, list_text }
+import ./model { Meadow, Model, draw_meadow }
 
 const old_list: [u8] = embed "../example/1976.csv"
 const new_list: [u8] = embed "../example/2026.csv"
@@ -125,5 +127,59 @@ test "more stand-ins for unlisted species would give the same limits" (seed: u64
   meadow = draw_meadow(seed)
   scenarios.run(main, autostart: false, () => {
     expect printed_limits(meadow) == meadow.limits(stand_ins: 4)
+  })
+}
+
+test "--csv has the model's row for every record of a drawn meadow" (seed: u64) with scenarios {
+  meadow = draw_meadow(seed)
+  var expected = List<List<Text>>()
+  for era in taxonomy.Era.all {
+    for judged in meadow.judged(era is :new) {
+      expected.push([
+        era.name,
+        "{judged.record.line}",
+        judged.record.row.written(),
+        judged.verdict,
+        judged.record.described().join("; "),
+        judged.counterparts.map(other => other.row.written()).join("; "),
+        judged.accounted_by.map(member => member.row.written()) else "",
+      ])
+    }
+  }
+
+  scenarios.run(main, autostart: false, () => {
+    printed = run_on(meadow, "--csv").stdout
+    var reader = csv.reader(printed, ',')
+    expect reader.read_all()[1..] == expected
+  })
+}
+
+// Returns a place such as "old:3" for each row to mend. An "spp." can't be judged until all the
+// other rows are understood.
+fn places_to_mend(model: Model, rows: [ListRow], era: taxonomy.Era) -> List<Text> {
+  var lines = List<Int>()
+  for at, row in rows {
+    if model.species_of(row, era is :new) is none and not rows[..at].has(row) { lines.push(at + 2) }
+  }
+
+  if lines.is_empty() {
+    records = model.records(rows, era is :new)
+    lines = records.filter(record => record.is_uncountable(records)).map(record => record.line)
+  }
+
+  lines.map(line => "{era.name}:{line}")
+}
+
+test "just the rows that a drawn table doesn't explain are refused" (seed: u64) with scenarios {
+  var rng = random.new(seed)
+  model = Model { table: draw_table(edit rng), stand_ins: 2 }
+  before = draw_list(edit rng, model.table)
+  after = draw_list(edit rng, model.table)
+  expected = places_to_mend(model, before, :old) + places_to_mend(model, after, :new)
+  scenarios.run(main, autostart: false, () => {
+    ran = run_on(Meadow { table: model.table, before, after })
+    expect ran.stderr.lines().map(line => "{line.cut_text(": ").0}") == expected
+    expect ran.exit_code == if expected.is_empty() { 0 } else { 1 }
+    expect (ran.stdout != "") == expected.is_empty()
   })
 }

@@ -161,3 +161,51 @@ pub fn Meadow.limits(self, stand_ins: Int) -> List<Text> {
     if least == most { "exactly {least}" } else { "{least} to {most}" }
   })
 }
+
+// A record, with what the output has to say about it.
+pub data Judged {
+  record: ModelRecord,
+  verdict: Text,
+  counterparts: List<ModelRecord>,
+  accounted_by: ModelRecord?,
+}
+
+pub fn Meadow.judged(self, is_new: Bool) -> List<Judged> {
+  model = Model { table: @table, stand_ins: 2 }
+  records = model.records(if is_new { @after } else { @before }, is_new)
+  others = model.records(if is_new { @before } else { @after }, not is_new)
+  other_readings = readings(others)
+  records.map(record => {
+    counterparts = others.filter(other => other.species.has_any(record.species))
+    accounted_by = records
+      .filter(member => member.accounts_for(record))
+      .sorted_by(member => (member.is_broad, member.species.size))
+      .first()
+    is_matched = other_readings.map(seen => seen.has_any(record.species))
+    verdict = if counterparts.is_empty() {
+      "no counterpart"
+    } else if record.species.size == 1 and not is_matched.has(false) {
+      "survivor"
+    } else if accounted_by is not none {
+      "accounted for"
+    } else if is_matched.has(true) {
+      "possible match"
+    } else {
+      "outmatched"
+    }
+
+    Judged { record, verdict, counterparts, accounted_by }
+  })
+}
+
+// Of two broad records that mean the same, the earlier one counts.
+fn ModelRecord.accounts_for(self, other: ModelRecord) -> Bool {
+  other.is_broad
+    and other.species.has_all(@species)
+    and (not @is_broad or @species != other.species or @line < other.line)
+}
+
+pub fn ModelRecord.described(self) -> List<Text> {
+  listed = @species.keys().filter(species => not species.starts_with("?")).sorted()
+  if listed.size < @species.size { listed + ["an unlisted species"] } else { listed }
+}
