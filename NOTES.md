@@ -44,4 +44,6 @@
   its own row in the table. A subspecies needs a `merged` row.
 - If so many ambiguous records overlap that over 500,000 possibilities are open at once, the run is
   refused with exit code 1, and names some records to narrow. It never prints approximate limits.
+- A name that's in both lists but may not be the same species is shown once, by its old record. If
+  that record is in another section, the new one is shown with "could have been".
 - In `--csv`, the verdict `outmatched` is the report's "counted as changes".

@@ -3,7 +3,7 @@ import csv
 import random
 import server/scenarios { CommandResult, run_command, write_file }
 import ./meadows { ListRow, draw_list, draw_table, list_text }
-import ./model { Meadow, Model, draw_meadow }
+import ./model { Meadow, Model, cells_of, draw_meadow }
 
 const old_list: [u8] = embed "../example/1976.csv"
 const new_list: [u8] = embed "../example/2026.csv"
@@ -94,11 +94,6 @@ fn run_on(meadow: Meadow, options: Str = "") -> CommandResult {
   write_file("new", list_text(meadow.after))
   write_file("table", meadow.table.text())
   run_command("old new table {options}")
-}
-
-// A report's columns are at least two spaces apart.
-fn cells_of(line: Str) -> List<Text> {
-  line.split_text("  ").map(cell => "{cell.trim()}").filter(cell => cell != "")
 }
 
 fn printed_limits(meadow: Meadow) -> List<Text> {

@@ -209,3 +209,25 @@ pub fn ModelRecord.described(self) -> List<Text> {
   listed = @species.keys().filter(species => not species.starts_with("?")).sorted()
   if listed.size < @species.size { listed + ["an unlisted species"] } else { listed }
 }
+
+// The row as the report shows it, with what has happened to its name.
+pub fn Meadow.label(self, row: ListRow, is_new: Bool) -> Text {
+  model = Model { table: @table, stand_ins: 2 }
+  current = model.current(row.name)
+  var notes = List<Text>()
+  if @table.says(current, "split") and not (is_new and model.is_modern(current)) {
+    notes.push("split")
+  } else if @table.says(row.name, "synonym") {
+    notes.push("synonym")
+  } else if @table.says(row.name, "merged") {
+    notes.push("merged")
+  }
+
+  if not row.could_be.is_empty() { notes.push("narrowed to {row.could_be.join("; ")}") }
+  if notes.is_empty() { row.written() } else { "{row.written()} ({notes.join(", ")})" }
+}
+
+// A report's columns are at least two spaces apart.
+pub fn cells_of(line: Str) -> List<Text> {
+  line.split_text("  ").map(cell => "{cell.trim()}").filter(cell => cell != "")
+}

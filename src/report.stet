@@ -20,7 +20,10 @@ pub fn text(compared: Comparison, names: Taxonomy) -> Text {
     section("New records with no possible counterpart", after.without_counterpart()),
     section("Apparent losses that naming alone could explain", before.apparent_changes()),
     section("Apparent gains that naming alone could explain", after.apparent_changes()),
-    section_if_any("Names in both lists that may not be the same species", before.same_names()),
+    section_if_any(
+      "Names in both lists that may not be the same species",
+      before.same_names() + after.same_names_left_over(),
+    ),
     section_if_any(
       "Broad records that add no species",
       before.accounted_for() + after.accounted_for(),
@@ -91,9 +94,11 @@ fn View.matches_text(self, at: Size) -> Text {
   abridged(@matches(at).map(other => label(@other.survey, other, @names)))
 }
 
-fn View.matches_own_name(self, at: Size) -> Bool {
-  @matches(at).any(other => @other.survey.labels[other].id == @own.survey.labels[at].id)
+fn View.namesakes(self, at: Size) -> List<Size> {
+  @matches(at).filter(other => @other.survey.labels[other].id == @own.survey.labels[at].id)
 }
+
+fn View.matches_own_name(self, at: Size) -> Bool { not @namesakes(at).is_empty() }
 
 // Names that were merged are one survivor.
 fn View.survivors(self) -> Rows {
@@ -127,6 +132,16 @@ fn View.apparent_changes(self) -> Rows {
 fn View.same_names(self) -> Rows {
   @records_where(at => @verdict(at) is :possible_match and @matches_own_name(at))
     .map(at => [@label(at), "could be", @matches_text(at)])
+}
+
+// The records that the other survey's `same_names` leave out, since their namesakes there have
+// another verdict.
+fn View.same_names_left_over(self) -> Rows {
+  @records_where(at => @verdict(at) is :possible_match and @matches_own_name(at))
+    .filter(
+      at => @namesakes(at).all(other => @other.findings[other].verdict is not :possible_match)
+    )
+    .map(at => [@label(at), "could have been", @matches_text(at)])
 }
 
 fn View.accounted_for(self) -> Rows {
