@@ -36,7 +36,8 @@
 - If only some parts of a split name are in a broad record's group, the broad record adds a species
   in just those readings that have none of them.
 - "Carex spp." is refused unless a narrower record accounts for it or it can only be one species,
-  since counting it as one wouldn't be firm. Split rows for "Carex spp." can say what it covered.
+  since counting it as one wouldn't be firm. Split rows for "Carex spp." can say which species it
+  covered, but it's still refused if one of its parts is a group.
 - An `absent` or `complete` row can use a synonym, but is refused for a merged name, which is only
   part of the modern species or group.
 - `could be` only narrows. A specimen that was misidentified has to be renamed in its list.

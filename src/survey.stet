@@ -21,6 +21,7 @@ pub fn Survey.names_for(self, species: Species) -> List<Text> {
 }
 
 const broad_endings: List<Text> = ["sp.", "sp", "spec.", "indet.", "indet", "spp.", "spp"]
+const plural_endings: List<Text> = ["spp.", "spp"]
 
 // A row that repeats an earlier one, as when a list covers several plots, isn't a second record.
 pub fn read_survey(text: Str, era: Era, names: Taxonomy) -> Survey {
@@ -49,19 +50,22 @@ fn read_label(row: Row, names: Taxonomy) -> Label {
   name = row.cell("name")
   could_be = row.cell("could be")
   if name.is_empty() { fail row.problem("this row has no name") }
-  if names.find(name) is some(id) {
-    return Label { line: row.line, name, could_be, id, is_plural: false }
-  }
+  id = names.find(name)
+    else find_group(name, names)
+    else fail row.problem("\"{name}\" isn't in the table")
+  is_plural = names.is_broad(id) and without_ending(name, plural_endings) is not none
+  Label { line: row.line, name, could_be, id, is_plural }
+}
 
-  if name.cut_last(' ') is (group, some(last_word))
-      and broad_endings.has(last_word.lower_ascii())
-      and names.find(group) is some(id)
-      and names.is_broad(id) {
-    is_plural = last_word.lower_ascii().starts_with("spp")
-    return Label { line: row.line, name, could_be, id, is_plural }
-  }
+// Finds the group in a name such as "Carex sp.".
+fn find_group(name: Str, names: Taxonomy) -> NameId? {
+  id = try names.find(try without_ending(name, broad_endings))
+  if names.is_broad(id) { id } else { none }
+}
 
-  fail row.problem("\"{name}\" isn't in the table")
+fn without_ending(name: Str, endings: [Text]) -> Str? {
+  (rest, last_word) = name.cut_last(' ')
+  if endings.has((try last_word).lower_ascii()) { rest } else { none }
 }
 
 fn interpret(label: Label, era: Era, names: Taxonomy) -> Record {

@@ -63,3 +63,13 @@ test "spp. is never counted as one species" {
   expect problems([each("Festuca ovina", "Carex sp."), "Carex spp."]) == [refusal]
   expect problems(["Carex nigra", "Carex spp."]).is_empty()
 }
+
+test "a row in the table only lets spp. through if it leads to species" {
+  list = "name\nCarex spp.\n"
+  rows = "{names_table}\nCarex spp.,split,Carex nigra\nCarex spp.,split,"
+  expect read_survey(list, :old, taxonomy.read_table("{rows}Carex")) fails sheet.BadFile { .. }
+
+  [record] = read_survey(list, :old, taxonomy.read_table("{rows}Carex flacca")).records
+    else panic("the list has one row")
+  expect record.species.size == 2 and not record.is_broad
+}
