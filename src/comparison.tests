@@ -1,6 +1,9 @@
 // The spec's three rules, tried on generated lists from the table's text through to the limits.
 import ./limits { Span }
+import ./meadows { ListRow, TableRow, list_text }
+import ./model { Meadow, draw_meadow }
 import ./taxonomy
+import ./verdicts { Verdict }
 
 const names_table = """
   name,relation,target
@@ -91,4 +94,85 @@ test "a split stays ambiguous until the table settles it" {
   expect limits_of(["Poa pratensis"], [part]).survived == span(0, 1)
   expect limits_of(["Poa pratensis"], ["Poa humilis"], "Poa pratensis,absent").survived
     == span(1, 1)
+}
+
+// ## The same rules on drawn tables. These don't rely on the model's answers.
+
+data Outcome { limits: Limits, old_verdicts: List<Verdict>, new_verdicts: List<Verdict> }
+
+fn outcome_of(meadow: Meadow) -> Outcome {
+  names = taxonomy.read_table(meadow.table.text())
+  compared = compare(
+    survey.read_survey(list_text(meadow.before), :old, names),
+    survey.read_survey(list_text(meadow.after), :new, names),
+  )
+  Outcome {
+    limits: compared.limits,
+    old_verdicts: compared.before.findings.map(finding => finding.verdict),
+    new_verdicts: compared.after.findings.map(finding => finding.verdict),
+  }
+}
+
+test "giving a species a new name between the surveys changes nothing" (seed: u64) {
+  meadow = draw_meadow(seed)
+  var renamed = copy meadow
+  for edit row in renamed.table.rows {
+    if row.name == "A a" { row.name = "Q q" }
+  }
+
+  renamed.table.rows.push(TableRow { name: "A a", relation: "synonym", target: "Q q" })
+  renamed.table.rows.push(TableRow { name: "Q q", relation: "species", target: "A" })
+  for edit row in renamed.after {
+    if row.name == "A a" { row.name = "Q q" }
+  }
+
+  expect outcome_of(renamed) == outcome_of(meadow)
+}
+
+test "writing synonyms for all the names in a list changes nothing" (seed: u64, is_new: Bool) {
+  meadow = draw_meadow(seed)
+  var renamed = copy meadow
+  for name in meadow.table.names() {
+    renamed.table.rows.push(TableRow { name: "Syn {name}", relation: "synonym", target: name })
+  }
+
+  edit list = if is_new { renamed.after } else { renamed.before }
+  for edit row in list { row.name = "Syn {row.name}" }
+  expect outcome_of(renamed) == outcome_of(meadow)
+}
+
+test "the order of the table's rows changes nothing" (seed: u64) {
+  meadow = draw_meadow(seed)
+  var reversed = copy meadow
+  reversed.table.rows.reverse()
+  expect outcome_of(reversed) == outcome_of(meadow)
+}
+
+test "adding the genus of a listed species changes no limit" (seed: u64, is_new: Bool) {
+  meadow = draw_meadow(seed)
+  var longer = copy meadow
+  edit list = if is_new { longer.after } else { longer.before }
+  if list.any(row => row.name == "A a" or row.name == "A b") {
+    list.push(ListRow { name: "A", ending: " sp." })
+    expect outcome_of(longer).limits == outcome_of(meadow).limits
+  }
+}
+
+test "neither a broad record nor finding one part settles a split" (seed: u64) {
+  var meadow = draw_meadow(seed)
+
+  // The drawn broad records could mean either part, but never that species alone.
+  for genus in ["A", "B"] {
+    meadow.table.rows.push(TableRow { name: "{genus} p", relation: "species" })
+    meadow.table.rows.push(TableRow { name: "{genus} other", relation: "species" })
+    meadow.table.rows.push(TableRow { name: "S s", relation: "split", target: "{genus} p" })
+  }
+
+  // A larger group may leave an "spp." uncountable.
+  meadow.before = [ListRow { name: "S s" }] + meadow.before.filter(row => row.ending != " spp.")
+  meadow.after = [ListRow { name: "A p" }] + meadow.after.filter(row => row.ending != " spp.")
+  found = outcome_of(meadow)
+  expect found.old_verdicts[0] is :possible_match and found.new_verdicts[0] is :possible_match
+  expect found.limits.lost.most > 0 and found.limits.gained.most > 0
+  expect found.limits.survived.most > 0
 }
