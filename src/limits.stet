@@ -14,16 +14,16 @@ pub data Limits { lost: Span, gained: Span, survived: Span, in_old: Span, in_new
 pub spec fn Span.has(self, count: Int) -> Bool { @least <= count <= @most }
 
 // Whether each count is within its limits, if these are the species that the surveys saw.
-pub spec fn Limits.admit(self, before: Set<Species>, after: Set<Species>) -> Bool {
+pub spec fn Limits.admit(self, before: SpecSet<Species>, after: SpecSet<Species>) -> Bool {
   @lost.has(before.keys().count(species => not after.has(species)))
     and @gained.has(after.keys().count(species => not before.has(species)))
     and @survived.has(before.keys().count(species => after.has(species)))
-    and @in_old.has(before.size)
-    and @in_new.has(after.size)
+    and @in_old.has(before.size())
+    and @in_new.has(after.size())
 }
 
 pub spec fn Limits.are_firm(self, old_records: [Record], new_records: [Record]) -> Bool {
-  every before: Set<Species>, after: Set<Species> {
+  every before: SpecSet<Species>, after: SpecSet<Species> {
     if is_reading(old_records, before) and is_reading(new_records, after) { @admit(before, after) }
   }
 }

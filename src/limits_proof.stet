@@ -119,18 +119,28 @@ spec fn are_holders(holders: [Holder], records: [Record], order: Set<Species>, a
     }
 }
 
-spec fn is_met_so_far(record: Record, seen: Set<Species>, order: Set<Species>, count: Int) -> Bool {
+spec fn is_met_so_far(
+  record: Record,
+  seen: SpecSet<Species>,
+  order: Set<Species>,
+  count: Int,
+) -> Bool {
   any species in record.species { seen.has(species) and is_done(order, count, species) }
 }
 
-spec fn has_no_more(record: Record, seen: Set<Species>, order: Set<Species>, count: Int) -> Bool {
+spec fn has_no_more(
+  record: Record,
+  seen: SpecSet<Species>,
+  order: Set<Species>,
+  count: Int,
+) -> Bool {
   every species in record.species { not seen.has(species) or is_done(order, count, species) }
 }
 
 spec fn fits(
   progress: Progress,
   records: [Record],
-  seen: Set<Species>,
+  seen: SpecSet<Species>,
   order: Set<Species>,
   count: Int,
 ) -> Bool {
@@ -151,7 +161,7 @@ spec fn fits(
 spec fn move_for(
   holders: [Holder],
   records: [Record],
-  seen: Set<Species>,
+  seen: SpecSet<Species>,
   species: Species,
 ) -> Move {
   if not seen.has(species) { return :unseen }
@@ -167,7 +177,7 @@ proof fn reading_has_a_move(
   progress: Progress,
   holders: [Holder],
   records: [Record],
-  seen: Set<Species>,
+  seen: SpecSet<Species>,
   order: Set<Species>,
   at: Int,
 ) {
@@ -182,7 +192,7 @@ proof fn move_keeps_the_fit(
   next: Progress,
   holders: [Holder],
   records: [Record],
-  seen: Set<Species>,
+  seen: SpecSet<Species>,
   order: Set<Species>,
   at: Int,
 ) {
@@ -195,8 +205,8 @@ proof fn move_keeps_the_fit(
 spec fn Limits.admit_among(
   self,
   done: [Species],
-  before: Set<Species>,
-  after: Set<Species>,
+  before: SpecSet<Species>,
+  after: SpecSet<Species>,
 ) -> Bool {
   @lost.has(done.count(species => before.has(species) and not after.has(species)))
     and @gained.has(done.count(species => after.has(species) and not before.has(species)))
@@ -206,7 +216,7 @@ spec fn Limits.admit_among(
 }
 
 // A reading of each survey.
-spec data Truth { before: Set<Species>, after: Set<Species> }
+spec data Truth { before: SpecSet<Species>, after: SpecSet<Species> }
 
 spec fn Truth.is_at(
   self,
@@ -244,7 +254,7 @@ spec fn Truth.is_read_from(self, old_records: [Record], new_records: [Record]) -
 proof fn rests_at_the_end(
   progress: Progress,
   records: [Record],
-  seen: Set<Species>,
+  seen: SpecSet<Species>,
   order: Set<Species>,
 ) {
   require fits(progress, records, seen, order, order.size)
@@ -295,8 +305,8 @@ proof fn advancing_keeps_track(
 }
 
 // Counting along the order is the same as counting a set that the order contains.
-proof fn count_along(order: Set<Species>, seen: Set<Species>, counts: fn(Species) -> Bool) {
-  require every species in seen { order.has(species) }
+proof fn count_along(order: Set<Species>, seen: SpecSet<Species>, counts: fn(Species) -> Bool) {
+  require every species in seen.keys() { order.has(species) }
 
   claim order.keys().count(species => seen.has(species) and counts(species))
     == seen.keys().count(counts)
@@ -364,7 +374,7 @@ proof fn starts_on_track(
   order: Set<Species>,
 ) {
   require at_rest == (Progress {}, Progress {})
-  require frontier.get(at_rest) is some(found) and found.admit_among([], Set(), Set())
+  require frontier.get(at_rest) is some(found) and found.admit_among([], SpecSet(), SpecSet())
 
   claim tracks_all(frontier, old_records, new_records, order, 0)
 }
@@ -419,7 +429,7 @@ proof fn ends_firm(
 
   claim if frontier.get(at_rest) is some(found) { found.are_firm(old_records, new_records) }
 
-  prove every before: Set<Species>, after: Set<Species> {
+  prove every before: SpecSet<Species>, after: SpecSet<Species> {
     if is_reading(old_records, before) and is_reading(new_records, after) {
       frontier.get(at_rest) is some(found) and found.admit(before, after)
     }

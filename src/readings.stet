@@ -12,18 +12,18 @@ pub data Record { species: Set<Species>, is_broad: Bool } where species.size > 0
 
 pub fn Record.is_exact(self) -> Bool { @species.size == 1 }
 
-pub spec fn is_reading(records: [Record], seen: Set<Species>) -> Bool {
-  (every record in records { is_met(record, seen) }) and every species in seen {
+pub spec fn is_reading(records: [Record], seen: SpecSet<Species>) -> Bool {
+  (every record in records { is_met(record, seen) }) and every species in seen.keys() {
     any record in records { vouches_for(record, species, seen) }
   }
 }
 
-pub spec fn is_met(record: Record, seen: Set<Species>) -> Bool {
+pub spec fn is_met(record: Record, seen: SpecSet<Species>) -> Bool {
   any species in record.species { seen.has(species) }
 }
 
 // A broad record only vouches for a species if nothing else that was seen belongs to its group.
-pub spec fn vouches_for(record: Record, species: Species, seen: Set<Species>) -> Bool {
+pub spec fn vouches_for(record: Record, species: Species, seen: SpecSet<Species>) -> Bool {
   record.species.has(species)
     and (not record.is_broad
       or every other in record.species { other == species or not seen.has(other) })
@@ -34,7 +34,7 @@ pub proof fn broad_record_adds_nothing(
   records: [Record],
   member: Record,
   broad: Record,
-  seen: Set<Species>,
+  seen: SpecSet<Species>,
 ) {
   require records.has(member), broad.is_broad, broad.species.has_all(member.species)
 
@@ -44,13 +44,15 @@ pub proof fn broad_record_adds_nothing(
 // Whatever else is listed by name, a split name can still have been any choice of its parts.
 pub proof fn split_stays_ambiguous(
   records: [Record],
-  seen: Set<Species>,
+  seen: SpecSet<Species>,
   split: Record,
-  parts: Set<Species>,
-  both: Set<Species>,
+  parts: SpecSet<Species>,
+  both: SpecSet<Species>,
 ) {
   require is_reading(records, seen), every record in records { not record.is_broad }
-  require not split.is_broad, parts.size > 0, split.species.has_all(parts)
+  require not split.is_broad,
+    not parts.is_empty(),
+    every one in parts.keys() { split.species.has(one) }
   require every species: Species {
     both.has(species) == (seen.has(species) or parts.has(species))
   }
@@ -114,7 +116,7 @@ fn vagueness(record: Record) -> (Bool, Int) { (record.is_broad, record.species.s
 
 // Returns the records that nothing accounts for.
 pub fn without_redundant(records: [Record]) -> List<Record> {
-  claim every seen: Set<Species> {
+  claim every seen: SpecSet<Species> {
     if is_reading(records, seen) { is_reading(result, seen) }
   }
 
@@ -123,7 +125,7 @@ pub fn without_redundant(records: [Record]) -> List<Record> {
     if find_listed_member(records, at) is none { kept.push(record) }
   }
 
-  prove every seen: Set<Species> {
+  prove every seen: SpecSet<Species> {
     if is_reading(records, seen) { is_reading(kept, seen) }
   } by {
     keeps_reading(records, kept, seen)
@@ -142,7 +144,7 @@ spec fn has_member_that_counts(records: [Record], at: Int) -> Bool {
   }
 }
 
-proof fn keeps_reading(records: [Record], kept: [Record], seen: Set<Species>) {
+proof fn keeps_reading(records: [Record], kept: [Record], seen: SpecSet<Species>) {
   require is_reading(records, seen), every one in kept { records.has(one) }
   require every at in 0..records.size { is_redundant(records, at) or kept.has(records[at]) }
   require every at in 0..records.size {
@@ -151,7 +153,7 @@ proof fn keeps_reading(records: [Record], kept: [Record], seen: Set<Species>) {
 
   claim is_reading(kept, seen)
 
-  prove every species in seen {
+  prove every species in seen.keys() {
     any record in kept { vouches_for(record, species, seen) }
   } by {
     prove every at in 0..records.size {

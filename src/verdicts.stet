@@ -60,8 +60,8 @@ pub proof fn certain_verdicts_hold(
   record: Record,
   records: [Record],
   others: [Record],
-  seen: Set<Species>,
-  seen_by_others: Set<Species>,
+  seen: SpecSet<Species>,
+  seen_by_others: SpecSet<Species>,
 ) {
   require records.has(record), is_right(verdict, record, others)
   require is_reading(records, seen), is_reading(others, seen_by_others)
