@@ -28,7 +28,7 @@ pub fn compare(take before: Survey, take after: Survey) -> Comparison {
   }
 
   claim if succeeds {
-    result.limits.are_firm((old before).records, (old after).records)
+    result.limits.are_exact((old before).records, (old after).records)
   }
 
   claim if succeeds {
@@ -50,7 +50,7 @@ pub fn compare(take before: Survey, take after: Survey) -> Comparison {
 
 // Leaving out redundant records saves the sweep from walking through every member of a large group.
 fn find_limits(old_records: [Record], new_records: [Record]) -> Limits {
-  claim if succeeds { result.are_firm(old_records, new_records) }
+  claim if succeeds { result.are_exact(old_records, new_records) }
 
   old_counted = readings.without_redundant(old_records)
   new_counted = readings.without_redundant(new_records)

@@ -3,7 +3,7 @@
 // There are far too many readings to list. So a sweep decides one species at a time, and only
 // remembers what the later decisions depend on: the progress of the records that it's partway
 // through. Readings that have made the same progress are merged, and keep only their limits.
-part limits_proof
+part limits_proof, limits_tight_proof
 
 import ./readings { Record, Species, is_reading }
 
@@ -26,6 +26,53 @@ pub spec fn Limits.are_firm(self, old_records: [Record], new_records: [Record]) 
   every before: SpecSet<Species>, after: SpecSet<Species> {
     if is_reading(old_records, before) and is_reading(new_records, after) { @admit(before, after) }
   }
+}
+
+// A reading of each survey.
+pub spec data Truth { before: SpecSet<Species>, after: SpecSet<Species> }
+
+pub spec fn Truth.is_read_from(self, old_records: [Record], new_records: [Record]) -> Bool {
+  is_reading(old_records, @before) and is_reading(new_records, @after)
+}
+
+pub spec type Count = lost | gained | survived | in_old | in_new
+
+pub spec fn Truth.count(self, count: Count) -> Int {
+  match count {
+    :lost => @before.keys().count(species => not @after.has(species))
+    :gained => @after.keys().count(species => not @before.has(species))
+    :survived => @before.keys().count(species => @after.has(species))
+    :in_old => @before.size()
+    :in_new => @after.size()
+  }
+}
+
+// One of the ten numbers in a Limits.
+pub spec data End { count: Count, is_most: Bool }
+
+pub spec fn Limits.at(self, end: End) -> Int {
+  span = match end.count {
+    :lost => @lost
+    :gained => @gained
+    :survived => @survived
+    :in_old => @in_old
+    :in_new => @in_new
+  }
+
+  if end.is_most { span.most } else { span.least }
+}
+
+// Whether some way of reading the surveys reaches each limit.
+pub spec fn Limits.are_tight(self, old_records: [Record], new_records: [Record]) -> Bool {
+  every end: End {
+    any truth: Truth {
+      truth.is_read_from(old_records, new_records) and truth.count(end.count) == @at(end)
+    }
+  }
+}
+
+pub spec fn Limits.are_exact(self, old_records: [Record], new_records: [Record]) -> Bool {
+  @are_firm(old_records, new_records) and @are_tight(old_records, new_records)
 }
 
 // The sweep had too many possibilities to remember when it came to this species.
@@ -57,7 +104,7 @@ pub fn sweep(
   order: Set<Species>,
   max_frontier: Int,
 ) -> Limits {
-  claim if succeeds { result.are_firm(old_records, new_records) }
+  claim if succeeds { result.are_exact(old_records, new_records) }
 
   old_holders = holders_along(old_records, order)
   new_holders = holders_along(new_records, order)
@@ -73,19 +120,34 @@ pub fn sweep(
   }
 
   proof starts_on_track(frontier, at_rest, old_records, new_records, order)
+  proof starts_reached(frontier, old_records, new_records, order)
   for at in 0..order.size {
     // Whichever readings are the true ones, the frontier has a state that fits them so far.
     invariant tracks_all(frontier, old_records, new_records, order, at)
+
+    // And each limit of each state is reached by some readings that fit it.
+    invariant are_all_reached(frontier, old_records, new_records, order, at)
 
     next = advance(frontier, old_holders[at], new_holders[at])
     if next.size > max_frontier { fail TooTangled { species: order.key_at(at) } }
     proof stays_on_track(
       frontier, next, old_records, new_records, old_holders, new_holders, order, at,
     )
+    proof stays_reached(
+      frontier,
+      next,
+      old_records,
+      new_records,
+      old_holders[at],
+      new_holders[at],
+      order,
+      at,
+    )
     frontier = next
   }
 
   proof ends_firm(frontier, at_rest, old_records, new_records, order)
+  proof ends_tight(frontier, at_rest, old_records, new_records, order)
   frontier.get(at_rest) else panic("every survey has a reading")
 }
 
@@ -130,6 +192,7 @@ fn steps_of(record: Record, order: Set<Species>) -> List<Int> {
 
 fn advance(frontier: Frontier, old_holders: [Holder], new_holders: [Holder]) -> Frontier {
   claim follows(result, frontier, old_holders, new_holders)
+  claim comes_from(result, frontier, old_holders, new_holders)
 
   var next: Frontier = Map()
   for state, limits in frontier {
@@ -140,6 +203,8 @@ fn advance(frontier: Frontier, old_holders: [Holder], new_holders: [Holder]) -> 
         step.lands_in(next, old_holders, new_holders)
       }
     }
+
+    invariant comes_from(next, frontier, old_holders, new_holders)
 
     merge(edit next, successors(state, limits, old_holders, new_holders))
   }
@@ -159,10 +224,18 @@ fn successors(
     }
   }
 
+  claim every entry in result {
+    is_successor(entry.0, entry.1, state, limits, old_holders, new_holders)
+  }
+
   new_moves = state.1.moves(new_holders)
   var found = List<(State, Limits)>()
   old_moves = state.0.moves(old_holders)
   for i, old_move in old_moves {
+    invariant every entry in found {
+      is_successor(entry.0, entry.1, state, limits, old_holders, new_holders)
+    }
+
     for j, new_move in new_moves {
       invariant every step: Step {
         if step.state == state
@@ -173,8 +246,20 @@ fn successors(
         }
       }
 
+      invariant every entry in found {
+        is_successor(entry.0, entry.1, state, limits, old_holders, new_holders)
+      }
+
       next = (state.0.after(old_move, old_holders), state.1.after(new_move, new_holders))
-      found.push((next, limits.counting(old_move is not :unseen, new_move is not :unseen)))
+      counted = limits.counting(old_move is not :unseen, new_move is not :unseen)
+      proof is_a_successor(
+        Step { state, limits, old_move, new_move },
+        next,
+        counted,
+        old_holders,
+        new_holders,
+      )
+      found.push((next, counted))
     }
   }
 
@@ -184,10 +269,12 @@ fn successors(
 fn merge(edit frontier: Frontier, entries: [(State, Limits)]) {
   claim every state, limits in old frontier { covers(frontier, state, limits) }
   claim every entry in entries { covers(frontier, entry.0, entry.1) }
+  claim is_merged_from(frontier, old frontier, entries)
 
   for at, (state, limits) in entries {
     invariant every key, had in old frontier { covers(frontier, key, had) }
     invariant every entry in entries[..at] { covers(frontier, entry.0, entry.1) }
+    invariant is_merged_from(frontier, old frontier, entries)
 
     edit merged = frontier.get_or_insert(state, limits)
     merged = merged.covering(limits)
@@ -239,6 +326,10 @@ fn unfinished(records: [Int], holders: [Holder]) -> List<Int> {
 
 // Counts one more species, given which of the surveys saw it.
 fn Limits.counting(self, in_old: Bool, in_new: Bool) -> Limits {
+  claim every end: End {
+    result.at(end) == @at(end) + Int(end.count.includes(in_old, in_new))
+  }
+
   Limits {
     lost: @lost.plus_one_if(in_old and not in_new),
     gained: @gained.plus_one_if(in_new and not in_old),
@@ -249,6 +340,10 @@ fn Limits.counting(self, in_old: Bool, in_new: Bool) -> Limits {
 }
 
 fn Limits.covering(self, other: Limits) -> Limits {
+  claim every end: End {
+    result.at(end) == @at(end) or result.at(end) == other.at(end)
+  }
+
   Limits {
     lost: @lost.covering(other.lost),
     gained: @gained.covering(other.gained),

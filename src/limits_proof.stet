@@ -215,9 +215,6 @@ spec fn Limits.admit_among(
     and @in_new.has(done.count(species => after.has(species)))
 }
 
-// A reading of each survey.
-spec data Truth { before: SpecSet<Species>, after: SpecSet<Species> }
-
 spec fn Truth.is_at(
   self,
   state: State,
@@ -245,10 +242,6 @@ spec fn tracks(
   any state, limits in frontier {
     truth.is_at(state, limits, old_records, new_records, order, count)
   }
-}
-
-spec fn Truth.is_read_from(self, old_records: [Record], new_records: [Record]) -> Bool {
-  is_reading(old_records, @before) and is_reading(new_records, @after)
 }
 
 proof fn rests_at_the_end(

@@ -116,18 +116,14 @@ fn vagueness(record: Record) -> (Bool, Int) { (record.is_broad, record.species.s
 
 // Returns the records that nothing accounts for.
 pub fn without_redundant(records: [Record]) -> List<Record> {
-  claim every seen: SpecSet<Species> {
-    if is_reading(records, seen) { is_reading(result, seen) }
-  }
+  claim every seen: SpecSet<Species> { is_reading(result, seen) == is_reading(records, seen) }
 
   var kept = List<Record>()
   for at, record in records {
     if find_listed_member(records, at) is none { kept.push(record) }
   }
 
-  prove every seen: SpecSet<Species> {
-    if is_reading(records, seen) { is_reading(kept, seen) }
-  } by {
+  prove every seen: SpecSet<Species> { is_reading(kept, seen) == is_reading(records, seen) } by {
     keeps_reading(records, kept, seen)
   }
 
@@ -145,24 +141,24 @@ spec fn has_member_that_counts(records: [Record], at: Int) -> Bool {
 }
 
 proof fn keeps_reading(records: [Record], kept: [Record], seen: SpecSet<Species>) {
-  require is_reading(records, seen), every one in kept { records.has(one) }
+  require every one in kept { records.has(one) }
   require every at in 0..records.size { is_redundant(records, at) or kept.has(records[at]) }
   require every at in 0..records.size {
     not is_redundant(records, at) or has_member_that_counts(records, at)
   }
 
-  claim is_reading(kept, seen)
+  claim is_reading(kept, seen) == is_reading(records, seen)
 
-  prove every species in seen.keys() {
-    any record in kept { vouches_for(record, species, seen) }
-  } by {
-    prove every at in 0..records.size {
-      if vouches_for(records[at], species, seen) {
-        any record in kept { vouches_for(record, species, seen) }
-      }
-    } by {
-      prove every member in 0..records.size {
-        if accounts_for(records, member, at) { vouches_for(records[member], species, seen) }
+  // Each record that was left out has all the species of one that was kept.
+  prove every record in records {
+    kept.has(record)
+      or record.is_broad and any member in kept { record.species.has_all(member.species) }
+  }
+
+  prove every record in records, member in kept {
+    if record.is_broad and record.species.has_all(member.species) and is_met(member, seen) {
+      is_met(record, seen) and every species in seen.keys() {
+        if vouches_for(record, species, seen) { vouches_for(member, species, seen) }
       }
     }
   }
