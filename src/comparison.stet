@@ -1,7 +1,9 @@
 // Puts the two surveys side by side.
-import ./limits { Limits }
+part comparison_rules
+
+import ./limits { End, Limits, Truth }
 import ./ordering
-import ./readings { Record }
+import ./readings { Record, Species, is_certain, is_reading }
 import ./survey { Survey }
 import ./verdicts { Finding }
 

@@ -2,6 +2,7 @@
 //
 // A *reading* of a survey is a set of modern species that its surveyor could have seen. Every limit
 // and verdict is a statement about all the readings of the two surveys.
+part readings_existence
 
 // A modern species, by the number that the taxonomy gives it.
 pub type Species = Int

@@ -1,0 +1,268 @@
+// What the spec's rules say about the limits that `compare` returns, which are exact.
+part of comparison
+
+// ## An old name that was split stays ambiguous
+
+// The limits allow for each choice of its parts that the old list does, whatever the new one means.
+pub proof fn limits_allow_any_parts(
+  found: Limits,
+  old_records: [Record],
+  new_records: [Record],
+  split: Record,
+  parts: SpecSet<Species>,
+  after: SpecSet<Species>,
+) {
+  require found.are_exact(old_records, new_records), is_reading(new_records, after)
+  require old_records.has(split), not split.is_broad
+  require readings.can_avoid(old_records, readings.other_parts(split, parts))
+
+  claim any before: SpecSet<Species> {
+    is_reading(old_records, before)
+      and readings.is_read_as(split, parts, before)
+      and found.admit(before, after)
+  }
+
+  readings.any_parts_can_be_read(old_records, split, parts)
+}
+
+// Take a part that no old record is certain of. If the new survey certainly has it, it may have
+// been gained or have survived, and if not, it may have been lost. That makes those limits a range,
+// unless an old broad record could mean it, and so stand for another species in its place.
+pub proof fn split_leaves_limits_open(
+  found: Limits,
+  old_records: [Record],
+  new_records: [Record],
+  split: Record,
+  piece: Species,
+) {
+  require found.are_exact(old_records, new_records)
+  require old_records.has(split), not split.is_broad, split.species.has(piece)
+  require not is_certain(old_records, piece)
+
+  claim allows_both(found, is_certain(new_records, piece))
+  claim has_broad_record_for(old_records, piece) or is_open(found, is_certain(new_records, piece))
+
+  readings.has_sparing_reading(old_records, piece)
+  readings.has_sparing_reading(new_records, piece)
+  readings.has_reading_without(old_records, SpecSet())
+  prove every without: SpecSet<Species>, fullest: SpecSet<Species>, after: SpecSet<Species> {
+    if readings.is_sparing(old_records, piece, without)
+        and readings.is_sparing(new_records, piece, after)
+        and readings.is_reading_without(old_records, SpecSet(), fullest) {
+      allows_both(found, is_certain(new_records, piece))
+    }
+  } by {
+    prove fullest.has(piece)
+    prove found.admit(without, after) and found.admit(fullest, after)
+    counts_a_species(Truth { before: without, after }, piece)
+    counts_a_species(Truth { before: fullest, after }, piece)
+  }
+
+  prove every without: SpecSet<Species>, after: SpecSet<Species> {
+    if readings.is_sparing(old_records, piece, without)
+        and readings.is_sparing(new_records, piece, after)
+        and not has_broad_record_for(old_records, piece) {
+      is_open(found, is_certain(new_records, piece))
+    }
+  } by {
+    can_add_a_part(old_records, without, split, piece)
+    prove found.admit(without, after) and found.admit(without.with_key(piece), after)
+    counts_one_more(without, after, piece)
+  }
+}
+
+spec fn allows_both(found: Limits, is_in_new: Bool) -> Bool {
+  if is_in_new { found.gained.most > 0 and found.survived.most > 0 } else { found.lost.most > 0 }
+}
+
+spec fn is_open(found: Limits, is_in_new: Bool) -> Bool {
+  found.in_old.least < found.in_old.most
+    and if is_in_new {
+      found.gained.least < found.gained.most and found.survived.least < found.survived.most
+    } else {
+      found.lost.least < found.lost.most
+    }
+}
+
+spec fn has_broad_record_for(records: [Record], species: Species) -> Bool {
+  any record in records { record.is_broad and record.species.has(species) }
+}
+
+proof fn can_add_a_part(records: [Record], seen: SpecSet<Species>, split: Record, piece: Species) {
+  require is_reading(records, seen),
+    records.has(split),
+    not split.is_broad,
+    split.species.has(piece)
+  require not has_broad_record_for(records, piece)
+
+  claim is_reading(records, seen.with_key(piece))
+
+  more = seen.with_key(piece)
+  prove readings.vouches_for(split, piece, more)
+  prove every record in records, species in seen.keys() {
+    if readings.vouches_for(record, species, seen) { readings.vouches_for(record, species, more) }
+  }
+}
+
+proof fn counts_a_species(truth: Truth, species: Species) {
+  claim if truth.before.has(species) {
+    truth.count(if truth.after.has(species) { :survived } else { :lost }) > 0
+  }
+
+  claim if truth.after.has(species) and not truth.before.has(species) { truth.count(:gained) > 0 }
+}
+
+proof fn counts_one_more(before: SpecSet<Species>, after: SpecSet<Species>, extra: Species) {
+  require not before.has(extra)
+
+  spec fewer = Truth { before, after }
+  spec more = Truth { before: before.with_key(extra), after }
+  claim more.count(:lost) == fewer.count(:lost) + Int(not after.has(extra))
+  claim more.count(:survived) == fewer.count(:survived) + Int(after.has(extra))
+  claim more.count(:gained) == fewer.count(:gained) - Int(after.has(extra))
+}
+
+// ## A broad identification adds no species when a listed member could account for it
+
+// Nothing but the readings decides the limits.
+pub proof fn same_readings_give_same_limits(
+  first: Limits,
+  first_old: [Record],
+  first_new: [Record],
+  second: Limits,
+  second_old: [Record],
+  second_new: [Record],
+) {
+  require first.are_exact(first_old, first_new), second.are_exact(second_old, second_new)
+  require every seen: SpecSet<Species> {
+    is_reading(first_old, seen) == is_reading(second_old, seen)
+      and is_reading(first_new, seen) == is_reading(second_new, seen)
+  }
+
+  claim first == second
+
+  prove every end: End { first.at(end) == second.at(end) }
+  prove agree_on(first, second, :lost)
+    and agree_on(first, second, :gained)
+    and agree_on(first, second, :survived)
+  prove agree_on(first, second, :in_old) and agree_on(first, second, :in_new)
+}
+
+spec fn agree_on(first: Limits, second: Limits, count: limits.Count) -> Bool {
+  least = End { count, is_most: false }
+  most = End { count, is_most: true }
+  first.at(least) == second.at(least) and first.at(most) == second.at(most)
+}
+
+pub proof fn broad_record_changes_no_limit(
+  found: Limits,
+  old_records: [Record],
+  new_records: [Record],
+  member: Record,
+  broad: Record,
+  with_broad: Limits,
+) {
+  require found.are_exact(old_records, new_records)
+  require broad.is_broad, broad.species.has_all(member.species)
+
+  claim if old_records.has(member) and with_broad.are_exact(old_records + [broad], new_records) {
+    with_broad == found
+  } by {
+    prove every seen: SpecSet<Species> {
+      is_reading(old_records + [broad], seen) == is_reading(old_records, seen)
+    } by {
+      readings.broad_record_adds_nothing(old_records, member, broad, seen)
+    }
+
+    same_readings_give_same_limits(
+      with_broad,
+      old_records + [broad],
+      new_records,
+      found,
+      old_records,
+      new_records,
+    )
+  }
+
+  claim if new_records.has(member) and with_broad.are_exact(old_records, new_records + [broad]) {
+    with_broad == found
+  } by {
+    prove every seen: SpecSet<Species> {
+      is_reading(new_records + [broad], seen) == is_reading(new_records, seen)
+    } by {
+      readings.broad_record_adds_nothing(new_records, member, broad, seen)
+    }
+
+    same_readings_give_same_limits(
+      with_broad,
+      old_records,
+      new_records + [broad],
+      found,
+      old_records,
+      new_records,
+    )
+  }
+}
+
+// ## A pure renaming is never a loss or a gain
+
+// Whatever names were written, nothing is reported lost if the new survey certainly has all that
+// the old one could mean. The same goes for gains.
+pub proof fn no_change_is_made_up(found: Limits, old_records: [Record], new_records: [Record]) {
+  require found.are_exact(old_records, new_records)
+
+  claim if are_all_certain(old_records, new_records) {
+    found.lost.least == 0 and found.lost.most == 0
+  }
+
+  claim if are_all_certain(new_records, old_records) {
+    found.gained.least == 0 and found.gained.most == 0
+  }
+
+  prove every truth: Truth {
+    if truth.is_read_from(old_records, new_records) {
+      (if are_all_certain(old_records, new_records) { truth.count(:lost) == 0 })
+        and if are_all_certain(new_records, old_records) { truth.count(:gained) == 0 }
+    }
+  } by {
+    has_all_that_is_certain(old_records, new_records, truth.before, truth.after)
+    has_all_that_is_certain(new_records, old_records, truth.after, truth.before)
+  }
+
+  prove if are_all_certain(old_records, new_records) {
+    found.at(End { count: :lost, is_most: false }) == 0
+      and found.at(End { count: :lost, is_most: true }) == 0
+  }
+
+  prove if are_all_certain(new_records, old_records) {
+    found.at(End { count: :gained, is_most: false }) == 0
+      and found.at(End { count: :gained, is_most: true }) == 0
+  }
+}
+
+proof fn has_all_that_is_certain(
+  records: [Record],
+  others: [Record],
+  seen: SpecSet<Species>,
+  seen_by_others: SpecSet<Species>,
+) {
+  require is_reading(records, seen), is_reading(others, seen_by_others)
+
+  claim if are_all_certain(records, others) {
+    seen.keys().count(species => not seen_by_others.has(species)) == 0
+  }
+
+  prove every species in seen.keys() {
+    if is_certain(others, species) { seen_by_others.has(species) }
+  }
+
+  prove every species in seen.keys() {
+    if are_all_certain(records, others) { is_certain(others, species) }
+  }
+}
+
+spec fn are_all_certain(records: [Record], others: [Record]) -> Bool {
+  every record in records {
+    every species in record.species { is_certain(others, species) }
+  }
+}
