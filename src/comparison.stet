@@ -10,9 +10,7 @@ import ./verdicts { Finding }
 pub data Side { survey: Survey, findings: List<Finding> } where findings.size == survey.records.size
 
 pub spec fn Side.is_judged_against(self, other: Side) -> Bool {
-  every at, finding in @findings {
-    verdicts.is_right(finding.verdict, @survey.records[at], other.survey.records)
-  }
+  every at, finding in @findings { finding.is_right(@survey.records, at, other.survey.records) }
 }
 
 pub data Comparison { before: Side, after: Side, limits: Limits }

@@ -63,7 +63,7 @@ pub proof fn split_stays_ambiguous(
 
 // Whether the record at `member` makes the one at `broad` redundant. Of two broad records that mean
 // the same, the earlier one counts.
-fn accounts_for(records: [Record], member: Size, broad: Size) -> Bool {
+pub fn accounts_for(records: [Record], member: Size, broad: Size) -> Bool {
   require member < records.size, broad < records.size
 
   narrow = records[member]
@@ -131,7 +131,7 @@ pub fn without_redundant(records: [Record]) -> List<Record> {
   kept
 }
 
-spec fn is_redundant(records: [Record], at: Int) -> Bool {
+pub spec fn is_redundant(records: [Record], at: Int) -> Bool {
   any member in 0..records.size { accounts_for(records, member, at) }
 }
 

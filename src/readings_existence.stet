@@ -109,3 +109,69 @@ pub proof fn any_parts_can_be_read(records: [Record], split: Record, parts: Spec
 
   has_reading_without(records, other_parts(split, parts))
 }
+
+// A record that nothing accounts for can be read as any of its species.
+pub proof fn any_species_can_be_read(records: [Record], at: Size, species: Species) {
+  require at < records.size, records[at].species.has(species), not is_redundant(records, at)
+
+  claim any seen: SpecSet<Species> { is_reading(records, seen) and seen.has(species) }
+
+  record = records[at]
+  if record.is_broad {
+    rivals = SpecSet.of(record.species.keys()).without(species)
+    prove every position, other in records {
+      any meant in other.species { not rivals.has(meant) }
+    } by {
+      if record.species.has_all(other.species) {
+        prove not accounts_for(records, position, at)
+        pigeonhole(other.species.keys(), it => it, record.species.keys())
+        prove other.species.has(species)
+      }
+    }
+
+    has_reading_without(records, rivals)
+    prove every seen: SpecSet<Species> {
+      if is_reading_without(records, rivals, seen) { is_met(record, seen) and seen.has(species) }
+    }
+  } else {
+    has_reading_without(records, SpecSet())
+  }
+}
+
+// A record that's accounted for never brings in a species.
+pub proof fn is_seen_by_a_record_that_counts(records: [Record], seen: SpecSet<Species>) {
+  require is_reading(records, seen)
+
+  claim every species in seen.keys() { is_counted(records, species) }
+
+  prove every species in seen.keys() {
+    every at, record in records {
+      if vouches_for(record, species, seen) { is_counted(records, species) }
+    }
+  } by {
+    leads_to_a_record_that_counts(records, seen, at, species)
+  }
+}
+
+pub spec fn is_counted(records: [Record], species: Species) -> Bool {
+  any at, record in records {
+    record.species.has(species) and not is_redundant(records, at)
+  }
+}
+
+proof fn leads_to_a_record_that_counts(
+  records: [Record],
+  seen: SpecSet<Species>,
+  at: Size,
+  species: Species,
+) {
+  require at < records.size, vouches_for(records[at], species, seen)
+  require every record in records { is_met(record, seen) }
+
+  claim is_counted(records, species)
+
+  if find_listed_member(records, at) is some(member) {
+    prove is_met(records[member], seen)
+    prove records[member].species.has(species)
+  }
+}

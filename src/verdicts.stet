@@ -1,5 +1,5 @@
 // Matches each record of one survey with the records of the other.
-import ./readings { Record, Species, is_reading }
+import ./readings { Record, Species, is_reading, is_redundant }
 
 pub type Verdict =
   | survivor        // Both surveys certainly have its species.
@@ -14,13 +14,14 @@ pub data Finding { verdict: Verdict, counterparts: List<Size>, accounted_by: Siz
 // Returns a finding for each of `records`.
 pub fn judge(records: [Record], others: [Record]) -> List<Finding> {
   claim result.size == records.size
-  claim every at, finding in result { is_right(finding.verdict, records[at], others) }
+  claim every at, finding in result { finding.is_right(records, at, others) }
 
   index = index_by_species(others)
   is_counted = List.filled_by(others.size, at => readings.find_listed_member(others, at) is none)
   var findings = List<Finding>()
   for at, record in records {
     invariant findings.size == at
+    invariant every done, finding in findings { finding.is_right(records, done, others) }
 
     counterparts = find_counterparts(record, others, index)
     accounted_by = readings.find_listed_member(records, at)
@@ -40,6 +41,34 @@ pub fn judge(records: [Record], others: [Record]) -> List<Finding> {
   }
 
   findings
+}
+
+// Whether this is all that there is to say about the record at `at`.
+pub spec fn Finding.is_right(self, records: [Record], at: Int, others: [Record]) -> Bool {
+  0 <= at < records.size
+    and is_right(@verdict, records[at], others)
+    and (every other in @counterparts {
+      other < others.size and overlap(records[at], others[other])
+    })
+    and (every position, other in others {
+      if overlap(records[at], other) { @counterparts.has(position) }
+    })
+    and (@accounted_by is not none) == is_redundant(records, at)
+    and (if @accounted_by is some(member) {
+      member < records.size and readings.accounts_for(records, member, at)
+    })
+    and match @verdict {
+      :survivor | :no_counterpart => true
+      :accounted_for => is_redundant(records, at)
+      :possible_match =>
+        not is_redundant(records, at) and has_match_that_counts(records[at], others)
+      :outmatched =>
+        not is_redundant(records, at) and not has_match_that_counts(records[at], others)
+    }
+}
+
+spec fn has_match_that_counts(record: Record, others: [Record]) -> Bool {
+  any at, other in others { overlap(record, other) and not is_redundant(others, at) }
 }
 
 // The two verdicts that a reader takes as certain are given when they apply, and only then.
@@ -73,6 +102,70 @@ pub proof fn certain_verdicts_hold(
   claim if verdict is :no_counterpart {
     every species in record.species { not seen_by_others.has(species) }
   }
+}
+
+// The other verdicts mean what the report says too.
+pub proof fn uncertain_verdicts_hold(
+  finding: Finding,
+  records: [Record],
+  at: Size,
+  others: [Record],
+) {
+  require at < records.size, finding.is_right(records, at, others)
+
+  spec record = records[at]
+  claim if finding.verdict is :possible_match { could_match(record, others) }
+  claim if finding.verdict is :outmatched { not could_match(record, others) }
+  claim if finding.verdict is :accounted_for {
+    record.is_broad
+      and any other, member in records { other != at and record.species.has_all(member.species) }
+  }
+
+  prove every position, other in others {
+    every species in record.species {
+      if other.species.has(species) and not is_redundant(others, position) {
+        could_match(record, others)
+      }
+    }
+  } by {
+    readings.any_species_can_be_read(others, position, species)
+  }
+
+  prove every seen: SpecSet<Species> {
+    if is_reading(others, seen) and readings.is_met(record, seen) {
+      has_match_that_counts(record, others)
+    }
+  } by {
+    readings.is_seen_by_a_record_that_counts(others, seen)
+  }
+}
+
+pub proof fn no_survivor_is_missed(
+  verdict: Verdict,
+  record: Record,
+  others: [Record],
+  species: Species,
+) {
+  require is_right(verdict, record, others), record.species.size == 1, record.species.has(species)
+  require verdict is not :survivor
+
+  claim any seen: SpecSet<Species> { is_reading(others, seen) and not seen.has(species) }
+
+  prove every other in others {
+    if every meant in other.species { meant == species } {
+      other.species.size == 1 and overlap(record, other)
+    }
+  } by {
+    if every meant in other.species { meant == species } {
+      pigeonhole(other.species.keys(), it => it, [species])
+    }
+  }
+
+  readings.has_sparing_reading(others, species)
+}
+
+pub spec fn could_match(record: Record, others: [Record]) -> Bool {
+  any seen: SpecSet<Species> { is_reading(others, seen) and readings.is_met(record, seen) }
 }
 
 // The positions of the records that could mean each species.
