@@ -1,5 +1,5 @@
 // The table of names, and the modern species that each name could mean.
-part taxonomy_reading
+part taxonomy_reading, taxonomy_rules
 
 import graph
 import unicode
@@ -69,8 +69,18 @@ pub fn Taxonomy.change_name(self, id: NameId, era: Era) -> Str? {
 
 // Follows synonyms and mergers to their end. Reading the table has ruled out a loop.
 fn Taxonomy.current(self, id: NameId) -> NameId {
+  claim @is_current(id, result)
+
   var latest = id
-  while @entry(latest).successor is some(next) { latest = next }
+  spec var steps = 0
+  while @entry(latest).successor is some(next) {
+    invariant steps >= 0 and @followed(id, steps) == latest
+
+    latest = next
+    spec steps += 1
+  }
+
+  proof ends_at_current(self, id, Steps { count: steps })
   latest
 }
 
@@ -82,15 +92,66 @@ fn Taxonomy.has_modern_sense(self, id: NameId, era: Era) -> Bool {
 // Returns the modern species that the name could mean in a survey of that era. The table has no
 // dates, so the old sense follows every change that could have come after the one before it.
 pub fn Taxonomy.meaning(self, id: NameId, era: Era) -> Set<Species> {
+  claim every species: Species { result.has(species) == @could_mean(id, era, species) }
+
+  latest = @current(id)
   is_modern = @has_modern_sense(id, era)
-  covered = graph.reachable([@current(id)], next => {
-    entry = @entry(next)
-    if is_modern { return entry.members }
-    entry.members + entry.former_members + entry.parts + entry.successors()
-  })
+  covered = @covered_by(latest, is_modern)
+  proof has_one_current(self, id, latest)
+  @species_among(covered)
+}
+
+fn Taxonomy.covered_by(self, id: NameId, is_modern: Bool) -> Set<NameId> {
+  claim every name: NameId { result.has(name) == @covers(id, name, is_modern) }
+
+  proof covers_itself(self, id, is_modern)
+  var covered = Set.of([id]), done = 0
+  while done < covered.size {
+    invariant 0 <= done <= covered.size and covered.has(id)
+    invariant every name in covered { @covers(id, name, is_modern) }
+    invariant every at in 0..done { @is_closed_at(covered.key_at(at), covered, is_modern) }
+
+    name = covered.key_at(done)
+    @add_included(name, is_modern, edit covered)
+    prove every next: NameId {
+      if @includes(name, next, is_modern) { @covers(id, next, is_modern) }
+    } by {
+      covers_one_more(self, id, name, next, is_modern)
+    }
+
+    done += 1
+  }
+
+  proof closed_set_has_all_that_is_covered(self, id, is_modern, covered)
+  covered
+}
+
+fn Taxonomy.add_included(self, id: NameId, is_modern: Bool, edit names: Set<NameId>) {
+  claim every name: NameId {
+    names.has(name) == ((old names).has(name) or @includes(id, name, is_modern))
+  }
+
+  claim (old names).keys().is_prefix_of(names.keys())
+
+  entry = @entry(id)
+  names.extend(entry.members)
+  if is_modern { return }
+  names.extend(entry.former_members)
+  names.extend(entry.parts)
+  if entry.successor is some(next) { names.add(next) }
+}
+
+fn Taxonomy.species_among(self, covered: Set<NameId>) -> Set<Species> {
+  claim every species: Species {
+    result.has(species) == any name in covered { @stands_for(name, species) }
+  }
 
   var species = Set<Species>()
   for reached in covered {
+    invariant every one: Species {
+      species.has(one) == any name in covered { not _rest.has(name) and @stands_for(name, one) }
+    }
+
     entry = @entry(reached)
     match entry.status {
       :species => if not entry.is_absent { species.add(reached) }
