@@ -129,11 +129,11 @@ fn drawn_table(seed: u64) -> Table {
   draw_table(edit rng)
 }
 
-fn Taxonomy.id_of(self, name: Str) -> NameId { @find(name) else panic("the table has the name") }
+fn Taxonomy.known(self, name: Str) -> NameId { @find(name) else panic("the table has the name") }
 
 // Spells the species as the model does.
 fn Taxonomy.spelled_meaning(self, name: Str, era: Era) -> Set<Text> {
-  Set.of(@meaning(@id_of(name), era).map(species => {
+  Set.of(@meaning(@known(name), era).map(species => {
     if @species_name(species) is some(listed) { return "{listed}" }
     stand_in = species - @entries.size
     "?{@entry(stand_in / 2).name} {stand_in % 2}"
@@ -144,7 +144,7 @@ test "each name in a drawn table means what it does in the model" (seed: u64) {
   model = Model { table: drawn_table(seed), stand_ins: 2 }
   taxonomy = read_table(model.table.text())
   for name in model.table.names() {
-    expect taxonomy.is_broad(taxonomy.id_of(name)) == model.is_broad(name)
+    expect taxonomy.is_broad(taxonomy.known(name)) == model.is_broad(name)
     for era in Era.all {
       expect taxonomy.spelled_meaning(name, era) == model.meaning(name, era is :new)
     }

@@ -13,16 +13,26 @@ table Relation | target: Target {
   absent       | :forbidden
 }
 
-// One row of the table. `target` is empty if the row has none.
-data Fact { line: Int, name: Text, relation: Relation, target: Text }
+// A name as it was written, and the key that it's found by.
+data Name { text: Text, key: Text }
+
+fn Name.new(text: Str) -> Name { Name { text, key: unicode.name_key(text) } }
+
+// One row of the table. The target's text is empty if the row has none.
+data Fact { line: Int, name: Name, relation: Relation, target: Name }
 
 fn Fact.problem(self, take message: Text) -> Problem { Problem { line: @line, message } }
 
-// Each stage relies on the ones before it, so a stage that finds problems is the last.
 pub fn read_table(text: Str) -> Taxonomy {
   rows = sheet.read_rows(text, ["name", "relation", "target"])
-  var facts = List<Fact>(), taxonomy = Taxonomy { entries: Map() }
+  var facts = List<Fact>()
   sheet.check_each(rows, row => facts.push(read_fact(row)))
+  build(facts)
+}
+
+// Each stage relies on the ones before it, so a stage that finds problems is the last.
+fn build(facts: [Fact]) -> Taxonomy {
+  var taxonomy = Taxonomy { entries: Map() }
   sheet.check_each(facts, fact => taxonomy.declare_modern(fact))
   sheet.check_each(facts, fact => taxonomy.declare_former(fact))
   sheet.check_each(facts, fact => taxonomy.link_successor(fact))
@@ -53,14 +63,14 @@ fn read_fact(row: Row) -> Fact {
     fail row.problem("the relation \"{relation.name}\" takes no target")
   }
 
-  Fact { line: row.line, name, relation, target }
+  Fact { line: row.line, name: Name(name), relation, target: Name(target) }
 }
 
 fn Taxonomy.declare(edit self, fact: Fact, status: Status) {
-  fresh = Entry { name: fact.name, line: fact.line, status, is_broad: status is :group }
-  entry = @entries.get_or_insert(unicode.name_key(fact.name), fresh)
+  fresh = Entry { name: fact.name.text, line: fact.line, status, is_broad: status is :group }
+  entry = @entries.get_or_insert(fact.name.key, fresh)
   if entry.status == status { return }
-  known = "\"{fact.name}\" is {entry.status.description} on line {entry.line}"
+  known = "\"{fact.name.text}\" is {entry.status.description} on line {entry.line}"
   fail fact.problem("{known}, so it can't be {status.description}")
 }
 
@@ -71,14 +81,14 @@ fn Taxonomy.declare_modern(edit self, fact: Fact) {
 
 // A modern name can be split, or be one of the names that were merged under it.
 fn Taxonomy.declare_former(edit self, fact: Fact) {
-  is_modern = @find(fact.name) is some(id) and @entry(id).status.is_modern
-  is_own_target = unicode.name_key(fact.name) == unicode.name_key(fact.target)
+  is_modern = @id_of(fact.name) is some(id) and @entry(id).status.is_modern
+  is_own_target = fact.name.key == fact.target.key
   if is_modern and (is_own_target or fact.relation is :split) { return }
   match fact.relation {
     :synonym => @declare(fact, :synonym)
     :merged => @declare(fact, :merged)
     :split if is_own_target => fail fact.problem(
-      "\"{fact.name}\" is one of its own parts, so it needs a species or group row"
+      "\"{fact.name.text}\" is one of its own parts, so it needs a species or group row"
     )
     :split => @declare(fact, :split)
     :species | :group | :complete | :absent => {}
@@ -91,7 +101,7 @@ fn Taxonomy.link_successor(edit self, fact: Fact) {
   target = @look_up(fact, fact.target)
   if @entry(id).status.is_modern { return }
   if @entry(id).successor is some(other) and other != target {
-    known = "\"{fact.name}\" already became \"{@entry(other).name}\""
+    known = "\"{fact.name.text}\" already became \"{@entry(other).name}\""
     fail fact.problem("{known}: if it became both, write split rows")
   }
 
@@ -100,7 +110,7 @@ fn Taxonomy.link_successor(edit self, fact: Fact) {
 
 fn Taxonomy.link(edit self, fact: Fact) {
   match fact.relation {
-    :species | :group => if not fact.target.is_empty() {
+    :species | :group => if not fact.target.text.is_empty() {
       member = @look_up(fact, fact.name)
       group = @look_up_as(:group, fact, fact.target)
       @entry(group).members.push(member)
@@ -122,13 +132,18 @@ fn Taxonomy.link(edit self, fact: Fact) {
   }
 }
 
-fn Taxonomy.look_up(self, fact: Fact, name: Str) -> NameId {
-  @find(name) else fail fact.problem("no row says what \"{name}\" is")
+fn Taxonomy.id_of(self, name: Name) -> NameId? { @entries.position(name.key) }
+
+fn Taxonomy.look_up(self, fact: Fact, name: Name) -> NameId {
+  @id_of(name) else fail fact.problem("no row says what \"{name.text}\" is")
 }
 
-fn Taxonomy.look_up_as(self, status: Status, fact: Fact, name: Str) -> NameId {
+fn Taxonomy.look_up_as(self, status: Status, fact: Fact, name: Name) -> NameId {
   id = @current(@look_up(fact, name))
-  if @entry(id).status != status { fail fact.problem("\"{name}\" isn't {status.description}") }
+  if @entry(id).status != status {
+    fail fact.problem("\"{name.text}\" isn't {status.description}")
+  }
+
   id
 }
 
@@ -138,7 +153,7 @@ fn Taxonomy.look_up_whole(self, status: Status, fact: Fact) -> NameId {
   var id = @look_up(fact, fact.name)
   while @entry(id).successor is some(next) {
     if @entry(id).status is :merged {
-      known = "\"{fact.name}\" is only part of \"{@entry(whole).name}\""
+      known = "\"{fact.name.text}\" is only part of \"{@entry(whole).name}\""
       fail fact.problem("{known}: if all of that is {fact.relation.name}, name it instead")
     }
 
@@ -174,12 +189,12 @@ fn Taxonomy.check_split(self, fact: Fact) {
   first_part = if entry.status.is_modern { id } else { entry.parts[0] }
   if entry.parts.all(piece => piece == first_part) {
     fail fact.problem(
-      "\"{fact.name}\" is split into only one part: add a row for each of the others"
+      "\"{fact.name.text}\" is split into only one part: add a row for each of the others"
     )
   }
 
   if entry.status is :species and @is_broad(@look_up(fact, fact.target)) {
-    fail fact.problem("\"{fact.name}\" is a species, so it can't be split into a group")
+    fail fact.problem("\"{fact.name.text}\" is a species, so it can't be split into a group")
   }
 }
 
