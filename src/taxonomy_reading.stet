@@ -32,17 +32,111 @@ pub fn read_table(text: Str) -> Taxonomy {
 
 // Each stage relies on the ones before it, so a stage that finds problems is the last.
 fn build(facts: [Fact]) -> Taxonomy {
-  var taxonomy = Taxonomy { entries: Map() }
-  sheet.check_each(facts, fact => taxonomy.declare_modern(fact))
-  sheet.check_each(facts, fact => taxonomy.declare_former(fact))
-  sheet.check_each(facts, fact => taxonomy.link_successor(fact))
+  claim if succeeds { result.agrees_with(facts) }
+
+  var taxonomy = declare_modern_names(facts)
+  taxonomy.declare_former_names(facts)
+  taxonomy.link_successors(facts)
   taxonomy.refuse_loop(entry => entry.successors(), "is changed back into itself")
-  sheet.check_each(facts, fact => taxonomy.link(fact))
+  spec named = taxonomy
+  taxonomy.link_others(facts)
+  spec linked = taxonomy
   taxonomy.refuse_loop(entry => entry.members, "is classified inside itself")
   taxonomy.mark_former_groups()
   sheet.check_each(facts, fact => taxonomy.check_split(fact))
   taxonomy.place_in_genera()
+  proof ends_in_agreement(named, linked, taxonomy, facts)
   taxonomy
+}
+
+// In the proof of each stage, `passed` keeps up with `tried` until a row has a problem.
+fn declare_modern_names(facts: [Fact]) -> Taxonomy {
+  claim if succeeds {
+    result.is_bare() and every fact in facts { result.declares_modern(fact) }
+  }
+
+  var taxonomy = Taxonomy { entries: Map() }
+  spec var tried = 0, passed = 0
+  sheet.check_each(facts, fact => {
+    invariant 0 <= passed <= tried <= facts.size and taxonomy.is_bare()
+    invariant if passed == tried {
+      every done in facts[..tried] { taxonomy.declares_modern(done) }
+    }
+
+    prove tried < facts.size and fact == facts[tried]
+    spec tried += 1
+    taxonomy.declare_modern(fact)
+    spec passed += 1
+  })
+
+  taxonomy
+}
+
+fn Taxonomy.declare_former_names(edit self, facts: [Fact]) {
+  proved require @is_bare(), every fact in facts { @declares_modern(fact) }
+  claim if succeeds { @is_bare() and @declares_all(facts) }
+
+  spec var tried = 0, passed = 0
+  sheet.check_each(facts, fact => {
+    invariant 0 <= passed <= tried <= facts.size and @is_bare()
+    invariant every each in facts { @declares_modern(each) }
+    invariant if passed == tried {
+      every done in facts[..tried] { @declares_former(done) }
+    }
+
+    prove tried < facts.size and fact == facts[tried]
+    spec tried += 1
+    @declare_former(fact)
+    prove @declares_former(fact)
+    spec passed += 1
+  })
+}
+
+fn Taxonomy.link_successors(edit self, facts: [Fact]) {
+  proved require @is_bare(), @declares_all(facts)
+  claim if succeeds { @has_only_successors() and @declares_all(facts) }
+  claim if succeeds {
+    every fact in facts { @has_successor(fact) }
+  }
+
+  spec var tried = 0, passed = 0
+  sheet.check_each(facts, fact => {
+    invariant 0 <= passed <= tried <= facts.size
+    invariant @has_only_successors() and @declares_all(facts)
+    invariant if passed == tried {
+      every done in facts[..tried] { @has_successor(done) }
+    }
+
+    prove tried < facts.size and fact == facts[tried]
+    spec tried += 1
+    @link_successor(fact)
+    prove @has_successor(fact)
+    spec passed += 1
+  })
+}
+
+fn Taxonomy.link_others(edit self, facts: [Fact]) {
+  proved require @has_only_successors()
+  claim @has_same_names(old self) and @has_nothing_but(facts, old self)
+  claim if succeeds {
+    every fact in facts { @has_part(fact) }
+  }
+
+  spec var tried = 0, passed = 0
+  sheet.check_each(facts, fact => {
+    invariant 0 <= passed <= tried <= facts.size
+    invariant @has_same_names(old self) and @has_nothing_but(facts, old self)
+    invariant if passed == tried {
+      every done in facts[..tried] { @has_part(done) }
+    }
+
+    prove tried < facts.size and fact == facts[tried]
+    spec tried += 1
+    proof same_synonyms(self, old self)
+    @link(fact)
+    prove @has_part(fact)
+    spec passed += 1
+  })
 }
 
 fn read_fact(row: Row) -> Fact {
@@ -149,18 +243,27 @@ fn Taxonomy.look_up_as(self, status: Status, fact: Fact, name: Name) -> NameId {
 
 // A merged name is only part of its target, so a row about it can't speak for the rest.
 fn Taxonomy.look_up_whole(self, status: Status, fact: Fact) -> NameId {
+  claim if succeeds {
+    @id_of(fact.name) is some(written) and @is_synonym_of(written, result)
+  }
+
   whole = @look_up_as(status, fact, fact.name)
-  var id = @look_up(fact, fact.name)
+  written = @look_up(fact, fact.name)
+  var id = written
+  spec var steps = Steps { count: 0 }
   while @entry(id).successor is some(next) {
+    invariant steps.count >= 0 and @followed_synonyms(written, steps.count) == id
+
     if @entry(id).status is :merged {
       known = "\"{fact.name.text}\" is only part of \"{@entry(whole).name}\""
       fail fact.problem("{known}: if all of that is {fact.relation.name}, name it instead")
     }
 
     id = next
+    spec steps = Steps { count: steps.count + 1 }
   }
 
-  whole
+  id
 }
 
 fn Taxonomy.refuse_loop(self, next: fn(Entry) -> List<NameId>, complaint: Str) {
@@ -174,8 +277,12 @@ fn Taxonomy.refuse_loop(self, next: fn(Entry) -> List<NameId>, complaint: Str) {
 
 // A former name that leads to a group was a group itself.
 fn Taxonomy.mark_former_groups(edit self) {
+  claim @only_adds_to_groups(old self)
+
   splits = graph.Graph.of_lists(@entries.map((_, entry) => entry.parts + entry.successors()))
   for id, is_broad in splits.ancestors(@entries.map((_, entry) => entry.is_broad)) {
+    invariant @only_adds_to_groups(old self)
+
     if not @entry(id).status.is_modern { @entry(id).is_broad = is_broad }
   }
 }
@@ -201,7 +308,12 @@ fn Taxonomy.check_split(self, fact: Fact) {
 // The first word of a species' name is its genus, whether or not a row says so. That goes for
 // former names too, so an old record of a genus can mean a species that has since left it.
 fn Taxonomy.place_in_genera(edit self) {
+  proved require every _, entry in @entries { entry.status is not :species or not entry.is_broad }
+  claim @only_adds_to_groups(old self)
+
   for id in 0..@entries.size {
+    invariant @only_adds_to_groups(old self)
+
     if @is_broad(id) { continue }
     genus = @current(@find(@entry(id).name.cut(' ').0) else continue)
     if not @is_broad(genus) { continue }
