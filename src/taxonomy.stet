@@ -1,5 +1,5 @@
 // The table of names, and the modern species that each name could mean.
-part taxonomy_reading, taxonomy_facts, taxonomy_rules
+part taxonomy_reading, taxonomy_facts, taxonomy_rules, taxonomy_proof
 
 import graph
 import unicode

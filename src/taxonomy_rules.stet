@@ -71,117 +71,104 @@ pub spec fn Taxonomy.could_mean(self, id: NameId, era: Era, species: Species) ->
   }
 }
 
-// ## Why the code finds that
+// ## The spec's rules, from the table's rows
 
-proof fn ends_at_current(names: Taxonomy, id: NameId, steps: Steps) {
-  spec latest = names.followed(id, steps.count)
-
-  require steps.count >= 0, names.has(latest), names.entry(latest).successor is none
-
-  claim names.is_current(id, latest)
-}
-
-proof fn stays_at_the_end(names: Taxonomy, id: NameId, steps: Int, more: Int) {
-  spec latest = names.followed(id, steps)
-
-  require 0 <= steps <= more, names.has(latest), names.entry(latest).successor is none
-
-  claim names.followed(id, more) == latest
-
-  if more > steps { stays_at_the_end(names, id, steps, more - 1) }
-}
-
-proof fn has_one_current(names: Taxonomy, id: NameId, latest: NameId) {
-  require names.is_current(id, latest)
-
-  claim every era: Era, species: Species {
-    names.could_mean(id, era, species) == names.current_could_mean(latest, era, species)
-  }
-
-  claim every other: NameId { names.is_current(id, other) == (other == latest) }
-
-  prove every first: Steps, second: Steps {
-    if 0 <= first.count <= second.count
-        and names.has(names.followed(id, first.count))
-        and names.entry(names.followed(id, first.count)).successor is none {
-      names.followed(id, second.count) == names.followed(id, first.count)
-    }
-  } by {
-    stays_at_the_end(names, id, first.count, second.count)
-  }
-
-  prove every other: NameId { names.is_current(id, other) == (other == latest) }
-}
-
-spec fn Taxonomy.is_closed_at(self, name: NameId, found: Set<NameId>, is_modern: Bool) -> Bool {
-  every next: NameId {
-    if @includes(name, next, is_modern) { found.has(next) }
-  }
-}
-
-spec fn Taxonomy.is_closed(self, found: Set<NameId>, is_modern: Bool) -> Bool {
-  every name in found { @is_closed_at(name, found, is_modern) }
-}
-
-proof fn covers_itself(names: Taxonomy, id: NameId, is_modern: Bool) {
-  claim names.covers(id, id, is_modern)
-
-  steps = Steps { count: 0 }
-  prove names.covers_within(id, id, is_modern, steps.count)
-}
-
-proof fn covers_one_more(names: Taxonomy, id: NameId, last: NameId, name: NameId, is_modern: Bool) {
-  require names.covers(id, last, is_modern), names.includes(last, name, is_modern)
-
-  claim names.covers(id, name, is_modern)
-
-  prove every steps: Steps {
-    if names.covers_within(id, last, is_modern, steps.count) { names.covers(id, name, is_modern) }
-  } by {
-    more = Steps { count: max(steps.count, 0) + 1 }
-    prove names.covers_within(id, name, is_modern, more.count)
-  }
-}
-
-proof fn stays_inside(
+// A renamed or merged name could mean just what its target could, in either survey.
+pub proof fn renaming_keeps_the_meaning(
   names: Taxonomy,
-  id: NameId,
-  name: NameId,
-  is_modern: Bool,
-  steps: Int,
-  found: Set<NameId>,
+  facts: [Fact],
+  fact: Fact,
+  era: Era,
+  species: Species,
 ) {
-  require found.has(id),
-    names.is_closed(found, is_modern),
-    names.covers_within(id, name, is_modern, steps)
-  decreases steps
+  require names.agrees_with(facts), facts.has(fact), fact.relation is :synonym | :merged
 
-  claim found.has(name)
+  claim names.id_of(fact.name) is some(id)
+    and names.id_of(fact.target) is some(target)
+    and names.could_mean(id, era, species) == names.could_mean(target, era, species)
 
-  if id != name {
-    prove every last in 0..names.entries.size {
-      if names.covers_within(id, last, is_modern, steps - 1) { found.has(last) }
-    } by {
-      stays_inside(names, id, last, is_modern, steps - 1, found)
+  prove names.has_successor(fact)
+
+  if names.id_of(fact.name) is some(id)
+      and names.id_of(fact.target) is some(target)
+      and id != target {
+    has_the_same_current(names, id, target)
+  }
+}
+
+// A modern species can always mean itself unless a row says that it's absent. It can mean nothing
+// else in the new survey, or in the old one unless a row splits it.
+pub proof fn species_means_itself(
+  names: Taxonomy,
+  facts: [Fact],
+  fact: Fact,
+  id: NameId,
+  era: Era,
+) {
+  require names.agrees_with(facts),
+    facts.has(fact),
+    fact.relation is :species,
+    names.id_of(fact.name) == id
+
+  claim names.could_mean(id, era, id) or names.is_marked_by(facts, :absent, id)
+  claim if era is :new
+      or every row in facts { row.relation is not :split or row.name.key != fact.name.key } {
+    every other: Species { other == id or not names.could_mean(id, era, other) }
+  }
+
+  prove names.declares_modern(fact)
+  prove names.entry(id).has_nothing_but(id, facts, names)
+
+  is_its_own_current(names, id)
+  covers_itself(names, id, era is :new)
+  if era is :new
+      or every row in facts { row.relation is not :split or row.name.key != fact.name.key } {
+    prove every piece: NameId { era is :new or not names.is_split_by(facts, id, piece) }
+    covers_only_itself(names, id, era is :new)
+    prove every other: Species { other == id or not names.current_could_mean(id, era, other) } by {
+      stands_only_for_itself(names, id, era, other)
     }
   }
 }
 
-proof fn closed_set_has_all_that_is_covered(
+// In the old survey, a split name could mean all that each of its parts could.
+pub proof fn split_covers_its_parts(names: Taxonomy, facts: [Fact], fact: Fact, species: Species) {
+  require names.agrees_with(facts), facts.has(fact), fact.relation is :split
+
+  claim names.id_of(fact.name) is some(id)
+    and names.id_of(fact.target) is some(piece)
+    and (names.could_mean(id, :old, species) or not names.could_mean(piece, :old, species))
+
+  prove names.has_part(fact) and names.declares_former(fact)
+
+  if names.id_of(fact.name) is some(id) and names.id_of(fact.target) is some(piece) {
+    is_its_own_current(names, id)
+    covers_itself(names, id, false)
+    covers_one_more(names, id, id, piece, false)
+    could_mean_what_it_covers(names, id, piece, species)
+  }
+}
+
+// A group can mean either of two unlisted species, unless a row says that it's complete.
+pub proof fn group_stays_open(
   names: Taxonomy,
+  facts: [Fact],
+  fact: Fact,
   id: NameId,
-  is_modern: Bool,
-  found: Set<NameId>,
+  era: Era,
+  species: Species,
 ) {
-  require found.has(id), names.is_closed(found, is_modern)
+  require names.agrees_with(facts),
+    facts.has(fact),
+    fact.relation is :group,
+    names.id_of(fact.name) == id
+  require 0 <= species - names.entries.size - 2 * id <= 1
 
-  claim every name: NameId {
-    if names.covers(id, name, is_modern) { found.has(name) }
-  }
+  claim names.could_mean(id, era, species) or names.is_marked_by(facts, :complete, id)
 
-  prove every name: NameId, steps: Steps {
-    if names.covers_within(id, name, is_modern, steps.count) { found.has(name) }
-  } by {
-    stays_inside(names, id, name, is_modern, steps.count, found)
-  }
+  prove names.declares_modern(fact)
+  prove names.entry(id).has_nothing_but(id, facts, names)
+
+  is_its_own_current(names, id)
+  covers_itself(names, id, era is :new)
 }
