@@ -1,5 +1,5 @@
 // Puts the two surveys side by side.
-part comparison_rules
+part comparison_rules, comparison_stand_ins
 
 import ./limits { End, Limits, Truth }
 import ./ordering

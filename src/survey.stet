@@ -23,23 +23,130 @@ pub fn Survey.names_for(self, species: Species) -> List<Text> {
 const broad_endings: List<Text> = ["sp.", "sp", "spec.", "indet.", "indet", "spp.", "spp"]
 const plural_endings: List<Text> = ["spp.", "spp"]
 
-// A row that repeats an earlier one, as when a list covers several plots, isn't a second record.
 pub fn read_survey(text: Str, era: Era, names: Taxonomy) -> Survey {
-  var rows = sheet.read_rows(text, ["name"], ["could be"]), seen = Set<(Text, Text)>()
-  rows.retain(row => {
-    seen.add((unicode.name_key(row.cell("name")), unicode.name_key(row.cell("could be"))))
-  })
+  survey_of(sheet.read_rows(text, ["name"], ["could be"]), era, names)
+}
+
+// No row is dropped or guessed at: each has a record, or the list is refused. None is made up.
+fn survey_of(rows: [Row], era: Era, names: Taxonomy) -> Survey {
+  claim if succeeds {
+    every row in rows {
+      any same in rows {
+        key_of(same) == key_of(row)
+          and any label in result.labels { label.is_read_from(same, names) }
+      }
+    }
+  }
+
+  claim if succeeds {
+    result.era == era and every at, label in result.labels {
+      label.means(result.records[at], era, names)
+        and any row in rows { label.is_read_from(row, names) }
+    }
+  }
+
+  distinct = without_repeats(rows)
+  survey = read_records(distinct, era, names)
+  prove every row in distinct {
+    any label in survey.labels { label.is_read_from(row, names) }
+  }
+
+  prove every label in survey.labels {
+    any row in distinct { label.is_read_from(row, names) }
+  }
+
+  sheet.check_each(List.filled_by(survey.labels.size, at => at), at => survey.check_plural(at))
+  survey
+}
+
+// A row that repeats an earlier one, as when a list covers several plots, isn't a second record.
+fn without_repeats(rows: [Row]) -> List<Row> {
+  claim every kept in result {
+    any row in rows { identical(row, kept) }
+  }
+
+  claim every row in rows {
+    any kept in result { key_of(kept) == key_of(row) }
+  }
+
+  var kept = List<Row>(), seen = Set<(Text, Text)>()
+  for at, row in rows {
+    invariant every earlier in kept {
+      any done in rows { identical(done, earlier) }
+    }
+
+    invariant every key in seen {
+      any earlier in kept { key_of(earlier) == key }
+    }
+
+    invariant every done in rows[..at] { seen.has(key_of(done)) }
+
+    if seen.add(key_of(row)) { kept.push(row) }
+  }
+
+  kept
+}
+
+fn key_of(row: Row) -> (Text, Text) {
+  (unicode.name_key(row.cell("name")), unicode.name_key(row.cell("could be")))
+}
+
+fn read_records(rows: [Row], era: Era, names: Taxonomy) -> Survey {
+  claim if succeeds { result.era == era and result.labels.size == rows.size }
+  claim if succeeds {
+    every at, label in result.labels {
+      label.is_read_from(rows[at], names) and label.means(result.records[at], era, names)
+    }
+  }
 
   var labels = List<Label>(), records = List<Record>()
+  spec var tried = 0
   sheet.check_each(rows, row => {
+    invariant labels.size == records.size and labels.size <= tried <= rows.size
+    invariant if labels.size == tried {
+      every at, label in labels {
+        label.is_read_from(rows[at], names) and label.means(records[at], era, names)
+      }
+    }
+
+    prove tried < rows.size and row == rows[tried]
+    spec tried += 1
     label = read_label(row, names)
     records.push(interpret(label, era, names))
     labels.push(label)
   })
 
-  survey = Survey { era, labels, records }
-  sheet.check_each(List.filled_by(survey.labels.size, at => at), at => survey.check_plural(at))
-  survey
+  Survey { era, labels, records }
+}
+
+// The name is in the table as it's written, or else is a group there with an ending such as "sp.".
+spec fn Label.is_read_from(self, row: Row, names: Taxonomy) -> Bool {
+  opaque
+  @line == row.line
+    and @name == row.cell("name")
+    and @could_be == row.cell("could be")
+    and if names.find(@name) is some(id) {
+      @id == id
+    } else {
+      without_ending(@name, broad_endings) is some(group)
+        and names.find(group) == @id
+        and names.is_broad(@id)
+    }
+}
+
+// The record has all that the name could mean, unless its own "could be" cell rules some out.
+spec fn Label.means(self, record: Record, era: Era, names: Taxonomy) -> Bool {
+  opaque
+  record.is_broad == names.is_broad(@id) and every species: Species {
+    record.species.has(species)
+      == (names.could_mean(@id, era, species)
+        and (@could_be.size == 0
+          or any written in @could_be.split(';') { allows(written, species, names) }))
+  }
+}
+
+spec fn allows(written: Str, species: Species, names: Taxonomy) -> Bool {
+  names.find(written.trim()) is some(id) and names.could_mean(id, :new, species)
 }
 
 fn Label.problem(self, complaint: Str) -> Problem {
@@ -47,6 +154,8 @@ fn Label.problem(self, complaint: Str) -> Problem {
 }
 
 fn read_label(row: Row, names: Taxonomy) -> Label {
+  claim if succeeds { result.is_read_from(row, names) }
+
   name = row.cell("name")
   could_be = row.cell("could be")
   if name.is_empty() { fail row.problem("this row has no name") }
@@ -69,6 +178,8 @@ fn without_ending(name: Str, endings: [Text]) -> Str? {
 }
 
 fn interpret(label: Label, era: Era, names: Taxonomy) -> Record {
+  claim if succeeds { label.means(result, era, names) }
+
   var species = names.meaning(label.id, era)
   if species.is_empty() {
     fail label.problem("can't be any species that the table allows")
@@ -80,8 +191,22 @@ fn interpret(label: Label, era: Era, names: Taxonomy) -> Record {
 
 // The names in "could be" are taken in their modern sense. They can't widen what the record means.
 fn narrowed(label: Label, meaning: Set<Species>, names: Taxonomy) -> Set<Species> {
+  claim if succeeds {
+    every species: Species {
+      result.has(species)
+        == (meaning.has(species)
+          and any written in label.could_be.split(';') { allows(written, species, names) })
+    }
+  }
+
   var species = Set<Species>()
-  for written in label.could_be.split(';') {
+  choices = label.could_be.split(';').list()
+  for at, written in choices {
+    invariant every one: Species {
+      species.has(one)
+        == (meaning.has(one) and any done in choices[..at] { allows(done, one, names) })
+    }
+
     name = written.trim()
     id = names.find(name)
       else fail label.problem("is narrowed to \"{name}\", which isn't in the table")

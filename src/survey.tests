@@ -1,3 +1,6 @@
+import ./meadows { list_text }
+import ./model { draw_meadow }
+
 const names_table = """
   name,relation,target
   Carex,group
@@ -72,4 +75,19 @@ test "a row in the table only lets spp. through if it leads to species" {
   [record] = read_survey(list, :old, taxonomy.read_table("{rows}Carex flacca")).records
     else panic("the list has one row")
   expect record.species.size == 2 and not record.is_broad
+}
+
+// The proof that two stand-ins are enough starts from this.
+test "only broad records could mean unlisted species, and those come in pairs" (seed: u64) {
+  meadow = draw_meadow(seed)
+  names = taxonomy.read_table(meadow.table.text())
+  listed = meadow.table.names().size
+  for era in Era.all {
+    rows = if era is :old { meadow.before } else { meadow.after }
+    for record in read_survey(list_text(rows), era, names).records {
+      for species in record.species.filter(species => species >= listed) {
+        expect record.is_broad and record.species.has(listed + ((species - listed) ^ 1))
+      }
+    }
+  }
 }

@@ -164,7 +164,7 @@ fn Taxonomy.species_among(self, covered: Set<NameId>) -> Set<Species> {
 }
 
 // A survey never needs more than one unlisted member of a group. So two are enough to let the
-// surveys have seen either the same one or different ones.
+// surveys have seen either the same one or different ones, as comparison_stand_ins.stet proves.
 fn Taxonomy.unlisted_members(self, group: NameId) -> [Species; 2] {
   first = @entries.size + 2 * group
   [first, first + 1]
