@@ -37,4 +37,4 @@ code=0
 "$PROGRAM" old.csv old.csv table.csv > out 2> err || code=$?
 test "$code" = 1
 test ! -s out
-grep -q 'too many ambiguous records overlap' err
+grep -q 'too many ambiguous records overlap.* around N[0-9]*, N[0-9]*' err
