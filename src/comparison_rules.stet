@@ -53,7 +53,6 @@ pub proof fn split_leaves_limits_open(
     }
   } by {
     prove fullest.has(piece)
-    prove found.admit(without, after) and found.admit(fullest, after)
     counts_a_species(Truth { before: without, after }, piece)
     counts_a_species(Truth { before: fullest, after }, piece)
   }
@@ -98,7 +97,6 @@ proof fn can_add_a_part(records: [Record], seen: SpecSet<Species>, split: Record
   claim is_reading(records, seen.with_key(piece))
 
   more = seen.with_key(piece)
-  prove readings.vouches_for(split, piece, more)
   prove every record in records, species in seen.keys() {
     if readings.vouches_for(record, species, seen) { readings.vouches_for(record, species, more) }
   }
@@ -187,12 +185,6 @@ pub proof fn broad_record_changes_no_limit(
   claim if new_records.has(member) and with_broad.are_exact(old_records, new_records + [broad]) {
     with_broad == found
   } by {
-    prove every seen: SpecSet<Species> {
-      is_reading(new_records + [broad], seen) == is_reading(new_records, seen)
-    } by {
-      readings.broad_record_adds_nothing(new_records, member, broad, seen)
-    }
-
     same_readings_give_same_limits(
       with_broad,
       old_records,
@@ -226,6 +218,8 @@ pub proof fn no_change_is_made_up(found: Limits, old_records: [Record], new_reco
     }
   } by {
     has_all_that_is_certain(old_records, new_records, truth.before, truth.after)
+
+    // Gains are losses seen from the other side.
     has_all_that_is_certain(new_records, old_records, truth.after, truth.before)
   }
 
@@ -250,14 +244,6 @@ proof fn has_all_that_is_certain(
 
   claim if are_all_certain(records, others) {
     seen.keys().count(species => not seen_by_others.has(species)) == 0
-  }
-
-  prove every species in seen.keys() {
-    if is_certain(others, species) { seen_by_others.has(species) }
-  }
-
-  prove every species in seen.keys() {
-    if are_all_certain(records, others) { is_certain(others, species) }
   }
 }
 

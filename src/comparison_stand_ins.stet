@@ -51,8 +51,6 @@ pub proof fn another_stand_in_changes_no_limit(
     reads_alike_without_extra(new_wider, new_records, first, second, extra, truth.after)
   }
 
-  prove found.are_tight(old_wider, new_wider)
-
   prove every before: SpecSet<Species>, after: SpecSet<Species> {
     if is_reading(old_wider, before) and is_reading(new_wider, after) { found.admit(before, after) }
   } by {
@@ -65,6 +63,8 @@ pub proof fn another_stand_in_changes_no_limit(
       free = if before.has(first) or after.has(first) { second } else { first }
       can_be_replaced(old_wider, old_records, first, second, extra, free, before)
       can_be_replaced(new_wider, new_records, first, second, extra, free, after)
+
+      // That gives readings of the original lists, which the limits admit.
       prove found.admit(replaced(before, extra, free), replaced(after, extra, free))
       replacing_keeps_the_counts(found, before, after, extra, free)
     }
@@ -88,10 +88,6 @@ proof fn reads_alike_without_extra(
   claim is_reading(records, seen) == (is_reading(wider, seen) and not seen.has(extra))
 
   if not seen.has(extra) {
-    prove every at, record in records {
-      readings.is_met(record, seen) == readings.is_met(wider[at], seen)
-    }
-
     prove every at, record in records {
       every species in seen.keys() {
         readings.vouches_for(record, species, seen)

@@ -163,20 +163,8 @@ proof fn move_continues_a_reading(
   species = order.key_at(at)
   more = seen_after(seen, move, species)
   unfold is_begun(progress, records, seen, order, at)
-  unfold leads_to(progress, move, holders, next)
   prove every one: Species {
     is_done(order, at + 1, one) == (one == species or is_done(order, at, one))
-  }
-
-  prove every index, record in records { holds(holders, index) == record.species.has(species) }
-  prove every index, record in records {
-    finishes(holders, index) == (record.species.has(species) and is_finished(record, order, at + 1))
-  }
-
-  prove every record in records {
-    if not record.species.has(species) {
-      is_finished(record, order, at + 1) == is_finished(record, order, at)
-    }
   }
 
   prove every record in records {
@@ -197,14 +185,6 @@ proof fn move_continues_a_reading(
 
   if move is :added_by(index) {
     prove vouches_for_good(index, species, next, records, more, order, at + 1)
-  }
-
-  if move is :named {
-    prove every holder in holders {
-      if not holder.is_broad {
-        vouches_for_good(holder.record, species, next, records, more, order, at + 1)
-      }
-    }
   }
 
   prove every one in more.keys() {
@@ -310,7 +290,6 @@ proof fn step_reaches_its_limit(
       after: seen_after(truth.after, step.new_move, order.key_at(at)),
     }
 
-    unfold step.goes_to(state, old_holders, new_holders)
     move_continues_a_reading(
       step.state.0, step.old_move, state.0, old_holders, old_records, truth.before, order, at,
     )
@@ -318,9 +297,7 @@ proof fn step_reaches_its_limit(
       step.state.1, step.new_move, state.1, new_holders, new_records, truth.after, order, at,
     )
     counts_the_same(truth, more, done, end.count)
-    prove order.keys()[..at + 1] == done + [order.key_at(at)]
     prove more.count_among(order.keys()[..at + 1], end.count) == step.limit_after(end)
-    prove more.begins(state, old_records, new_records, order, at + 1)
   }
 }
 
@@ -413,14 +390,16 @@ proof fn ends_tight(
 
   claim if frontier.get(at_rest) is some(found) { found.are_tight(old_records, new_records) }
 
-  prove order.keys()[..order.size] == order.keys()
   prove every truth: Truth, count: Count {
     if truth.begins(at_rest, old_records, new_records, order, order.size) {
       truth.is_read_from(old_records, new_records)
         and truth.count(count) == truth.count_among(order.keys(), count)
     }
   } by {
+    // Once every record is finished, the start of a reading is a whole one.
     ends_as_a_reading(at_rest.0, old_records, truth.before, order)
+
+    // Likewise in the new survey.
     ends_as_a_reading(at_rest.1, new_records, truth.after, order)
     counts_along(truth, count, order)
   }

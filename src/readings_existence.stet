@@ -64,8 +64,6 @@ proof fn trims_to_a_reading(
         .first_where(species => every record in records { not vouches_for(record, species, pool) })
       is some(spare) {
     trims_to_a_reading(records, ruled_out, pool.without(spare))
-  } else {
-    prove is_reading_without(records, ruled_out, pool)
   }
 }
 
@@ -123,16 +121,12 @@ pub proof fn any_species_can_be_read(records: [Record], at: Size, species: Speci
       any meant in other.species { not rivals.has(meant) }
     } by {
       if record.species.has_all(other.species) {
-        prove not accounts_for(records, position, at)
         pigeonhole(other.species.keys(), it => it, record.species.keys())
         prove other.species.has(species)
       }
     }
 
     has_reading_without(records, rivals)
-    prove every seen: SpecSet<Species> {
-      if is_reading_without(records, rivals, seen) { is_met(record, seen) and seen.has(species) }
-    }
   } else {
     has_reading_without(records, SpecSet())
   }

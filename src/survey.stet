@@ -51,10 +51,6 @@ fn survey_of(rows: [Row], era: Era, names: Taxonomy) -> Survey {
     any label in survey.labels { label.is_read_from(row, names) }
   }
 
-  prove every label in survey.labels {
-    any row in distinct { label.is_read_from(row, names) }
-  }
-
   sheet.check_each(List.filled_by(survey.labels.size, at => at), at => survey.check_plural(at))
   survey
 }
@@ -70,16 +66,10 @@ fn without_repeats(rows: [Row]) -> List<Row> {
   }
 
   var kept = List<Row>(), seen = Set<(Text, Text)>()
-  for at, row in rows {
-    invariant every earlier in kept {
-      any done in rows { identical(done, earlier) }
-    }
-
+  for row in rows {
     invariant every key in seen {
       any earlier in kept { key_of(earlier) == key }
     }
-
-    invariant every done in rows[..at] { seen.has(key_of(done)) }
 
     if seen.add(key_of(row)) { kept.push(row) }
   }

@@ -74,13 +74,13 @@ fn Taxonomy.current(self, id: NameId) -> NameId {
   var latest = id
   spec var steps = 0
   while @entry(latest).successor is some(next) {
+    // `steps` is the witness for the claim.
     invariant steps >= 0 and @followed(id, steps) == latest
 
     latest = next
     spec steps += 1
   }
 
-  proof ends_at_current(self, id, Steps { count: steps })
   latest
 }
 
@@ -104,10 +104,8 @@ pub fn Taxonomy.meaning(self, id: NameId, era: Era) -> Set<Species> {
 fn Taxonomy.covered_by(self, id: NameId, is_modern: Bool) -> Set<NameId> {
   claim every name: NameId { result.has(name) == @covers(id, name, is_modern) }
 
-  proof covers_itself(self, id, is_modern)
   var covered = Set.of([id]), done = 0
   while done < covered.size {
-    invariant 0 <= done <= covered.size and covered.has(id)
     invariant every name in covered { @covers(id, name, is_modern) }
     invariant every at in 0..done { @is_closed_at(covered.key_at(at), covered, is_modern) }
 

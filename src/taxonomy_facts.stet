@@ -136,14 +136,6 @@ spec fn Entry.only_adds_to_groups(self, before: Entry) -> Bool {
     }
 }
 
-proof fn follows_same_synonyms(first: Taxonomy, second: Taxonomy, id: NameId, steps: Int) {
-  require first.has_same_names(second)
-
-  claim first.followed_synonyms(id, steps) == second.followed_synonyms(id, steps)
-
-  if steps > 0 { follows_same_synonyms(first, second, id, steps - 1) }
-}
-
 proof fn same_synonyms(first: Taxonomy, second: Taxonomy) {
   require first.has_same_names(second)
 
@@ -152,12 +144,6 @@ proof fn same_synonyms(first: Taxonomy, second: Taxonomy) {
   }
 
   claim every name: Name { first.id_of(name) == second.id_of(name) }
-
-  prove every id: NameId, steps: Steps {
-    first.followed_synonyms(id, steps.count) == second.followed_synonyms(id, steps.count)
-  } by {
-    follows_same_synonyms(first, second, id, steps.count)
-  }
 }
 
 proof fn ends_in_agreement(named: Taxonomy, linked: Taxonomy, built: Taxonomy, facts: [Fact]) {

@@ -1,24 +1,6 @@
 // The lemmas behind `meaning` and the rules in taxonomy_rules.stet.
 part of taxonomy
 
-proof fn ends_at_current(names: Taxonomy, id: NameId, steps: Steps) {
-  spec latest = names.followed(id, steps.count)
-
-  require steps.count >= 0, names.has(latest), names.entry(latest).successor is none
-
-  claim names.is_current(id, latest)
-}
-
-proof fn stays_at_the_end(names: Taxonomy, id: NameId, steps: Int, more: Int) {
-  spec latest = names.followed(id, steps)
-
-  require 0 <= steps <= more, names.has(latest), names.entry(latest).successor is none
-
-  claim names.followed(id, more) == latest
-
-  if more > steps { stays_at_the_end(names, id, steps, more - 1) }
-}
-
 proof fn has_one_current(names: Taxonomy, id: NameId, latest: NameId) {
   require names.is_current(id, latest)
 
@@ -34,11 +16,7 @@ proof fn has_one_current(names: Taxonomy, id: NameId, latest: NameId) {
         and names.entry(names.followed(id, first.count)).successor is none {
       names.followed(id, second.count) == names.followed(id, first.count)
     }
-  } by {
-    stays_at_the_end(names, id, first.count, second.count)
   }
-
-  prove every other: NameId { names.is_current(id, other) == (other == latest) }
 }
 
 spec fn Taxonomy.is_closed_at(self, name: NameId, found: Set<NameId>, is_modern: Bool) -> Bool {
@@ -53,9 +31,6 @@ spec fn Taxonomy.is_closed(self, found: Set<NameId>, is_modern: Bool) -> Bool {
 
 proof fn covers_itself(names: Taxonomy, id: NameId, is_modern: Bool) {
   claim names.covers(id, id, is_modern)
-
-  steps = Steps { count: 0 }
-  prove names.covers_within(id, id, is_modern, steps.count)
 }
 
 proof fn covers_one_more(names: Taxonomy, id: NameId, last: NameId, name: NameId, is_modern: Bool) {
@@ -121,7 +96,6 @@ proof fn is_its_own_current(names: Taxonomy, id: NameId) {
     names.could_mean(id, era, species) == names.current_could_mean(id, era, species)
   }
 
-  ends_at_current(names, id, Steps { count: 0 })
   has_one_current(names, id, id)
 }
 
@@ -149,19 +123,6 @@ proof fn has_the_same_current(names: Taxonomy, id: NameId, next: NameId) {
     }
   } by {
     is_one_step_behind(names, id, next, steps.count)
-    ends_at_current(names, id, Steps { count: steps.count + 1 })
-  }
-
-  prove every steps: Steps, latest: NameId {
-    if steps.count >= 0
-        and names.followed(id, steps.count) == latest
-        and names.has(latest)
-        and names.entry(latest).successor is none {
-      names.is_current(next, latest)
-    }
-  } by {
-    is_one_step_behind(names, id, next, steps.count - 1)
-    ends_at_current(names, next, Steps { count: steps.count - 1 })
   }
 }
 
@@ -181,7 +142,7 @@ proof fn stands_only_for_itself(names: Taxonomy, id: NameId, era: Era, species: 
   require names.has(id), names.entry(id).status is :species
   require every name: NameId { name == id or not names.covers(id, name, era is :new) }
 
-  claim species == id or not names.current_could_mean(id, era, species) by { cases era }
+  claim species == id or not names.current_could_mean(id, era, species)
 }
 
 proof fn stays_put(names: Taxonomy, id: NameId, name: NameId, is_modern: Bool, steps: Int) {
@@ -217,32 +178,12 @@ proof fn covers_further(names: Taxonomy, id: NameId, middle: NameId, name: NameI
   }
 }
 
-proof fn covers_successors(names: Taxonomy, id: NameId, name: NameId, steps: Int) {
-  require names.covers(id, name, false)
-
-  claim names.covers(id, names.followed(name, steps), false)
-
-  if steps > 0 {
-    covers_successors(names, id, name, steps - 1)
-    earlier = names.followed(name, steps - 1)
-    if names.has(earlier) and names.entry(earlier).successor is some(next) {
-      covers_one_more(names, id, earlier, next, false)
-    }
-  }
-}
-
 proof fn could_mean_what_it_covers(names: Taxonomy, id: NameId, piece: NameId, species: Species) {
   require names.has(id), names.covers(id, piece, false)
 
   claim names.current_could_mean(id, :old, species) or not names.could_mean(piece, :old, species)
 
-  prove every steps: Steps { names.covers(id, names.followed(piece, steps.count), false) } by {
-    covers_successors(names, id, piece, steps.count)
-  }
-
-  prove every latest: NameId {
-    if names.is_current(piece, latest) { names.covers(id, latest, false) }
-  }
+  prove every steps: Steps { names.covers(id, names.followed(piece, steps.count), false) }
 
   prove every latest: NameId, name: NameId, steps: Steps {
     if names.covers(id, latest, false) and names.covers_within(latest, name, false, steps.count) {
@@ -250,11 +191,5 @@ proof fn could_mean_what_it_covers(names: Taxonomy, id: NameId, piece: NameId, s
     }
   } by {
     covers_further(names, id, latest, name, steps.count)
-  }
-
-  prove every latest: NameId, name: NameId {
-    if names.is_current(piece, latest) and names.covers(latest, name, false) {
-      names.covers(id, name, false)
-    }
   }
 }

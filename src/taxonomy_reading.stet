@@ -78,7 +78,6 @@ fn Taxonomy.declare_former_names(edit self, facts: [Fact]) {
 
   spec var tried = 0, passed = 0
   sheet.check_each(facts, fact => {
-    invariant 0 <= passed <= tried <= facts.size and @is_bare()
     invariant every each in facts { @declares_modern(each) }
     invariant if passed == tried {
       every done in facts[..tried] { @declares_former(done) }
@@ -87,7 +86,6 @@ fn Taxonomy.declare_former_names(edit self, facts: [Fact]) {
     prove tried < facts.size and fact == facts[tried]
     spec tried += 1
     @declare_former(fact)
-    prove @declares_former(fact)
     spec passed += 1
   })
 }
@@ -281,8 +279,6 @@ fn Taxonomy.mark_former_groups(edit self) {
 
   splits = graph.Graph.of_lists(@entries.map((_, entry) => entry.parts + entry.successors()))
   for id, is_broad in splits.ancestors(@entries.map((_, entry) => entry.is_broad)) {
-    invariant @only_adds_to_groups(old self)
-
     if not @entry(id).status.is_modern { @entry(id).is_broad = is_broad }
   }
 }

@@ -87,8 +87,6 @@ pub proof fn renaming_keeps_the_meaning(
     and names.id_of(fact.target) is some(target)
     and names.could_mean(id, era, species) == names.could_mean(target, era, species)
 
-  prove names.has_successor(fact)
-
   if names.id_of(fact.name) is some(id)
       and names.id_of(fact.target) is some(target)
       and id != target {
@@ -116,14 +114,10 @@ pub proof fn species_means_itself(
     every other: Species { other == id or not names.could_mean(id, era, other) }
   }
 
-  prove names.declares_modern(fact)
-  prove names.entry(id).has_nothing_but(id, facts, names)
-
   is_its_own_current(names, id)
   covers_itself(names, id, era is :new)
   if era is :new
       or every row in facts { row.relation is not :split or row.name.key != fact.name.key } {
-    prove every piece: NameId { era is :new or not names.is_split_by(facts, id, piece) }
     covers_only_itself(names, id, era is :new)
     prove every other: Species { other == id or not names.current_could_mean(id, era, other) } by {
       stands_only_for_itself(names, id, era, other)
@@ -139,11 +133,8 @@ pub proof fn split_covers_its_parts(names: Taxonomy, facts: [Fact], fact: Fact, 
     and names.id_of(fact.target) is some(piece)
     and (names.could_mean(id, :old, species) or not names.could_mean(piece, :old, species))
 
-  prove names.has_part(fact) and names.declares_former(fact)
-
   if names.id_of(fact.name) is some(id) and names.id_of(fact.target) is some(piece) {
     is_its_own_current(names, id)
-    covers_itself(names, id, false)
     covers_one_more(names, id, id, piece, false)
     could_mean_what_it_covers(names, id, piece, species)
   }
@@ -166,9 +157,5 @@ pub proof fn group_stays_open(
 
   claim names.could_mean(id, era, species) or names.is_marked_by(facts, :complete, id)
 
-  prove names.declares_modern(fact)
-  prove names.entry(id).has_nothing_but(id, facts, names)
-
-  is_its_own_current(names, id)
   covers_itself(names, id, era is :new)
 }

@@ -155,10 +155,6 @@ pub proof fn no_survivor_is_missed(
     if every meant in other.species { meant == species } {
       other.species.size == 1 and overlap(record, other)
     }
-  } by {
-    if every meant in other.species { meant == species } {
-      pigeonhole(other.species.keys(), it => it, [species])
-    }
   }
 
   readings.has_sparing_reading(others, species)
