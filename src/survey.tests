@@ -37,6 +37,12 @@ test "a group can be written in the usual ways" {
     == ["?,?,Carex flacca,Carex nigra"]
 }
 
+test "every ending makes a broad record, and both ways of writing spp. are plural" {
+  ending = each("sp.", "sp", "spec.", "indet.", "indet", "spp.", "SPP")
+  expect meant(["Carex nigra", "Carex {ending}"])[1] == "?,?,Carex flacca,Carex nigra"
+  expect problems(["Carex {ending}"]).size == Int(ending == "spp." or ending == "SPP")
+}
+
 test "a repeated row is one record, unless it's narrowed differently" {
   expect meant(["Carex nigra", "carex  nigra"]).size == 1
   expect meant(["Festuca ovina,Festuca ovina", "Festuca ovina,Festuca filiformis"])
