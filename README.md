@@ -52,16 +52,49 @@ an old *Orchis* sp. could be *Anacamptis morio*.
 [NOTES.md](NOTES.md) has the finer points.
 
 ## What's proved, and what's tested
-Proved, given the species that each record could mean:
-- The limits are firm. However the two lists are read, each count is within its limits.
-- A record that's judged a certain survivor is in both surveys however they're read. One that's judged
-  to have no possible counterpart shares no species with any reading of the other survey.
-- Adding a broad record to a list changes none of its readings, if another record there can only mean
-  members of that group.
-- In a list with no broad records, a split name can be read as any one or more of its parts.
+The proofs are about runs that give an answer. That good input gets one is only tested.
 
-Only tested:
-- That the limits are tight, against a model that tries every reading.
-- Working out what a name could mean. So it's tests that show that a renaming is never a loss or a
-  gain, and that only the supplied data settles a split.
-- The other verdicts, reading the files and printing.
+**Proved of the table,** starting from its parsed rows:
+- A synonym or a merged name could mean exactly what its target could, in either survey.
+- A modern species could mean itself, unless an `absent` row names it or a synonym of it. It could mean
+  nothing else in the new survey, or in the old one unless a row splits it. So the old and the new name
+  of a species that was only renamed mean that one species.
+- In the old survey, a split name could mean all that each of its parts could.
+- A group could mean an unlisted species, unless a `complete` row names it or a synonym of it.
+- A name could mean just the species that its links lead to. Which members a group is linked to, and
+  which names count as broad, are only tested.
+
+**Proved of a list,** starting from its parsed rows:
+- Every row has a record or repeats a row that has one, and every record comes from a row.
+- A record's name is in the table, or is a group there with an ending such as "sp.".
+- A record could mean all that its name could, except what its own `could be` cell leaves out.
+
+**Proved of the comparison,** given what each record could mean:
+- The limits are firm and tight. However the two lists are read, each count is within its limits, and
+  some reading reaches each limit.
+- Nothing is counted as lost if the new list is certain of every species that the old one could mean.
+  The same goes for gains.
+- Adding a broad record to a list changes no reading and no limit, if another record there can only
+  mean members of that group.
+- A split name can be read as any choice of its parts, unless a record in its list can only mean the
+  others, and the limits allow for each such choice. If no old record is certain of some part, and no
+  old broad record could mean it, the old total is a range. So are the gains and the survivors if the
+  new list is certain of that part, and the losses if it isn't.
+- A record is a certain survivor just when it can only be one species and the other survey has that
+  species in every reading. One with no possible counterpart shares no species with any reading of the
+  other survey, and nor does an outmatched one. A possible match shares one with some reading. A record
+  that's accounted for has another in its list that can only mean members of its group.
+- Each group has two stand-ins for its unlisted members, and adding another changes no limit. That
+  assumes that only broad records could mean a stand-in, and each could mean both, which is tested.
+
+**Only tested:**
+- Reading CSV, matching names whatever their case, and refusing a faulty table or an uncountable "spp.".
+- Which members a group has, and which names are broad. These are compared with a separate model on
+  randomly drawn tables.
+- Passing the files' contents from each stage to the next, and printing. On drawn tables and lists, the
+  printed limits, every section of the report, every row of `--csv` and the lines that are refused are
+  compared with that model, which tries every reading. It follows this page and NOTES.md, so it can't
+  show that they read the spec rightly.
+
+**Checked at run time:** indexes, overflow and the limit on open possibilities. It isn't proved that a
+run never panics, or that it ends.
