@@ -11,9 +11,10 @@
   site, or that a record can be narrowed. Finding just one part in the new survey settles nothing.
 - **Does the table list every member of a group?** Not unless it says so. Otherwise a genus with one
   species in the table would turn a broad record into a certain survivor.
-- **Can an unlisted species be in two groups?** Only if the table puts one inside the other, or says
-  that one was split or merged into the other. So two groups that merely share a listed member share no
-  unlisted one, and an old *Orchis* sp. can't be an unlisted *Anacamptis*. List the species to allow it.
+- **Can an unlisted species be in two groups?** We take it to be a direct member of just one, and to
+  be in others only through that group's own rows. So two groups that merely share a listed species
+  share no unlisted one, and an old *Orchis* sp. can't be an unlisted *Anacamptis*. List the species to
+  allow it.
 
 ## Rules that must always hold
 1. The limits are firm and tight: however the records are read, the numbers lost and gained are
