@@ -77,6 +77,12 @@ test "a broad record adds nothing to a list that has a member" (
   }
 }
 
+test "an sp. that the table leads to species is still a broad record" {
+  rows = "Poa sp.,split,Poa annua\nPoa sp.,split,Poa humilis"
+  found = limits_of(["Poa sp.", "Poa annua"], ["Poa annua"], rows)
+  expect found.in_old == span(1, 1) and found.lost == span(0, 0)
+}
+
 test "a member that has since left the genus accounts for it only in the old survey" {
   found = limits_of(["Festuca sp.", "Festuca pratensis"], ["Festuca sp.", "Schedonorus pratensis"])
   expect found.in_old == span(1, 1) and found.in_new == span(2, 2)

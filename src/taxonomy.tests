@@ -60,6 +60,12 @@ test "a classification with a gap or a contradiction is refused" {
   expect problems(["A,group,B", "B,group,A"]) == [`2: "A" is classified inside itself`]
 }
 
+test "an sp. can't be declared as a species or a group of its own" {
+  row = each("Carex sp.,group", "Carex sp.,group,Carex", "Carex sp.,species,Carex")
+  expect problems(["Carex,group", "Carex nigra,species", row])
+    == [`4: "Carex sp." is a broad identification, so only "Carex" needs a row, as a group`]
+}
+
 test "synonyms and mergers are followed to their end, in either survey" {
   rows = ["A a,synonym,B a", "B a,merged,C c", "C c,merged,C c", "C c,species"]
   expect meant(rows, each("A a", "B a", "C c"), each(Era.all)) == "C c"
