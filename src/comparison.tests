@@ -164,6 +164,40 @@ test "adding the genus of a listed species changes no limit" (seed: u64, is_new:
   }
 }
 
+test "no row in the table can make an sp. add a species beside a member" (seed: u64, is_new: Bool) {
+  name = "A {each("sp.", "SP", "spec.", "indet.", "indet")}"
+  rows = each(
+    ["species,"],
+    ["species,A"],
+    ["group,"],
+    ["group,A"],
+    ["synonym,A"],
+    ["merged,A a"],
+    ["split,A a", "split,B c"],
+    ["split,A a", "split,B"],
+  )
+  var meadow = draw_meadow(seed)
+  meadow.table.rows.retain(row => row.relation != "absent")
+  for row in rows {
+    (relation, target) = row.cut(',')
+    meadow.table.rows.push(TableRow { name, relation, target: target else "" })
+  }
+
+  // A table that's refused misleads nobody, but only these rows may be.
+  _ = taxonomy.read_table(meadow.table.text()) catch _ {
+    expect meadow.table.says(name, "species") or meadow.table.says(name, "group")
+    return
+  }
+
+  // The new rows change what a drawn ending or a "could be" cell means, so those are left out.
+  meadow.before = [ListRow { name: "A a" }] + meadow.before.map(row => ListRow { name: row.name })
+  meadow.after = [ListRow { name: "A a" }] + meadow.after.map(row => ListRow { name: row.name })
+  var longer = copy meadow
+  edit list = if is_new { longer.after } else { longer.before }
+  list.push(ListRow { name })
+  expect outcome_of(longer).limits == outcome_of(meadow).limits
+}
+
 test "neither a broad record nor finding one part settles a split" (seed: u64) {
   var meadow = draw_meadow(seed)
 

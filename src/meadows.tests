@@ -43,6 +43,9 @@ pub fn draw_table(edit rng: Rng) -> Table {
     narrow.push(name)
   }
 
+  // Its ending makes this name broad, though it leads only to species.
+  if one_in(edit rng, 3) { table.add_former(edit rng, "B spec.", narrow, narrow) }
+
   for name in former_groups {
     if one_in(edit rng, 3) { continue }
     table.add_former(edit rng, name, broad, broad + narrow)

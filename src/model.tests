@@ -21,7 +21,8 @@ fn Model.current(self, name: Str) -> Text {
 
 pub fn Model.is_broad(self, name: Str) -> Bool {
   if @is_modern(name) { return @table.says(name, "group") }
-  @targets(name, ["synonym", "merged", "split"]).any(target => @is_broad(target))
+  name.ends_with(" spec.")
+    or @targets(name, ["synonym", "merged", "split"]).any(target => @is_broad(target))
 }
 
 fn Model.is_marked(self, name: Str, relation: Str) -> Bool {
