@@ -37,6 +37,8 @@
   so any of those can account for it. Use `could be` where the old group is known to have been smaller.
 - A split group can have species among its parts, to say that it used to hold them. A former name
   that leads to a group is a broad identification.
+- A name with an ending such as "sp." can't have a `species` or `group` row. Other rows can say what it
+  covers, and unless it ends in "spp." it's then still a broad identification.
 - If only some parts of a split name are in a broad record's group, the broad record adds a species
   in just those readings that have none of them.
 - "Carex spp." is refused unless a narrower record accounts for it or it can only be one species,
@@ -46,7 +48,8 @@
   part of the modern species or group.
 - `could be` only narrows. A specimen that was misidentified has to be renamed in its list.
 - Repeated rows are one record. Authorities, "cf." and "sp. 1" aren't understood, so such a name needs
-  its own row in the table. A subspecies needs a `merged` row.
+  its own row in the table. If it could be any listed Carex, make it a `synonym` of Carex, since a
+  `species` or `group` row would set it apart from them. A subspecies needs a `merged` row.
 - If so many ambiguous records overlap that over 500,000 possibilities are open at once, the run is
   refused with exit code 1, and names some records to narrow. It never prints approximate limits.
 - A name that's in both lists but may not be the same species is shown once, by its old record. If

@@ -1,5 +1,6 @@
 // Reads a species list, and works out what each of its records could mean.
 import unicode
+import ./endings
 import ./readings { Record, Species }
 import ./sheet { Problem, Row }
 import ./taxonomy { Era, NameId, Taxonomy }
@@ -19,9 +20,6 @@ pub fn Survey.names_for(self, species: Species) -> List<Text> {
 
   names
 }
-
-const broad_endings: List<Text> = ["sp.", "sp", "spec.", "indet.", "indet", "spp.", "spp"]
-const plural_endings: List<Text> = ["spp.", "spp"]
 
 pub fn read_survey(text: Str, era: Era, names: Taxonomy) -> Survey {
   survey_of(sheet.read_rows(text, ["name"], ["could be"]), era, names)
@@ -118,9 +116,7 @@ spec fn Label.is_read_from(self, row: Row, names: Taxonomy) -> Bool {
     and if names.find(@name) is some(id) {
       @id == id
     } else {
-      without_ending(@name, broad_endings) is some(group)
-        and names.find(group) == @id
-        and names.is_broad(@id)
+      endings.group_in(@name) is some(group) and names.find(group) == @id and names.is_broad(@id)
     }
 }
 
@@ -152,19 +148,14 @@ fn read_label(row: Row, names: Taxonomy) -> Label {
   id = names.find(name)
     else find_group(name, names)
     else fail row.problem("\"{name}\" isn't in the table")
-  is_plural = names.is_broad(id) and without_ending(name, plural_endings) is not none
+  is_plural = names.is_broad(id) and endings.is_plural(name)
   Label { line: row.line, name, could_be, id, is_plural }
 }
 
 // Finds the group in a name such as "Carex sp.".
 fn find_group(name: Str, names: Taxonomy) -> NameId? {
-  id = try names.find(try without_ending(name, broad_endings))
+  id = try names.find(try endings.group_in(name))
   if names.is_broad(id) { id } else { none }
-}
-
-fn without_ending(name: Str, endings: [Text]) -> Str? {
-  (rest, last_word) = name.cut_last(' ')
-  if endings.has((try last_word).lower_ascii()) { rest } else { none }
 }
 
 fn interpret(label: Label, era: Era, names: Taxonomy) -> Record {

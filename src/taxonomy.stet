@@ -3,6 +3,7 @@ part taxonomy_reading, taxonomy_facts, taxonomy_rules, taxonomy_proof
 
 import graph
 import unicode
+import ./endings
 import ./readings { Species }
 import ./sheet { Problem, Row }
 

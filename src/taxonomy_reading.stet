@@ -155,6 +155,13 @@ fn read_fact(row: Row) -> Fact {
     fail row.problem("the relation \"{relation.name}\" takes no target")
   }
 
+  // As a taxon of its own, "Carex sp." would be something other than any listed Carex.
+  if relation is :species | :group and endings.group_in(name) is some(group) {
+    fail row.problem(
+      "\"{name}\" is a broad identification, so only \"{group}\" needs a row, as a group"
+    )
+  }
+
   Fact { line: row.line, name: Name(name), relation, target: Name(target) }
 }
 
@@ -273,12 +280,13 @@ fn Taxonomy.refuse_loop(self, next: fn(Entry) -> List<NameId>, complaint: Str) {
   }
 }
 
-// A former name that leads to a group was a group itself.
+// A former name that leads to a group was a group itself, and "Carex sp." is one wherever it leads.
 fn Taxonomy.mark_former_groups(edit self) {
   claim @only_adds_to_groups(old self)
 
   splits = graph.Graph.of_lists(@entries.map((_, entry) => entry.parts + entry.successors()))
-  for id, is_broad in splits.ancestors(@entries.map((_, entry) => entry.is_broad)) {
+  is_group = @entries.map((_, entry) => entry.is_broad or endings.is_singular(entry.name))
+  for id, is_broad in splits.ancestors(is_group) {
     if not @entry(id).status.is_modern { @entry(id).is_broad = is_broad }
   }
 }
