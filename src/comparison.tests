@@ -88,6 +88,16 @@ test "a member that has since left the genus accounts for it only in the old sur
   expect found.in_old == span(1, 1) and found.in_new == span(2, 2)
 }
 
+test "an old name that became an aggregate is still a member of its old genus" {
+  rows = """
+    Vulpia myuros agg.,group
+    Vulpia bromoides,species,Vulpia myuros agg.
+    Festuca myuros,synonym,Vulpia myuros agg.
+    """
+  expect limits_of(["Festuca sp.", "Festuca myuros"], [], rows).in_old == span(1, 1)
+  expect limits_of(["Festuca sp."], ["Vulpia bromoides"], rows).lost == span(0, 1)
+}
+
 test "the same broad record in both lists needn't be the same species" {
   found = limits_of(["Schedonorus sp."], ["Schedonorus sp."])
   expect found.lost == span(0, 1) and found.gained == span(0, 1)
