@@ -25,11 +25,12 @@ pub fn list_text(rows: [ListRow]) -> Text {
   "name,could be\n" + rows.map(row => "{row.written()},{row.could_be.join("; ")}\n").join("")
 }
 
-// The genus C is a former name, or isn't in the table.
+// The genus C is a former name, or isn't in the table. "A w" is a binomial that now leads to a
+// group.
 const modern_species: List<Text> = ["A a", "A b", "B c", "B d", "C e"]
 const modern_groups: List<Text> = ["F", "A", "B"]
 const former_species: List<Text> = ["A x", "B y", "C z"]
-const former_groups: List<Text> = ["C", "Z"]
+const former_groups: List<Text> = ["C", "Z", "A w"]
 
 fn one_in(edit rng: Rng, odds: Int) -> Bool { rng.below(odds) == 0 }
 

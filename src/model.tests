@@ -34,7 +34,7 @@ fn Model.members(self, group: Str) -> List<Text> {
   if not @is_broad(group) { return [] }
   @table.names().filter(name => {
     @targets(name, ["species", "group"]).any(target => @current(target) == group)
-      or (@current(name.cut(' ').0) == group and not @is_broad(name))
+      or (@current(name.cut(' ').0) == group and not @table.says(name, "group"))
   })
 }
 

@@ -157,6 +157,16 @@ test "each name in a drawn table means what it does in the model" (seed: u64) {
   }
 }
 
+test "an old record of a genus could mean all that any name in it could" (seed: u64) {
+  drawn = drawn_table(seed)
+  taxonomy = read_table(drawn.text())
+  for name in drawn.names() {
+    genus = name.cut(' ').0
+    if not drawn.names().has(genus) { continue }
+    expect taxonomy.spelled_meaning(genus, :old).has_all(taxonomy.spelled_meaning(name, :old))
+  }
+}
+
 test "a split in a drawn table covers each of its parts, but for absent species" (seed: u64) {
   drawn = drawn_table(seed)
   taxonomy = read_table(drawn.text())
