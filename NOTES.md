@@ -37,6 +37,8 @@
   so any of those can account for it. Use `could be` where the old group is known to have been smaller.
 - A split group can have species among its parts, to say that it used to hold them. A former name
   that leads to a group is a broad identification.
+- Every former name is in the genus that its first word names, even "Poa or Festuca". To keep such a
+  record from widening Poa, write it as Poaceae with a `could be` cell.
 - A name with an ending such as "sp." can't have a `species` or `group` row. Other rows can say what it
   covers, and unless it ends in "spp." it's then still a broad identification.
 - If only some parts of a split name are in a broad record's group, the broad record adds a species

@@ -38,8 +38,9 @@ names that are left in a `could be` column, with `;` between them.
 | `Festuca ovina,absent,` | This species was at the site in neither survey, which may settle a split |
 | `Briza,complete,` | The table has every direct member of this group that could be at the site |
 
-A species is in the group that its first word names, if there is one, and so are its former names. So
-an old *Orchis* sp. could be *Anacamptis morio*.
+A species or a former name is in the group that its first word names, if there is one. So an old
+*Orchis* sp. could be *Anacamptis morio*. Nothing else is inferred: give each genus its family, and each
+aggregate or section its genus, as in `Rubus fruticosus agg.,group,Rubus`.
 
 ## How records are counted
 - A split name stands for one or more of its parts. If the name is still in use, the old list means

@@ -310,7 +310,8 @@ fn Taxonomy.check_split(self, fact: Fact) {
 }
 
 // The first word of a species' name is its genus, whether or not a row says so. That goes for
-// former names too, so an old record of a genus can mean a species that has since left it.
+// every former name too, so an old record of a genus can mean a species or an aggregate that has
+// since left it. A modern group such as "Festuca s.l." may be wider than its first word.
 fn Taxonomy.place_in_genera(edit self) {
   proved require every _, entry in @entries { entry.status is not :species or not entry.is_broad }
   claim @only_adds_to_groups(old self)
@@ -318,7 +319,7 @@ fn Taxonomy.place_in_genera(edit self) {
   for id in 0..@entries.size {
     invariant @only_adds_to_groups(old self)
 
-    if @is_broad(id) { continue }
+    if @entry(id).status is :group { continue }
     genus = @current(@find(@entry(id).name.cut(' ').0) else continue)
     if not @is_broad(genus) { continue }
     is_modern = @entry(id).status.is_modern
