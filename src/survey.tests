@@ -15,15 +15,18 @@ const names_table = """
   """
 
 // Lists what each record could mean, with a ? for each species that the table doesn't list.
-fn meant(rows: [Str], era: Era = :old) -> List<Text> {
-  names = taxonomy.read_table(names_table)
+fn meant(rows: [Str], era: Era = :old, extra_rows: Str = "") -> List<Text> {
+  names = taxonomy.read_table("{names_table}\n{extra_rows}")
   read_survey("name,could be\n" + rows.join("\n"), era, names).records.map(record => {
     record.species.map(species => names.species_name(species) else "?").sorted().join(",")
   })
 }
 
-fn problems(rows: [Str]) -> List<Text> {
-  _ = meant(rows) catch e { return e.problems.map(it => "{it.line}: {it.message}") }
+fn problems(rows: [Str], extra_rows: Str = "") -> List<Text> {
+  _ = meant(rows, :old, extra_rows) catch e {
+    return e.problems.map(it => "{it.line}: {it.message}")
+  }
+
   []
 }
 
@@ -54,6 +57,21 @@ test "a record can be narrowed to several species, but never widened" {
   expect meant(["Carex nigra,Carex"]) == ["Carex nigra"]
   expect problems(["Carex sp.,Carex nigra; Festuca ovina"])
     == [`2: "Carex sp." can't be "Festuca ovina", according to the table`]
+}
+
+test "narrowing a genus to another one doesn't pick the one species that they share" {
+  vignea = "Vignea,group\nVignea nigra,synonym,Carex nigra"
+  refusal = `2: "Vignea sp." is narrowed to "Carex", but the table doesn't say whether an unlisted `
+    + "species could be in both: name the species that it could be, or rename the record"
+  expect problems(["Vignea sp.,Carex"], vignea) == [refusal]
+
+  // If either group has no unlisted members, that species is all that's left.
+  closed = each("Vignea", "Carex")
+  expect meant(["Vignea sp.,Carex"], :old, "{vignea}\n{closed},complete") == ["Carex nigra"]
+
+  // And the table can say that they do share them.
+  expect meant(["Vignea sp.,Carex"], :old, "{vignea}\nVignea,split,Carex")
+    == ["?,?,Carex flacca,Carex nigra"]
 }
 
 test "every record that the table doesn't explain is reported" {
