@@ -120,14 +120,33 @@ spec fn Label.is_read_from(self, row: Row, names: Taxonomy) -> Bool {
     }
 }
 
-// The record has all that the name could mean, unless its own "could be" cell rules some out.
+// The record has all that the name could mean, unless its own "could be" cell rules some out. It
+// can't be pinned to the table's species by two names that each allow for others.
 spec fn Label.means(self, record: Record, era: Era, names: Taxonomy) -> Bool {
   opaque
-  record.is_broad == names.is_broad(@id) and every species: Species {
-    record.species.has(species)
-      == (names.could_mean(@id, era, species)
-        and (@could_be.size == 0
-          or any written in @could_be.split(';') { allows(written, species, names) }))
+  record.is_broad == names.is_broad(@id)
+    and @stays_open(record, era, names)
+    and every species: Species {
+      record.species.has(species)
+        == (names.could_mean(@id, era, species)
+          and (@could_be.size == 0
+            or any written in @could_be.split(';') { allows(written, species, names) }))
+    }
+}
+
+spec fn Label.stays_open(self, record: Record, era: Era, names: Taxonomy) -> Bool {
+  if @could_be.size > 0
+      and (any species: Species {
+        names.is_unlisted(species) and names.could_mean(@id, era, species)
+      })
+      and any written in @could_be.split(';') { allows_unlisted(written, names) } {
+    any species in record.species { names.is_unlisted(species) }
+  }
+}
+
+spec fn allows_unlisted(written: Str, names: Taxonomy) -> Bool {
+  any species: Species {
+    names.is_unlisted(species) and allows(written, species, names)
   }
 }
 

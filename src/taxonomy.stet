@@ -48,9 +48,10 @@ pub fn Taxonomy.find(self, name: Str) -> NameId? { @entries.position(unicode.nam
 
 pub fn Taxonomy.is_broad(self, id: NameId) -> Bool { @entry(id).is_broad }
 
-// Returns none for a species that the table doesn't list.
+pub fn Taxonomy.is_unlisted(self, species: Species) -> Bool { species >= @entries.size }
+
 pub fn Taxonomy.species_name(self, species: Species) -> Str? {
-  if species < @entries.size { @entry(species).name } else { none }
+  if @is_unlisted(species) { none } else { @entry(species).name }
 }
 
 // Returns the species' names in order, and then one item for any that the table doesn't list.
