@@ -49,6 +49,8 @@
 - An `absent` or `complete` row can use a synonym, but is refused for a merged name, which is only
   part of the modern species or group.
 - `could be` only narrows. A specimen that was misidentified has to be renamed in its list.
+- Narrowing a group to one that only overlaps it, as *Orchis* sp. to *Anacamptis*, is refused if both
+  could have unlisted members. Otherwise the few species that they share would look certain.
 - Repeated rows are one record. Authorities, "cf." and "sp. 1" aren't understood, so such a name needs
   its own row in the table. If it could be any listed Carex, make it a `synonym` of Carex, since a
   `species` or `group` row would set it apart from them. A subspecies needs a `merged` row.

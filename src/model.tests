@@ -72,8 +72,16 @@ pub fn Model.species_of(self, row: ListRow, is_new: Bool) -> Set<Text>? {
   if row.could_be.is_empty() { return meaning }
   choices = row.could_be.map(name => @meaning(name, true).intersection(meaning))
   if choices.any(choice => choice.is_empty()) { return none }
+  for at, name in row.could_be {
+    if is_open(meaning) and is_open(@meaning(name, true)) and not is_open(choices[at]) {
+      return none
+    }
+  }
+
   Set.of(choices.flat_map(choice => choice.keys()))
 }
+
+fn is_open(species: Set<Text>) -> Bool { species.any(one => one.starts_with("?")) }
 
 pub data ModelRecord { line: Int, row: ListRow, species: Set<Text>, is_broad: Bool }
 

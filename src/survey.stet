@@ -199,6 +199,12 @@ fn narrowed(label: Label, meaning: Set<Species>, names: Taxonomy) -> Set<Species
     }
   }
 
+  claim if succeeds
+      and names.has_unlisted(meaning)
+      and any written in label.could_be.split(';') { allows_unlisted(written, names) } {
+    names.has_unlisted(result)
+  }
+
   var species = Set<Species>()
   choices = label.could_be.split(';').list()
   for at, written in choices {
@@ -207,12 +213,27 @@ fn narrowed(label: Label, meaning: Set<Species>, names: Taxonomy) -> Set<Species
         == (meaning.has(one) and any done in choices[..at] { allows(done, one, names) })
     }
 
+    invariant if names.has_unlisted(meaning)
+        and any done in choices[..at] { allows_unlisted(done, names) } {
+      names.has_unlisted(species)
+    }
+
     name = written.trim()
     id = names.find(name)
       else fail label.problem("is narrowed to \"{name}\", which isn't in the table")
-    allowed = names.meaning(id, :new).intersection(meaning)
+    choice = names.meaning(id, :new)
+    allowed = choice.intersection(meaning)
     if allowed.is_empty() {
       fail label.problem("can't be \"{name}\", according to the table")
+    }
+
+    // Each group has its own unlisted species, so two that only overlap would seem to share none.
+    if names.has_unlisted(meaning)
+        and names.has_unlisted(choice)
+        and not names.has_unlisted(allowed) {
+      doubt = "the table doesn't say whether an unlisted species could be in both"
+      advice = "name the species that it could be, or rename the record"
+      fail label.problem("is narrowed to \"{name}\", but {doubt}: {advice}")
     }
 
     species.add_all(allowed)

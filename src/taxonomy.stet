@@ -50,6 +50,12 @@ pub fn Taxonomy.is_broad(self, id: NameId) -> Bool { @entry(id).is_broad }
 
 pub fn Taxonomy.is_unlisted(self, species: Species) -> Bool { species >= @entries.size }
 
+pub fn Taxonomy.has_unlisted(self, species: Set<Species>) -> Bool {
+  claim result == any one in species { @is_unlisted(one) }
+
+  species.any(one => @is_unlisted(one))
+}
+
 pub fn Taxonomy.species_name(self, species: Species) -> Str? {
   if @is_unlisted(species) { none } else { @entry(species).name }
 }
