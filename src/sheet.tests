@@ -38,3 +38,10 @@ test "semicolons in the cells don't change the separator" {
   expect names("name,could be\nBriza\nPoa,a; b\nCarex,c; d\n")
     == ["2:Briza:", "3:Poa:a; b", "4:Carex:c; d"]
 }
+
+test "punctuation in another column's title doesn't change the separator" {
+  expect names("name;cover, %\nPoa;0,5\n") == ["2:Poa:"]
+  expect names("name\tcover, %\nPoa\t5\n") == ["2:Poa:"]
+  expect names("name,\"plots (a; b; c)\"\nPoa,a\n") == ["2:Poa:"]
+  expect names("\"cover\nin June\";name\n5;Poa\n") == ["3:Poa:"]
+}
