@@ -45,3 +45,32 @@ test "punctuation in another column's title doesn't change the separator" {
   expect names("name,\"plots (a; b; c)\"\nPoa,a\n") == ["2:Poa:"]
   expect names("\"cover\nin June\";name\n5;Poa\n") == ["3:Poa:"]
 }
+
+table Piece | text: Str {
+  word      | "cover"
+  space     | " "
+  comma     | ","
+  semicolon | ";"
+  tab       | "\t"
+  quote     | "\""
+  newline   | "\n"
+}
+
+data OtherColumn { title: List<Piece>, cell: List<Piece>, is_first: Bool }
+
+fn joined(pieces: [Piece]) -> Text { pieces.map(piece => piece.text).join("") }
+
+test "a sheet is read back whatever its other columns hold" (others: List<OtherColumn>) {
+  var header: List<Text> = ["name", "could be"], row: List<Text> = ["Poa", "a; b"]
+  for other in others {
+    at = if other.is_first { 0 } else { header.size }
+    header.insert(at, "x{joined(other.title)}")
+    row.insert(at, joined(other.cell))
+  }
+
+  var writer = csv.Writer.for_programs(each(',', ';', '\t'))
+  writer.write_row(header)
+  writer.write_row(row)
+  rows = read_rows(writer.take_text(), ["name"], ["could be"])
+  expect rows.map(it => "{it.cell("name")}:{it.cell("could be")}") == ["Poa:a; b"]
+}
