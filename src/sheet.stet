@@ -32,7 +32,7 @@ fn refuse_any(take problems: List<Problem>) {
 
 // Returns the rows under the header, with the columns that were asked for. Blank rows are left out.
 pub fn read_rows(text: Str, required: [Str], optional: [Str] = []) -> List<Row> {
-  lines = read_lines(text) catch e {
+  lines = read_lines(text, separator_of(text, required + optional)) catch e {
     fail BadFile { problems: [Problem { line: e.line, message: "{e.kind.message()}" }] }
   }
 
@@ -59,28 +59,43 @@ pub fn read_rows(text: Str, required: [Str], optional: [Str] = []) -> List<Row> 
 // Its cells are tidy, and the last isn't blank.
 data Line { number: Int, cells: List<Text> }
 
-fn read_lines(text: Str) -> List<Line> {
-  var reader = csv.reader(text, separator_of(text)), lines = List<Line>()
-  while reader.next() {
-    last = reader.row.find_last_where(cell => not tidy(cell).is_empty()) else continue
-    lines.push(Line { number: reader.line, cells: reader.row[..=last].map(cell => tidy(cell)) })
-  }
+fn read_lines(text: Str, separator: csv.Separator) -> List<Line> {
+  var reader = csv.reader(text, separator), lines = List<Line>()
+  while next_line(edit reader) is some(line) { lines.push(line) }
 
   lines
 }
 
+fn next_line(edit reader: csv.Reader) -> Line? {
+  while reader.next() {
+    last = reader.row.find_last_where(cell => not tidy(cell).is_empty()) else continue
+    return Line { number: reader.line, cells: reader.row[..=last].map(cell => tidy(cell)) }
+  }
+
+  none
+}
+
+const separators: List<csv.Separator> = [',', ';', '\t']
+
 // Only the header decides. csv.guess_separator looks at the rows too, and is misled by the
 // semicolons in a "could be" column.
-fn separator_of(text: Str) -> csv.Separator {
-  header = text.split('\n').first_where(line => not line.is_blank()) else return ','
-  if header.count("\t") > max(header.count(","), header.count(";")) { return '\t' }
-  if header.count(";") > header.count(",") { ';' } else { ',' }
+fn separator_of(text: Str, titles: [Str]) -> csv.Separator {
+  separators.max_by(separator => header_fit(text, separator, titles)) else panic("there are three")
 }
+
+// Returns how many of the header's cells are among `titles`, and how many it has in all.
+fn header_fit(text: Str, separator: csv.Separator, titles: [Str]) -> (Int, Int) {
+  var reader = csv.reader(text, separator)
+  header = (next_line(edit reader) catch _ { none }) else return (0, 0)
+  (header.cells.count(cell => titles.has(title_of(cell))), header.cells.size)
+}
+
+fn title_of(cell: Str) -> Text { cell.lower_ascii().replace("_", " ").replace("-", " ") }
 
 fn find_columns(header: Line, required: [Str], optional: [Str]) -> Map<Text, Int> {
   var columns = Map<Text, Int>(), messages = List<Text>()
   for at, cell in header.cells {
-    title = cell.lower_ascii().replace("_", " ").replace("-", " ")
+    title = title_of(cell)
     if not required.has(title) and not optional.has(title) { continue }
     if columns.has(title) { messages.push("the header has two \"{title}\" columns") }
     columns[title] = at
