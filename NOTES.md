@@ -13,8 +13,18 @@
   species in the table would turn a broad record into a certain survivor.
 - **Can an unlisted species be in two groups?** We take it to be a direct member of just one, and to
   be in others only through that group's own rows. So two groups that merely share a listed species
-  share no unlisted one, and an old *Orchis* sp. can't be an unlisted *Anacamptis*. List the species to
-  allow it.
+  share no unlisted one, and an old *Orchis* sp. can't be an unlisted *Anacamptis*. List the species, or
+  write `Orchis,split,Anacamptis`, to allow it.
+- **Is a taxon outside every group that the table doesn't put it in?** We take it to be. So with no row
+  to link them, an old *Rubus* sp. and a new *Rubus fruticosus* agg. are exactly one loss and one gain,
+  with no warning. The same goes for a family and its genus, and for "× Festulolium loliaceum", whose
+  first word is "×". The alternative is to refuse a table that leaves a listed name unclassified.
+- **Is an old species that was split into species and a group still "one or more"?** We take it as a
+  broad record, since the table can't tell it from an old group. So an old *Rubus fruticosus* counts as
+  one species at most, and two of its parts in the new list give at least one gain. With only species as
+  its parts they could give none. The alternative is to refuse it, as we do "spp.".
+- **Does an old name in the new list keep its old genus?** We take it not to. So a new *Orchis* sp. adds
+  a species beside a new "Orchis morio", which is now an *Anacamptis*. In the old list it adds none.
 
 ## Rules that must always hold
 1. The limits are firm and tight: however the records are read, the numbers lost and gained are
@@ -54,8 +64,12 @@
 - Repeated rows are one record. Authorities, "cf." and "sp. 1" aren't understood, so such a name needs
   its own row in the table. If it could be any listed Carex, make it a `synonym` of Carex, since a
   `species` or `group` row would set it apart from them. A subspecies needs a `merged` row.
+- A row with a cell to the right of the header's last title is refused, in case it has slipped.
+- A quoted cell can run over several lines. So two hand-typed ditto marks (`"`) in a column make one
+  cell of what's between them, and the rows there aren't read.
 - If so many ambiguous records overlap that over 500,000 possibilities are open at once, the run is
   refused with exit code 1, and names some records to narrow. It never prints approximate limits.
+  Below that there's no limit on time, and a large table can take minutes.
 - A name that's in both lists but may not be the same species is shown once, by its old record. If
   that record is in another section, the new one is shown with "could have been".
 - In `--csv`, the verdict `outmatched` is the report's "counted as changes".

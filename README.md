@@ -24,7 +24,8 @@ ignored, and so are case and extra spaces in names.
 
 **A list** has a `name` column, and every row means that it was found. Write a broad identification as
 `Carex sp.`, `Poaceae indet.` or just `Carex`. If a voucher or a note narrows a record, put the modern
-names that are left in a `could be` column, with `;` between them.
+names that are left in a `could be` column, with `;` between them. If the file itself is separated
+by semicolons, that cell needs quotes, or the second name is taken for the next column.
 
 **The table** has the columns `name`, `relation` and `target`, and has to explain every name.
 
@@ -44,7 +45,8 @@ aggregate or section its genus, as in `Rubus fruticosus agg.,group,Rubus`.
 
 ## How records are counted
 - A split name stands for one or more of its parts. If the name is still in use, the old list means
-  it in the wide sense and the new list in the narrow one.
+  it in the wide sense and the new list in the narrow one. If one of its parts is a group, it's counted
+  as a broad record instead, and what's proved below of counting a split name doesn't apply.
 - A broad record adds nothing if its own list has a member of the group. Otherwise it stands for one
   species, which may be one that the table doesn't list.
 - The limits are the least and the most over every way of reading the two lists. Each apparent change
@@ -69,6 +71,7 @@ The proofs are about runs that give an answer. That good input gets one is only 
 - Every row has a record or repeats a row that has one, and every record comes from a row.
 - A record's name is in the table, or is a group there with an ending such as "sp.".
 - A record could mean all that its name could, except what its own `could be` cell leaves out.
+- If its name could mean an unlisted species, and so could a name in that cell, the record still could.
 
 **Proved of the comparison,** given what each record could mean:
 - The limits are firm and tight. However the two lists are read, each count is within its limits, and
