@@ -122,7 +122,6 @@ pub proof fn any_species_can_be_read(records: [Record], at: Size, species: Speci
     } by {
       if record.species.has_all(other.species) {
         pigeonhole(other.species.keys(), it => it, record.species.keys())
-        prove other.species.has(species)
       }
     }
 

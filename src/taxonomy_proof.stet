@@ -95,8 +95,6 @@ proof fn is_its_own_current(names: Taxonomy, id: NameId) {
   claim every era: Era, species: Species {
     names.could_mean(id, era, species) == names.current_could_mean(id, era, species)
   }
-
-  has_one_current(names, id, id)
 }
 
 proof fn is_one_step_behind(names: Taxonomy, id: NameId, next: NameId, steps: Int) {
