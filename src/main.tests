@@ -178,3 +178,94 @@ test "just the rows that a drawn table doesn't explain are refused" (seed: u64) 
     expect (ran.stdout != "") == expected.is_empty()
   })
 }
+
+// ## Answers that would look firm, and mislead
+
+fn expect_run(before: Str, after: Str, names: Str, expected: CommandResult) {
+  scenarios.run(main, autostart: false, () => {
+    write_file("old", before)
+    write_file("new", after)
+    write_file("table", names)
+    expect run_command("old new table") == expected
+  })
+}
+
+test "an aggregate could be the old record of its genus" with scenarios {
+  before = "name\nRubus sp.\n"
+  after = "name\nRubus fruticosus agg.\n"
+  names = """
+    name,relation,target
+    Rubus,group,
+    Rubus fruticosus agg.,group,
+    """
+  stdout = """
+    Species lost               0 to 1
+    Species gained             0 to 1
+    Species that survived      0 to 1
+    Species in the old survey  exactly 1  (1 record)
+    Species in the new survey  exactly 1  (1 record)
+
+    Certain survivors: none
+
+    Old records with no possible counterpart: none
+
+    New records with no possible counterpart: none
+
+    Apparent losses that naming alone could explain (1)
+      Rubus sp.  could be  Rubus fruticosus agg.
+
+    Apparent gains that naming alone could explain (1)
+      Rubus fruticosus agg.  could be  Rubus sp.
+
+    What the ambiguous records could mean (2)
+      old  Rubus sp.              one of  an unlisted species
+      new  Rubus fruticosus agg.  one of  an unlisted species
+
+    """
+  expect_run(before, after, names, CommandResult { stdout })
+}
+
+test "an aggregate accounts for its genus, and a wider group stays outside it" with scenarios {
+  before = "name\nRubus sp.\nRubus fruticosus agg.\nFestuca sp.\n"
+  after = "name\nVulpia bromoides\n"
+  names = """
+    name,relation,target
+    Rubus,group,
+    Rubus fruticosus agg.,group,
+    Festuca s.l.,group,
+    Festuca,group,Festuca s.l.
+    Vulpia,group,Festuca s.l.
+    Vulpia bromoides,species,
+    """
+  stdout = """
+    Species lost               exactly 2
+    Species gained             exactly 1
+    Species that survived      exactly 0
+    Species in the old survey  exactly 2  (3 records)
+    Species in the new survey  exactly 1  (1 record)
+
+    Certain survivors: none
+
+    Old records with no possible counterpart (3)
+      Rubus sp.
+      Rubus fruticosus agg.
+      Festuca sp.
+
+    New records with no possible counterpart (1)
+      Vulpia bromoides
+
+    Apparent losses that naming alone could explain: none
+
+    Apparent gains that naming alone could explain: none
+
+    Broad records that add no species (1)
+      old  Rubus sp.  is accounted for by  Rubus fruticosus agg.
+
+    What the ambiguous records could mean (3)
+      old  Rubus sp.              one of  an unlisted species
+      old  Rubus fruticosus agg.  one of  an unlisted species
+      old  Festuca sp.            one of  an unlisted species
+
+    """
+  expect_run(before, after, names, CommandResult { stdout })
+}
