@@ -1,5 +1,5 @@
 // Draws tables of names, and species lists, for tests. They have so few names that the changes
-// chain and overlap in every way. Each table is one that the program has to accept.
+// chain and overlap in every way. The program has to accept each table from `draw_table`.
 import random { Rng }
 
 pub data TableRow { name: Text, relation: Text, target: Text = "" }
@@ -26,9 +26,9 @@ pub fn list_text(rows: [ListRow]) -> Text {
 }
 
 // The genus C is a former name, or isn't in the table. "A w" is a binomial that now leads to a
-// group.
+// group. The rows may put B inside "B s.l.", and never put A inside "A agg.".
 const modern_species: List<Text> = ["A a", "A b", "B c", "B d", "C e"]
-const modern_groups: List<Text> = ["F", "A", "B"]
+const modern_groups: List<Text> = ["F", "B s.l.", "A", "B", "A agg."]
 const former_species: List<Text> = ["A x", "B y", "C z"]
 const former_groups: List<Text> = ["C", "Z", "A w"]
 
@@ -65,6 +65,20 @@ pub fn draw_table(edit rng: Rng) -> Table {
     if one_in(edit rng, 3) {
       table.add(table.alias(edit rng, name, ["synonym"]), "complete")
     }
+  }
+
+  rng.shuffle(edit table.rows)
+  table
+}
+
+// Draws groups that are nested in any order. The rows have no loop, but with the groups' first
+// words they may.
+pub fn draw_classification(edit rng: Rng) -> Table {
+  var table = Table { rows: [] }, groups: List<Text> = ["A", "A x", "A y", "B", "B x", "C x"]
+  rng.shuffle(edit groups)
+  table.add_former(edit rng, "C", groups, groups)
+  for at, name in groups {
+    table.add_modern(edit rng, name, "group", groups[..at], groups)
   }
 
   rng.shuffle(edit table.rows)

@@ -34,7 +34,24 @@ fn Model.members(self, group: Str) -> List<Text> {
   if not @is_broad(group) { return [] }
   @table.names().filter(name => {
     @targets(name, ["species", "group"]).any(target => @current(target) == group)
-      or (@current(name.cut(' ').0) == group and not @table.says(name, "group"))
+      or (@current(name.cut(' ').0) == group and not @is_within_by_rows(group, name))
+  })
+}
+
+pub fn Model.is_within_by_rows(self, inner: Str, outer: Str) -> Bool {
+  inner == outer
+    or @targets(inner, ["group"])
+      .any(target => target != "" and @is_within_by_rows(@current(target), outer))
+}
+
+pub fn Model.has_loop(self) -> Bool {
+  @table.names().any(group => {
+    var inside = Set<Text>()
+    for member in @members(group).filter(name => @is_modern(name)) {
+      @cover(member, true, edit inside)
+    }
+
+    inside.has(group)
   })
 }
 

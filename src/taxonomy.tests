@@ -1,5 +1,5 @@
 import random
-import ./meadows { Table, draw_table }
+import ./meadows { Table, draw_classification, draw_table }
 import ./model { Model }
 
 fn table_of(rows: [Str]) -> Taxonomy { read_table("name,relation,target\n" + rows.join("\n")) }
@@ -163,7 +163,29 @@ test "an old record of a genus could mean all that any name in it could" (seed: 
   for name in drawn.names() {
     genus = name.cut(' ').0
     if not drawn.names().has(genus) { continue }
+    if name == "B s.l." and (Model { table: drawn, stand_ins: 2 }).is_within_by_rows("B", name) {
+      continue
+    }
+
     expect taxonomy.spelled_meaning(genus, :old).has_all(taxonomy.spelled_meaning(name, :old))
+  }
+}
+
+test "a group and its genus are never apart, and just the loops are refused" (seed: u64) {
+  var rng = random.new(seed)
+  model = Model { table: draw_classification(edit rng), stand_ins: 2 }
+  if model.has_loop() {
+    expect read_table(model.table.text()) fails sheet.BadFile { .. }
+    return
+  }
+
+  taxonomy = read_table(model.table.text())
+  era = each(Era.all)
+  for name in model.table.names() {
+    group = taxonomy.spelled_meaning(name, era)
+    genus = taxonomy.spelled_meaning(name.cut(' ').0, era)
+    expect genus.has_all(group) or group.has_all(genus)
+    expect group == model.meaning(name, era is :new)
   }
 }
 
