@@ -39,9 +39,10 @@ by semicolons, that cell needs quotes, or the second name is taken for the next 
 | `Festuca ovina,absent,` | This species was at the site in neither survey, which may settle a split |
 | `Briza,complete,` | The table has every direct member of this group that could be at the site |
 
-A species or a former name is in the group that its first word names, if there is one. So an old
-*Orchis* sp. could be *Anacamptis morio*. Nothing else is inferred: give each genus its family, and each
-aggregate or section its genus, as in `Rubus fruticosus agg.,group,Rubus`.
+A name is in the group that its first word names, if there is one. So *Rubus fruticosus* agg. is in
+*Rubus*, and an old *Orchis* sp. could be *Anacamptis morio*. The exception is a modern group that the
+rows make the same as that one, or put around it, as `Festuca,group,Festuca s.l.` does. Any loop that's
+left is refused. Nothing else is inferred, so give each genus its family.
 
 ## How records are counted
 - A split name stands for one or more of its parts. If the name is still in use, the old list means

@@ -35,6 +35,15 @@ test "a species is in its genus without being told, and can be in other groups t
   expect meant(rows, each("Poa", "Weeds")) == "?,?,Poa annua"
 }
 
+test "a group is in its genus too, unless the rows make it the same or wider" {
+  rows = ["A,group", "A,complete", "A x,group", "B,group", "B,complete"]
+  expect meant(rows, "A", each(Era.all)) == "?,?"
+  expect meant(rows + ["A,group,B", "B,group,A x"], "A") == ""
+  expect meant(["A x,group", "A,synonym,A x"], "A") == "?,?"
+  expect problems(rows + ["B y,group", "A,group,B y", "B,group,A x"])
+    == [`2: "A" is classified inside itself, since a group is in the one that its first word names`]
+}
+
 test "the table can rule out unlisted members, and absent species" {
   rows = ["Poa,group", "Poa,complete", "Poa annua,species", "Poa alpina,species"]
   expect meant(rows, "Poa") == "Poa alpina,Poa annua"

@@ -45,6 +45,10 @@ fn build(facts: [Fact]) -> Taxonomy {
   taxonomy.mark_former_groups()
   sheet.check_each(facts, fact => taxonomy.check_split(fact))
   taxonomy.place_in_genera()
+  taxonomy.refuse_loop(
+    entry => entry.members,
+    "is classified inside itself, since a group is in the one that its first word names",
+  )
   proof ends_in_agreement(named, linked, taxonomy, facts)
   taxonomy
 }
@@ -309,21 +313,34 @@ fn Taxonomy.check_split(self, fact: Fact) {
   }
 }
 
-// The first word of a species' name is its genus, whether or not a row says so. That goes for
-// every former name too, so an old record of a genus can mean a species or an aggregate that has
-// since left it. A modern group such as "Festuca s.l." may be wider than its first word.
+// The first word of a name is its genus, whether or not a row says so. That goes for every former
+// name too, so an old record of a genus can mean a species or an aggregate that has since left it.
 fn Taxonomy.place_in_genera(edit self) {
   proved require every _, entry in @entries { entry.status is not :species or not entry.is_broad }
   claim @only_adds_to_groups(old self)
 
+  // This is settled before any is placed, so that it depends on the rows alone.
+  is_left_out = List.filled_by(@entries.size, id => @holds_own_genus(id))
   for id in 0..@entries.size {
     invariant @only_adds_to_groups(old self)
 
-    if @entry(id).status is :group { continue }
-    genus = @current(@find(@entry(id).name.cut(' ').0) else continue)
-    if not @is_broad(genus) { continue }
+    if is_left_out[id] { continue }
+    genus = @genus_of(id) else continue
     is_modern = @entry(id).status.is_modern
     edit entry = @entry(genus)
     if is_modern { entry.members.push(id) } else { entry.former_members.push(id) }
   }
+}
+
+// Returns the group that the name's first word names, by its latest name.
+fn Taxonomy.genus_of(self, id: NameId) -> NameId? {
+  genus = @current(try @find(@entry(id).name.cut(' ').0))
+  if @is_broad(genus) { genus } else { none }
+}
+
+// A modern group such as "Festuca s.l." may be the same as its first word, or wider.
+fn Taxonomy.holds_own_genus(self, id: NameId) -> Bool {
+  @entry(id).status is :group
+    and @genus_of(id) is some(genus)
+    and (genus == id or @covered_by(id, is_modern: true).has(genus))
 }
