@@ -269,3 +269,48 @@ test "an aggregate accounts for its genus, and a wider group stays outside it" w
     """
   expect_run(before, after, names, CommandResult { stdout })
 }
+
+test "a record of a family brings a warning about what has none" with scenarios {
+  before = "name\nPoaceae indet.\nCarex flacca\n"
+  after = "name\nBriza media\nCarex flacca\nTaraxacum sp.\n"
+  names = """
+    name,relation,target
+    Poaceae,group,
+    Poa annua,species,Poaceae
+    Cyperaceae,group,
+    Carex,group,Cyperaceae
+    Carex flacca,species,
+    Briza media,species,
+    Taraxacum,group,
+    Urtica dioica,species,
+    """
+  stdout = """
+    Species lost               exactly 1
+    Species gained             exactly 2
+    Species that survived      exactly 1
+    Species in the old survey  exactly 2  (2 records)
+    Species in the new survey  exactly 3  (3 records)
+
+    Certain survivors (1)
+      Carex flacca
+
+    Old records with no possible counterpart (1)
+      Poaceae indet.
+
+    New records with no possible counterpart (2)
+      Briza media
+      Taraxacum sp.
+
+    Apparent losses that naming alone could explain: none
+
+    Apparent gains that naming alone could explain: none
+
+    What the ambiguous records could mean (2)
+      old  Poaceae indet.  one of  Poa annua, an unlisted species
+      new  Taraxacum sp.   one of  an unlisted species
+
+    """
+  stderr = "warning: the table gives these no family, so they're taken to be outside every family: "
+    + "Briza, Taraxacum\n"
+  expect_run(before, after, names, CommandResult { stdout, stderr })
+}
