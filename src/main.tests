@@ -98,7 +98,7 @@ fn run_on(meadow: Meadow, options: Str = "") -> CommandResult {
 
 fn printed_limits(meadow: Meadow) -> List<Text> {
   ran = run_on(meadow)
-  expect ran.stderr == "" and ran.exit_code == 0
+  expect ran.stderr == meadow.warning() and ran.exit_code == 0
   rows = ran.stdout.lines()[..5].map(line => cells_of(line))
   expect rows.map(row => row[0]) == [
     "Species lost",
@@ -143,8 +143,9 @@ test "--csv has the model's row for every record of a drawn meadow" (seed: u64) 
   }
 
   scenarios.run(main, autostart: false, () => {
-    printed = run_on(meadow, "--csv").stdout
-    var reader = csv.reader(printed, ',')
+    ran = run_on(meadow, "--csv")
+    expect ran.stderr == meadow.warning()
+    var reader = csv.reader(ran.stdout, ',')
     expect reader.read_all()[1..] == expected
   })
 }
@@ -172,8 +173,14 @@ test "just the rows that a drawn table doesn't explain are refused" (seed: u64) 
   after = draw_list(edit rng, model.table)
   expected = places_to_mend(model, before, :old) + places_to_mend(model, after, :new)
   scenarios.run(main, autostart: false, () => {
-    ran = run_on(Meadow { table: model.table, before, after })
-    expect ran.stderr.lines().map(line => "{line.cut_text(": ").0}") == expected
+    meadow = Meadow { table: model.table, before, after }
+    ran = run_on(meadow)
+    if expected.is_empty() {
+      expect ran.stderr == meadow.warning()
+    } else {
+      expect ran.stderr.lines().map(line => "{line.cut_text(": ").0}") == expected
+    }
+
     expect ran.exit_code == if expected.is_empty() { 0 } else { 1 }
     expect (ran.stdout != "") == expected.is_empty()
   })

@@ -28,7 +28,7 @@ pub fn list_text(rows: [ListRow]) -> Text {
 // The genus C is a former name, or isn't in the table. "A w" is a binomial that now leads to a
 // group. The rows may put B inside "B s.l.", and never put A inside "A agg.".
 const modern_species: List<Text> = ["A a", "A b", "B c", "B d", "C e"]
-const modern_groups: List<Text> = ["F", "B s.l.", "A", "B", "A agg."]
+const modern_groups: List<Text> = ["Faceae", "B s.l.", "Gidae", "A", "B", "A agg."]
 const former_species: List<Text> = ["A x", "B y", "C z"]
 const former_groups: List<Text> = ["C", "Z", "A w"]
 

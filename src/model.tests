@@ -188,6 +188,27 @@ pub fn Meadow.limits(self, stand_ins: Int) -> List<Text> {
   })
 }
 
+fn Model.is_family(self, name: Str) -> Bool {
+  modern = @current(name)
+  @table.says(modern, "group") and (modern.ends_with("aceae") or modern.ends_with("idae"))
+}
+
+// Returns all that a run which isn't refused prints on standard error.
+pub fn Meadow.warning(self) -> Text {
+  model = Model { table: @table, stand_ins: 2 }
+  records = model.records(@before, false) + model.records(@after, true)
+  if not records.any(record => model.is_family(record.row.name)) { return "" }
+  in_families =
+    @table.names().filter(name => model.is_family(name)).map(name => model.meaning(name, true))
+  words = records
+    .flat_map(record => record.species.keys())
+    .filter(species => not in_families.any(family => family.has(species)))
+    .map(species => "{species.trim_prefix("?").cut(' ').0}")
+  if words.is_empty() { return "" }
+  "warning: the table gives these no family, so they're taken to be outside every family: "
+    + "{Set.of(words).keys().sorted().join(", ")}\n"
+}
+
 // A record, with what the output has to say about it.
 pub data Judged {
   record: ModelRecord,
