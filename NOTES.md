@@ -16,9 +16,8 @@
   share no unlisted one, and an old *Orchis* sp. can't be an unlisted *Anacamptis*. List the species, or
   write `Orchis,split,Anacamptis`, to allow it.
 - **Is a taxon outside every group that the table doesn't put it in?** We take it to be. So with no row
-  to link them, an old family and a new genus of it are exactly one loss and one gain, with no warning.
-  The same goes for "× Festulolium loliaceum", whose first word is "×". The alternative is to refuse a
-  table that leaves a listed name unclassified.
+  to link them, an old family and a new genus of it are exactly one loss and one gain, with a warning.
+  "× Festulolium loliaceum" is in no genus without a row, since its first word is "×".
 - **Is an old species that was split into species and a group still "one or more"?** We take it as a
   broad record, since the table can't tell it from an old group. So an old *Rubus fruticosus* counts as
   one species at most, and two of its parts in the new list give at least one gain. With only species as

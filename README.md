@@ -42,7 +42,13 @@ by semicolons, that cell needs quotes, or the second name is taken for the next 
 A name is in the group that its first word names, if there is one. So *Rubus fruticosus* agg. is in
 *Rubus*, and an old *Orchis* sp. could be *Anacamptis morio*. The exception is a modern group that the
 rows make the same as that one, or put around it, as `Festuca,group,Festuca s.l.` does. Any loop that's
-left is refused. Nothing else is inferred, so give each genus its family.
+left is refused.
+
+Nothing else is inferred, so give each genus its family. A family is a group whose modern name ends in
+"aceae" or "idae". If either list has a record of one, a warning on standard error gives the first word
+of each species that a record could mean and that's in no family, or of its group if it's unlisted. The
+answer and the exit code are the same. There's no warning of a genus that's in the wrong family, or of a
+missing link to any other kind of group, such as a tribe, an order or "Poaceae s.l.".
 
 ## How records are counted
 - A split name stands for one or more of its parts. If the name is still in use, the old list means

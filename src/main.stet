@@ -4,6 +4,7 @@
 import cli
 import io
 import ./comparison
+import ./families
 import ./listing
 import ./report
 import ./sheet
@@ -56,6 +57,10 @@ fn run(options: Options) -> Text {
     advice =
       "too many ambiguous records overlap to work out the limits. Narrow some of those around"
     fail Refusal { complaints: ["resurvey: {advice} {tangle.names.join(", ")}"] }
+  }
+
+  if families.warning(compared.before.survey, compared.after.survey, names) is some(warning) {
+    io.print_error(warning)
   }
 
   if options.csv { listing.text(compared, names) } else { report.text(compared, names) }

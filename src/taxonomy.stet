@@ -68,6 +68,22 @@ pub fn Taxonomy.describe(self, species: Set<Species>) -> List<Text> {
   names
 }
 
+pub fn Taxonomy.is_family(self, id: NameId) -> Bool {
+  entry = @entry(@current(id))
+  entry.status is :group
+    and ["aceae", "idae"].any(ending => entry.name.lower_ascii().ends_with(ending))
+}
+
+// Returns the names of those species that are in no family today. An unlisted one has its group's.
+pub fn Taxonomy.without_family(self, species: Set<Species>) -> List<Text> {
+  members = graph.Graph.of_lists(@entries.map((_, entry) => entry.members))
+  is_in_family = members.descendants(List.filled_by(@entries.size, id => @is_family(id)))
+  species
+    .map(one => if @is_unlisted(one) { @group_of_unlisted(one) } else { one })
+    .filter(id => not is_in_family[id])
+    .map(id => @entry(id).name)
+}
+
 // Returns a word for what has happened to the name since a survey of that era, if anything has.
 pub fn Taxonomy.change_name(self, id: NameId, era: Era) -> Str? {
   if not @has_modern_sense(id, era) and not @entry(@current(id)).parts.is_empty() { return "split" }
@@ -175,3 +191,5 @@ fn Taxonomy.unlisted_members(self, group: NameId) -> [Species; 2] {
   first = @entries.size + 2 * group
   [first, first + 1]
 }
+
+fn Taxonomy.group_of_unlisted(self, species: Species) -> NameId { (species - @entries.size) / 2 }
