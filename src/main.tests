@@ -321,3 +321,42 @@ test "a record of a family brings a warning about what has none" with scenarios 
     + "Briza, Taraxacum\n"
   expect_run(before, after, names, CommandResult { stdout, stderr })
 }
+
+test "a former name accounts for its old genus in the new list too" with scenarios {
+  before = "name\nOrchis sp.\nOrchis morio\n"
+  after = "name\nOrchis sp.\nOrchis morio\n"
+  names = """
+    name,relation,target
+    Orchis,group,
+    Anacamptis morio,species,
+    Orchis morio,synonym,Anacamptis morio
+    """
+  stdout = """
+    Species lost               exactly 0
+    Species gained             exactly 0
+    Species that survived      exactly 1
+    Species in the old survey  exactly 1  (2 records)
+    Species in the new survey  exactly 1  (2 records)
+
+    Certain survivors (1)
+      Anacamptis morio
+
+    Old records with no possible counterpart: none
+
+    New records with no possible counterpart: none
+
+    Apparent losses that naming alone could explain: none
+
+    Apparent gains that naming alone could explain: none
+
+    Broad records that add no species (2)
+      old  Orchis sp.  is accounted for by  Orchis morio (synonym)
+      new  Orchis sp.  is accounted for by  Orchis morio (synonym)
+
+    What the ambiguous records could mean (2)
+      old  Orchis sp.  one of  Anacamptis morio, an unlisted species
+      new  Orchis sp.  one of  Anacamptis morio, an unlisted species
+
+    """
+  expect_run(before, after, names, CommandResult { stdout })
+}
