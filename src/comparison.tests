@@ -1,7 +1,7 @@
 // The spec's three rules, tried on generated lists from the table's text through to the limits.
 import ./limits { Span }
-import ./meadows { ListRow, TableRow, list_text }
-import ./model { Meadow, draw_meadow }
+import ./meadows { ListRow, Table, TableRow, list_text }
+import ./model { Meadow, Model, draw_meadow }
 import ./taxonomy
 import ./verdicts { Verdict }
 
@@ -54,13 +54,17 @@ test "renaming every species loses and gains nothing" (names: List<Name>) {
   expect found.lost == span(0, 0) and found.gained == span(0, 0)
 }
 
-test "no limit depends on which synonym is written, or where" (
+test "no limit depends on which synonym is written, unless it keeps a new genus wide" (
   before: List<Name>,
   after: List<Name>,
 ) {
   expected = limits_of(texts(before), texts(after))
   expect limits_of(synonyms(before).reversed(), texts(after)) == expected
-  expect limits_of(texts(before), synonyms(after) + texts(after)) == expected
+
+  // Written as Festuca pratensis, the fescue accounts for Festuca sp.
+  counted = after.filter(name => name is not :festuca or not after.has(:fescue))
+  expect limits_of(texts(before), synonyms(after) + texts(after))
+    == limits_of(texts(before), texts(counted))
 }
 
 test "a broad record adds nothing to a list that has a member" (
@@ -83,7 +87,7 @@ test "an sp. that the table leads to species is still a broad record" {
   expect found.in_old == span(1, 1) and found.lost == span(0, 0)
 }
 
-test "a member that has since left the genus accounts for it only in the old survey" {
+test "a species that has left the genus doesn't account for it under its new name" {
   found = limits_of(["Festuca sp.", "Festuca pratensis"], ["Festuca sp.", "Schedonorus pratensis"])
   expect found.in_old == span(1, 1) and found.in_new == span(2, 2)
 }
@@ -145,15 +149,24 @@ test "giving a species a new name between the surveys changes nothing" (seed: u6
   expect outcome_of(renamed) == outcome_of(meadow)
 }
 
+// A former name's synonym keeps its first word, which counts in the new list.
+fn Table.synonym(self, name: Str) -> Text {
+  if @says(name, "species") or @says(name, "group") { "Syn {name}" } else { "{name}-syn" }
+}
+
 test "writing synonyms for all the names in a list changes nothing" (seed: u64, is_new: Bool) {
   meadow = draw_meadow(seed)
   var renamed = copy meadow
   for name in meadow.table.names() {
-    renamed.table.rows.push(TableRow { name: "Syn {name}", relation: "synonym", target: name })
+    renamed.table.rows.push(TableRow {
+      name: meadow.table.synonym(name),
+      relation: "synonym",
+      target: name,
+    })
   }
 
   edit list = if is_new { renamed.after } else { renamed.before }
-  for edit row in list { row.name = "Syn {row.name}" }
+  for edit row in list { row.name = meadow.table.synonym(row.name) }
   expect outcome_of(renamed) == outcome_of(meadow)
 }
 
@@ -172,6 +185,29 @@ test "adding the genus of a listed species changes no limit" (seed: u64, is_new:
     list.push(ListRow { name: "A", ending: " sp." })
     expect outcome_of(longer).limits == outcome_of(meadow).limits
   }
+}
+
+test "a name accounts for the genus that it's written in" (seed: u64, is_new: Bool) {
+  meadow = draw_meadow(seed)
+  model = Model { table: meadow.table, stand_ins: 2 }
+  names = meadow.table.names()
+  for name in names {
+    genus = name.cut(' ').0
+
+    // "B s.l." may be wider than B, and an absent species can't be listed.
+    if name == "B s.l." or not names.has(genus) or model.meaning(name, is_new).is_empty() {
+      continue
+    }
+
+    member = ListRow { name, ending: if model.is_broad(name) { " indet." } else { "" } }
+    both = [ListRow { name: genus, ending: " sp." }, member]
+    expect outcome_of(meadow.with_list(both, is_new)).limits
+      == outcome_of(meadow.with_list([member], is_new)).limits
+  }
+}
+
+fn Meadow.with_list(self, rows: [ListRow], is_new: Bool) -> Meadow {
+  if is_new { Meadow { ..self, after: rows } } else { Meadow { ..self, before: rows } }
 }
 
 test "no row in the table can make an sp. add a species beside a member" (seed: u64, is_new: Bool) {

@@ -155,7 +155,9 @@ test "--csv has the model's row for every record of a drawn meadow" (seed: u64) 
 fn places_to_mend(model: Model, rows: [ListRow], era: taxonomy.Era) -> List<Text> {
   var lines = List<Int>()
   for at, row in rows {
-    if model.species_of(row, era is :new) is none and not rows[..at].has(row) { lines.push(at + 2) }
+    if model.species_of(row, rows, era is :new) is none and not rows[..at].has(row) {
+      lines.push(at + 2)
+    }
   }
 
   if lines.is_empty() {

@@ -46,33 +46,41 @@ pub fn Model.is_within_by_rows(self, inner: Str, outer: Str) -> Bool {
 
 pub fn Model.has_loop(self) -> Bool {
   @table.names().any(group => {
-    var inside = Set<Text>()
+    var inside: Covered = Set()
     for member in @members(group).filter(name => @is_modern(name)) {
-      @cover(member, true, edit inside)
+      @cover(member, true, [], edit inside)
     }
 
-    inside.has(group)
+    inside.has((group, true))
   })
 }
 
-fn Model.cover(self, name: Str, is_modern_sense: Bool, edit covered: Set<Text>) {
-  if not covered.add(name) { return }
+// The names that have been reached, each with whether that was in its modern sense.
+type Covered = Set<(Text, Bool)>
+
+// `recorded` has the names that stay in their genus even in its modern sense.
+fn Model.cover(self, name: Str, is_modern_sense: Bool, recorded: [Text], edit covered: Covered) {
+  if not covered.add((name, is_modern_sense)) { return }
   for member in @members(name) {
-    if @is_modern(member) or not is_modern_sense { @cover(member, is_modern_sense, edit covered) }
+    if @is_modern(member) or not is_modern_sense {
+      @cover(member, is_modern_sense, recorded, edit covered)
+    } else if recorded.has(member) {
+      @cover(member, @is_modern(@current(member)), recorded, edit covered)
+    }
   }
 
   for target in @targets(name, ["synonym", "merged"]) {
-    @cover(target, is_modern_sense, edit covered)
+    @cover(target, is_modern_sense, recorded, edit covered)
   }
 
   if is_modern_sense { return }
-  for piece in @targets(name, ["split"]) { @cover(piece, false, edit covered) }
+  for piece in @targets(name, ["split"]) { @cover(piece, false, recorded, edit covered) }
 }
 
-pub fn Model.meaning(self, name: Str, is_new: Bool) -> Set<Text> {
-  var covered = Set<Text>(), species = Set<Text>()
-  @cover(name, is_new and @is_modern(@current(name)), edit covered)
-  for one in covered {
+pub fn Model.meaning(self, name: Str, is_new: Bool, recorded: [Text] = []) -> Set<Text> {
+  var covered: Covered = Set(), species = Set<Text>()
+  @cover(name, is_new and @is_modern(@current(name)), recorded, edit covered)
+  for (one, _) in covered {
     if @table.says(one, "species") and not @is_marked(one, "absent") { species.add(one) }
     if @table.says(one, "group") and not @is_marked(one, "complete") {
       species.extend(List.filled_by(@stand_ins, at => "?{one} {at}"))
@@ -82,10 +90,15 @@ pub fn Model.meaning(self, name: Str, is_new: Bool) -> Set<Text> {
   species
 }
 
-// Returns what the row could mean, or none if the table doesn't explain it.
-pub fn Model.species_of(self, row: ListRow, is_new: Bool) -> Set<Text>? {
-  meaning = @meaning(row.name, is_new)
-  if meaning.is_empty() or (row.ending != "" and not @is_broad(row.name)) { return none }
+fn Model.has_wrong_ending(self, row: ListRow) -> Bool {
+  row.ending != "" and not @is_broad(row.name)
+}
+
+// Returns what the row could mean in that list, or none if the table doesn't explain it.
+pub fn Model.species_of(self, row: ListRow, list: [ListRow], is_new: Bool) -> Set<Text>? {
+  recorded = list.filter(other => not @has_wrong_ending(other)).map(other => other.name)
+  meaning = @meaning(row.name, is_new, recorded)
+  if meaning.is_empty() or @has_wrong_ending(row) { return none }
   if row.could_be.is_empty() { return meaning }
   choices = row.could_be.map(name => @meaning(name, true).intersection(meaning))
   if choices.any(choice => choice.is_empty()) { return none }
@@ -107,7 +120,7 @@ pub fn Model.records(self, rows: [ListRow], is_new: Bool) -> List<ModelRecord> {
   var records = List<ModelRecord>()
   for at, row in rows {
     if rows[..at].has(row) { continue }
-    species = @species_of(row, is_new) else continue
+    species = @species_of(row, rows, is_new) else continue
     records.push(ModelRecord { line: at + 2, row, species, is_broad: @is_broad(row.name) })
   }
 
@@ -160,12 +173,14 @@ pub fn draw_meadow(seed: u64) -> Meadow {
 }
 
 fn Model.draw_valid_list(self, edit rng: Rng, is_new: Bool) -> List<ListRow> {
-  var rows = draw_list(edit rng, @table).filter(row => @species_of(row, is_new) is not none)
+  var rows = draw_list(edit rng, @table)
   loop {
-    // Leaving out one "spp." can leave another with nothing to account for it.
+    // Leaving out one row can narrow another, or leave an "spp." with nothing to account for it.
     records = @records(rows, is_new)
-    uncountable = records.first_where(record => record.is_uncountable(records)) else return rows
-    rows.retain(row => row != uncountable.row)
+    refused = rows.first_where(row => @species_of(row, rows, is_new) is none)
+      else records.first_where(record => record.is_uncountable(records))?.row
+      else return rows
+    rows = rows.filter(row => row != refused)
   }
 }
 
