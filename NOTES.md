@@ -22,8 +22,9 @@
   broad record, since the table can't tell it from an old group. So an old *Rubus fruticosus* counts as
   one species at most, and two of its parts in the new list give at least one gain. With only species as
   its parts they could give none. The alternative is to refuse it, as we do "spp.".
-- **Does an old name in the new list keep its old genus?** We take it not to. So a new *Orchis* sp. adds
-  a species beside a new "Orchis morio", which is now an *Anacamptis*. In the old list it adds none.
+- **Does a former name in the new list also widen a genus in a `could be` cell there?** We take it not
+  to, as in the old list, since that cell has modern names. So *Orchis* sp. narrowed to *Orchis* adds a
+  species beside "Orchis morio". Otherwise the same list twice would show a certain loss.
 
 ## Rules that must always hold
 1. The limits are firm and tight: however the records are read, the numbers lost and gained are

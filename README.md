@@ -40,9 +40,9 @@ by semicolons, that cell needs quotes, or the second name is taken for the next 
 | `Briza,complete,` | The table has every direct member of this group that could be at the site |
 
 A name is in the group that its first word names, if there is one. So *Rubus fruticosus* agg. is in
-*Rubus*, and an old *Orchis* sp. could be *Anacamptis morio*. The exception is a modern group that the
-rows make the same as that one, or put around it, as `Festuca,group,Festuca s.l.` does. Any loop that's
-left is refused.
+*Rubus*, and an old *Orchis* sp. could be *Anacamptis morio*. A new one could only if its list records
+"Orchis morio". A modern group stays out of its first word's if the rows make them the same, or put that
+one inside it, as `Festuca,group,Festuca s.l.` does. Any loop that's left is refused.
 
 Nothing else is inferred, so give each genus its family. A family is a group whose modern name ends in
 "aceae" or "idae". If either list has a record of one, a warning on standard error gives the first word

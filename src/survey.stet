@@ -22,11 +22,17 @@ pub fn Survey.names_for(self, species: Species) -> List<Text> {
 }
 
 pub fn read_survey(text: Str, era: Era, names: Taxonomy) -> Survey {
-  survey_of(sheet.read_rows(text, ["name"], ["could be"]), era, names)
+  rows = sheet.read_rows(text, ["name"], ["could be"])
+  if era is :old { return survey_of(rows, era, names, names) }
+  recorded = Set.of(rows.filter_map(row => find_written(row.cell("name"), names)))
+  survey_of(rows, era, names, names.keeping_in_genera(recorded))
 }
 
 // No row is dropped or guessed at: each has a record, or the list is refused. None is made up.
-fn survey_of(rows: [Row], era: Era, names: Taxonomy) -> Survey {
+//
+// `own` is the table as this list's surveyor used it, and says what a record's name could mean. A
+// "could be" cell has modern names, so it's read by `names` in either list.
+fn survey_of(rows: [Row], era: Era, names: Taxonomy, own: Taxonomy) -> Survey {
   claim if succeeds {
     every row in rows {
       any same in rows {
@@ -38,13 +44,13 @@ fn survey_of(rows: [Row], era: Era, names: Taxonomy) -> Survey {
 
   claim if succeeds {
     result.era == era and every at, label in result.labels {
-      label.means(result.records[at], era, names)
+      label.means(result.records[at], era, names, own)
         and any row in rows { label.is_read_from(row, names) }
     }
   }
 
   distinct = without_repeats(rows)
-  survey = read_records(distinct, era, names)
+  survey = read_records(distinct, era, names, own)
   prove every row in distinct {
     any label in survey.labels { label.is_read_from(row, names) }
   }
@@ -79,11 +85,11 @@ fn key_of(row: Row) -> (Text, Text) {
   (unicode.name_key(row.cell("name")), unicode.name_key(row.cell("could be")))
 }
 
-fn read_records(rows: [Row], era: Era, names: Taxonomy) -> Survey {
+fn read_records(rows: [Row], era: Era, names: Taxonomy, own: Taxonomy) -> Survey {
   claim if succeeds { result.era == era and result.labels.size == rows.size }
   claim if succeeds {
     every at, label in result.labels {
-      label.is_read_from(rows[at], names) and label.means(result.records[at], era, names)
+      label.is_read_from(rows[at], names) and label.means(result.records[at], era, names, own)
     }
   }
 
@@ -93,14 +99,14 @@ fn read_records(rows: [Row], era: Era, names: Taxonomy) -> Survey {
     invariant labels.size == records.size and labels.size <= tried <= rows.size
     invariant if labels.size == tried {
       every at, label in labels {
-        label.is_read_from(rows[at], names) and label.means(records[at], era, names)
+        label.is_read_from(rows[at], names) and label.means(records[at], era, names, own)
       }
     }
 
     prove tried < rows.size and row == rows[tried]
     spec tried += 1
     label = read_label(row, names)
-    records.push(interpret(label, era, names))
+    records.push(interpret(label, era, names, own))
     labels.push(label)
   })
 
@@ -122,22 +128,22 @@ spec fn Label.is_read_from(self, row: Row, names: Taxonomy) -> Bool {
 
 // The record has all that the name could mean, unless its own "could be" cell rules some out. It
 // can't be pinned to the table's species by two names that each allow for others.
-spec fn Label.means(self, record: Record, era: Era, names: Taxonomy) -> Bool {
+spec fn Label.means(self, record: Record, era: Era, names: Taxonomy, own: Taxonomy) -> Bool {
   opaque
   record.is_broad == names.is_broad(@id)
-    and @stays_open(record, era, names)
+    and @stays_open(record, era, names, own)
     and every species: Species {
       record.species.has(species)
-        == (names.could_mean(@id, era, species)
+        == (own.could_mean(@id, era, species)
           and (@could_be.size == 0
             or any written in @could_be.split(';') { allows(written, species, names) }))
     }
 }
 
-spec fn Label.stays_open(self, record: Record, era: Era, names: Taxonomy) -> Bool {
+spec fn Label.stays_open(self, record: Record, era: Era, names: Taxonomy, own: Taxonomy) -> Bool {
   if @could_be.size > 0
       and (any species: Species {
-        names.is_unlisted(species) and names.could_mean(@id, era, species)
+        names.is_unlisted(species) and own.could_mean(@id, era, species)
       })
       and any written in @could_be.split(';') { allows_unlisted(written, names) } {
     any species in record.species { names.is_unlisted(species) }
@@ -164,23 +170,22 @@ fn read_label(row: Row, names: Taxonomy) -> Label {
   name = row.cell("name")
   could_be = row.cell("could be")
   if name.is_empty() { fail row.problem("this row has no name") }
-  id = names.find(name)
-    else find_group(name, names)
-    else fail row.problem("\"{name}\" isn't in the table")
+  id = find_written(name, names) else fail row.problem("\"{name}\" isn't in the table")
   is_plural = names.is_broad(id) and endings.is_plural(name)
   Label { line: row.line, name, could_be, id, is_plural }
 }
 
-// Finds the group in a name such as "Carex sp.".
-fn find_group(name: Str, names: Taxonomy) -> NameId? {
+// Finds the name, or else the group in one such as "Carex sp.".
+fn find_written(name: Str, names: Taxonomy) -> NameId? {
+  if names.find(name) is some(id) { return id }
   id = try names.find(try endings.group_in(name))
   if names.is_broad(id) { id } else { none }
 }
 
-fn interpret(label: Label, era: Era, names: Taxonomy) -> Record {
-  claim if succeeds { label.means(result, era, names) }
+fn interpret(label: Label, era: Era, names: Taxonomy, own: Taxonomy) -> Record {
+  claim if succeeds { label.means(result, era, names, own) }
 
-  var species = names.meaning(label.id, era)
+  var species = own.meaning(label.id, era)
   if species.is_empty() {
     fail label.problem("can't be any species that the table allows")
   }

@@ -35,6 +35,25 @@ test "a name is read in the sense of its survey's era" {
   expect meant(["Festuca ovina"], :new) == ["Festuca ovina"]
 }
 
+test "a new genus covers just the former names that its list records, in their new sense" {
+  rows = """
+    Vignea,group
+    Vignea,complete
+    Vignea alba,species
+    Vignea nigra,synonym,Carex nigra
+    Vignea ovina,synonym,Festuca ovina
+    Vignea vaga,split,Carex flacca
+    Vignea vaga,split,Festuca ovina
+    """
+  expect meant(["Vignea sp.", "Carex nigra"], :new, rows)[0] == "Vignea alba"
+  expect meant(["Vignea sp.", "Vignea ovina"], :new, rows)[0] == "Festuca ovina,Vignea alba"
+  expect meant(["Vignea sp.", "Vignea vaga"], :new, rows)[0]
+    == "Carex flacca,Festuca filiformis,Festuca ovina,Vignea alba"
+
+  // A "could be" cell has the modern genus, so that the same list means the same in both surveys.
+  expect meant(["Vignea sp.,Vignea", "Vignea nigra"], each(Era.all), rows)[0] == "Vignea alba"
+}
+
 test "a group can be written in the usual ways" {
   expect meant([each("Carex", "Carex sp.", "carex SP", "Carex indet.")])
     == ["?,?,Carex flacca,Carex nigra"]

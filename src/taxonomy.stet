@@ -125,6 +125,20 @@ pub fn Taxonomy.meaning(self, id: NameId, era: Era) -> Set<Species> {
   @species_among(covered)
 }
 
+// Returns the table for a new survey that records these names. Its surveyor still had each former
+// one in its old genus, so that genus covers all that the name means there.
+pub fn Taxonomy.keeping_in_genera(self, recorded: Set<NameId>) -> Taxonomy {
+  var widened = copy self
+  for id in recorded {
+    if @entry(id).status.is_modern { continue }
+    genus = @genus_of(id) else continue
+    covered = @covered_by(@current(id), @has_modern_sense(id, :new))
+    widened.entry(genus).members.extend(covered.keys())
+  }
+
+  widened
+}
+
 fn Taxonomy.covered_by(self, id: NameId, is_modern: Bool) -> Set<NameId> {
   claim every name: NameId { result.has(name) == @covers(id, name, is_modern) }
 
