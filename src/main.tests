@@ -362,3 +362,61 @@ test "a former name accounts for its old genus in the new list too" with scenari
     """
   expect_run(before, after, names, CommandResult { stdout })
 }
+
+test "a species that was split into species and a group isn't counted as one" with scenarios {
+  before = "name\nRubus fruticosus\n"
+  after = "name\nRubus ulmifolius\nRubus plicatus\n"
+  names = """
+    name,relation,target
+    Rubus ulmifolius,species,
+    Rubus plicatus,species,
+    Rubus sect. Corylifolii,group,
+    Rubus fruticosus,split,Rubus ulmifolius
+    Rubus fruticosus,split,Rubus plicatus
+    Rubus fruticosus,split,Rubus sect. Corylifolii
+    """
+  stderr =
+    `old:2: "Rubus fruticosus" was split into parts that include a group, so it could be any `
+      + `number of species: list species as its parts in the table, or write "Rubus fruticosus indet." `
+      + "to count it as one\n"
+  expect_run(before, after, names, CommandResult { exit_code: 1, stderr })
+}
+
+test "with indet. after it, such a name is one species" with scenarios {
+  before = "name,notes\nRubus fruticosus indet.,\"one bush,\nby the gate\"\n"
+  after = "name\nRubus ulmifolius\nRubus plicatus\n"
+  names = """
+    name,relation,target
+    Rubus ulmifolius,species,
+    Rubus plicatus,species,
+    Rubus sect. Corylifolii,group,
+    Rubus fruticosus,split,Rubus ulmifolius
+    Rubus fruticosus,split,Rubus plicatus
+    Rubus fruticosus,split,Rubus sect. Corylifolii
+    """
+  stdout = """
+    Species lost               0 to 1
+    Species gained             1 to 2
+    Species that survived      0 to 1
+    Species in the old survey  exactly 1  (1 record)
+    Species in the new survey  exactly 2  (2 records)
+
+    Certain survivors: none
+
+    Old records with no possible counterpart: none
+
+    New records with no possible counterpart: none
+
+    Apparent losses that naming alone could explain (1)
+      Rubus fruticosus indet. (split)  could be  Rubus ulmifolius, Rubus plicatus
+
+    Apparent gains that naming alone could explain (2)
+      Rubus ulmifolius  could be  Rubus fruticosus indet. (split)
+      Rubus plicatus    could be  Rubus fruticosus indet. (split)
+
+    What the ambiguous records could mean (1)
+      old  Rubus fruticosus indet. (split)  one of  Rubus plicatus, Rubus ulmifolius, an unlisted species
+
+    """
+  expect_run(before, after, names, CommandResult { stdout })
+}
