@@ -2,6 +2,7 @@
 import ./limits { Span }
 import ./meadows { ListRow, Table, TableRow, list_text }
 import ./model { Meadow, Model, draw_meadow }
+import ./sheet
 import ./taxonomy
 import ./verdicts { Verdict }
 
@@ -210,6 +211,11 @@ fn Meadow.with_list(self, rows: [ListRow], is_new: Bool) -> Meadow {
   if is_new { Meadow { ..self, after: rows } } else { Meadow { ..self, before: rows } }
 }
 
+// Once a test has added to its meaning, "A w" may be refused without an ending.
+fn as_one(row: ListRow) -> ListRow {
+  if row.written() == "A w" { ListRow { ..row, ending: " indet." } } else { row }
+}
+
 test "no row in the table can make an sp. add a species beside a member" (seed: u64, is_new: Bool) {
   name = "A {each("sp.", "SP", "spec.", "indet.", "indet")}"
   rows = each(
@@ -236,8 +242,10 @@ test "no row in the table can make an sp. add a species beside a member" (seed: 
   }
 
   // The new rows change what a drawn ending or a "could be" cell means, so those are left out.
-  meadow.before = [ListRow { name: "A a" }] + meadow.before.map(row => ListRow { name: row.name })
-  meadow.after = [ListRow { name: "A a" }] + meadow.after.map(row => ListRow { name: row.name })
+  meadow.before =
+    [ListRow { name: "A a" }] + meadow.before.map(row => as_one(ListRow { name: row.name }))
+  meadow.after =
+    [ListRow { name: "A a" }] + meadow.after.map(row => as_one(ListRow { name: row.name }))
   var longer = copy meadow
   edit list = if is_new { longer.after } else { longer.before }
   list.push(ListRow { name })
@@ -255,10 +263,29 @@ test "neither a broad record nor finding one part settles a split" (seed: u64) {
   }
 
   // A larger group may leave an "spp." uncountable.
-  meadow.before = [ListRow { name: "S s" }] + meadow.before.filter(row => row.ending != " spp.")
-  meadow.after = [ListRow { name: "A p" }] + meadow.after.filter(row => row.ending != " spp.")
+  meadow.before =
+    [ListRow { name: "S s" }] + meadow.before.filter(row => row.ending != " spp.").map(as_one)
+  meadow.after =
+    [ListRow { name: "A p" }] + meadow.after.filter(row => row.ending != " spp.").map(as_one)
   found = outcome_of(meadow)
   expect found.old_verdicts[0] is :possible_match and found.new_verdicts[0] is :possible_match
   expect found.limits.lost.most > 0 and found.limits.gained.most > 0
   expect found.limits.survived.most > 0
+}
+
+test "a split binomial is refused, or could be all of its parts" (seed: u64, is_new: Bool) {
+  drawn = draw_meadow(seed).table
+  model = Model { table: drawn, stand_ins: 2 }
+  for name in drawn.names().filter(name => model.is_split_binomial(ListRow { name })) {
+    parts = model.meaning(name, is_new).keys().filter(species => not species.starts_with("?"))
+    listed = parts.map(species => ListRow { name: species })
+    meadow =
+      Meadow { table: drawn, before: listed, after: listed }.with_list([ListRow { name }], is_new)
+    found = outcome_of(meadow) catch sheet.BadFile(_) {
+      expect model.species_of(ListRow { name }, [], is_new) is none
+      continue
+    }
+
+    expect (if is_new { found.limits.lost } else { found.limits.gained }).least == 0
+  }
 }

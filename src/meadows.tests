@@ -139,7 +139,7 @@ pub fn draw_list(edit rng: Rng, table: Table) -> List<ListRow> {
   for _ in 0..rng.below(7) {
     var row = ListRow { name: pick(edit rng, names) }
     if one_in(edit rng, 20) { row.name = "A unknown" }
-    if one_in(edit rng, if row.name.has(' ') { 20 } else { 2 }) {
+    if one_in(edit rng, if row.name.has(' ') and row.name != "A w" { 20 } else { 2 }) {
       row.ending = pick(edit rng, [" sp.", " indet.", " spp."])
     }
 

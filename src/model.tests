@@ -94,8 +94,25 @@ fn Model.has_wrong_ending(self, row: ListRow) -> Bool {
   row.ending != "" and not @is_broad(row.name)
 }
 
-// Returns what the row could mean in that list, or none if the table doesn't explain it.
+// Whether it's written as a species would be, and stands for a name that was split and is out of
+// use.
+pub fn Model.is_split_binomial(self, row: ListRow) -> Bool {
+  current = @current(row.name)
+  row.name.has(' ')
+    and row.ending == ""
+    and not row.name.ends_with(" spec.")
+    and @table.says(current, "split")
+    and not @is_modern(current)
+}
+
+// Returns what the row could mean in that list, or none if it has to be refused.
 pub fn Model.species_of(self, row: ListRow, list: [ListRow], is_new: Bool) -> Set<Text>? {
+  species = try @possible_species(row, list, is_new)
+  has_group = @targets(@current(row.name), ["split"]).any(piece => @is_broad(piece))
+  if @is_split_binomial(row) and has_group and species.size > 1 { none } else { species }
+}
+
+fn Model.possible_species(self, row: ListRow, list: [ListRow], is_new: Bool) -> Set<Text>? {
   recorded = list.filter(other => not @has_wrong_ending(other)).map(other => other.name)
   meaning = @meaning(row.name, is_new, recorded)
   if meaning.is_empty() or @has_wrong_ending(row) { return none }
