@@ -18,10 +18,6 @@
 - **Is a taxon outside every group that the table doesn't put it in?** We take it to be. So with no row
   to link them, an old family and a new genus of it are exactly one loss and one gain, with a warning.
   "× Festulolium loliaceum" is in no genus without a row, since its first word is "×".
-- **Is an old species that was split into species and a group still "one or more"?** We take it as a
-  broad record, since the table can't tell it from an old group. So an old *Rubus fruticosus* counts as
-  one species at most, and two of its parts in the new list give at least one gain. With only species as
-  its parts they could give none. The alternative is to refuse it, as we do "spp.".
 - **Does a former name in the new list also widen a genus in a `could be` cell there?** We take it not
   to, as in the old list, since that cell has modern names. So *Orchis* sp. narrowed to *Orchis* adds a
   species beside "Orchis morio". Otherwise the same list twice would show a certain loss.
@@ -46,7 +42,8 @@
 - An old record of a group could be any of its modern members, or of the group that it was merged into,
   so any of those can account for it. Use `could be` where the old group is known to have been smaller.
 - A split group can have species among its parts, to say that it used to hold them. A former name
-  that leads to a group is a broad identification.
+  that leads to a group is a broad identification, unless README.md says that it's refused. For that
+  refusal, a part such as "Carex sp." counts as a group, and listing another part doesn't lift it.
 - Every former name is in the genus that its first word names, even "Poa or Festuca". To keep such a
   record from widening Poa, write it as Poaceae with a `could be` cell.
 - A name with an ending such as "sp." can't have a `species` or `group` row. Other rows can say what it

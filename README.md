@@ -52,8 +52,12 @@ missing link to any other kind of group, such as a tribe, an order or "Poaceae s
 
 ## How records are counted
 - A split name stands for one or more of its parts. If the name is still in use, the old list means
-  it in the wide sense and the new list in the narrow one. If one of its parts is a group, it's counted
-  as a broad record instead, and what's proved below of counting a split name doesn't apply.
+  it in the wide sense and the new list in the narrow one.
+- If a split name is out of use and its parts lead to a group, it could be any number of species. So a
+  record of it, or of a synonym or merged name of it, is refused unless it can only be one species. List
+  species as its parts, or write `Rubus fruticosus indet.` to count it as one. A name of one word, or one
+  with an ending such as "sp.", is never refused for this, and nor is a modern group. Those are broad
+  records, and what's proved below of counting a split name doesn't apply to them.
 - A broad record adds nothing if its own list has a member of the group. Otherwise it stands for one
   species, which may be one that the table doesn't list.
 - The limits are the least and the most over every way of reading the two lists. Each apparent change

@@ -191,7 +191,18 @@ fn interpret(label: Label, era: Era, names: Taxonomy, own: Taxonomy) -> Record {
   }
 
   if not label.could_be.is_empty() { species = narrowed(label, species, names) }
+  if species.size > 1 { label.check_split(names) }
   Record { species, is_broad: names.is_broad(label.id) }
+}
+
+// A name with a group among its parts is a broad record, and counts as one species. But if it's
+// written as a species is, the surveyor would have written it once for any number of those parts.
+fn Label.check_split(self, names: Taxonomy) {
+  is_like_species = @name.has(' ') and endings.group_in(@name) is none
+  if not is_like_species or not names.is_split_into_group(@id) { return }
+  doubt = "was split into parts that include a group, so it could be any number of species"
+  advice = "list species as its parts in the table, or write \"{@name} indet.\" to count it as one"
+  fail @problem("{doubt}: {advice}")
 }
 
 // The names in "could be" are taken in their modern sense. They can't widen what the record means.

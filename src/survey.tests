@@ -120,6 +120,39 @@ test "a row in the table only lets spp. through if it leads to species" {
   expect record.species.size == 2 and not record.is_broad
 }
 
+const brambles = """
+  Rubus a,species
+  Rubus b,species
+  Rubus sect. C,group
+  Rubus f,split,Rubus a
+  Rubus f,split,Rubus g
+  Rubus g,split,Rubus b
+  Rubus g,split,Rubus sect. C
+  Rubus h,synonym,Rubus i
+  Rubus i,merged,Rubus f
+  Bramble,synonym,Rubus f
+  Rubus j,synonym,Rubus sect. C
+  """
+
+test "a binomial whose parts lead to a group is refused in either list, even beside a part" {
+  name = each("Rubus f", "Rubus g", "Rubus h", "Rubus i", "Rubus f,Rubus a; Rubus b")
+  expect meant(["Rubus b", name], each(Era.all), brambles) fails sheet.BadFile {
+    problems: [Problem { line: 3, .. }],
+  }
+}
+
+test "it's accepted with an ending, as one word, or if it can only be one species" {
+  expect meant([each("Rubus f indet.", "Rubus h sp.", "Bramble")], :old, brambles)
+    == ["?,?,Rubus a,Rubus b"]
+  expect meant(["Rubus f,Rubus a"], :old, brambles) == ["Rubus a"]
+  expect meant(["Rubus g"], :old, "{brambles}\nRubus sect. C,complete") == ["Rubus b"]
+
+  // Neither of these is a name that was split and is out of use.
+  expect meant(["Rubus j"], :old, brambles) == ["?,?"]
+  expect meant(["Rubus sect. C"], :old, "{brambles}\nRubus sect. C,split,Rubus a")
+    == ["?,?,Rubus a"]
+}
+
 // The proof that two stand-ins are enough starts from this.
 test "only broad records could mean unlisted species, and those come in pairs" (seed: u64) {
   meadow = draw_meadow(seed)

@@ -68,6 +68,12 @@ pub fn Taxonomy.describe(self, species: Set<Species>) -> List<Text> {
   names
 }
 
+// Whether it is, or has become, a name that's out of use and has a group among its parts.
+pub fn Taxonomy.is_split_into_group(self, id: NameId) -> Bool {
+  entry = @entry(@current(id))
+  entry.status is :split and entry.parts.any(piece => @is_broad(piece))
+}
+
 pub fn Taxonomy.is_family(self, id: NameId) -> Bool {
   entry = @entry(@current(id))
   entry.status is :group
