@@ -420,3 +420,18 @@ test "with indet. after it, such a name is one species" with scenarios {
     """
   expect_run(before, after, names, CommandResult { stdout })
 }
+
+test "ditto marks don't swallow a row" with scenarios {
+  before = "name,habitat\nBriza media,bank\nCarex flacca,\"\nCarex hirta,\"\nPoa annua,path\n"
+  after = "name\nBriza media\nCarex flacca\nCarex hirta\nPoa annua\n"
+  names = """
+    name,relation,target
+    Briza media,species,
+    Carex flacca,species,
+    Carex hirta,species,
+    Poa annua,species,
+    """
+  stderr = "old:3: a quote opens a cell that runs on into the next line, and may be a ditto mark: "
+    + "write out what it stands for, or start the cell with a word\n"
+  expect_run(before, after, names, CommandResult { exit_code: 1, stderr })
+}
