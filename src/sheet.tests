@@ -60,7 +60,17 @@ data OtherColumn { title: List<Piece>, cell: List<Piece>, is_first: Bool }
 
 fn joined(pieces: [Piece]) -> Text { pieces.map(piece => piece.text).join("") }
 
-test "a sheet is read back whatever its other columns hold" (others: List<OtherColumn>) {
+// Whether a quote before these pieces would look like a cell of its own, and yet not end in its
+// line.
+fn looks_like_ditto(pieces: [Piece], separator: csv.Separator) -> Bool {
+  mark = "{Char(separator)}"
+  first = pieces.first_where(piece => piece.text == mark or piece is not :space | :tab)
+  pieces.has(:newline) and first is some(piece) and (piece is :newline or piece.text == mark)
+}
+
+test "a sheet is read back whatever its other columns hold, but for a ditto" (
+  others: List<OtherColumn>,
+) {
   var header: List<Text> = ["name", "could be"], row: List<Text> = ["Poa", "a; b"]
   for other in others {
     at = if other.is_first { 0 } else { header.size }
@@ -68,9 +78,54 @@ test "a sheet is read back whatever its other columns hold" (others: List<OtherC
     row.insert(at, joined(other.cell))
   }
 
-  var writer = csv.Writer.for_programs(each(',', ';', '\t'))
+  separator: csv.Separator = each(',', ';', '\t')
+  var writer = csv.Writer.for_programs(separator)
   writer.write_row(header)
   writer.write_row(row)
-  rows = read_rows(writer.take_text(), ["name"], ["could be"])
+  text = writer.take_text()
+  dittos = others.count(other => looks_like_ditto(other.cell, separator))
+  if dittos > 0 {
+    expect problems(text).map(problem => problem.contains("ditto")) == List.filled(dittos, true)
+    return
+  }
+
+  rows = read_rows(text, ["name"], ["could be"])
   expect rows.map(it => "{it.cell("name")}:{it.cell("could be")}") == ["Poa:a; b"]
+}
+
+table Note     | text: Str                   | is_ditto: Bool {
+  blank        | ""                          | false
+  word         | "bank"                      | false
+  quoted       | "\"a \"\"tall\"\" one\""    | false
+  two_lines    | "\"one bush\nby the gate\"" | false
+  ditto        | "\""                        | true
+  spaced_ditto | "\"  "                      | true
+}
+
+test "a hand-typed sheet loses no row, or is refused at its first ditto mark" (
+  notes: List<Note>,
+  are_notes_first: Bool,
+) {
+  separator = each(",", ";", "\t")
+  var text = if are_notes_first { "notes{separator}name\n" } else { "name{separator}notes\n" }
+  var expected = List<Text>(), ditto_lines = List<Int>()
+  for at, note in notes {
+    line = text.count("\n") + 1
+    expected.push("{line}:Poa {at}:")
+    if note.is_ditto { ditto_lines.push(line) }
+    cells: List<Text> = [note.text, "Poa {at}"]
+    text.add((if are_notes_first { cells } else { cells.reversed() }).join(separator) + "\n")
+  }
+
+  typed = text.replace("\n", each("\n", "\r\n"))
+  if ditto_lines.is_empty() {
+    expect names(typed) == expected
+  } else if notes.last_where(note => note.text.has('"'))?.is_ditto == true
+      and ditto_lines.size == 1 {
+    expect problems(typed) == ["{ditto_lines[0]}: a quote isn't closed"]
+  } else {
+    expect problems(typed).first() is some(problem)
+      and problem.starts_with("{ditto_lines[0]}: ")
+      and problem.contains("ditto")
+  }
 }
