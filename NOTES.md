@@ -62,8 +62,6 @@
   its own row in the table. If it could be any listed Carex, make it a `synonym` of Carex, since a
   `species` or `group` row would set it apart from them. A subspecies needs a `merged` row.
 - A row with a cell to the right of the header's last title is refused, in case it has slipped.
-- A quoted cell can run over several lines. So two hand-typed ditto marks (`"`) in a column make one
-  cell of what's between them, and the rows there aren't read.
 - If so many ambiguous records overlap that over 500,000 possibilities are open at once, the run is
   refused with exit code 1, and names some records to narrow. It never prints approximate limits.
   Below that there's no limit on time, and a large table can take minutes.

@@ -22,6 +22,10 @@ wrong, and 3 if the output couldn't be written.
 All three are UTF-8 CSV with a header row, separated by commas, semicolons or tabs. Other columns are
 ignored, and so are case and extra spaces in names.
 
+A quoted cell can run over several lines. It's refused if its opening quote is followed, spaces aside, by
+the separator or the line's end, since that may be a ditto mark (`"`), which would swallow rows. That
+doesn't catch a ditto mark with other text after it, as in `" but wetter`, or two in the same row.
+
 **A list** has a `name` column, and every row means that it was found. Write a broad identification as
 `Carex sp.`, `Poaceae indet.` or just `Carex`. If a voucher or a note narrows a record, put the modern
 names that are left in a `could be` column, with `;` between them. If the file itself is separated

@@ -32,7 +32,9 @@ fn refuse_any(take problems: List<Problem>) {
 
 // Returns the rows under the header, with the columns that were asked for. Blank rows are left out.
 pub fn read_rows(text: Str, required: [Str], optional: [Str] = []) -> List<Row> {
-  lines = read_lines(text, separator_of(text, required + optional)) catch e {
+  separator = separator_of(text, required + optional)
+  refuse_any(find_dittos(text, separator))
+  lines = read_lines(text, separator) catch e {
     fail BadFile { problems: [Problem { line: e.line, message: "{e.kind.message()}" }] }
   }
 
@@ -54,6 +56,37 @@ pub fn read_rows(text: Str, required: [Str], optional: [Str] = []) -> List<Row> 
 
   refuse_any(problems)
   rows
+}
+
+const ditto_message =
+  "a quote opens a cell that runs on into the next line, and may be a ditto mark: "
+    + "write out what it stands for, or start the cell with a word"
+
+// A quote that's typed as a cell of its own swallows the rows up to the next one. This looks at the
+// text and not at the parsed cells, since what's left may not be valid CSV.
+fn find_dittos(text: Str, separator: csv.Separator) -> List<Problem> {
+  var problems = List<Problem>(), rest = text.trim_prefix("\u{feff}"), line = 1
+  while rest.cut('"') is (before, some(after)) {
+    // The reader refuses a quote that's inside a cell, or isn't closed.
+    if before.bytes.last() is some(last) and last != separator and last != '\n' { break }
+    cell = up_to_closing_quote(after) else break
+    line += before.count("\n")
+    if cell.cut('\n') is (first_line, some(_)) and tidy(first_line.cut(separator).0).is_empty() {
+      problems.push(Problem { line, message: ditto_message })
+    }
+
+    line += cell.count("\n")
+    rest = after[cell.size + 1..]
+  }
+
+  problems
+}
+
+// Two quotes in a row stand for one, and don't close the cell.
+fn up_to_closing_quote(text: Str) -> Str? {
+  var end = try text.find('"')
+  while text.get(end + 1) == '"' { end += 2 + try text[end + 2..].find('"') }
+  text[..end]
 }
 
 // Its cells are tidy, and the last isn't blank.

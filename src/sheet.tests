@@ -34,6 +34,18 @@ test "a file that could be misread is refused" {
   expect problems("name\nPoa\n\"Briza\n") == ["3: a quote isn't closed"]
 }
 
+test "each ditto mark that opens a cell is refused by its own line, even in the header" {
+  expect problems("name,a,b\nPoa,\"one\ntwo\",\"\nBriza,,\"\n\"\n\"\n")
+    == ["3: {ditto_message}", "5: {ditto_message}"]
+  expect problems("\u{feff}\",name\n\",name\nx,Poa\n") == ["1: {ditto_message}"]
+}
+
+test "other quotes aren't taken for ditto marks" {
+  expect names("name,a\nPoa,\", and so on\"\nBriza,\"\"\"\n\"\n") == ["2:Poa:", "3:Briza:"]
+  expect problems("name,height\nPoa,5\"\nBriza,6\"\n")
+    == ["2: {csv.ErrorKind.bare_quote.message()}"]
+}
+
 test "semicolons in the cells don't change the separator" {
   expect names("name,could be\nBriza\nPoa,a; b\nCarex,c; d\n")
     == ["2:Briza:", "3:Poa:a; b", "4:Carex:c; d"]
