@@ -435,3 +435,18 @@ test "ditto marks don't swallow a row" with scenarios {
     + "write out what it stands for, or start the cell with a word\n"
   expect_run(before, after, names, CommandResult { exit_code: 1, stderr })
 }
+
+test "a missing pair of quotes doesn't make a certain survivor" with scenarios {
+  before = "name;could be;notes\nCarex sp.;Carex flacca; Carex hirta\n"
+  after = "name\nCarex flacca\n"
+  names = """
+    name,relation,target
+    Carex,group,
+    Carex flacca,species,
+    Carex hirta,species,
+    """
+  stderr =
+    `old:2: "Carex sp." has "Carex hirta" in the cell after "could be": if it could be that too, `
+      + "the names need quotes around them, and if that's a note, reword it\n"
+  expect_run(before, after, names, CommandResult { exit_code: 1, stderr })
+}
