@@ -1,5 +1,5 @@
-import ./meadows { list_text }
-import ./model { draw_meadow }
+import ./meadows { ListRow, list_text }
+import ./model { Model, draw_meadow }
 
 const names_table = """
   name,relation,target
@@ -163,6 +163,37 @@ test "only broad records could mean unlisted species, and those come in pairs" (
     for record in read_survey(list_text(rows), era, names).records {
       for species in record.species.filter(species => species >= listed) {
         expect record.is_broad and record.species.has(listed + ((species - listed) ^ 1))
+      }
+    }
+  }
+}
+
+test "two names without quotes are refused just if the second one matters" (
+  seed: u64,
+  which: u8,
+  era: Era,
+  is_repeat: Bool,
+) {
+  model = Model { table: draw_meadow(seed).table, stand_ins: 2 }
+  names = taxonomy.read_table(model.table.text())
+  all = model.table.names()
+  name = all[Int(which) % all.size]
+  row = ListRow { name, ending: if model.is_broad(name) { " indet." } else { "" } }
+  for first in all {
+    one = model.species_of(ListRow { ..row, could_be: [first] }, [row], era is :new) else continue
+    start = "{row.written()};{first};"
+    header = if is_repeat { "name;could be;notes\n{start}\n" } else { "name;could be;notes\n\n" }
+    for second in all {
+      both = model.species_of(ListRow { ..row, could_be: [first, second] }, [row], era is :new)
+        else continue
+      text = "{header}{start} {second}\n"
+      if both == one {
+        expect read_survey(text, era, names).records.map(record => record.species.size)
+          == [both.size]
+      } else {
+        expect read_survey(text, era, names) fails sheet.BadFile {
+          problems: [Problem { line: 3, .. }],
+        }
       }
     }
   }
