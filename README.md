@@ -29,7 +29,10 @@ doesn't catch a ditto mark with other text after it, as in `" but wetter`, or tw
 **A list** has a `name` column, and every row means that it was found. Write a broad identification as
 `Carex sp.`, `Poaceae indet.` or just `Carex`. If a voucher or a note narrows a record, put the modern
 names that are left in a `could be` column, with `;` between them. If the file itself is separated
-by semicolons, that cell needs quotes, or the second name is taken for the next column.
+by semicolons, that cell needs quotes. So there a row with a `could be` cell is refused if the next cell
+is in an ignored column, and names something that the record could mean and `could be` leaves out. Only
+that one cell is checked, and only if all of it is a name that the table explains, so a misspelt second
+name or a third one is still lost. A note that's just such a name, even a family's, has to be reworded.
 
 **The table** has the columns `name`, `relation` and `target`, and has to explain every name.
 

@@ -7,7 +7,9 @@ pub data Problem { line: Int, message: Text }
 // All that was found to be wrong with one file, so that it can be mended in one go.
 pub data BadFile { problems: List<Problem> }
 
-pub data Row { line: Int, cells: Map<Text, Text> }
+// Between semicolons, a cell such as "a; b" needs quotes, or b spills into the next column.
+// `spills` has that next cell for each optional column, if it would otherwise be ignored.
+pub data Row { line: Int, cells: Map<Text, Text>, spills: Map<Text, Text> }
 
 // A column that the file or the row leaves out is blank.
 pub fn Row.cell(self, column: Str) -> Str { @cells.get(column) else "" }
@@ -40,13 +42,10 @@ pub fn read_rows(text: Str, required: [Str], optional: [Str] = []) -> List<Row> 
 
   header = lines.first() else Line { number: 1, cells: [] }
   columns = find_columns(header, required, optional)
+  spill_columns = if separator == ';' { ignored_after(optional, columns) } else { Map() }
   var rows = List<Row>(), problems = List<Problem>()
   for line in lines.last_items(max(lines.size - 1, 0)) {
-    var row = Row { line: line.number, cells: Map() }
-    for column, at in columns {
-      if line.cells.get(at) is some(cell) { row.cells[column] = cell }
-    }
-
+    row = Row { line: line.number, cells: line.pick(columns), spills: line.pick(spill_columns) }
     if line.cells.size > header.cells.size {
       problems.push(row.problem("this row has more cells than the header"))
     }
@@ -91,6 +90,15 @@ fn up_to_closing_quote(text: Str) -> Str? {
 
 // Its cells are tidy, and the last isn't blank.
 data Line { number: Int, cells: List<Text> }
+
+fn Line.pick(self, columns: Map<Text, Int>) -> Map<Text, Text> {
+  var picked = Map<Text, Text>()
+  for title, at in columns {
+    if @cells.get(at) is some(cell) { picked[title] = cell }
+  }
+
+  picked
+}
 
 fn read_lines(text: Str, separator: csv.Separator) -> List<Line> {
   var reader = csv.reader(text, separator), lines = List<Line>()
@@ -140,6 +148,16 @@ fn find_columns(header: Line, required: [Str], optional: [Str]) -> Map<Text, Int
 
   refuse_any(messages.map(message => Problem { line: header.number, message }))
   columns
+}
+
+// Returns the position after each of those columns, unless another that's read is there.
+fn ignored_after(titles: [Str], columns: Map<Text, Int>) -> Map<Text, Int> {
+  var ignored = Map<Text, Int>()
+  for title, at in columns {
+    if titles.has(title) and not columns.values().has(at + 1) { ignored[title] = at + 1 }
+  }
+
+  ignored
 }
 
 // Trims the text, and makes each run of white space one plain space.

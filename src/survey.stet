@@ -55,6 +55,8 @@ fn survey_of(rows: [Row], era: Era, names: Taxonomy, own: Taxonomy) -> Survey {
     any label in survey.labels { label.is_read_from(row, names) }
   }
 
+  // A row that has lost a name may only seem to be a repeat, so this looks at them all.
+  sheet.check_each(rows, row => check_spill(row, era, names, own))
   sheet.check_each(List.filled_by(survey.labels.size, at => at), at => survey.check_plural(at))
   survey
 }
@@ -256,6 +258,19 @@ fn narrowed(label: Label, meaning: Set<Species>, names: Taxonomy) -> Set<Species
   }
 
   species
+}
+
+// A name that has spilled out of "could be" would leave the record more certain than it is.
+fn check_spill(row: Row, era: Era, names: Taxonomy, own: Taxonomy) {
+  spill = row.spills.get("could be") else return
+  if row.cell("could be").is_empty() { return }
+  spilled = find_written(spill, names) else return
+  label = read_label(row, names)
+  left_out = own.meaning(label.id, era).difference(interpret(label, era, names, own).species)
+  if not left_out.has_any(names.meaning(spilled, :new)) { return }
+  advice =
+    "if it could be that too, the names need quotes around them, and if that's a note, reword it"
+  fail label.problem("has \"{spill}\" in the cell after \"could be\": {advice}")
 }
 
 // Counting "Carex spp." as one species would give limits that aren't firm. It's harmless only where

@@ -168,6 +168,25 @@ test "only broad records could mean unlisted species, and those come in pairs" (
   }
 }
 
+fn size_of_first(text: Str) -> Int {
+  read_survey(text, :old, taxonomy.read_table(names_table)).records[0].species.size
+}
+
+test "the cell after could be is refused if it has a synonym or a group, under any title" {
+  spill = each("carex  GLAUCA", "Carex", "Carex sp.")
+  header = each("name;could be;notes", "name;could be;;notes")
+  expect size_of_first("{header}\nCarex sp.;Carex nigra;{spill}\n") fails sheet.BadFile { .. }
+}
+
+test "it's left alone if no name can have been lost to it" {
+  note = each("", "near Carex flacca", "Carex nigra", "Festuca ovina", ";Carex flacca")
+  expect size_of_first("name;could be;notes;more\nCarex sp.;Carex nigra;{note}\n") == 1
+  expect size_of_first("name;could be;notes\nCarex sp.;;Carex flacca\n") == 4
+  expect size_of_first("could be;name\nCarex nigra;Carex\n") == 1
+  expect size_of_first("name,could be,notes\nCarex sp.,Carex nigra,Carex flacca\n") == 1
+  expect size_of_first("name;could be;notes\nCarex sp.;\"Carex nigra; Carex flacca\";\n") == 2
+}
+
 test "two names without quotes are refused just if the second one matters" (
   seed: u64,
   which: u8,
