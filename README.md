@@ -84,6 +84,8 @@ The proofs are about runs that give an answer. That good input gets one is only 
 - A group could mean an unlisted species, unless a `complete` row names it or a synonym of it.
 - A name could mean just the species that its links lead to. Which members a group is linked to, and
   which names count as broad, are only tested.
+- All of that still holds once the new list's former names are kept in their genera, and doing so rules
+  out nothing that a name could mean. Which species it adds is only tested.
 
 **Proved of a list,** starting from its parsed rows:
 - Every row has a record or repeats a row that has one, and every record comes from a row.

@@ -134,8 +134,12 @@ pub fn Taxonomy.meaning(self, id: NameId, era: Era) -> Set<Species> {
 // Returns the table for a new survey that records these names. Its surveyor still had each former
 // one in its old genus, so that genus covers all that the name means there.
 pub fn Taxonomy.keeping_in_genera(self, recorded: Set<NameId>) -> Taxonomy {
+  claim result.only_adds_members(self)
+
   var widened = copy self
   for id in recorded {
+    invariant widened.only_adds_members(self)
+
     if @entry(id).status.is_modern { continue }
     genus = @genus_of(id) else continue
     covered = @covered_by(@current(id), @has_modern_sense(id, :new))

@@ -191,3 +191,30 @@ proof fn could_mean_what_it_covers(names: Taxonomy, id: NameId, piece: NameId, s
     covers_further(names, id, latest, name, steps.count)
   }
 }
+
+proof fn still_covers(
+  names: Taxonomy,
+  widened: Taxonomy,
+  id: NameId,
+  name: NameId,
+  is_modern: Bool,
+  steps: Int,
+) {
+  require widened.only_adds_members(names), names.covers_within(id, name, is_modern, steps)
+  decreases steps
+
+  claim widened.covers(id, name, is_modern)
+
+  covers_itself(widened, id, is_modern)
+  if id != name {
+    prove every last in 0..names.entries.size {
+      if names.covers_within(id, last, is_modern, steps - 1)
+          and names.includes(last, name, is_modern) {
+        widened.covers(id, name, is_modern)
+      }
+    } by {
+      still_covers(names, widened, id, last, is_modern, steps - 1)
+      covers_one_more(widened, id, last, name, is_modern)
+    }
+  }
+}

@@ -159,3 +159,59 @@ pub proof fn group_stays_open(
 
   covers_itself(names, id, era is :new)
 }
+
+// ## The table that a new list is read by
+
+// Only broad names differ, and only by having more members.
+spec fn Taxonomy.only_adds_members(self, before: Taxonomy) -> Bool {
+  @has_same_names(before)
+    and every id in 0..@entries.size { @entry(id).only_adds_members(before.entry(id)) }
+}
+
+spec fn Entry.only_adds_members(self, before: Entry) -> Bool {
+  @parts == before.parts
+    and @former_members == before.former_members
+    and @is_broad == before.is_broad
+    and @is_absent == before.is_absent
+    and @is_complete == before.is_complete
+    and (every member in before.members { @members.has(member) })
+    and (@is_broad or @members == before.members)
+}
+
+// So the rules above hold of it too.
+pub proof fn widening_keeps_the_rows(names: Taxonomy, widened: Taxonomy, facts: [Fact]) {
+  require names.agrees_with(facts), widened.only_adds_members(names)
+
+  claim widened.agrees_with(facts)
+
+  same_synonyms(widened, names)
+}
+
+// Keeping former names in their genera never makes a record more certain.
+pub proof fn widening_rules_nothing_out(
+  names: Taxonomy,
+  widened: Taxonomy,
+  id: NameId,
+  era: Era,
+  species: Species,
+) {
+  require widened.only_adds_members(names), names.could_mean(id, era, species)
+
+  claim widened.could_mean(id, era, species)
+
+  prove every steps: Steps {
+    widened.followed(id, steps.count) == names.followed(id, steps.count)
+  }
+
+  prove every latest: NameId {
+    widened.is_current(id, latest) == names.is_current(id, latest)
+  }
+
+  prove every latest: NameId, name: NameId, is_modern: Bool, steps: Steps {
+    if names.covers_within(latest, name, is_modern, steps.count) {
+      widened.covers(latest, name, is_modern)
+    }
+  } by {
+    still_covers(names, widened, latest, name, is_modern, steps.count)
+  }
+}
