@@ -21,6 +21,26 @@ grep -qx 'Species lost  *2000 to 4000' out
 grep -qx 'Species gained  *2000 to 4000' out
 grep -qx 'Certain survivors (2000)' out
 
+# The same size, between semicolons and with notes. Each genus has an aggregate and a species that has
+# left it, and every other one has no family. Both lists are the same.
+awk 'BEGIN {
+  print "name;relation;target\nPoaceae;group" > "table.csv"
+  print "name;could be;notes\nPoaceae indet." > "old.csv"
+  for (g = 0; g < 2000; g++) {
+    family = g % 2 ? "Poaceae" : ""
+    print "G" g ";group;" family "\nG" g " agg.;group" > "table.csv"
+    for (s = 0; s < 50; s++) print "G" g " s" s ";species" > "table.csv"
+    print "Old" g ";group;" family "\nOld" g " s0;synonym;G" g " s0" > "table.csv"
+    print "Old" g " sp.\nOld" g " s0;;\"one,\nby the gate\"" > "old.csv"
+    print "G" g " agg.\nG" g " sp.;G" g " s1;G" g " s1" > "old.csv"
+  }
+}'
+"$PROGRAM" old.csv old.csv table.csv > out 2> err
+grep -qx 'Species gained  *0 to 2000' out
+grep -qx 'Certain survivors (4000)' out
+grep -qx 'warning: .* family: G0, G10, G100, .*, Old998' err
+test "$(tr ',' '\n' < err | wc -l)" -eq 2001
+
 # Every pair of 30 old names shares a part, so no order keeps the sweep small.
 awk 'BEGIN {
   print "name,relation,target" > "table.csv"
