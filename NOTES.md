@@ -1,26 +1,14 @@
 # Notes
 
 ## Open questions about the spec
-- **Which list does a "listed member" have to be on?** We take it to be the broad record's own.
-  Beside an old *Carex nigra*, an old *Carex* sp. adds nothing, so a new *Carex flacca* is a gain,
-  and the report points out that it rests on this rule. A member on the other list is only a
-  possible match: an old *Carex* sp. and a new *Carex nigra* give 0 to 1 lost.
-- **Can one record stand for several species?** A split name can, since the surveyor would have
-  written it once for all of its parts. A broad record stands for one.
-- **What settles a split?** Only what the department says outright: that a part never grew at the
-  site, or that a record can be narrowed. Finding just one part in the new survey settles nothing.
-- **Does the table list every member of a group?** Not unless it says so. Otherwise a genus with one
-  species in the table would turn a broad record into a certain survivor.
-- **Can an unlisted species be in two groups?** We take it to be a direct member of just one, and to
-  be in others only through that group's own rows. So two groups that merely share a listed species
-  share no unlisted one, and an old *Orchis* sp. can't be an unlisted *Anacamptis*. List the species, or
-  write `Orchis,split,Anacamptis`, to allow it.
-- **Is a taxon outside every group that the table doesn't put it in?** We take it to be. So with no row
-  to link them, an old family and a new genus of it are exactly one loss and one gain, with a warning.
-  "× Festulolium loliaceum" is in no genus without a row, since its first word is "×".
 - **Does a former name in the new list also widen a genus in a `could be` cell there?** We take it not
   to, as in the old list, since that cell has modern names. So *Orchis* sp. narrowed to *Orchis* adds a
   species beside "Orchis morio". Otherwise the same list twice would show a certain loss.
+- **Is a family that was split, and is out of use, still a family?** We take it not to be, since it has
+  no one modern name. So a record of it brings no warning about missing families.
+- **Should a wider group in the cell after `could be` get its row refused?** We take it to, since the
+  record could mean some of that group's species. So between semicolons, a "family" column can't come
+  straight after a `could be` that's in use.
 
 ## Rules that must always hold
 1. The limits are firm and tight: however the records are read, the numbers lost and gained are
@@ -33,6 +21,22 @@
 6. A name that the table doesn't explain is never guessed at or dropped. The run is refused.
 
 ## Other rules
+- A "listed member" has to be on the broad record's own list. Beside an old *Carex nigra*, an old
+  *Carex* sp. adds nothing, so a new *Carex flacca* is a gain, and the report points out that it rests on
+  this rule. A member on the other list is only a possible match: an old *Carex* sp. and a new *Carex
+  nigra* give 0 to 1 lost.
+- Only what the department says outright settles a split: that a part never grew at the site, or that a
+  record can be narrowed. Finding just one part in the new survey settles nothing.
+- The table isn't taken to list every member of a group unless it says so. Otherwise a genus with one
+  species in the table would turn a broad record into a certain survivor.
+- An unlisted species is a direct member of just one group, and is in others only as that group is. So
+  two groups that merely share a listed species share no unlisted one, and an old *Orchis* sp. can't be
+  an unlisted *Anacamptis*. List the species, or write `Orchis,split,Anacamptis`, to allow it.
+- A taxon is outside every group that neither the rows nor first words put it in. "× Festulolium
+  loliaceum" needs a row for its genus, since its first word is "×".
+- The warning about families goes by today's classification. So it names a species that only a former
+  name links to a family, and a recorded group that's above the families, unless that's `complete`.
+- In the new list, a recorded former name adds to its genus just what it means in that list.
 - The table has no dates, so changes chain in every order that's possible. If A is a synonym of B and
   B was split, an old A could be any of B's parts.
 - A name that's out of use means the same in both lists, except that a synonym or a merged name in the
@@ -44,8 +48,8 @@
 - A split group can have species among its parts, to say that it used to hold them. A former name
   that leads to a group is a broad identification, unless README.md says that it's refused. For that
   refusal, a part such as "Carex sp." counts as a group, and listing another part doesn't lift it.
-- Every former name is in the genus that its first word names, even "Poa or Festuca". To keep such a
-  record from widening Poa, write it as Poaceae with a `could be` cell.
+- Every former name is in the genus that its first word names, even "Poa or Festuca indet.". To keep such
+  a record from widening Poa, write it as Poaceae with a `could be` cell.
 - A name with an ending such as "sp." can't have a `species` or `group` row. Other rows can say what it
   covers, and unless it ends in "spp." it's then still a broad identification.
 - If only some parts of a split name are in a broad record's group, the broad record adds a species

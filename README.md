@@ -114,7 +114,8 @@ The proofs are about runs that give an answer. That good input gets one is only 
 **Only tested:**
 - Reading CSV, matching names whatever their case, recognizing an ending such as "sp.", and telling when
   one row repeats another. The proofs above take these as given.
-- Refusing a faulty table, or an uncountable "spp.".
+- Refusing a faulty table, an uncountable "spp." or split, a ditto mark, or names that need quotes.
+- The warning about families.
 - Which members a group has, and which names are broad. These are compared with a separate model on
   randomly drawn tables.
 - Passing the files' contents from each stage to the next, and printing. On drawn tables and lists, the
