@@ -205,7 +205,6 @@ proof fn still_covers(
 
   claim widened.covers(id, name, is_modern)
 
-  covers_itself(widened, id, is_modern)
   if id != name {
     prove every last in 0..names.entries.size {
       if names.covers_within(id, last, is_modern, steps - 1)

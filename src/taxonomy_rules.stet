@@ -203,10 +203,6 @@ pub proof fn widening_rules_nothing_out(
     widened.followed(id, steps.count) == names.followed(id, steps.count)
   }
 
-  prove every latest: NameId {
-    widened.is_current(id, latest) == names.is_current(id, latest)
-  }
-
   prove every latest: NameId, name: NameId, is_modern: Bool, steps: Steps {
     if names.covers_within(latest, name, is_modern, steps.count) {
       widened.covers(latest, name, is_modern)
