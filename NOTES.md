@@ -40,7 +40,8 @@
 - The table has no dates, so changes chain in every order that's possible. If A is a synonym of B and
   B was split, an old A could be any of B's parts.
 - A name that's out of use means the same in both lists, except that a synonym or a merged name in the
-  new list takes its target's modern sense.
+  new list takes its target's modern sense. So a genus that was split and is out of use covers all of
+  its former names in the new list too, whether or not they're recorded there.
 - A modern name can't also be a synonym. If a name was reused for another species, write the old use
   differently in the old list and the table, as in "Orchis latifolia auct.".
 - An old record of a group could be any of its modern members, or of the group that it was merged into,
