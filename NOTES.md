@@ -1,14 +1,14 @@
 # Notes
 
 ## Open questions about the spec
-- **Does a former name in the new list also widen a genus in a `could be` cell there?** We take it not
-  to, as in the old list, since that cell has modern names. So *Orchis* sp. narrowed to *Orchis* adds a
-  species beside "Orchis morio". Otherwise the same list twice would show a certain loss.
-- **Is a family that was split, and is out of use, still a family?** We take it not to be, since it has
-  no one modern name. So a record of it brings no warning about missing families.
-- **Should a wider group in the cell after `could be` get its row refused?** We take it to, since the
-  record could mean some of that group's species. So between semicolons, a "family" column can't come
-  straight after a `could be` that's in use.
+- **Is "Carex cf. alpina" refused if an `absent` row names *Carex alpina*?** We take it to be, as the
+  plain name is, since the table has to explain both ways. Only a `could be` cell rules the species out.
+- **Does a modern name keep its genus in its wide sense?** We take it not to, since the ticket only says
+  so of former names. So if a part of *Festuca ovina* is now a *Vulpia*, a new *Festuca* sp. may add a
+  species beside "Festuca ovina agg.".
+- **Does "Carex sp." account for a later "Carex cf. flacca", or the other way around?** We take neither
+  to. A doubtful record is never listed as accounted for, and of two records that mean "Carex sp.", the
+  earlier one counts. The limits are the same in either order.
 
 ## Rules that must always hold
 1. The limits are firm and tight: however the records are read, the numbers lost and gained are
@@ -19,6 +19,9 @@
 5. A certain survivor is in both surveys however the records are read, and a record with no possible
    counterpart shares no species with the other survey.
 6. A name that the table doesn't explain is never guessed at or dropped. The run is refused.
+7. A doubt is never hidden: the limits are exactly the widest that the ways of reading the doubtful
+   records give.
+8. Lists that are accepted without `--field-names` get the same answer with it.
 
 ## Other rules
 - A "listed member" has to be on the broad record's own list. Beside an old *Carex nigra*, an old
@@ -36,7 +39,10 @@
   loliaceum" needs a row for its genus, since its first word is "×".
 - The warning about families goes by today's classification. So it names a species that only a former
   name links to a family, and a recorded group that's above the families, unless that's `complete`.
-- In the new list, a recorded former name adds to its genus just what it means in that list.
+- A family that was split and is out of use has no one modern name, so a record of it brings no warning.
+- In the new list, a recorded former name adds to its genus just what it means in that list, which is
+  its old sense if it's written with "agg.", say. It doesn't widen a genus in a `could be` cell, which
+  has modern names. So *Orchis* sp. narrowed to *Orchis* adds a species beside "Orchis morio".
 - The table has no dates, so changes chain in every order that's possible. If A is a synonym of B and
   B was split, an old A could be any of B's parts.
 - A name that's out of use means the same in both lists, except that a synonym or a merged name in the
@@ -63,9 +69,12 @@
 - `could be` only narrows. A specimen that was misidentified has to be renamed in its list.
 - Narrowing a group to one that only overlaps it, as *Orchis* sp. to *Anacamptis*, is refused if both
   could have unlisted members. Otherwise the few species that they share would look certain.
-- Repeated rows are one record. Authorities, "cf." and "sp. 1" aren't understood, so such a name needs
-  its own row in the table. If it could be any listed Carex, make it a `synonym` of Carex, since a
-  `species` or `group` row would set it apart from them. A subspecies needs a `merged` row.
+- Between semicolons, a wider group in the cell after `could be` gets its row refused too, since the
+  record could mean some of its species.
+- Repeated rows are one record. "sp. 1" isn't understood, and without `--field-names` nor is an
+  authority or "cf.", so such a name needs its own row in the table. If it could be any listed Carex,
+  make it a `synonym` of Carex, since a `species` or `group` row would set it apart from them. Without
+  the option, a subspecies needs a `merged` row.
 - A row with a cell to the right of the header's last title is refused, in case it has slipped.
 - If so many ambiguous records overlap that over 500,000 possibilities are open at once, the run is
   refused with exit code 1, and names some records to narrow. It never prints approximate limits.
@@ -73,3 +82,17 @@
 - A name that's in both lists but may not be the same species is shown once, by its old record. If
   that record is in another section, the new one is shown with "could have been".
 - In `--csv`, the verdict `outmatched` is the report's "counted as changes".
+
+## Other rules, with `--field-names`
+- An epithet is known by its place, whatever its case: after the genus and any hybrid sign, or after
+  "subsp.", "ssp.", "var." or "/". A word in lower case straight after one is a subspecies' epithet too.
+- An authority ends at "?" or "/", so "Carex flacca Schreb.?" is doubtful. Endings such as "indet." count
+  as markers, and a comma may follow any of an authority's words.
+- A reused name is refused in any form that's written with an authority, as in "cf. Orchis latifolia L.",
+  and even if it would repeat another row. With no authority it means what the table says.
+- The table's row for a subspecies is used even if its species has none.
+- A pair gives its genus once, and has no marker. One of its names may be `absent`, as a split's part may.
+- A name of its own is only the same name as one that's written the same way, case aside. So "ssp." and
+  "subsp." make two records. It still shows what it's narrowed to.
+- A record is doubtful even if its `could be` cell rules out the doubted species. It only lets "Carex
+  spp." through if it would both ways.
