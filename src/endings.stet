@@ -6,6 +6,10 @@ const plural: List<Text> = ["spp.", "spp"]
 // Returns the "Carex" of "Carex sp." or "Carex spp.", or none if the name has no such ending.
 pub fn group_in(name: Str) -> Str? { without(name, singular) else without(name, plural) }
 
+pub fn has(word: Str) -> Bool {
+  singular.has(word.lower_ascii()) or plural.has(word.lower_ascii())
+}
+
 pub fn is_singular(name: Str) -> Bool { without(name, singular) is not none }
 pub fn is_plural(name: Str) -> Bool { without(name, plural) is not none }
 

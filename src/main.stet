@@ -6,6 +6,7 @@ import io
 import ./comparison
 import ./families
 import ./listing
+import ./naming { FieldRules }
 import ./report
 import ./sheet
 import ./survey
@@ -21,7 +22,8 @@ data Options {
   old_list: cli.File,
   new_list: cli.File,
   names: cli.File,
-  csv: Bool,  // print a row of CSV for each record, in place of the report
+  csv: Bool,          // print a row of CSV for each record, in place of the report
+  field_names: Bool,  // read the lists' names as surveyors write them, such as "Briza media L."
 }
 
 Options is cli.Cli { old_list as "OLD", new_list as "NEW", names as "TABLE" }
@@ -41,13 +43,15 @@ fn run(options: Options) -> Text {
     fail Refusal { complaints: complaints_about(options.names, bad) }
   }
 
+  rules: FieldRules? = if options.field_names { FieldRules(names) } else { none }
+
   // Both lists are read before either is refused, so that one run shows every unknown name.
   var surveys = List<survey.Survey>(), complaints = List<Text>()
-  surveys.push(survey.read_survey(old_text, :old, names)) catch bad {
+  surveys.push(survey.read_survey(old_text, :old, names, rules)) catch bad {
     complaints += complaints_about(options.old_list, bad)
   }
 
-  surveys.push(survey.read_survey(new_text, :new, names)) catch bad {
+  surveys.push(survey.read_survey(new_text, :new, names, rules)) catch bad {
     complaints += complaints_about(options.new_list, bad)
   }
 

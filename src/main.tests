@@ -190,12 +190,12 @@ test "just the rows that a drawn table doesn't explain are refused" (seed: u64) 
 
 // ## Answers that would look firm, and mislead
 
-fn expect_run(before: Str, after: Str, names: Str, expected: CommandResult) {
+fn expect_run(before: Str, after: Str, names: Str, expected: CommandResult, options: Str = "") {
   scenarios.run(main, autostart: false, () => {
     write_file("old", before)
     write_file("new", after)
     write_file("table", names)
-    expect run_command("old new table") == expected
+    expect run_command("old new table {options}") == expected
   })
 }
 
@@ -449,4 +449,46 @@ test "a missing pair of quotes doesn't make a certain survivor" with scenarios {
     `old:2: "Carex sp." has "Carex hirta" in the cell after "could be": if it could be that too, `
       + "the names need quotes around them, and if that's a note, reword it\n"
   expect_run(before, after, names, CommandResult { exit_code: 1, stderr })
+}
+
+// ## Names as surveyors write them
+
+test "an authority isn't dropped from a name that was reused" with scenarios {
+  before = "name\nOrchis latifolia L.\n"
+  after = "name\nDactylorhiza majalis\n"
+  names = """
+    name,relation,target
+    Dactylorhiza incarnata,species,
+    Dactylorhiza majalis,species,
+    Orchis latifolia,synonym,Dactylorhiza incarnata
+    Orchis latifolia auct.,synonym,Dactylorhiza majalis
+    """
+  stderr = `old:2: "Orchis latifolia L." has a name that was reused, since the table also has it `
+    + `with an authority or "auct.": write it just as the table does`
+    + "\n"
+  expect_run(before, after, names, CommandResult { exit_code: 1, stderr }, "--field-names")
+}
+
+test "a second name isn't dropped as part of an authority" with scenarios {
+  before = "name\nCarex flacca Schreb. or Carex panicea L.\n"
+  after = "name\nCarex flacca\n"
+  names = """
+    name,relation,target
+    Carex,group,
+    Carex flacca,species,
+    Carex hirta,species,
+    Carex nigra,species,
+    Carex panicea,species,
+    """
+  stderr = "old:2: \"Carex flacca Schreb. or Carex panicea L.\" isn't in the table\n"
+  expect_run(before, after, names, CommandResult { exit_code: 1, stderr }, "--field-names")
+}
+
+test "a list that's accepted without --field-names gets the same answer with it" (seed: u64)
+    with scenarios {
+  meadow = draw_meadow(seed)
+  format = each("", "--csv")
+  scenarios.run(main, autostart: false, () => {
+    expect run_on(meadow, "{format} --field-names") == run_on(meadow, format)
+  })
 }

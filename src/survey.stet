@@ -1,11 +1,12 @@
 // Reads a species list, and works out what each of its records could mean.
 import unicode
 import ./endings
+import ./naming { FieldRules, find_written, read_name }
 import ./readings { Record, Species }
 import ./sheet { Problem, Row }
 import ./taxonomy { Era, NameId, Taxonomy }
 
-// How a record was written. `could_be` is empty unless the list narrows it.
+// How a record was written, without authorities. `could_be` is empty unless the list narrows it.
 pub data Label { line: Int, name: Text, could_be: Text, id: NameId, is_plural: Bool }
 
 pub data Survey { era: Era, labels: List<Label>, records: List<Record> }
@@ -21,23 +22,27 @@ pub fn Survey.names_for(self, species: Species) -> List<Text> {
   names
 }
 
-pub fn read_survey(text: Str, era: Era, names: Taxonomy) -> Survey {
+pub fn read_survey(text: Str, era: Era, names: Taxonomy, rules: FieldRules? = none) -> Survey {
   rows = sheet.read_rows(text, ["name"], ["could be"])
-  if era is :old { return survey_of(rows, era, names, names) }
-  recorded = Set.of(rows.filter_map(row => find_written(row.cell("name"), names)))
-  survey_of(rows, era, names, names.keeping_in_genera(recorded))
+  if era is :old { return survey_of(rows, era, names, names, rules) }
+  var recorded = Set<NameId>()
+  for row in rows {
+    if read_name(row.cell("name"), names, rules) is :understood(_, id) { recorded.add(id) }
+  }
+
+  survey_of(rows, era, names, names.keeping_in_genera(recorded), rules)
 }
 
 // No row is dropped or guessed at: each has a record, or the list is refused. None is made up.
 //
 // `own` is the table as this list's surveyor used it, and says what a record's name could mean. A
 // "could be" cell has modern names, so it's read by `names` in either list.
-fn survey_of(rows: [Row], era: Era, names: Taxonomy, own: Taxonomy) -> Survey {
+fn survey_of(rows: [Row], era: Era, names: Taxonomy, own: Taxonomy, rules: FieldRules?) -> Survey {
   claim if succeeds {
     every row in rows {
       any same in rows {
-        key_of(same) == key_of(row)
-          and any label in result.labels { label.is_read_from(same, names) }
+        key_of(same, names, rules) == key_of(row, names, rules)
+          and any label in result.labels { label.is_read_from(same, names, rules) }
       }
     }
   }
@@ -45,53 +50,65 @@ fn survey_of(rows: [Row], era: Era, names: Taxonomy, own: Taxonomy) -> Survey {
   claim if succeeds {
     result.era == era and every at, label in result.labels {
       label.means(result.records[at], era, names, own)
-        and any row in rows { label.is_read_from(row, names) }
+        and any row in rows { label.is_read_from(row, names, rules) }
     }
   }
 
-  distinct = without_repeats(rows)
-  survey = read_records(distinct, era, names, own)
+  distinct = without_repeats(rows, names, rules)
+  survey = read_records(distinct, era, names, own, rules)
   prove every row in distinct {
-    any label in survey.labels { label.is_read_from(row, names) }
+    any label in survey.labels { label.is_read_from(row, names, rules) }
   }
 
   // A row that has lost a name may only seem to be a repeat, so this looks at them all.
-  sheet.check_each(rows, row => check_spill(row, era, names, own))
+  sheet.check_each(rows, row => check_spill(row, era, names, own, rules))
   sheet.check_each(List.filled_by(survey.labels.size, at => at), at => survey.check_plural(at))
   survey
 }
 
 // A row that repeats an earlier one, as when a list covers several plots, isn't a second record.
-fn without_repeats(rows: [Row]) -> List<Row> {
+fn without_repeats(rows: [Row], names: Taxonomy, rules: FieldRules?) -> List<Row> {
   claim every kept in result {
     any row in rows { identical(row, kept) }
   }
 
   claim every row in rows {
-    any kept in result { key_of(kept) == key_of(row) }
+    any kept in result { key_of(kept, names, rules) == key_of(row, names, rules) }
   }
 
   var kept = List<Row>(), seen = Set<(Text, Text)>()
   for row in rows {
     invariant every key in seen {
-      any earlier in kept { key_of(earlier) == key }
+      any earlier in kept { key_of(earlier, names, rules) == key }
     }
 
-    if seen.add(key_of(row)) { kept.push(row) }
+    if seen.add(key_of(row, names, rules)) { kept.push(row) }
   }
 
   kept
 }
 
-fn key_of(row: Row) -> (Text, Text) {
-  (unicode.name_key(row.cell("name")), unicode.name_key(row.cell("could be")))
+fn key_of(row: Row, names: Taxonomy, rules: FieldRules?) -> (Text, Text) {
+  name = match read_name(row.cell("name"), names, rules) {
+    :understood(shown, _) => shown
+    :refused(_) => row.cell("name")
+  }
+
+  (unicode.name_key(name), unicode.name_key(row.cell("could be")))
 }
 
-fn read_records(rows: [Row], era: Era, names: Taxonomy, own: Taxonomy) -> Survey {
+fn read_records(
+  rows: [Row],
+  era: Era,
+  names: Taxonomy,
+  own: Taxonomy,
+  rules: FieldRules?,
+) -> Survey {
   claim if succeeds { result.era == era and result.labels.size == rows.size }
   claim if succeeds {
     every at, label in result.labels {
-      label.is_read_from(rows[at], names) and label.means(result.records[at], era, names, own)
+      label.is_read_from(rows[at], names, rules)
+        and label.means(result.records[at], era, names, own)
     }
   }
 
@@ -101,13 +118,13 @@ fn read_records(rows: [Row], era: Era, names: Taxonomy, own: Taxonomy) -> Survey
     invariant labels.size == records.size and labels.size <= tried <= rows.size
     invariant if labels.size == tried {
       every at, label in labels {
-        label.is_read_from(rows[at], names) and label.means(records[at], era, names, own)
+        label.is_read_from(rows[at], names, rules) and label.means(records[at], era, names, own)
       }
     }
 
     prove tried < rows.size and row == rows[tried]
     spec tried += 1
-    label = read_label(row, names)
+    label = read_label(row, names, rules)
     records.push(interpret(label, era, names, own))
     labels.push(label)
   })
@@ -116,16 +133,21 @@ fn read_records(rows: [Row], era: Era, names: Taxonomy, own: Taxonomy) -> Survey
 }
 
 // The name is in the table as it's written, or else is a group there with an ending such as "sp.".
-spec fn Label.is_read_from(self, row: Row, names: Taxonomy) -> Bool {
+// Only if it's neither do any field rules have a say.
+spec fn Label.is_read_from(self, row: Row, names: Taxonomy, rules: FieldRules?) -> Bool {
   opaque
+  written = row.cell("name")
   @line == row.line
-    and @name == row.cell("name")
     and @could_be == row.cell("could be")
-    and if names.find(@name) is some(id) {
-      @id == id
-    } else {
-      endings.group_in(@name) is some(group) and names.find(group) == @id and names.is_broad(@id)
-    }
+    and if names.find(written) is some(id) {
+      @name == written and @id == id
+    } else if endings.group_in(written) is some(group)
+        and names.find(group) is some(id)
+        and names.is_broad(id) {
+          @name == written and @id == id
+        } else {
+          rules is not none and read_name(written, names, rules) == :understood(@name, @id)
+        }
 }
 
 // The record has all that the name could mean, unless its own "could be" cell rules some out. It
@@ -166,22 +188,18 @@ fn Label.problem(self, complaint: Str) -> Problem {
   Problem { line: @line, message: "\"{@name}\" {complaint}" }
 }
 
-fn read_label(row: Row, names: Taxonomy) -> Label {
-  claim if succeeds { result.is_read_from(row, names) }
+fn read_label(row: Row, names: Taxonomy, rules: FieldRules?) -> Label {
+  claim if succeeds { result.is_read_from(row, names, rules) }
 
-  name = row.cell("name")
-  could_be = row.cell("could be")
-  if name.is_empty() { fail row.problem("this row has no name") }
-  id = find_written(name, names) else fail row.problem("\"{name}\" isn't in the table")
-  is_plural = names.is_broad(id) and endings.is_plural(name)
-  Label { line: row.line, name, could_be, id, is_plural }
-}
-
-// Finds the name, or else the group in one such as "Carex sp.".
-fn find_written(name: Str, names: Taxonomy) -> NameId? {
-  if names.find(name) is some(id) { return id }
-  id = try names.find(try endings.group_in(name))
-  if names.is_broad(id) { id } else { none }
+  written = row.cell("name")
+  if written.is_empty() { fail row.problem("this row has no name") }
+  match read_name(written, names, rules) {
+    :refused(complaint) => fail row.problem("\"{written}\" {complaint}")
+    :understood(name, id) => {
+      is_plural = names.is_broad(id) and endings.is_plural(name)
+      Label { line: row.line, name, could_be: row.cell("could be"), id, is_plural }
+    }
+  }
 }
 
 fn interpret(label: Label, era: Era, names: Taxonomy, own: Taxonomy) -> Record {
@@ -261,11 +279,11 @@ fn narrowed(label: Label, meaning: Set<Species>, names: Taxonomy) -> Set<Species
 }
 
 // A name that has spilled out of "could be" would leave the record more certain than it is.
-fn check_spill(row: Row, era: Era, names: Taxonomy, own: Taxonomy) {
+fn check_spill(row: Row, era: Era, names: Taxonomy, own: Taxonomy, rules: FieldRules?) {
   spill = row.spills.get("could be") else return
   if row.cell("could be").is_empty() { return }
   spilled = find_written(spill, names) else return
-  label = read_label(row, names)
+  label = read_label(row, names, rules)
   left_out = own.meaning(label.id, era).difference(interpret(label, era, names, own).species)
   if not left_out.has_any(names.meaning(spilled, :new)) { return }
   advice =

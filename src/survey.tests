@@ -217,3 +217,52 @@ test "two names without quotes are refused just if the second one matters" (
     }
   }
 }
+
+// ## Names as surveyors write them
+
+// Lists each record's name and what it could mean, or else each problem.
+fn in_field(rows: [Str], era: Era = :old, extra_rows: Str = "") -> List<Text> {
+  names = taxonomy.read_table("{names_table}\n{extra_rows}")
+  listed = read_survey("name,could be\n" + rows.join("\n"), era, names, FieldRules(names)) catch e {
+    return e.problems.map(it => "{it.line}: {it.message}")
+  }
+
+  List.filled_by(listed.labels.size, at => {
+    "{listed.labels[at].name} = {names.describe(listed.records[at].species).join(", ")}"
+  })
+}
+
+fn is_refused(name: Str, extra_rows: Str = "") -> Bool {
+  in_field([name], :old, extra_rows) is [only] and only.starts_with("2: ")
+}
+
+test "an authority is refused without the option, and in a could be cell" {
+  expect problems(["Carex nigra L."]) == [`2: "Carex nigra L." isn't in the table`]
+  expect is_refused("Carex sp.,Carex nigra L.")
+}
+
+test "a record is shown, and repeats are found, by its name without authorities" {
+  expect in_field(["Carex glauca Scop.", "Carex glauca", "CAREX GLAUCA (L.) Murray"])
+    == ["Carex glauca = Carex flacca"]
+}
+
+test "what's left is looked up as any other name is" {
+  expect is_refused(each("Carex L.", "Carex sp. A", "Carex sp. 1", "Carex nigra L. sp."))
+  expect is_refused(each("Rubus f L.", "Rubus f L. spp."), brambles)
+  expect in_field(["Rubus g L. indet."], :old, brambles)
+    == ["Rubus g indet. = Rubus b, an unlisted species"]
+}
+
+test "a reused name is refused with another authority, even as a repeat" {
+  other = "Carex nigra {each("All.", "auct.", "auct. non L.")}"
+  rows = "{other},synonym,Carex flacca"
+  expect in_field(["Carex nigra", other], :old, rows)
+    == ["Carex nigra = Carex nigra", "{other} = Carex flacca"]
+  expect in_field(["Carex nigra", "Carex nigra L."], :old, rows) is [problem]
+    and problem.starts_with(`3: "Carex nigra L." has a name that was reused`)
+}
+
+test "a former name keeps its genus in the new list, with an authority too" {
+  rows = "Vignea,group\nVignea,complete\nVignea nigra,synonym,Carex nigra"
+  expect in_field(["Vignea sp.", "Vignea nigra L."], :new, rows)[0] == "Vignea sp. = Carex nigra"
+}

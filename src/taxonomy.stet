@@ -46,6 +46,10 @@ fn Taxonomy.entry(self, id: NameId) -> edit Entry { @entries.value_at(id) }
 
 pub fn Taxonomy.find(self, name: Str) -> NameId? { @entries.position(unicode.name_key(name)) }
 
+pub fn Taxonomy.name(self, id: NameId) -> Str { @entry(id).name }
+
+pub fn Taxonomy.all_names(self) -> List<Text> { @entries.map((_, entry) => entry.name) }
+
 pub fn Taxonomy.is_broad(self, id: NameId) -> Bool { @entry(id).is_broad }
 
 pub fn Taxonomy.is_unlisted(self, species: Species) -> Bool { species >= @entries.size }

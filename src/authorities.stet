@@ -1,0 +1,101 @@
+// Finds the authorities in a name, such as the "L." of "Briza media L.".
+import unicode
+import ./endings
+
+const ranks: List<Text> = ["subsp.", "ssp.", "var."]
+const other_markers: List<Text> = ["s.l.", "agg.", "s.str.", "cf."]
+
+// These say that the name was used for something other than its author meant.
+const misuses: List<Text> = ["auct.", "non", "sensu"]
+
+// An authority's later words can be these, though they have no capital.
+const connectives: List<Text> = ["&", "et", "al.", "ex", "f.", "de", "van", "von"]
+
+// Where a word stands in a name. Only after an epithet can it begin an authority.
+type Place = at_genus | at_epithet | after_epithet | elsewhere
+
+// Returns the name without its authorities. The rest is left as it was written.
+pub fn dropped_from(name: Str) -> Text {
+  pieces = pieces_of(name)
+  var kept = "", place = Place.at_genus, at = 0
+  while at < pieces.size {
+    if place is :after_epithet { at += authority_size(pieces[at..]) }
+    piece = pieces.get(at) else break
+    kept.add(piece)
+    place = place.after(piece.trim())
+    at += 1
+  }
+
+  kept
+}
+
+// Returns the "Orchis latifolia" of "Orchis latifolia L." or "Orchis latifolia auct.", or none if
+// the name has neither an authority nor "auct.".
+pub fn qualified_in(name: Str) -> Text? {
+  if name.count(" ") < 2 { return none }
+  words = name.split(' ').list()
+  end = words.find_where(word => misuses.has(bare(word).lower_ascii())) else words.size
+  before_misuse = words[..end].join(" ")
+  rest = dropped_from(before_misuse)
+  is_auct = words.get(end) is some(word) and bare(word).lower_ascii() == "auct."
+  if is_auct or rest != before_misuse { rest } else { none }
+}
+
+// Each word keeps the space before it, and "/" and "?" are pieces of their own.
+fn pieces_of(name: Str) -> List<Text> {
+  marked = name.replace(" ", "\n ").replace("/", "\n/\n").replace("?", "\n?\n")
+  marked.split('\n').filter(piece => piece != "").map(piece => "{piece}")
+}
+
+fn Place.after(self, word: Str) -> Place {
+  lower = word.lower_ascii()
+  if ["", "?", "cf."].has(lower) { return self }
+  if self is :at_genus {
+    return if ["×", "x"].has(lower) { :at_genus } else { :at_epithet }
+  }
+
+  if word == "/" or ranks.has(lower) { return :at_epithet }
+  if self is not :elsewhere and is_epithet(word) { :after_epithet } else { :elsewhere }
+}
+
+// Old lists give some epithets a capital, so case doesn't count.
+fn is_epithet(word: Str) -> Bool {
+  word.first_chars(1).chars.any(first => unicode.is_letter(first) or first == '×')
+    and not word.has('.')
+    and not is_reserved(word)
+    and not connectives.has(word)
+}
+
+// Returns how many of the first pieces make up an authority, which may be none.
+fn authority_size(pieces: [Text]) -> Size {
+  var size = 0
+  for at, piece in pieces {
+    word = bare(piece)
+    if word.is_empty() { continue }
+    if not fits_authority(word, is_first: size == 0) { break }
+    size = at + 1
+  }
+
+  // A closing bracket may stand by itself.
+  if size > 0 and pieces.get(size) is some(next) and [" )", " ]"].has(next) {
+    size + 1
+  } else {
+    size
+  }
+}
+
+fn fits_authority(word: Str, is_first: Bool) -> Bool {
+  if is_reserved(word) { return false }
+  word.first_chars(1).chars.any(first => unicode.is_upper(first))
+    or not is_first and (word[0].is_digit() or connectives.has(word))
+}
+
+// Dropping one of these would change what the name means.
+fn is_reserved(word: Str) -> Bool {
+  lower = word.lower_ascii()
+  ranks.has(lower) or other_markers.has(lower) or misuses.has(lower) or endings.has(word)
+}
+
+const padding = ascii_set(" ()[],")
+
+fn bare(word: Str) -> Str { word.trim_chars(padding) }
