@@ -22,7 +22,7 @@ pub fn warning(before: Survey, after: Survey, names: Taxonomy) -> Text? {
 }
 
 fn records_family(listed: Survey, names: Taxonomy) -> Bool {
-  listed.labels.any(label => names.is_family(label.id))
+  listed.labels.any(label => label.sense is :plain(id) and names.is_family(id))
 }
 
 // Case is ignored, and an accented letter follows its plain one.

@@ -492,3 +492,12 @@ test "a list that's accepted without --field-names gets the same answer with it"
     expect run_on(meadow, "{format} --field-names") == run_on(meadow, format)
   })
 }
+
+test "an aggregate that the table says nothing about is refused" with scenarios {
+  before = "name\nLeucanthemum vulgare\n"
+  after = "name\nLeucanthemum vulgare agg.\n"
+  names = "name,relation,target\nLeucanthemum vulgare,species,\n"
+  stderr = `new:2: "Leucanthemum vulgare agg." could be more than "Leucanthemum vulgare", but `
+    + "the table doesn't say what else: give it rows of its own\n"
+  expect_run(before, after, names, CommandResult { exit_code: 1, stderr }, "--field-names")
+}

@@ -2,7 +2,25 @@
 import unicode
 import ./authorities
 import ./endings
-import ./taxonomy { NameId, Taxonomy }
+import ./taxonomy { Era, NameId, Taxonomy }
+
+// How a name is built on the table's. All but the plain ones are names of their own.
+pub type Sense =
+  | plain(NameId)
+  | alike(NameId)  // It means what that name does in its own list.
+  | wide(NameId)   // It means what that name does in the old list.
+
+// Returns the table's names that it stands for.
+pub fn Sense.ids(self) -> List<NameId> {
+  match self {
+    :plain(id) | :alike(id) | :wide(id) => [id]
+  }
+}
+
+// Returns the era that those names are read in.
+pub fn Sense.era(self, of_list: Era) -> Era {
+  if self is :wide(_) { :old } else { of_list }
+}
 
 // What it takes to read names as surveyors write them. `reused` has the key of each name that the
 // table also has with an authority or "auct.".
@@ -14,11 +32,11 @@ pub fn FieldRules.new(names: Taxonomy) -> FieldRules {
 }
 
 // A name that's understood has no authorities, unless the table has it with them.
-pub type Outcome = understood(name: Text, id: NameId) | refused(complaint: Text)
+pub type Outcome = understood(name: Text, sense: Sense) | refused(complaint: Text)
 
 // The field rules, if there are any, are only for a name that isn't understood without them.
 pub fn read_name(written: Str, names: Taxonomy, rules: FieldRules?) -> Outcome {
-  if find_written(written, names) is some(id) { return :understood(written, id) }
+  if find_written(written, names) is some(id) { return :understood(written, :plain(id)) }
   field_rules = rules else return unknown()
   field_rules.read(written, names)
 }
@@ -34,11 +52,40 @@ fn unknown() -> Outcome { :refused("isn't in the table") }
 
 fn FieldRules.read(self, written: Str, names: Taxonomy) -> Outcome {
   name = authorities.dropped_from(written)
-  id = find_written(name, names) else return unknown()
-  if @reused.has(unicode.name_key(name)) or @reused.has(unicode.name_key(names.name(id))) {
-    doubt = "has a name that was reused, since the table also has it with an authority or \"auct.\""
-    return :refused("{doubt}: write it just as the table does")
+  outcome = read_plain(name, names) else read_sense(name, names) else unknown()
+  if name == written { return outcome }
+  :understood(_, sense) = outcome else return outcome
+  if not @is_reused(name) and not sense.ids().any(id => @is_reused(names.name(id))) {
+    return outcome
   }
 
-  :understood(name, id)
+  doubt = "has a name that was reused, since the table also has it with an authority or \"auct.\""
+  :refused("{doubt}: write it just as the table does")
+}
+
+fn FieldRules.is_reused(self, name: Str) -> Bool { @reused.has(unicode.name_key(name)) }
+
+// Each of these returns none if the name doesn't have its form, or isn't built on the table's.
+
+fn read_plain(name: Str, names: Taxonomy) -> Outcome? {
+  :understood(name, :plain(try find_written(name, names)))
+}
+
+// "Festuca ovina agg.", "Festuca ovina s.l." or "Festuca ovina s.str."
+fn read_sense(name: Str, names: Taxonomy) -> Outcome? {
+  (species, some(marker)) = name.cut_last(' ') else return none
+  id = try find_species(species, names)
+  match marker.lower_ascii() {
+    "s.str." => :understood(name, :alike(id))
+    "s.l." | "agg." if names.was_split(id) => :understood(name, :wide(id))
+    "s.l." | "agg." => :refused(
+      "could be more than \"{species}\", but the table doesn't say what else: give it rows of its own"
+    )
+    else => none
+  }
+}
+
+fn find_species(name: Str, names: Taxonomy) -> NameId? {
+  id = try names.find(name)
+  if names.is_broad(id) { none } else { id }
 }

@@ -95,7 +95,7 @@ fn View.matches_text(self, at: Size) -> Text {
 }
 
 fn View.namesakes(self, at: Size) -> List<Size> {
-  @matches(at).filter(other => @other.survey.labels[other].id == @own.survey.labels[at].id)
+  @matches(at).filter(other => @other.survey.labels[other].has_same_name(@own.survey.labels[at]))
 }
 
 fn View.matches_own_name(self, at: Size) -> Bool { not @namesakes(at).is_empty() }
@@ -170,7 +170,10 @@ fn View.ambiguous(self) -> Rows {
 fn label(listed: Survey, at: Size, names: Taxonomy) -> Text {
   written = listed.labels[at]
   var notes = List<Text>()
-  if names.change_name(written.id, listed.era) is some(change) { notes.push(change) }
+  if written.sense is :plain(id) and names.change_name(id, listed.era) is some(change) {
+    notes.push(change)
+  }
+
   if not written.could_be.is_empty() { notes.push("narrowed to {written.could_be}") }
   if notes.is_empty() { written.name } else { "{written.name} ({notes.join(", ")})" }
 }

@@ -1,14 +1,21 @@
 import ./meadows { list_text }
 import ./model { Judged, Meadow, ModelRecord, cells_of, draw_meadow }
+import ./naming { FieldRules }
 import ./taxonomy { Era }
 
 const names_table: [u8] = embed "../example/names.csv"
 
-fn report_for(before: [Str], after: [Str], extra_rows: [Text] = []) -> Text {
+fn report_for(
+  before: [Str],
+  after: [Str],
+  extra_rows: [Text] = [],
+  in_field: Bool = false,
+) -> Text {
   names = taxonomy.read_table(names_table.utf8_lossy() + extra_rows.join("\n"))
+  rules: FieldRules? = if in_field { FieldRules(names) } else { none }
   compared = comparison.compare(
-    survey.read_survey("name\n" + before.join("\n"), :old, names),
-    survey.read_survey("name\n" + after.join("\n"), :new, names),
+    survey.read_survey("name\n" + before.join("\n"), :old, names, rules),
+    survey.read_survey("name\n" + after.join("\n"), :new, names, rules),
   )
   text(compared, names)
 }
@@ -56,6 +63,14 @@ test "a name can't send commands to the terminal" {
 test "a new record is shown even if its old namesake is in another section" {
   report = report_for(["Carex sp.", "Carex hirta"], ["Carex sp."])
   expect report.contains("same species (1)\n  Carex sp.  could have been  Carex sp., Carex hirta\n")
+}
+
+test "a name with a sense is a name of its own, with no note" {
+  differing = report_for(["Festuca ovina agg."], ["Festuca ovina s.l."], in_field: true)
+  expect differing.contains("explain (1)\n  Festuca ovina agg.  could be  Festuca ovina s.l.\n")
+
+  same = report_for(["Festuca ovina L. AGG."], ["Festuca ovina agg."], in_field: true)
+  expect same.contains("same species (1)\n  Festuca ovina AGG.  could be  Festuca ovina agg.\n")
 }
 
 // The rows of each section that has any, by its title.

@@ -1,13 +1,19 @@
 // Reads a species list, and works out what each of its records could mean.
 import unicode
 import ./endings
-import ./naming { FieldRules, find_written, read_name }
+import ./naming { FieldRules, Sense, find_written, read_name }
 import ./readings { Record, Species }
 import ./sheet { Problem, Row }
 import ./taxonomy { Era, NameId, Taxonomy }
 
 // How a record was written, without authorities. `could_be` is empty unless the list narrows it.
-pub data Label { line: Int, name: Text, could_be: Text, id: NameId, is_plural: Bool }
+pub data Label { line: Int, name: Text, could_be: Text, sense: Sense, is_plural: Bool }
+
+// "Carex" and "Carex sp." are the same name, but "Poa annua" and "Poa annua s.str." aren't.
+pub fn Label.has_same_name(self, other: Label) -> Bool {
+  @sense == other.sense
+    and (@sense is :plain(_) or unicode.name_key(@name) == unicode.name_key(other.name))
+}
 
 pub data Survey { era: Era, labels: List<Label>, records: List<Record> }
   where labels.size == records.size
@@ -25,9 +31,10 @@ pub fn Survey.names_for(self, species: Species) -> List<Text> {
 pub fn read_survey(text: Str, era: Era, names: Taxonomy, rules: FieldRules? = none) -> Survey {
   rows = sheet.read_rows(text, ["name"], ["could be"])
   if era is :old { return survey_of(rows, era, names, names, rules) }
-  var recorded = Set<NameId>()
+  var recorded = Set<(NameId, Era)>()
   for row in rows {
-    if read_name(row.cell("name"), names, rules) is :understood(_, id) { recorded.add(id) }
+    :understood(_, sense) = read_name(row.cell("name"), names, rules) else continue
+    recorded.extend(sense.ids().map(id => (id, sense.era(:new))))
   }
 
   survey_of(rows, era, names, names.keeping_in_genera(recorded), rules)
@@ -140,13 +147,13 @@ spec fn Label.is_read_from(self, row: Row, names: Taxonomy, rules: FieldRules?) 
   @line == row.line
     and @could_be == row.cell("could be")
     and if names.find(written) is some(id) {
-      @name == written and @id == id
+      @name == written and @sense == :plain(id)
     } else if endings.group_in(written) is some(group)
         and names.find(group) is some(id)
         and names.is_broad(id) {
-          @name == written and @id == id
+          @name == written and @sense == :plain(id)
         } else {
-          rules is not none and read_name(written, names, rules) == :understood(@name, @id)
+          rules is not none and read_name(written, names, rules) == :understood(@name, @sense)
         }
 }
 
@@ -154,20 +161,24 @@ spec fn Label.is_read_from(self, row: Row, names: Taxonomy, rules: FieldRules?) 
 // can't be pinned to the table's species by two names that each allow for others.
 spec fn Label.means(self, record: Record, era: Era, names: Taxonomy, own: Taxonomy) -> Bool {
   opaque
-  record.is_broad == names.is_broad(@id)
+  record.is_broad == (any id in @sense.ids() { names.is_broad(id) })
     and @stays_open(record, era, names, own)
     and every species: Species {
       record.species.has(species)
-        == (own.could_mean(@id, era, species)
+        == (@could_mean(species, era, own)
           and (@could_be.size == 0
             or any written in @could_be.split(';') { allows(written, species, names) }))
     }
 }
 
+spec fn Label.could_mean(self, species: Species, era: Era, own: Taxonomy) -> Bool {
+  any id in @sense.ids() { own.could_mean(id, @sense.era(era), species) }
+}
+
 spec fn Label.stays_open(self, record: Record, era: Era, names: Taxonomy, own: Taxonomy) -> Bool {
   if @could_be.size > 0
       and (any species: Species {
-        names.is_unlisted(species) and own.could_mean(@id, era, species)
+        names.is_unlisted(species) and @could_mean(species, era, own)
       })
       and any written in @could_be.split(';') { allows_unlisted(written, names) } {
     any species in record.species { names.is_unlisted(species) }
@@ -195,9 +206,9 @@ fn read_label(row: Row, names: Taxonomy, rules: FieldRules?) -> Label {
   if written.is_empty() { fail row.problem("this row has no name") }
   match read_name(written, names, rules) {
     :refused(complaint) => fail row.problem("\"{written}\" {complaint}")
-    :understood(name, id) => {
-      is_plural = names.is_broad(id) and endings.is_plural(name)
-      Label { line: row.line, name, could_be: row.cell("could be"), id, is_plural }
+    :understood(name, sense) => {
+      is_plural = sense is :plain(id) and names.is_broad(id) and endings.is_plural(name)
+      Label { line: row.line, name, could_be: row.cell("could be"), sense, is_plural }
     }
   }
 }
@@ -205,21 +216,30 @@ fn read_label(row: Row, names: Taxonomy, rules: FieldRules?) -> Label {
 fn interpret(label: Label, era: Era, names: Taxonomy, own: Taxonomy) -> Record {
   claim if succeeds { label.means(result, era, names, own) }
 
-  var species = own.meaning(label.id, era)
+  var species = label.meaning(era, own)
   if species.is_empty() {
     fail label.problem("can't be any species that the table allows")
   }
 
   if not label.could_be.is_empty() { species = narrowed(label, species, names) }
   if species.size > 1 { label.check_split(names) }
-  Record { species, is_broad: names.is_broad(label.id) }
+  Record { species, is_broad: label.sense.ids().any(id => names.is_broad(id)) }
+}
+
+// Returns all that the name could mean, before it's narrowed.
+fn Label.meaning(self, era: Era, own: Taxonomy) -> Set<Species> {
+  claim every species: Species { result.has(species) == @could_mean(species, era, own) }
+
+  var species = Set<Species>()
+  for id in @sense.ids() { species.add_all(own.meaning(id, @sense.era(era))) }
+  species
 }
 
 // A name with a group among its parts is a broad record, and counts as one species. But if it's
 // written as a species is, the surveyor would have written it once for any number of those parts.
 fn Label.check_split(self, names: Taxonomy) {
   is_like_species = @name.has(' ') and endings.group_in(@name) is none
-  if not is_like_species or not names.is_split_into_group(@id) { return }
+  if not is_like_species or not @sense.ids().any(id => names.is_split_into_group(id)) { return }
   doubt = "was split into parts that include a group, so it could be any number of species"
   advice = "list species as its parts in the table, or write \"{@name} indet.\" to count it as one"
   fail @problem("{doubt}: {advice}")
@@ -284,7 +304,7 @@ fn check_spill(row: Row, era: Era, names: Taxonomy, own: Taxonomy, rules: FieldR
   if row.cell("could be").is_empty() { return }
   spilled = find_written(spill, names) else return
   label = read_label(row, names, rules)
-  left_out = own.meaning(label.id, era).difference(interpret(label, era, names, own).species)
+  left_out = label.meaning(era, own).difference(interpret(label, era, names, own).species)
   if not left_out.has_any(names.meaning(spilled, :new)) { return }
   advice =
     "if it could be that too, the names need quotes around them, and if that's a note, reword it"

@@ -266,3 +266,26 @@ test "a former name keeps its genus in the new list, with an authority too" {
   rows = "Vignea,group\nVignea,complete\nVignea nigra,synonym,Carex nigra"
   expect in_field(["Vignea sp.", "Vignea nigra L."], :new, rows)[0] == "Vignea sp. = Carex nigra"
 }
+
+const fescues = "Festuca filiformis, Festuca ovina"
+
+test "a wide sense is the old one in either list, and a strict one settles no split" {
+  name = each("Festuca ovina", "Festuca vulgaris", "Festuca tenuis")
+  rows = "Festuca vulgaris,synonym,Festuca ovina\nFestuca tenuis,merged,Festuca vulgaris"
+  wide = "{name} {each("agg.", "S.L.")}"
+  expect in_field([wide], each(Era.all), rows) == ["{wide} = {fescues}"]
+  expect in_field(["{name} L. s.str."], :old, rows) == ["{name} s.str. = {fescues}"]
+  expect in_field(["{name} S.STR."], :new, rows) == ["{name} S.STR. = Festuca ovina"]
+}
+
+test "a sense needs a species name, and a wide one needs a split" {
+  expect is_refused(each("Carex s.str.", "Carex nigra agg.", "Festuca filiformis s.l."))
+  expect is_refused("Rubus f {each("agg.", "s.str.")}", brambles)
+  expect is_refused("Festuca ovina L. agg.", "Festuca ovina auct.,synonym,Festuca filiformis")
+}
+
+test "a former name keeps its genus in the sense that it's written in" {
+  rows = "Vignea,group\nVignea,complete\nVignea ovina,synonym,Festuca ovina"
+  expect in_field(["Vignea", "Vignea ovina agg."], :new, rows)[0] == "Vignea = {fescues}"
+  expect in_field(["Vignea", "Vignea ovina s.str."], :new, rows)[0] == "Vignea = Festuca ovina"
+}

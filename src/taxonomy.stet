@@ -72,6 +72,9 @@ pub fn Taxonomy.describe(self, species: Set<Species>) -> List<Text> {
   names
 }
 
+// Whether it is, or has become, a name that was split.
+pub fn Taxonomy.was_split(self, id: NameId) -> Bool { not @entry(@current(id)).parts.is_empty() }
+
 // Whether it is, or has become, a name that's out of use and has a group among its parts.
 pub fn Taxonomy.is_split_into_group(self, id: NameId) -> Bool {
   entry = @entry(@current(id))
@@ -96,7 +99,7 @@ pub fn Taxonomy.without_family(self, species: Set<Species>) -> List<Text> {
 
 // Returns a word for what has happened to the name since a survey of that era, if anything has.
 pub fn Taxonomy.change_name(self, id: NameId, era: Era) -> Str? {
-  if not @has_modern_sense(id, era) and not @entry(@current(id)).parts.is_empty() { return "split" }
+  if not @has_modern_sense(id, era) and @was_split(id) { return "split" }
   status = @entry(id).status
   if status.is_modern { none } else { status.name }
 }
@@ -135,18 +138,19 @@ pub fn Taxonomy.meaning(self, id: NameId, era: Era) -> Set<Species> {
   @species_among(covered)
 }
 
-// Returns the table for a new survey that records these names. Its surveyor still had each former
-// one in its old genus, so that genus covers all that the name means there.
-pub fn Taxonomy.keeping_in_genera(self, recorded: Set<NameId>) -> Taxonomy {
+// Returns the table for a new survey that records these names, each in the sense of that era. Its
+// surveyor still had each former one in its old genus, so that genus covers all that it means
+// there.
+pub fn Taxonomy.keeping_in_genera(self, recorded: Set<(NameId, Era)>) -> Taxonomy {
   claim result.only_adds_members(self)
 
   var widened = copy self
-  for id in recorded {
+  for (id, era) in recorded {
     invariant widened.only_adds_members(self)
 
     if @entry(id).status.is_modern { continue }
     genus = @genus_of(id) else continue
-    covered = @covered_by(@current(id), @has_modern_sense(id, :new))
+    covered = @covered_by(@current(id), @has_modern_sense(id, era))
     widened.entry(genus).members.extend(covered.keys())
   }
 
