@@ -2,7 +2,7 @@
 import unicode
 import ./endings
 
-const ranks: List<Text> = ["subsp.", "ssp.", "var."]
+pub const ranks: List<Text> = ["subsp.", "ssp.", "var."]
 const other_markers: List<Text> = ["s.l.", "agg.", "s.str.", "cf."]
 
 // These say that the name was used for something other than its author meant.
@@ -59,9 +59,9 @@ fn Place.after(self, word: Str) -> Place {
 }
 
 // Old lists give some epithets a capital, so case doesn't count.
-fn is_epithet(word: Str) -> Bool {
+pub fn is_epithet(word: Str) -> Bool {
   word.first_chars(1).chars.any(first => unicode.is_letter(first) or first == '×')
-    and not word.has('.')
+    and not word.chars.any(char => char is '.' | '?' | '/')
     and not is_reserved(word)
     and not connectives.has(word)
 }

@@ -501,3 +501,121 @@ test "an aggregate that the table says nothing about is refused" with scenarios 
     + "the table doesn't say what else: give it rows of its own\n"
   expect_run(before, after, names, CommandResult { exit_code: 1, stderr }, "--field-names")
 }
+
+test "authorities are dropped, and a subspecies is read by its row or its species" with scenarios {
+  before = """
+    name
+    Briza media L.
+    Briza media
+    Orchis morio L.
+    Festuca rubra L. ssp. commutata Gaudin
+    Poa annua var. reptans Hausskn.
+    """
+  after = """
+    name
+    Briza media
+    "Anacamptis morio (L.) R.M.Bateman, Pridgeon & M.W.Chase"
+    Festuca nigrescens Lam.
+    Taraxacum officinale F.H.Wigg. agg.
+    """
+  names = """
+    name,relation,target
+    Briza media,species,
+    Anacamptis morio,species,
+    Orchis morio,synonym,Anacamptis morio
+    Festuca rubra,species,
+    Festuca nigrescens,species,
+    Festuca rubra subsp. commutata,synonym,Festuca nigrescens
+    Poa annua,species,
+    Taraxacum officinale agg.,group,
+    """
+  stdout = """
+    Species lost               exactly 1
+    Species gained             exactly 1
+    Species that survived      exactly 3
+    Species in the old survey  exactly 4  (4 records)
+    Species in the new survey  exactly 4  (4 records)
+
+    Certain survivors (3)
+      Anacamptis morio
+      Briza media
+      Festuca nigrescens
+
+    Old records with no possible counterpart (1)
+      Poa annua var. reptans  now Poa annua
+
+    New records with no possible counterpart (1)
+      Taraxacum officinale agg.
+
+    Apparent losses that naming alone could explain (2)
+      Orchis morio (synonym)        is  Anacamptis morio
+      Festuca rubra ssp. commutata  is  Festuca nigrescens
+
+    Apparent gains that naming alone could explain (2)
+      Anacamptis morio    is  Orchis morio (synonym)
+      Festuca nigrescens  is  Festuca rubra ssp. commutata
+
+    What the ambiguous records could mean (1)
+      new  Taraxacum officinale agg.  one of  an unlisted species
+
+    """
+  expect_run(before, after, names, CommandResult { stdout }, "--field-names")
+}
+
+test "senses and subspecies leave a split open in either list" with scenarios {
+  before = """
+    name
+    Festuca filiformis
+    Galium mollugo s.str.
+    Poa humilis
+    """
+  after = """
+    name
+    Festuca ovina L. AGG.
+    Galium mollugo s.str.
+    Poa pratensis subsp. irrigata
+    """
+  names = """
+    name,relation,target
+    Festuca ovina,species,
+    Festuca filiformis,species,
+    Festuca ovina,split,Festuca filiformis
+    Galium mollugo,species,
+    Galium album,species,
+    Galium mollugo,split,Galium album
+    Poa pratensis,species,
+    Poa humilis,species,
+    Poa pratensis,split,Poa humilis
+    """
+  stdout = """
+    Species lost               0 to 3
+    Species gained             0 to 3
+    Species that survived      0 to 3
+    Species in the old survey  3 to 4  (3 records)
+    Species in the new survey  3 to 5  (3 records)
+
+    Certain survivors: none
+
+    Old records with no possible counterpart: none
+
+    New records with no possible counterpart: none
+
+    Apparent losses that naming alone could explain (2)
+      Festuca filiformis  could be  Festuca ovina AGG.
+      Poa humilis         could be  Poa pratensis subsp. irrigata
+
+    Apparent gains that naming alone could explain (2)
+      Festuca ovina AGG.             could be  Festuca filiformis
+      Poa pratensis subsp. irrigata  could be  Poa humilis
+
+    Names in both lists that may not be the same species (1)
+      Galium mollugo s.str.  could be  Galium mollugo s.str.
+
+    What the ambiguous records could mean (3)
+      old  Galium mollugo s.str.          one or more of  Galium album, Galium mollugo
+      new  Festuca ovina AGG.             one or more of  Festuca filiformis, Festuca ovina
+      new  Poa pratensis subsp. irrigata  one or more of  Poa humilis, Poa pratensis
+
+    """
+  expect_run(before, after, names, CommandResult { stdout }, "--field-names")
+}

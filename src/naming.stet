@@ -28,7 +28,7 @@ pub type FieldRules { reused: Set<Text> }
 
 pub fn FieldRules.new(names: Taxonomy) -> FieldRules {
   qualified = names.all_names().filter_map(name => authorities.qualified_in(name))
-  FieldRules { reused: Set.of(qualified.map(name => unicode.name_key(name))) }
+  FieldRules { reused: Set.of(qualified.map(name => reuse_key(name))) }
 }
 
 // A name that's understood has no authorities, unless the table has it with them.
@@ -52,7 +52,10 @@ fn unknown() -> Outcome { :refused("isn't in the table") }
 
 fn FieldRules.read(self, written: Str, names: Taxonomy) -> Outcome {
   name = authorities.dropped_from(written)
-  outcome = read_plain(name, names) else read_sense(name, names) else unknown()
+  outcome = read_plain(name, names)
+    else read_sense(name, names)
+    else read_subspecies(name, names)
+    else unknown()
   if name == written { return outcome }
   :understood(_, sense) = outcome else return outcome
   if not @is_reused(name) and not sense.ids().any(id => @is_reused(names.name(id))) {
@@ -63,7 +66,9 @@ fn FieldRules.read(self, written: Str, names: Taxonomy) -> Outcome {
   :refused("{doubt}: write it just as the table does")
 }
 
-fn FieldRules.is_reused(self, name: Str) -> Bool { @reused.has(unicode.name_key(name)) }
+fn FieldRules.is_reused(self, name: Str) -> Bool { @reused.has(reuse_key(name)) }
+
+fn reuse_key(name: Str) -> Text { unicode.name_key(name).replace(" ssp. ", " subsp. ") }
 
 // Each of these returns none if the name doesn't have its form, or isn't built on the table's.
 
@@ -83,6 +88,21 @@ fn read_sense(name: Str, names: Taxonomy) -> Outcome? {
     )
     else => none
   }
+}
+
+// "Poa annua subsp. reptans", or the same with "ssp." or "var."
+fn read_subspecies(name: Str, names: Taxonomy) -> Outcome? {
+  (start, some(epithet)) = name.cut_last(' ') else return none
+  (species, some(marker)) = start.cut_last(' ') else return none
+  rank = marker.lower_ascii()
+  if not authorities.ranks.has(rank) or not authorities.is_epithet(epithet) { return none }
+  if rank != "var." {
+    row = names.find("{species} subsp. {epithet}") else names.find("{species} ssp. {epithet}")
+    if row is some(id) { return :understood(name, :alike(id)) }
+  }
+
+  // If the species was split, this may now be any of its parts.
+  :understood(name, :wide(try find_species(species, names)))
 }
 
 fn find_species(name: Str, names: Taxonomy) -> NameId? {

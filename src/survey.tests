@@ -289,3 +289,30 @@ test "a former name keeps its genus in the sense that it's written in" {
   expect in_field(["Vignea", "Vignea ovina agg."], :new, rows)[0] == "Vignea = {fescues}"
   expect in_field(["Vignea", "Vignea ovina s.str."], :new, rows)[0] == "Vignea = Festuca ovina"
 }
+
+test "a subspecies with no row means all that its species did" {
+  name = "Festuca ovina {each("subsp.", "SSP.", "var.")} hirtula"
+  expect in_field([name], each(Era.all)) == ["{name} = {fescues}"]
+}
+
+test "a subspecies' row is found under either spelling, but not as a variety" {
+  rows = "Festuca ovina {each("subsp.", "ssp.")} tenuis,synonym,Festuca filiformis"
+  name = "Festuca ovina {each("subsp.", "ssp.")} tenuis"
+  expect in_field([name], each(Era.all), rows) == ["{name} = Festuca filiformis"]
+  expect in_field(["Festuca ovina var. tenuis"], :old, rows)
+    == ["Festuca ovina var. tenuis = {fescues}"]
+}
+
+test "a subspecies' row needs none for its species, and is refused as its own spelling is" {
+  expect in_field(["Vignea a ssp. b"], :old, "Vignea a subsp. b,synonym,Carex nigra")
+    == ["Vignea a ssp. b = Carex nigra"]
+  expect is_refused("Rubus a ssp. b", "{brambles}\nRubus a subsp. b,synonym,Rubus f")
+  expect is_refused("Carex nigra ssp. b L.", "Carex nigra subsp. b auct.,synonym,Carex flacca")
+}
+
+test "a subspecies needs a species name and an epithet, and nothing more" {
+  expect is_refused(each("Carex subsp. nigra", "Carex alba var. nigra", "Carex nigra subsp."))
+  ending = each("L.", "1", "indet", "a?", "a/b", "a agg.", "a var. b", "cf. a")
+  expect is_refused("Festuca ovina subsp. {ending}")
+  expect is_refused("Festuca ovina agg. var. a")
+}
