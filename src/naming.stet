@@ -9,11 +9,13 @@ pub type Sense =
   | plain(NameId)
   | alike(NameId)  // It means what that name does in its own list.
   | wide(NameId)   // It means what that name does in the old list.
+  | pair(List<NameId>)
 
 // Returns the table's names that it stands for.
 pub fn Sense.ids(self) -> List<NameId> {
   match self {
     :plain(id) | :alike(id) | :wide(id) => [id]
+    :pair(ids) => ids
   }
 }
 
@@ -55,6 +57,7 @@ fn FieldRules.read(self, written: Str, names: Taxonomy) -> Outcome {
   outcome = read_plain(name, names)
     else read_sense(name, names)
     else read_subspecies(name, names)
+    else read_pair(name, names)
     else unknown()
   if name == written { return outcome }
   :understood(_, sense) = outcome else return outcome
@@ -103,6 +106,20 @@ fn read_subspecies(name: Str, names: Taxonomy) -> Outcome? {
 
   // If the species was split, this may now be any of its parts.
   :understood(name, :wide(try find_species(species, names)))
+}
+
+// "Agrostis capillaris/vinealis"
+fn read_pair(name: Str, names: Taxonomy) -> Outcome? {
+  (genus, some(epithets)) = name.cut(' ') else return none
+
+  // A marker could be meant for one of the names or for them all.
+  if not epithets.has('/') or epithets.has('.') { return none }
+  var ids = List<NameId>()
+  for epithet in epithets.split('/') {
+    ids.push(try find_species("{genus} {epithet.trim()}", names))
+  }
+
+  :understood(name, :pair(ids))
 }
 
 fn find_species(name: Str, names: Taxonomy) -> NameId? {

@@ -316,3 +316,29 @@ test "a subspecies needs a species name and an epithet, and nothing more" {
   expect is_refused("Festuca ovina subsp. {ending}")
   expect is_refused("Festuca ovina agg. var. a")
 }
+
+test "a pair stands for one or more of all that its names mean in its list" {
+  expect in_field(["Carex nigra L./glauca Scop."])
+    == ["Carex nigra/glauca = Carex flacca, Carex nigra"]
+  expect in_field(["Carex nigra / glauca,Carex nigra"]) == ["Carex nigra / glauca = Carex nigra"]
+
+  three = "Festuca alpina/ovina/rubra"
+  expect in_field([three], :old, "Festuca rubra,species") == ["{three} = {fescues}, Festuca rubra"]
+  expect in_field([three], :new, "Festuca rubra,species")
+    == ["{three} = Festuca ovina, Festuca rubra"]
+}
+
+test "a pair needs species names with one first word, and no marker" {
+  rows = "Carex flacca var. a,merged,Carex flacca\nCarex muricata,group"
+  second = each("", "alba", "muricata", "sp.", "Festuca ovina", "flacca?", "flacca s.str.")
+  expect is_refused("Carex nigra/{second}", rows)
+  expect is_refused(
+    each("Carex flacca var. a/nigra", "Carex/Festuca", "Carex cf. nigra/flacca"),
+    rows,
+  )
+}
+
+test "each former name of a pair keeps its genus" {
+  rows = "Vignea,group\nVignea,complete\nVignea a,synonym,Carex nigra\nVignea b,merged,Carex flacca"
+  expect in_field(["Vignea", "Vignea a/b"], :new, rows)[0] == "Vignea = Carex flacca, Carex nigra"
+}
