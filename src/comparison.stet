@@ -49,11 +49,12 @@ pub fn compare(take before: Survey, take after: Survey) -> Comparison {
 }
 
 // Leaving out redundant records saves the sweep from walking through every member of a large group.
+// Pooling the doubts saves it from remembering which of them added a species.
 fn find_limits(old_records: [Record], new_records: [Record]) -> Limits {
   claim if succeeds { result.are_exact(old_records, new_records) }
 
-  old_counted = readings.without_redundant(old_records)
-  new_counted = readings.without_redundant(new_records)
+  old_counted = readings.with_doubts_pooled(readings.without_redundant(old_records))
+  new_counted = readings.with_doubts_pooled(readings.without_redundant(new_records))
   order = ordering.species_order(old_counted + new_counted)
   limits.sweep(old_counted, new_counted, order, max_frontier)
 }

@@ -79,7 +79,7 @@ pub spec fn Limits.are_exact(self, old_records: [Record], new_records: [Record])
 pub data TooTangled { species: Species }
 
 // A record that could mean the species that's being decided. `is_last` says that the record's other
-// species have all been decided.
+// species have all been decided. A doubtful record isn't broad for the species that it doubts.
 data Holder { record: Int, is_broad: Bool, is_last: Bool }
 
 // Both lists have the positions of unfinished records, in order. A record is `met` once one of its
@@ -171,7 +171,8 @@ fn holders_along(records: [Record], order: Set<Species>) -> List<List<Holder>> {
 
       invariant every at in steps[..done] { holds(holders[at], index) }
 
-      holders[step].push(Holder { record: index, is_broad: record.is_broad, is_last: step == last })
+      is_broad = record.is_broad_for(order.key_at(step))
+      holders[step].push(Holder { record: index, is_broad, is_last: step == last })
     }
   }
 

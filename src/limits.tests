@@ -1,5 +1,8 @@
 import random
-import ./samples { Samples, all_readings, broad, named, records_of, species_count }
+import ./samples {
+  FieldSamples, Samples, all_readings, broad, doubtful, field_records_of, named, records_of,
+  species_count,
+}
 
 fn span(least: Int, most: Int) -> Span { Span { least, most } }
 
@@ -30,6 +33,22 @@ test "the limits are those of the model, in any order" (before: Samples, after: 
   rng.shuffle(edit order)
   expect sweep(records_of(before), records_of(after), Set.of(order), 1_000_000)
     == model_limits(records_of(before), records_of(after))
+}
+
+test "with doubts, they're the widest that the ways give" (
+  before: FieldSamples,
+  after: FieldSamples,
+  seed: u8,
+) {
+  var order = List.filled_by(species_count, at => at), rng = random.new(seed)
+  rng.shuffle(edit order)
+  expect sweep(field_records_of(before), field_records_of(after), Set.of(order), 1_000_000)
+    == model_limits(field_records_of(before), field_records_of(after))
+}
+
+test "beside a member of its genus, a doubt may or may not add its own species" {
+  before = [named([1]), doubtful([2], [1, 3])]
+  expect changes(before, [named([1]), named([2]), named([3])]) == (span(0, 0), span(1, 2))
 }
 
 test "an empty survey has lost or gained everything" {

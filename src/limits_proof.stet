@@ -107,7 +107,7 @@ spec fn is_holder(holder: Holder, records: [Record], order: Set<Species>, at: In
   0 <= at < order.size
     and 0 <= holder.record < records.size
     and records[holder.record].species.has(order.key_at(at))
-    and holder.is_broad == records[holder.record].is_broad
+    and holder.is_broad == records[holder.record].is_broad_for(order.key_at(at))
     and holder.is_last == is_finished(records[holder.record], order, at + 1)
 }
 

@@ -108,7 +108,7 @@ spec fn vouches_for_good(
 ) -> Bool {
   0 <= index < records.size
     and readings.vouches_for(records[index], species, seen)
-    and (not records[index].is_broad
+    and (not records[index].is_broad_for(species)
       or progress.spent.has(index)
       or is_finished(records[index], order, count))
 }

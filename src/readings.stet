@@ -9,9 +9,22 @@ pub type Species = Int
 
 // `species` has all that the record could mean. A broad record stands for one of them. Any other
 // stands for one or more, since a name that was split was written once for all of its parts.
-pub data Record { species: Set<Species>, is_broad: Bool } where species.size > 0
+//
+// A doubtful record is either a broad one, or a name for just its `doubted` species. Those may all
+// have been ruled out.
+pub data Record { species: Set<Species>, is_broad: Bool, doubted: Set<Species>? = none }
+  where species.size > 0,
+    if doubted is some(named) { is_broad and species.has_all(named) } else { true }
 
 pub fn Record.is_exact(self) -> Bool { @species.size == 1 }
+pub fn Record.is_doubtful(self) -> Bool { @doubted is not none }
+
+pub fn Record.doubts(self, species: Species) -> Bool {
+  @doubted is some(named) and named.has(species)
+}
+
+// Whether it could only mean this species of its own as one member of a group, and not by name.
+pub fn Record.is_broad_for(self, species: Species) -> Bool { @is_broad and not @doubts(species) }
 
 pub spec fn is_reading(records: [Record], seen: SpecSet<Species>) -> Bool {
   (every record in records { is_met(record, seen) }) and every species in seen.keys() {
@@ -26,7 +39,7 @@ pub spec fn is_met(record: Record, seen: SpecSet<Species>) -> Bool {
 // A broad record only vouches for a species if nothing else that was seen belongs to its group.
 pub spec fn vouches_for(record: Record, species: Species, seen: SpecSet<Species>) -> Bool {
   record.species.has(species)
-    and (not record.is_broad
+    and (not record.is_broad_for(species)
       or every other in record.species { other == species or not seen.has(other) })
 }
 
@@ -37,7 +50,8 @@ pub proof fn broad_record_adds_nothing(
   broad: Record,
   seen: SpecSet<Species>,
 ) {
-  require records.has(member), broad.is_broad, broad.species.has_all(member.species)
+  require records.has(member), broad.is_broad, not broad.is_doubtful()
+  require broad.species.has_all(member.species)
 
   claim is_reading(records + [broad], seen) == is_reading(records, seen)
 }
@@ -62,7 +76,8 @@ pub proof fn split_stays_ambiguous(
 }
 
 // Whether the record at `member` makes the one at `broad` redundant. Of two broad records that mean
-// the same, the earlier one counts.
+// the same, the earlier one counts. A doubtful record is taken as a broad one here. If it accounts
+// for another that way, it does so by name too.
 pub fn accounts_for(records: [Record], member: Size, broad: Size) -> Bool {
   require member < records.size, broad < records.size
 
@@ -115,13 +130,13 @@ pub fn find_listed_member(records: [Record], at: Size) -> Size? {
 
 fn vagueness(record: Record) -> (Bool, Int) { (record.is_broad, record.species.size) }
 
-// Returns the records that nothing accounts for.
+// Returns the records that nothing accounts for, which includes the doubtful ones.
 pub fn without_redundant(records: [Record]) -> List<Record> {
   claim every seen: SpecSet<Species> { is_reading(result, seen) == is_reading(records, seen) }
 
   var kept = List<Record>()
   for at, record in records {
-    if find_listed_member(records, at) is none { kept.push(record) }
+    if record.is_doubtful() or find_listed_member(records, at) is none { kept.push(record) }
   }
 
   prove every seen: SpecSet<Species> { is_reading(kept, seen) == is_reading(records, seen) } by {
@@ -129,6 +144,26 @@ pub fn without_redundant(records: [Record]) -> List<Record> {
   }
 
   kept
+}
+
+// Returns the records with the doubts about each group made into one, as in "Carex cf. flacca or
+// panicea or both".
+pub fn with_doubts_pooled(take records: List<Record>) -> List<Record> {
+  claim every seen: SpecSet<Species> { is_reading(result, seen) == is_reading(old records, seen) }
+
+  var pooled = List<Record>()
+  for record in take records {
+    if record.doubted is some(named)
+        and pooled.find_where(other => other.is_doubtful() and other.species == record.species)
+          is some(at)
+        and pooled[at].doubted is some(earlier) {
+      pooled[at] = Record { ..record, doubted: named.union(earlier) }
+    } else {
+      pooled.push(record)
+    }
+  }
+
+  pooled
 }
 
 pub spec fn is_redundant(records: [Record], at: Int) -> Bool {
@@ -143,7 +178,10 @@ spec fn has_member_that_counts(records: [Record], at: Int) -> Bool {
 
 proof fn keeps_reading(records: [Record], kept: [Record], seen: SpecSet<Species>) {
   require every one in kept { records.has(one) }
-  require every at in 0..records.size { is_redundant(records, at) or kept.has(records[at]) }
+  require every at in 0..records.size {
+    is_redundant(records, at) and not records[at].is_doubtful() or kept.has(records[at])
+  }
+
   require every at in 0..records.size {
     not is_redundant(records, at) or has_member_that_counts(records, at)
   }
@@ -153,11 +191,16 @@ proof fn keeps_reading(records: [Record], kept: [Record], seen: SpecSet<Species>
   // Each record that was left out has all the species of one that was kept.
   prove every record in records {
     kept.has(record)
-      or record.is_broad and any member in kept { record.species.has_all(member.species) }
+      or record.is_broad
+        and not record.is_doubtful()
+        and any member in kept { record.species.has_all(member.species) }
   }
 
   prove every record in records, member in kept {
-    if record.is_broad and record.species.has_all(member.species) and is_met(member, seen) {
+    if record.is_broad
+        and not record.is_doubtful()
+        and record.species.has_all(member.species)
+        and is_met(member, seen) {
       is_met(record, seen) and every species in seen.keys() {
         if vouches_for(record, species, seen) { vouches_for(member, species, seen) }
       }

@@ -1,4 +1,6 @@
-import ./samples { Samples, all_readings, broad, named, records_of }
+import ./samples {
+  FieldSamples, Samples, all_readings, broad, doubtful, field_records_of, named, records_of,
+}
 
 test "a listed member accounts for a broad record, wherever it's listed" {
   records = [broad([1, 2, 3]), broad([1, 2]), named([2]), broad([4, 5])]
@@ -25,4 +27,14 @@ test "leaving out the records that are accounted for changes no reading" (sample
   }
 
   expect all_readings(without_redundant(records)) == all_readings(records)
+}
+
+test "nor does it where there are doubts, and nor does pooling those" (samples: FieldSamples) {
+  records = field_records_of(samples)
+  expect all_readings(with_doubts_pooled(without_redundant(records))) == all_readings(records)
+}
+
+test "the doubts about one group are pooled" {
+  records = [doubtful([1], [2, 3]), doubtful([1], [2]), doubtful([2], [1, 3])]
+  expect with_doubts_pooled(records) == [doubtful([1, 2], [3]), doubtful([1], [2])]
 }
