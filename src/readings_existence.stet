@@ -131,7 +131,7 @@ pub proof fn any_species_can_be_read(records: [Record], at: Size, species: Speci
   }
 }
 
-// A record that's accounted for never brings in a species.
+// A record that's accounted for never brings in a species, unless it's one that it doubts.
 pub proof fn is_seen_by_a_record_that_counts(records: [Record], seen: SpecSet<Species>) {
   require is_reading(records, seen)
 
@@ -148,7 +148,7 @@ pub proof fn is_seen_by_a_record_that_counts(records: [Record], seen: SpecSet<Sp
 
 pub spec fn is_counted(records: [Record], species: Species) -> Bool {
   any at, record in records {
-    record.species.has(species) and not is_redundant(records, at)
+    record.species.has(species) and (record.doubts(species) or not is_redundant(records, at))
   }
 }
 

@@ -33,6 +33,7 @@ pub fn text(compared: Comparison, names: Taxonomy) -> Text {
       before.outmatched() + after.outmatched(),
     ),
     section_if_any("What the ambiguous records could mean", before.ambiguous() + after.ambiguous()),
+    section_if_any("Doubtful records", before.doubtful() + after.doubtful()),
   ].join("")
 }
 
@@ -164,6 +165,11 @@ fn View.ambiguous(self) -> Rows {
     how_many = if @own.survey.records[at].is_broad { "one of" } else { "one or more of" }
     [@era(), @label(at), how_many, abridged(@meaning(at))]
   })
+}
+
+fn View.doubtful(self) -> Rows {
+  @records_where(at => @verdict(at) is :doubtful)
+    .map(at => [@era(), @label(at), "could be", @matches_text(at)])
 }
 
 // The name as it was written, with what has happened to it.

@@ -4,6 +4,7 @@ import ./readings { Record, Species, is_reading, is_redundant }
 pub type Verdict =
   | survivor        // Both surveys certainly have its species.
   | no_counterpart  // Nothing in the other survey could be the same species.
+  | doubtful        // It's a doubtful record, and neither of those.
   | accounted_for   // It's a broad record that adds no species to its own survey.
   | outmatched      // Only broad records could match it, and their own survey accounts for them.
   | possible_match
@@ -24,14 +25,21 @@ pub fn judge(records: [Record], others: [Record]) -> List<Finding> {
     invariant every done, finding in findings { finding.is_right(records, done, others) }
 
     counterparts = find_counterparts(record, others, index)
-    accounted_by = readings.find_listed_member(records, at)
+    accounted_by = if record.is_doubtful() {
+      none
+    } else {
+      readings.find_listed_member(records, at)
+    }
+
     verdict: Verdict = if counterparts.is_empty() {
       :no_counterpart
     } else if record.is_exact() and counterparts.any(other => others[other].is_exact()) {
       :survivor
+    } else if record.is_doubtful() {
+      :doubtful
     } else if accounted_by is not none {
       :accounted_for
-    } else if counterparts.any(other => is_counted[other]) {
+    } else if counterparts.any(other => is_counted[other] or is_doubted_by(record, others[other])) {
       :possible_match
     } else {
       :outmatched
@@ -41,6 +49,13 @@ pub fn judge(records: [Record], others: [Record]) -> List<Finding> {
   }
 
   findings
+}
+
+// A doubtful record can be read by name, whatever would account for it as a broad one.
+fn is_doubted_by(record: Record, other: Record) -> Bool {
+  claim result == any species in record.species { other.doubts(species) }
+
+  other.doubted is some(named) and named.has_any(record.species)
 }
 
 // Whether this is all that there is to say about the record at `at`.
@@ -53,12 +68,14 @@ pub spec fn Finding.is_right(self, records: [Record], at: Int, others: [Record])
     and (every position, other in others {
       if overlap(records[at], other) { @counterparts.has(position) }
     })
-    and (@accounted_by is not none) == is_redundant(records, at)
+    and (@accounted_by is not none) == (is_redundant(records, at) and not records[at].is_doubtful())
     and (if @accounted_by is some(member) {
       member < records.size and readings.accounts_for(records, member, at)
     })
+    and (@verdict is :survivor | :no_counterpart | :doubtful or not records[at].is_doubtful())
     and match @verdict {
       :survivor | :no_counterpart => true
+      :doubtful => records[at].is_doubtful()
       :accounted_for => is_redundant(records, at)
       :possible_match =>
         not is_redundant(records, at) and has_match_that_counts(records[at], others)
@@ -68,7 +85,7 @@ pub spec fn Finding.is_right(self, records: [Record], at: Int, others: [Record])
 }
 
 spec fn has_match_that_counts(record: Record, others: [Record]) -> Bool {
-  any at, other in others { overlap(record, other) and not is_redundant(others, at) }
+  any species in record.species { readings.is_counted(others, species) }
 }
 
 // The two verdicts that a reader takes as certain are given when they apply, and only then.

@@ -1,12 +1,23 @@
-import ./samples { Samples, all_readings, broad, named, records_of }
+import ./samples {
+  FieldSamples, Samples, all_readings, broad, doubtful, field_records_of, named, records_of,
+}
 
 fn verdicts(records: [Record], others: [Record]) -> List<Verdict> {
   judge(records, others).map(finding => finding.verdict)
 }
 
 test "each verdict holds in the readings that it speaks of" (own: Samples, other: Samples) {
-  records = records_of(own)
-  others = records_of(other)
+  expect_verdicts_hold(records_of(own), records_of(other))
+}
+
+test "and over the readings of both ways, if there are doubts" (
+  own: FieldSamples,
+  other: FieldSamples,
+) {
+  expect_verdicts_hold(field_records_of(own), field_records_of(other))
+}
+
+fn expect_verdicts_hold(records: [Record], others: [Record]) {
   other_readings = all_readings(others)
   for at, finding in judge(records, others) {
     record = records[at]
@@ -14,9 +25,14 @@ test "each verdict holds in the readings that it speaks of" (own: Samples, other
     must_match =
       record.species.size == 1 and other_readings.all(seen => seen.has_all(record.species))
     expect (finding.verdict is :survivor) == must_match
+    if record.is_doubtful() {
+      expect finding.verdict is :survivor | :no_counterpart | :doubtful
+    }
+
     match finding.verdict {
       :survivor | :possible_match => expect could_match
       :no_counterpart | :outmatched => expect not could_match
+      :doubtful => expect record.is_doubtful() and not finding.counterparts.is_empty()
       :accounted_for =>
         expect all_readings(records[..at] + records[at + 1..]) == all_readings(records)
     }
@@ -37,4 +53,19 @@ test "a broad record that's accounted for matches nothing else" {
   after = [named([1]), named([2]), named([4])]
   expect verdicts(before, after) == [:survivor, :accounted_for]
   expect verdicts(after, before) == [:survivor, :outmatched, :no_counterpart]
+}
+
+test "beside a member of its genus, a doubt can only match the species that it doubts" {
+  before = [named([1]), doubtful([2], [1, 3])]
+  after = [named([2]), named([3])]
+  expect verdicts(before, after) == [:no_counterpart, :doubtful]
+  expect verdicts(after, before) == [:possible_match, :outmatched]
+}
+
+test "a doubt accounts for a broad record only if it would both ways" {
+  doubt = doubtful([1], [2, 3])
+  expect verdicts([broad([1, 2, 3, 4]), doubt], [named([1])]) == [:accounted_for, :doubtful]
+  expect verdicts([doubt, broad([1, 2, 3])], [named([1])]) == [:doubtful, :accounted_for]
+  expect verdicts([broad([1, 2, 3]), doubt], [named([1])]) == [:possible_match, :doubtful]
+  expect verdicts([doubt, broad([1, 2])], [named([1])]) == [:doubtful, :possible_match]
 }
