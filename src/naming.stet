@@ -10,12 +10,14 @@ pub type Sense =
   | alike(NameId)  // It means what that name does in its own list.
   | wide(NameId)   // It means what that name does in the old list.
   | pair(List<NameId>)
+  | doubt(species: NameId, genus: NameId)
 
 // Returns the table's names that it stands for.
 pub fn Sense.ids(self) -> List<NameId> {
   match self {
     :plain(id) | :alike(id) | :wide(id) => [id]
     :pair(ids) => ids
+    :doubt(species, genus) => [species, genus]
   }
 }
 
@@ -58,6 +60,7 @@ fn FieldRules.read(self, written: Str, names: Taxonomy) -> Outcome {
     else read_sense(name, names)
     else read_subspecies(name, names)
     else read_pair(name, names)
+    else read_doubt(name, names)
     else unknown()
   if name == written { return outcome }
   :understood(_, sense) = outcome else return outcome
@@ -65,8 +68,8 @@ fn FieldRules.read(self, written: Str, names: Taxonomy) -> Outcome {
     return outcome
   }
 
-  doubt = "has a name that was reused, since the table also has it with an authority or \"auct.\""
-  :refused("{doubt}: write it just as the table does")
+  reason = "has a name that was reused, since the table also has it with an authority or \"auct.\""
+  :refused("{reason}: write it just as the table does")
 }
 
 fn FieldRules.is_reused(self, name: Str) -> Bool { @reused.has(reuse_key(name)) }
@@ -120,6 +123,23 @@ fn read_pair(name: Str, names: Taxonomy) -> Outcome? {
   }
 
   :understood(name, :pair(ids))
+}
+
+// "Carex cf. flacca", "cf. Carex flacca" or "Carex flacca?"
+fn read_doubt(name: Str, names: Taxonomy) -> Outcome? {
+  species = try without_doubt(name)
+  id = try find_species(species, names)
+  broad = "{species.cut(' ').0} sp."
+  genus = find_written(broad, names)
+    else return :refused("could be \"{broad}\", which isn't in the table")
+  :understood(name, :doubt(id, genus))
+}
+
+fn without_doubt(name: Str) -> Text? {
+  if name.strip_suffix("?") is some(rest) { return rest.trim() }
+  var words = name.split(' ').list()
+  _ = words.remove(try words.first_items(2).find_where(word => word.lower_ascii() == "cf."))
+  words.join(" ")
 }
 
 fn find_species(name: Str, names: Taxonomy) -> NameId? {

@@ -161,7 +161,8 @@ spec fn Label.is_read_from(self, row: Row, names: Taxonomy, rules: FieldRules?) 
 // can't be pinned to the table's species by two names that each allow for others.
 spec fn Label.means(self, record: Record, era: Era, names: Taxonomy, own: Taxonomy) -> Bool {
   opaque
-  record.is_broad == (any id in @sense.ids() { names.is_broad(id) })
+  record.is_broad == (@sense is :doubt(_, _) or any id in @sense.ids() { names.is_broad(id) })
+    and @keeps_its_doubt(record, era, own)
     and @stays_open(record, era, names, own)
     and every species: Species {
       record.species.has(species)
@@ -169,6 +170,14 @@ spec fn Label.means(self, record: Record, era: Era, names: Taxonomy, own: Taxono
           and (@could_be.size == 0
             or any written in @could_be.split(';') { allows(written, species, names) }))
     }
+}
+
+// A doubtful record doubts all that's left of what its species name could mean.
+spec fn Label.keeps_its_doubt(self, record: Record, era: Era, own: Taxonomy) -> Bool {
+  :doubt(id, _) = @sense else return not record.is_doubtful()
+  record.is_doubtful() and every species in record.species {
+    record.doubts(species) == own.could_mean(id, era, species)
+  }
 }
 
 spec fn Label.could_mean(self, species: Species, era: Era, own: Taxonomy) -> Bool {
@@ -221,9 +230,21 @@ fn interpret(label: Label, era: Era, names: Taxonomy, own: Taxonomy) -> Record {
     fail label.problem("can't be any species that the table allows")
   }
 
+  label.check_both_ways(era, own)
+
   if not label.could_be.is_empty() { species = narrowed(label, species, names) }
   if species.size > 1 { label.check_split(names) }
-  Record { species, is_broad: label.sense.ids().any(id => names.is_broad(id)) }
+  :doubt(id, _) = label.sense
+    else return Record { species, is_broad: label.sense.ids().any(id => names.is_broad(id)) }
+
+  Record { species, is_broad: true, doubted: own.meaning(id, era).intersection(species) }
+}
+
+// Only a "could be" cell can rule out one way of reading a doubt. The table has to explain both.
+fn Label.check_both_ways(self, era: Era, own: Taxonomy) {
+  if @sense is not :doubt(_, _) { return }
+  empty = @sense.ids().first_where(id => own.meaning(id, era).is_empty()) else return
+  fail @problem("could be \"{own.name(empty)}\", which can't be any species that the table allows")
 }
 
 // Returns all that the name could mean, before it's narrowed.

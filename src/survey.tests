@@ -342,3 +342,27 @@ test "each former name of a pair keeps its genus" {
   rows = "Vignea,group\nVignea,complete\nVignea a,synonym,Carex nigra\nVignea b,merged,Carex flacca"
   expect in_field(["Vignea", "Vignea a/b"], :new, rows)[0] == "Vignea = Carex flacca, Carex nigra"
 }
+
+test "a doubt could be the species or its genus, however it's written" {
+  name = each("Carex cf. glauca", "CF. Carex glauca", "Carex glauca?", "Carex glauca ?")
+  expect in_field([name]) == ["{name} = Carex flacca, Carex nigra, an unlisted species"]
+}
+
+test "the table has to explain both ways of reading a doubt" {
+  expect in_field(["Festuca cf. ovina"])
+    == [`2: "Festuca cf. ovina" could be "Festuca sp.", which isn't in the table`]
+  expect in_field(["Festuca cf. alpina"], :old, "Festuca,group") == [
+    `2: "Festuca cf. alpina" could be "Festuca alpina", which can't be any species that the table allows`,
+  ]
+  expect is_refused(each("Carex cf. alba", "cf. Carex", "Carex sp.?", "Carex cf.", "cf.", "?"))
+}
+
+test "a doubt has one marker, and no other rule" {
+  rest = each("cf. ovina?", "ovina cf.", "cf. ovina agg.", "ovina s.str.?", "ovina var. a?")
+  expect is_refused("Festuca {rest}", "Festuca,group")
+}
+
+test "a doubt only lets spp. through if it would both ways" {
+  expect in_field(["Carex cf. nigra", "Carex spp."]) is [problem] and problem.starts_with("3: ")
+  expect in_field(["Carex cf. nigra,Carex nigra; Carex flacca", "Carex spp."]).size == 2
+}
