@@ -1,7 +1,9 @@
 // The spec's three rules, tried on generated lists from the table's text through to the limits.
+import random
 import ./limits { Span }
 import ./meadows { ListRow, Table, TableRow, list_text }
 import ./model { Meadow, Model, draw_meadow }
+import ./naming { FieldRules }
 import ./sheet
 import ./taxonomy
 import ./verdicts { Verdict }
@@ -288,4 +290,79 @@ test "a split binomial is refused, or could be all of its parts" (seed: u64, is_
 
     expect (if is_new { found.limits.lost } else { found.limits.gained }).least == 0
   }
+}
+
+// ## Names as surveyors write them
+
+fn field_limits(before: [Text], after: [Text], names: taxonomy.Taxonomy) -> Limits {
+  compare(
+    survey.read_survey("name\n" + before.join("\n"), :old, names, FieldRules(names)),
+    survey.read_survey("name\n" + after.join("\n"), :new, names, FieldRules(names)),
+  ).limits
+}
+
+fn spans(found: Limits) -> List<Span> {
+  [found.lost, found.gained, found.survived, found.in_old, found.in_new]
+}
+
+// Returns the list as it could be rewritten by hand, with each doubt settled one way or the other.
+// A repeated row is one record, so it's only settled once.
+fn rewritings(list: [Text]) -> List<List<Text>> {
+  var found: List<List<Text>> = [[]]
+  for name in Set.of(list) {
+    ways: List<Text> = if name.strip_suffix("?") is some(species) {
+      [species, "{species.cut(' ').0} sp."]
+    } else {
+      [name]
+    }
+
+    found = found.flat_map(start => ways.map(way => start + [way]))
+  }
+
+  found
+}
+
+// The doubted names are modern, since rewriting a former one would take it out of its genus.
+test "a doubt is never hidden: the limits are the widest that rewriting it gives" (seed: u64) {
+  var rng = random.new(seed), drawn = draw_meadow(seed).table
+  drawn.rows.retain(row => row.relation != "absent")
+  has_own_rows = each(false, true)
+  if has_own_rows {
+    for target in ["A b", "B c"] {
+      drawn.rows.push(TableRow { name: "A sp.", relation: "split", target })
+    }
+  }
+
+  names = taxonomy.read_table(drawn.text())
+  choices: List<Text> = [
+    "A a?", "A b?", "B c?", "B d?", "A a", "A b", "B c", "C e", "A", "B", "Faceae", "A agg.",
+  ]
+    .filter(name => names.find(name).map(id => names.meaning(id, :new).size) != 0)
+    .map(name => "{name}")
+  before = List.filled_by(rng.below(5), _ => choices[rng.below(choices.size)])
+  after = List.filled_by(rng.below(4), _ => choices[rng.below(choices.size)])
+  found = field_limits(before, after, names) catch sheet.BadFile(bad) {
+    expect has_own_rows
+    expect bad.problems.all(problem => problem.message.contains(`which "A sp." can't be`))
+    return
+  }
+
+  ways = rewritings(before).flat_map(old_way => {
+    rewritings(after).map(new_way => spans(field_limits(old_way, new_way, names)))
+  })
+
+  for at, widest in spans(found) {
+    expect ways.map(way => way[at].least).min() == widest.least
+    expect ways.map(way => way[at].most).max() == widest.most
+  }
+}
+
+test "a pure renaming is no loss or gain, however its names are written" (list: List<Name>) {
+  exact = list.filter(name => name.is_exact)
+  names = taxonomy.read_table(names_table)
+  forms = ["", " (L.) Smith", " s.str.", " L. var. alba Sm."]
+  before = exact.flat_map(name => forms.map(form => name.synonym + form))
+  form = each(forms)
+  found = field_limits(before, exact.map(name => name.text + form), names)
+  expect found.lost == span(0, 0) and found.gained == span(0, 0)
 }

@@ -69,7 +69,11 @@ fn survey_of(rows: [Row], era: Era, names: Taxonomy, own: Taxonomy, rules: Field
 
   // A row that has lost a name may only seem to be a repeat, so this looks at them all.
   sheet.check_each(rows, row => check_spill(row, era, names, own, rules))
-  sheet.check_each(List.filled_by(survey.labels.size, at => at), at => survey.check_plural(at))
+  sheet.check_each(List.filled_by(survey.labels.size, at => at), at => {
+    survey.check_plural(at)
+    survey.check_doubt(at, own)
+  })
+
   survey
 }
 
@@ -345,4 +349,22 @@ fn Survey.check_plural(self, at: Size) {
   fail @labels[at].problem(
     "could be any number of species: write sp. to count it as one, or split it in the table"
   )
+}
+
+// A doubtful record counts its species as one of its group's. That's wrong if the table has rows
+// for "Carex sp." that leave the species out, since finding it then doesn't account for "Carex
+// sp.". It only matters if another record could find it.
+fn Survey.check_doubt(self, at: Size, own: Taxonomy) {
+  :doubt(_, genus) = @labels[at].sense else return
+  record = @records[at]
+  left_out = record.species.difference(own.meaning(genus, @era))
+  if left_out.is_empty() { return }
+  for position, other in @records {
+    if position == at or not other.species.has_any(left_out) { continue }
+    is_wider = other.species.has_all(record.species) and other.species.size > record.species.size
+    if is_wider and other.is_broad and not other.is_doubtful() { continue }
+    clash = "could be the same species as \"{@labels[position].name}\""
+    advice = "add that species to its rows, or rename the record"
+    fail @labels[at].problem("{clash}, which \"{own.name(genus)}\" can't be in the table: {advice}")
+  }
 }

@@ -366,3 +366,13 @@ test "a doubt only lets spp. through if it would both ways" {
   expect in_field(["Carex cf. nigra", "Carex spp."]) is [problem] and problem.starts_with("3: ")
   expect in_field(["Carex cf. nigra,Carex nigra; Carex flacca", "Carex spp."]).size == 2
 }
+
+test "a doubt uses the table's own rows for its genus, unless they'd hide a second species" {
+  rows = "Carex hirta,species\nCarex sp.,split,Carex nigra\nCarex sp.,split,Carex hirta"
+  expect in_field(["Carex cf. flacca", "Carex nigra", "Carex indet."], :old, rows)[0]
+    == "Carex cf. flacca = Carex flacca, Carex hirta, Carex nigra"
+  expect in_field(["Carex cf. flacca", "Carex glauca"], :old, rows) == [
+    `2: "Carex cf. flacca" could be the same species as "Carex glauca", which "Carex sp." can't be `
+      + "in the table: add that species to its rows, or rename the record",
+  ]
+}
