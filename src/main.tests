@@ -93,7 +93,7 @@ fn run_on(meadow: Meadow, options: Str = "") -> CommandResult {
   write_file("old", list_text(meadow.before))
   write_file("new", list_text(meadow.after))
   write_file("table", meadow.table.text())
-  run_command("old new table {options}")
+  run_command("old new table {options} {if meadow.in_field { "--field-names" } else { "" }}")
 }
 
 fn printed_limits(meadow: Meadow) -> List<Text> {
@@ -112,21 +112,21 @@ fn printed_limits(meadow: Meadow) -> List<Text> {
 }
 
 test "the printed limits are the least and the most over every reading" (seed: u64) with scenarios {
-  meadow = draw_meadow(seed)
+  meadow = draw_meadow(seed, in_field: each(false, true))
   scenarios.run(main, autostart: false, () => {
     expect printed_limits(meadow) == meadow.limits(stand_ins: 2)
   })
 }
 
 test "more stand-ins for unlisted species would give the same limits" (seed: u64) with scenarios {
-  meadow = draw_meadow(seed)
+  meadow = draw_meadow(seed, in_field: each(false, true))
   scenarios.run(main, autostart: false, () => {
     expect printed_limits(meadow) == meadow.limits(stand_ins: 4)
   })
 }
 
 test "--csv has the model's row for every record of a drawn meadow" (seed: u64) with scenarios {
-  meadow = draw_meadow(seed)
+  meadow = draw_meadow(seed, in_field: each(false, true))
   var expected = List<List<Text>>()
   for era in taxonomy.Era.all {
     for judged in meadow.judged(era is :new) {
@@ -171,11 +171,12 @@ fn places_to_mend(model: Model, rows: [ListRow], era: taxonomy.Era) -> List<Text
 test "just the rows that a drawn table doesn't explain are refused" (seed: u64) with scenarios {
   var rng = random.new(seed)
   model = Model { table: draw_table(edit rng), stand_ins: 2 }
-  before = draw_list(edit rng, model.table)
-  after = draw_list(edit rng, model.table)
+  in_field = each(false, true)
+  before = draw_list(edit rng, model.table, in_field)
+  after = draw_list(edit rng, model.table, in_field)
   expected = places_to_mend(model, before, :old) + places_to_mend(model, after, :new)
   scenarios.run(main, autostart: false, () => {
-    meadow = Meadow { table: model.table, before, after }
+    meadow = Meadow { table: model.table, before, after, in_field }
     ran = run_on(meadow)
     if expected.is_empty() {
       expect ran.stderr == meadow.warning()

@@ -16,13 +16,45 @@ pub fn Table.says(self, name: Str, relation: Str) -> Bool {
   @rows.any(row => row.name == name and row.relation == relation)
 }
 
-// `ending` is empty, or a word such as " sp." that follows a group's name.
-pub data ListRow { name: Text, ending: Text = "", could_be: List<Text> = [] }
+// How a surveyor qualified a name. A pair has its second name.
+pub type Form =
+  | plain
+  | wide(marker: Text)
+  | strict
+  | subspecies(marker: Text)
+  | pair(Text)
+  | doubt(Mark)
 
-pub fn ListRow.written(self) -> Text { @name + @ending }
+pub type Mark = before_genus | before_epithet | question
+
+// `ending` is empty, or a word such as " sp." that follows a group's name.
+pub data ListRow {
+  name: Text,
+  ending: Text = "",
+  could_be: List<Text> = [],
+  form: Form = :plain,
+  authority: Text = "",
+}
+
+pub fn ListRow.written(self) -> Text { @written_with("") }
+
+fn ListRow.written_with(self, authority: Str) -> Text {
+  name = @name + authority
+  match @form {
+    :plain => name + @ending
+    :wide(marker) => "{name} {marker}"
+    :strict => "{name} s.str."
+    :subspecies(marker) => "{name} {marker} alba{authority}"
+    :pair(second) => "{name}/{second[2..]}{authority}"
+    :doubt(:before_genus) => "cf. {name}"
+    :doubt(:before_epithet) => name.replace_first(" ", " cf. ")
+    :doubt(:question) => "{name}?"
+  }
+}
 
 pub fn list_text(rows: [ListRow]) -> Text {
-  "name,could be\n" + rows.map(row => "{row.written()},{row.could_be.join("; ")}\n").join("")
+  "name,could be\n"
+    + rows.map(row => "{row.written_with(row.authority)},{row.could_be.join("; ")}\n").join("")
 }
 
 // The genus C is a former name, or isn't in the table. "A w" is a binomial that now leads to a
@@ -133,7 +165,7 @@ fn Table.alias(self, edit rng: Rng, name: Str, relations: [Str]) -> Text {
 }
 
 // A row may repeat another, or be one that has to be refused.
-pub fn draw_list(edit rng: Rng, table: Table) -> List<ListRow> {
+pub fn draw_list(edit rng: Rng, table: Table, in_field: Bool = false) -> List<ListRow> {
   names = table.names()
   var rows = List<ListRow>()
   for _ in 0..rng.below(7) {
@@ -147,5 +179,32 @@ pub fn draw_list(edit rng: Rng, table: Table) -> List<ListRow> {
     rows.push(row)
   }
 
+  if in_field {
+    write_in_field(edit rng, edit rows, names.filter(name => has_epithet(name)))
+  }
+
   rows
+}
+
+fn has_epithet(name: Str) -> Bool { name.has(' ') and not name.has('.') }
+
+fn write_in_field(edit rng: Rng, edit rows: List<ListRow>, binomials: [Text]) {
+  authority = pick(edit rng, ["", " L.", " (L.) Sm. & Á.Löve"])
+  for edit row in rows {
+    if one_in(edit rng, 3) {
+      row = ListRow { ..row, name: pick(edit rng, binomials), ending: "" }
+    }
+
+    if not has_epithet(row.name) { continue }
+    row.authority = authority
+    if row.ending != "" { continue }
+    row.form = match rng.below(9) {
+      0 => :wide(pick(edit rng, ["agg.", "S.L."]))
+      1 => :strict
+      2 => :subspecies(pick(edit rng, ["subsp.", "ssp.", "var."]))
+      3 => :pair(pick(edit rng, binomials.filter(name => name[0] == row.name[0])))
+      4..=7 => :doubt(Mark.all[rng.below(3)])
+      else => :plain
+    }
+  }
 }

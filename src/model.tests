@@ -58,14 +58,19 @@ pub fn Model.has_loop(self) -> Bool {
 // The names that have been reached, each with whether that was in its modern sense.
 type Covered = Set<(Text, Bool)>
 
+// A name in the sense of the new list or of the old one.
+pub data Usage { name: Text, is_new: Bool }
+
 // `recorded` has the names that stay in their genus even in its modern sense.
-fn Model.cover(self, name: Str, is_modern_sense: Bool, recorded: [Text], edit covered: Covered) {
+fn Model.cover(self, name: Str, is_modern_sense: Bool, recorded: [Usage], edit covered: Covered) {
   if not covered.add((name, is_modern_sense)) { return }
   for member in @members(name) {
     if @is_modern(member) or not is_modern_sense {
       @cover(member, is_modern_sense, recorded, edit covered)
-    } else if recorded.has(member) {
-      @cover(member, @is_modern(@current(member)), recorded, edit covered)
+    } else {
+      for usage in recorded.filter(usage => usage.name == member) {
+        @cover(member, usage.is_new and @is_modern(@current(member)), recorded, edit covered)
+      }
     }
   }
 
@@ -77,7 +82,7 @@ fn Model.cover(self, name: Str, is_modern_sense: Bool, recorded: [Text], edit co
   for piece in @targets(name, ["split"]) { @cover(piece, false, recorded, edit covered) }
 }
 
-pub fn Model.meaning(self, name: Str, is_new: Bool, recorded: [Text] = []) -> Set<Text> {
+pub fn Model.meaning(self, name: Str, is_new: Bool, recorded: [Usage] = []) -> Set<Text> {
   var covered: Covered = Set(), species = Set<Text>()
   @cover(name, is_new and @is_modern(@current(name)), recorded, edit covered)
   for (one, _) in covered {
@@ -90,8 +95,35 @@ pub fn Model.meaning(self, name: Str, is_new: Bool, recorded: [Text] = []) -> Se
   species
 }
 
-fn Model.has_wrong_ending(self, row: ListRow) -> Bool {
-  row.ending != "" and not @is_broad(row.name)
+fn Model.is_species_name(self, name: Str) -> Bool {
+  @table.names().has(name) and not @is_broad(name)
+}
+
+// Whether the name can take its ending or its form.
+fn Model.is_well_formed(self, row: ListRow) -> Bool {
+  match row.form {
+    :plain => row.ending == "" or @is_broad(row.name)
+    :wide(_) => @is_species_name(row.name) and @table.says(@current(row.name), "split")
+    :strict | :subspecies(_) => @is_species_name(row.name)
+    :pair(second) => @is_species_name(row.name) and @is_species_name(second)
+    :doubt(_) => @is_species_name(row.name) and @is_broad(row.name.cut(' ').0)
+  }
+}
+
+// Returns the names that the row is made of. A doubt's are its two ways.
+fn usages(row: ListRow, is_new: Bool) -> List<Usage> {
+  own = Usage { name: row.name, is_new }
+  match row.form {
+    :plain | :strict => [own]
+    :wide(_) | :subspecies(_) => [Usage { ..own, is_new: false }]
+    :pair(second) => [own, Usage { name: second, is_new }]
+    :doubt(_) => [own, Usage { name: row.name.cut(' ').0, is_new }]
+  }
+}
+
+fn Model.meanings(self, row: ListRow, list: [ListRow], is_new: Bool) -> List<Set<Text>> {
+  recorded = list.filter(other => @is_well_formed(other)).flat_map(other => usages(other, is_new))
+  usages(row, is_new).map(usage => @meaning(usage.name, usage.is_new, recorded))
 }
 
 // Whether it's written as a species would be, and stands for a name that was split and is out of
@@ -113,9 +145,10 @@ pub fn Model.species_of(self, row: ListRow, list: [ListRow], is_new: Bool) -> Se
 }
 
 fn Model.possible_species(self, row: ListRow, list: [ListRow], is_new: Bool) -> Set<Text>? {
-  recorded = list.filter(other => not @has_wrong_ending(other)).map(other => other.name)
-  meaning = @meaning(row.name, is_new, recorded)
-  if meaning.is_empty() or @has_wrong_ending(row) { return none }
+  meanings = @meanings(row, list, is_new)
+  meaning = Set.of(meanings.flat_map(each => each.keys()))
+  if meaning.is_empty() or not @is_well_formed(row) { return none }
+  if row.form is :doubt(_) and meanings.any(way => way.is_empty()) { return none }
   if row.could_be.is_empty() { return meaning }
   choices = row.could_be.map(name => @meaning(name, true).intersection(meaning))
   if choices.any(choice => choice.is_empty()) { return none }
@@ -130,7 +163,16 @@ fn Model.possible_species(self, row: ListRow, list: [ListRow], is_new: Bool) -> 
 
 fn is_open(species: Set<Text>) -> Bool { species.any(one => one.starts_with("?")) }
 
-pub data ModelRecord { line: Int, row: ListRow, species: Set<Text>, is_broad: Bool }
+// One way of reading a record. Only a doubtful one has two.
+pub data Way { species: Set<Text>, is_broad: Bool }
+
+pub data ModelRecord {
+  line: Int,
+  row: ListRow,
+  species: Set<Text>,
+  is_broad: Bool,
+  ways: List<Way>,
+}
 
 // Returns a record for each row that the table explains, unless it repeats an earlier one.
 pub fn Model.records(self, rows: [ListRow], is_new: Bool) -> List<ModelRecord> {
@@ -138,7 +180,22 @@ pub fn Model.records(self, rows: [ListRow], is_new: Bool) -> List<ModelRecord> {
   for at, row in rows {
     if rows[..at].has(row) { continue }
     species = @species_of(row, rows, is_new) else continue
-    records.push(ModelRecord { line: at + 2, row, species, is_broad: @is_broad(row.name) })
+    var ways: List<Way> = [Way { species, is_broad: @is_broad(row.name) }]
+    if row.form is :doubt(_) and @meanings(row, rows, is_new) is [named, genus] {
+      ways = [
+        Way { species: named.intersection(species), is_broad: false },
+        Way { species: genus.intersection(species), is_broad: true },
+      ]
+      ways.retain(way => not way.species.is_empty())
+    }
+
+    records.push(ModelRecord {
+      line: at + 2,
+      row,
+      species,
+      is_broad: ways.any(way => way.is_broad),
+      ways,
+    })
   }
 
   records
@@ -147,13 +204,26 @@ pub fn Model.records(self, rows: [ListRow], is_new: Bool) -> List<ModelRecord> {
 // Whether it's an "spp." that could add any number of species.
 pub fn ModelRecord.is_uncountable(self, records: [ModelRecord]) -> Bool {
   @row.ending == " spp." and @species.size > 1 and not records.any(other => {
-    @species.has_all(other.species) and (not other.is_broad or other.species != @species)
+    other.ways.all(
+      way => @species.has_all(way.species) and (not way.is_broad or way.species != @species)
+    )
   })
+}
+
+// Returns the readings of every way of reading each of the records.
+pub fn readings(records: [ModelRecord]) -> List<Set<Text>> {
+  var lists: List<List<Way>> = [[]]
+  for record in records {
+    lists = lists.flat_map(list => record.ways.map(way => list + [way]))
+  }
+
+  distinct = Set.of(lists.flat_map(list => readings_of(list)).map(seen => seen.keys().sorted()))
+  distinct.map(seen => Set.of(seen))
 }
 
 // Each named record stands for some of its species. Then each broad record that has no member yet
 // stands for one, which is only kept if some record would have no member without it.
-pub fn readings(records: [ModelRecord]) -> List<Set<Text>> {
+fn readings_of(records: [Way]) -> List<Set<Text>> {
   var found: List<Set<Text>> = [Set()]
   named = Set.of(records.filter(it => not it.is_broad).flat_map(it => it.species.keys()))
   for species in named {
@@ -174,23 +244,28 @@ pub fn readings(records: [ModelRecord]) -> List<Set<Text>> {
   })
 }
 
-fn meets_all(records: [ModelRecord], seen: Set<Text>) -> Bool {
+fn meets_all(records: [Way], seen: Set<Text>) -> Bool {
   records.all(record => record.species.has_any(seen))
 }
 
-// Three files that the program has to accept.
-pub data Meadow { table: Table, before: List<ListRow>, after: List<ListRow> }
-
-pub fn draw_meadow(seed: u64) -> Meadow {
-  var rng = random.new(seed)
-  model = Model { table: draw_table(edit rng), stand_ins: 2 }
-  before = model.draw_valid_list(edit rng, false)
-  after = model.draw_valid_list(edit rng, true)
-  Meadow { table: model.table, before, after }
+// Three files that the program has to accept, with --field-names if they're `in_field`.
+pub data Meadow {
+  table: Table,
+  before: List<ListRow>,
+  after: List<ListRow>,
+  in_field: Bool = false,
 }
 
-fn Model.draw_valid_list(self, edit rng: Rng, is_new: Bool) -> List<ListRow> {
-  var rows = draw_list(edit rng, @table)
+pub fn draw_meadow(seed: u64, in_field: Bool = false) -> Meadow {
+  var rng = random.new(seed)
+  model = Model { table: draw_table(edit rng), stand_ins: 2 }
+  before = model.draw_valid_list(edit rng, false, in_field)
+  after = model.draw_valid_list(edit rng, true, in_field)
+  Meadow { table: model.table, before, after, in_field }
+}
+
+fn Model.draw_valid_list(self, edit rng: Rng, is_new: Bool, in_field: Bool) -> List<ListRow> {
+  var rows = draw_list(edit rng, @table, in_field)
   loop {
     // Leaving out one row can narrow another, or leave an "spp." with nothing to account for it.
     records = @records(rows, is_new)
@@ -265,6 +340,8 @@ pub fn Meadow.judged(self, is_new: Bool) -> List<Judged> {
       "no counterpart"
     } else if record.species.size == 1 and not is_matched.has(false) {
       "survivor"
+    } else if record.row.form is :doubt(_) {
+      "doubtful"
     } else if accounted_by is not none {
       "accounted for"
     } else if is_matched.has(true) {
@@ -279,9 +356,10 @@ pub fn Meadow.judged(self, is_new: Bool) -> List<Judged> {
 
 // Of two broad records that mean the same, the earlier one counts.
 fn ModelRecord.accounts_for(self, other: ModelRecord) -> Bool {
-  other.is_broad
-    and other.species.has_all(@species)
-    and (not @is_broad or @species != other.species or @line < other.line)
+  other.is_broad and other.row.form is :plain and @ways.all(way => {
+    other.species.has_all(way.species)
+      and (not way.is_broad or way.species != other.species or @line < other.line)
+  })
 }
 
 pub fn ModelRecord.described(self) -> List<Text> {
@@ -302,8 +380,14 @@ pub fn Meadow.label(self, row: ListRow, is_new: Bool) -> Text {
     notes.push("merged")
   }
 
+  if row.form is not :plain { notes.clear() }
   if not row.could_be.is_empty() { notes.push("narrowed to {row.could_be.join("; ")}") }
   if notes.is_empty() { row.written() } else { "{row.written()} ({notes.join(", ")})" }
+}
+
+// A name with a form is a name of its own.
+pub fn is_same_name(row: ListRow, other: ListRow) -> Bool {
+  row.name == other.name and row.form == other.form
 }
 
 // A report's columns are at least two spaces apart.

@@ -1,5 +1,5 @@
 import ./meadows { list_text }
-import ./model { Judged, Meadow, ModelRecord, cells_of, draw_meadow }
+import ./model { Judged, Meadow, ModelRecord, cells_of, draw_meadow, is_same_name }
 import ./naming { FieldRules }
 import ./taxonomy { Era }
 
@@ -78,9 +78,10 @@ type Sections = Map<Text, Rows>
 
 fn printed_sections(meadow: Meadow) -> Sections {
   names = taxonomy.read_table(meadow.table.text())
+  rules: FieldRules? = if meadow.in_field { FieldRules(names) } else { none }
   compared = comparison.compare(
-    survey.read_survey(list_text(meadow.before), :old, names),
-    survey.read_survey(list_text(meadow.after), :new, names),
+    survey.read_survey(list_text(meadow.before), :old, names, rules),
+    survey.read_survey(list_text(meadow.after), :new, names, rules),
   )
   report = text(compared, names)
   var sections: Sections = Map()
@@ -120,7 +121,7 @@ fn expected_rows(meadow: Meadow, judged: Judged, era: Era) -> List<(Text, List<T
   label = meadow.label(record.row, is_new)
   matches = judged.counterparts.filter(it => judged.verdict != "survivor" or it.species.size == 1)
   matches_text = matches.map(other => meadow.label(other.row, not is_new)).join(", ")
-  is_in_both_lists = matches.any(other => other.row.name == record.row.name)
+  is_in_both_lists = matches.any(other => is_same_name(other.row, record.row))
   apparent = "Apparent {if is_new { "gains" } else { "losses" }} that naming alone could explain"
   same_names = "Names in both lists that may not be the same species"
   var rows = List<(Text, List<Text>)>()
@@ -144,6 +145,7 @@ fn expected_rows(meadow: Meadow, judged: Judged, era: Era) -> List<(Text, List<T
         [era.name, label, "could only match", matches_text],
       )
     )
+    "doubtful" => rows.push(("Doubtful records", [era.name, label, "could be", matches_text]))
     else => {}
   }
 
@@ -163,13 +165,13 @@ fn expected_rows(meadow: Meadow, judged: Judged, era: Era) -> List<(Text, List<T
 
 fn is_shown_by_old_namesake(meadow: Meadow, record: ModelRecord) -> Bool {
   meadow.judged(is_new: false).any(namesake => {
-    namesake.record.row.name == record.row.name
+    is_same_name(namesake.record.row, record.row)
       and namesake.verdict == "possible match"
       and namesake.counterparts.has(record)
   })
 }
 
 test "each record of a drawn meadow is shown in its own sections, and no others" (seed: u64) {
-  meadow = draw_meadow(seed)
+  meadow = draw_meadow(seed, in_field: each(false, true))
   expect printed_sections(meadow) == expected_sections(meadow)
 }

@@ -263,8 +263,9 @@ fn Label.meaning(self, era: Era, own: Taxonomy) -> Set<Species> {
 // A name with a group among its parts is a broad record, and counts as one species. But if it's
 // written as a species is, the surveyor would have written it once for any number of those parts.
 fn Label.check_split(self, names: Taxonomy) {
+  :plain(id) | :alike(id) = @sense else return
   is_like_species = @name.has(' ') and endings.group_in(@name) is none
-  if not is_like_species or not @sense.ids().any(id => names.is_split_into_group(id)) { return }
+  if not is_like_species or not names.is_split_into_group(id) { return }
   doubt = "was split into parts that include a group, so it could be any number of species"
   advice = "list species as its parts in the table, or write \"{@name} indet.\" to count it as one"
   fail @problem("{doubt}: {advice}")

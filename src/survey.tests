@@ -155,14 +155,15 @@ test "it's accepted with an ending, as one word, or if it can only be one specie
 
 // The proof that two stand-ins are enough starts from this.
 test "only broad records could mean unlisted species, and those come in pairs" (seed: u64) {
-  meadow = draw_meadow(seed)
+  meadow = draw_meadow(seed, in_field: each(false, true))
   names = taxonomy.read_table(meadow.table.text())
   listed = meadow.table.names().size
   for era in Era.all {
     rows = if era is :old { meadow.before } else { meadow.after }
-    for record in read_survey(list_text(rows), era, names).records {
+    for record in read_survey(list_text(rows), era, names, FieldRules(names)).records {
       for species in record.species.filter(species => species >= listed) {
-        expect record.is_broad and record.species.has(listed + ((species - listed) ^ 1))
+        expect record.is_broad_for(species)
+          and record.species.has(listed + ((species - listed) ^ 1))
       }
     }
   }
@@ -375,4 +376,10 @@ test "a doubt uses the table's own rows for its genus, unless they'd hide a seco
     `2: "Carex cf. flacca" could be the same species as "Carex glauca", which "Carex sp." can't be `
       + "in the table: add that species to its rows, or rename the record",
   ]
+}
+
+test "a doubt is one species even if its genus was split into groups" {
+  rows = "Vignea,split,Carex\nVignea,split,Festuca filiformis\nVignea nigra,synonym,Carex nigra"
+  expect in_field(["Vignea cf. nigra"], each(Era.all), rows)
+    == ["Vignea cf. nigra = Carex flacca, Carex nigra, Festuca filiformis, an unlisted species"]
 }
