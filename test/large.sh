@@ -41,6 +41,29 @@ grep -qx 'Certain survivors (4000)' out
 grep -qx 'warning: .* family: G0, G10, G100, .*, Old998' err
 test "$(tr ',' '\n' < err | wc -l)" -eq 2001
 
+# The same size, as surveyors write it. Each genus has a survivor, an aggregate and two doubts, and one
+# has 400 doubts in each list, which can be read in 2^800 ways. The others can each lose 3 species.
+awk 'BEGIN {
+  print "name,relation,target\nCarex,group" > "table.csv"
+  print "name" > "old.csv"
+  print "name" > "new.csv"
+  for (s = 0; s < 800; s++) {
+    print "Carex s" s ",species" > "table.csv"
+    print "Carex cf. s" s " L." > (s % 2 ? "old.csv" : "new.csv")
+  }
+  for (g = 0; g < 2000; g++) {
+    print "G" g ",group\nG" g " s3,split,G" g " s4" > "table.csv"
+    for (s = 0; s < 50; s++) print "G" g " s" s ",species" > "table.csv"
+    print "G" g " s0 (L.) Sm.\nG" g " cf. s1\nG" g " s2?\nG" g " s3 L. agg." > "old.csv"
+    print "G" g " s0 var. alba\nG" g " s1/s4" > "new.csv"
+  }
+}'
+"$PROGRAM" old.csv new.csv table.csv --field-names > out
+grep -qx 'Species lost  *0 to 6400' out
+grep -qx 'Species in the old survey  *4001 to 10400  *(8,400 records)' out
+grep -qx 'Certain survivors (2000)' out
+grep -qx 'Doubtful records (4800)' out
+
 # Every pair of 30 old names shares a part, so no order keeps the sweep small.
 awk 'BEGIN {
   print "name,relation,target" > "table.csv"
