@@ -3,7 +3,7 @@ part comparison_rules, comparison_stand_ins
 
 import ./limits { End, Limits, Truth }
 import ./ordering
-import ./readings { Record, Species, is_certain, is_reading }
+import ./readings { Record, Species, has_a_way, is_certain, is_reading, is_settled_from }
 import ./survey { Survey }
 import ./verdicts { Finding }
 

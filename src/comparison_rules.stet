@@ -42,9 +42,11 @@ pub proof fn split_leaves_limits_open(
   claim allows_both(found, is_certain(new_records, piece))
   claim has_broad_record_for(old_records, piece) or is_open(found, is_certain(new_records, piece))
 
-  readings.has_sparing_reading(old_records, piece)
-  readings.has_sparing_reading(new_records, piece)
+  prove not split.is_broad_for(piece)
+
   readings.has_reading_without(old_records, SpecSet())
+  readings.has_sparing_reading(new_records, piece)
+  readings.has_sparing_reading(old_records, piece)
   prove every without: SpecSet<Species>, fullest: SpecSet<Species>, after: SpecSet<Species> {
     if readings.is_sparing(old_records, piece, without)
         and readings.is_sparing(new_records, piece, after)
@@ -161,7 +163,7 @@ pub proof fn broad_record_changes_no_limit(
   with_broad: Limits,
 ) {
   require found.are_exact(old_records, new_records)
-  require broad.is_broad, broad.species.has_all(member.species)
+  require broad.is_broad, not broad.is_doubtful(), broad.species.has_all(member.species)
 
   claim if old_records.has(member) and with_broad.are_exact(old_records + [broad], new_records) {
     with_broad == found
@@ -250,5 +252,47 @@ proof fn has_all_that_is_certain(
 spec fn are_all_certain(records: [Record], others: [Record]) -> Bool {
   every record in records {
     every species in record.species { is_certain(others, species) }
+  }
+}
+
+// ## A doubt is never hidden
+
+// The limits are exactly the widest that the ways of settling the doubts give. They allow for every
+// reading of every way, and each of them is reached by a reading of some way.
+pub proof fn limits_are_the_widest_of_the_ways(
+  found: Limits,
+  old_records: [Record],
+  new_records: [Record],
+) {
+  require found.are_exact(old_records, new_records)
+
+  claim every old_way: [Record], new_way: [Record] {
+    if is_settled_from(old_way, old_records) and is_settled_from(new_way, new_records) {
+      found.are_firm(old_way, new_way)
+    }
+  } by {
+    prove every before: SpecSet<Species>, after: SpecSet<Species> {
+      if is_reading(old_way, before) and is_reading(new_way, after) { found.admit(before, after) }
+    } by {
+      readings.settling_adds_no_reading(old_way, old_records, before)
+      readings.settling_adds_no_reading(new_way, new_records, after)
+    }
+  }
+
+  claim every end: End {
+    any truth: Truth {
+      truth.count(end.count) == found.at(end)
+        and has_a_way(old_records, truth.before)
+        and has_a_way(new_records, truth.after)
+    }
+  }
+
+  prove every truth: Truth {
+    if truth.is_read_from(old_records, new_records) {
+      has_a_way(old_records, truth.before) and has_a_way(new_records, truth.after)
+    }
+  } by {
+    readings.each_reading_has_a_way(old_records, truth.before)
+    readings.each_reading_has_a_way(new_records, truth.after)
   }
 }

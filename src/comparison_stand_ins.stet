@@ -2,11 +2,14 @@
 // as the first two are still a pair afterward, nor does a fourth or any later one.
 part of comparison
 
-// Whether only broad records could mean these species, and each of those could mean both.
+// Whether only broad records could mean these species, and each of those could mean both. No
+// record doubts them, since they have no names.
 pub spec fn are_a_pair(records: [Record], first: Species, second: Species) -> Bool {
   first != second and every record in records {
     record.species.has(first) == record.species.has(second)
       and (record.is_broad or not record.species.has(first))
+      and not record.doubts(first)
+      and not record.doubts(second)
   }
 }
 
@@ -20,6 +23,7 @@ pub spec fn has_one_more(
   wider.size == records.size and every at, record in records {
     not record.species.has(extra)
       and wider[at].is_broad == record.is_broad
+      and wider[at].doubted == record.doubted
       and every species: Species {
         wider[at].species.has(species)
           == record.species.has(if species == extra { first } else { species })
@@ -114,6 +118,7 @@ proof fn has_at_most_one(
     record.species.has(first) == record.species.has(second)
       and record.species.has(first) == record.species.has(extra)
       and (record.is_broad or not record.species.has(first))
+      and not (record.doubts(first) or record.doubts(second) or record.doubts(extra))
   }
 }
 

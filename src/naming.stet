@@ -2,7 +2,7 @@
 import unicode
 import ./authorities
 import ./endings
-import ./taxonomy { Era, NameId, Taxonomy }
+import ./taxonomy { NameId, Taxonomy }
 
 // How a name is built on the table's. All but the plain ones are names of their own.
 pub type Sense =
@@ -19,11 +19,6 @@ pub fn Sense.ids(self) -> List<NameId> {
     :pair(ids) => ids
     :doubt(species, genus) => [species, genus]
   }
-}
-
-// Returns the era that those names are read in.
-pub fn Sense.era(self, of_list: Era) -> Era {
-  if self is :wide(_) { :old } else { of_list }
 }
 
 // What it takes to read names as surveyors write them. `reused` has the key of each name that the

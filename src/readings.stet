@@ -2,7 +2,7 @@
 //
 // A *reading* of a survey is a set of modern species that its surveyor could have seen. Every limit
 // and verdict is a statement about all the readings of the two surveys.
-part readings_existence
+part readings_doubts, readings_existence
 
 // A modern species, by the number that the taxonomy gives it.
 pub type Species = Int
@@ -130,13 +130,23 @@ pub fn find_listed_member(records: [Record], at: Size) -> Size? {
 
 fn vagueness(record: Record) -> (Bool, Int) { (record.is_broad, record.species.size) }
 
-// Returns the records that nothing accounts for, which includes the doubtful ones.
+// Returns the records that nothing accounts for, and the doubtful ones, which may add a species
+// still.
 pub fn without_redundant(records: [Record]) -> List<Record> {
   claim every seen: SpecSet<Species> { is_reading(result, seen) == is_reading(records, seen) }
 
   var kept = List<Record>()
   for at, record in records {
-    if record.is_doubtful() or find_listed_member(records, at) is none { kept.push(record) }
+    invariant every one in kept { records.has(one) }
+    invariant every done in 0..at {
+      is_redundant(records, done) and not records[done].is_doubtful() or kept.has(records[done])
+    }
+
+    invariant every done in 0..at {
+      not is_redundant(records, done) or has_member_that_counts(records, done)
+    }
+
+    if find_listed_member(records, at) is none or record.is_doubtful() { kept.push(record) }
   }
 
   prove every seen: SpecSet<Species> { is_reading(kept, seen) == is_reading(records, seen) } by {
@@ -146,13 +156,15 @@ pub fn without_redundant(records: [Record]) -> List<Record> {
   kept
 }
 
-// Returns the records with the doubts about each group made into one, as in "Carex cf. flacca or
-// panicea or both".
-pub fn with_doubts_pooled(take records: List<Record>) -> List<Record> {
-  claim every seen: SpecSet<Species> { is_reading(result, seen) == is_reading(old records, seen) }
+// Returns the records, with the doubtful ones of each group made into one that has all their
+// doubts.
+pub fn with_doubts_pooled(records: [Record]) -> List<Record> {
+  claim every seen: SpecSet<Species> { is_reading(result, seen) == is_reading(records, seen) }
 
   var pooled = List<Record>()
-  for record in take records {
+  for done, record in records {
+    invariant are_among(records[..done], pooled) and are_among(pooled, records[..done])
+
     if record.doubted is some(named)
         and pooled.find_where(other => other.is_doubtful() and other.species == record.species)
           is some(at)
@@ -161,6 +173,11 @@ pub fn with_doubts_pooled(take records: List<Record>) -> List<Record> {
     } else {
       pooled.push(record)
     }
+  }
+
+  prove every seen: SpecSet<Species> { is_reading(pooled, seen) == is_reading(records, seen) } by {
+    pooling_keeps_a_reading(records, pooled, seen)
+    pooling_keeps_a_reading(pooled, records, seen)
   }
 
   pooled

@@ -18,7 +18,7 @@ pub spec fn is_reading_without(
     and (every species in seen.keys() { not ruled_out.has(species) })
     and every record in records {
       every species in record.species {
-        record.is_broad or ruled_out.has(species) or seen.has(species)
+        record.is_broad_for(species) or ruled_out.has(species) or seen.has(species)
       }
     }
 }
@@ -52,7 +52,7 @@ proof fn trims_to_a_reading(
   require every species in pool.keys() { not ruled_out.has(species) }
   require every record in records {
     every species in record.species {
-      record.is_broad or ruled_out.has(species) or pool.has(species)
+      record.is_broad_for(species) or ruled_out.has(species) or pool.has(species)
     }
   }
 
@@ -108,14 +108,16 @@ pub proof fn any_parts_can_be_read(records: [Record], split: Record, parts: Spec
   has_reading_without(records, other_parts(split, parts))
 }
 
-// A record that nothing accounts for can be read as any of its species.
+// A record that nothing accounts for can be read as any of its species, and a doubtful one as any
+// that it doubts.
 pub proof fn any_species_can_be_read(records: [Record], at: Size, species: Species) {
-  require at < records.size, records[at].species.has(species), not is_redundant(records, at)
+  require at < records.size, records[at].species.has(species)
+  require records[at].doubts(species) or not is_redundant(records, at)
 
   claim any seen: SpecSet<Species> { is_reading(records, seen) and seen.has(species) }
 
   record = records[at]
-  if record.is_broad {
+  if record.is_broad_for(species) {
     rivals = SpecSet.of(record.species.keys()).without(species)
     prove every position, other in records {
       any meant in other.species { not rivals.has(meant) }
@@ -163,7 +165,7 @@ proof fn leads_to_a_record_that_counts(
 
   claim is_counted(records, species)
 
-  if find_listed_member(records, at) is some(member) {
+  if not records[at].doubts(species) and find_listed_member(records, at) is some(member) {
     prove is_met(records[member], seen)
     prove records[member].species.has(species)
   }

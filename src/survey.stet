@@ -34,7 +34,8 @@ pub fn read_survey(text: Str, era: Era, names: Taxonomy, rules: FieldRules? = no
   var recorded = Set<(NameId, Era)>()
   for row in rows {
     :understood(_, sense) = read_name(row.cell("name"), names, rules) else continue
-    recorded.extend(sense.ids().map(id => (id, sense.era(:new))))
+    read_in: Era = if sense is :wide(_) { :old } else { :new }
+    recorded.extend(sense.ids().map(id => (id, read_in)))
   }
 
   survey_of(rows, era, names, names.keeping_in_genera(recorded), rules)
@@ -148,24 +149,23 @@ fn read_records(
 spec fn Label.is_read_from(self, row: Row, names: Taxonomy, rules: FieldRules?) -> Bool {
   opaque
   written = row.cell("name")
+  group = if endings.group_in(written) is some(start) { names.find(start) } else { none }
   @line == row.line
     and @could_be == row.cell("could be")
     and if names.find(written) is some(id) {
       @name == written and @sense == :plain(id)
-    } else if endings.group_in(written) is some(group)
-        and names.find(group) is some(id)
-        and names.is_broad(id) {
-          @name == written and @sense == :plain(id)
-        } else {
-          rules is not none and read_name(written, names, rules) == :understood(@name, @sense)
-        }
+    } else if group is some(id) and names.is_broad(id) {
+      @name == written and @sense == :plain(id)
+    } else {
+      rules is not none and read_name(written, names, rules) == :understood(@name, @sense)
+    }
 }
 
 // The record has all that the name could mean, unless its own "could be" cell rules some out. It
 // can't be pinned to the table's species by two names that each allow for others.
 spec fn Label.means(self, record: Record, era: Era, names: Taxonomy, own: Taxonomy) -> Bool {
   opaque
-  record.is_broad == (@sense is :doubt(_, _) or any id in @sense.ids() { names.is_broad(id) })
+  record.is_broad == @is_broad(names)
     and @keeps_its_doubt(record, era, own)
     and @stays_open(record, era, names, own)
     and every species: Species {
@@ -185,7 +185,20 @@ spec fn Label.keeps_its_doubt(self, record: Record, era: Era, own: Taxonomy) -> 
 }
 
 spec fn Label.could_mean(self, species: Species, era: Era, own: Taxonomy) -> Bool {
-  any id in @sense.ids() { own.could_mean(id, @sense.era(era), species) }
+  match @sense {
+    :plain(id) | :alike(id) => own.could_mean(id, era, species)
+    :wide(id) => own.could_mean(id, :old, species)
+    :pair(ids) => any id in ids { own.could_mean(id, era, species) }
+    :doubt(id, genus) => own.could_mean(id, era, species) or own.could_mean(genus, era, species)
+  }
+}
+
+spec fn Label.is_broad(self, names: Taxonomy) -> Bool {
+  match @sense {
+    :plain(id) | :alike(id) | :wide(id) => names.is_broad(id)
+    :pair(ids) => any id in ids { names.is_broad(id) }
+    :doubt(_, _) => true
+  }
 }
 
 spec fn Label.stays_open(self, record: Record, era: Era, names: Taxonomy, own: Taxonomy) -> Bool {
@@ -255,9 +268,16 @@ fn Label.check_both_ways(self, era: Era, own: Taxonomy) {
 fn Label.meaning(self, era: Era, own: Taxonomy) -> Set<Species> {
   claim every species: Species { result.has(species) == @could_mean(species, era, own) }
 
-  var species = Set<Species>()
-  for id in @sense.ids() { species.add_all(own.meaning(id, @sense.era(era))) }
-  species
+  match @sense {
+    :plain(id) | :alike(id) => own.meaning(id, era)
+    :wide(id) => own.meaning(id, :old)
+    :doubt(id, genus) => own.meaning(id, era).union(own.meaning(genus, era))
+    :pair(ids) => {
+      var species = Set<Species>()
+      for id in ids { species.add_all(own.meaning(id, era)) }
+      species
+    }
+  }
 }
 
 // A name with a group among its parts is a broad record, and counts as one species. But if it's

@@ -140,7 +140,8 @@ pub proof fn uncertain_verdicts_hold(
 
   prove every position, other in others {
     every species in record.species {
-      if other.species.has(species) and not is_redundant(others, position) {
+      if other.species.has(species)
+          and (other.doubts(species) or not is_redundant(others, position)) {
         could_match(record, others)
       }
     }
