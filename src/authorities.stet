@@ -85,7 +85,7 @@ fn authority_size(pieces: [Text]) -> Size {
 }
 
 fn fits_authority(word: Str, is_first: Bool) -> Bool {
-  if is_reserved(word) { return false }
+  if ends_in_reserved(word) { return false }
   word.first_chars(1).chars.any(first => unicode.is_upper(first))
     or not is_first and (word[0].is_digit() or connectives.has(word))
 }
@@ -96,6 +96,15 @@ fn is_reserved(word: Str) -> Bool {
   ranks.has(lower) or other_markers.has(lower) or misuses.has(lower) or endings.has(word)
 }
 
-const padding = ascii_set(" ()[],")
+const word_ends = ascii_set(".,;()[]")
+
+// The space before it may have been left out, as in "L.agg.".
+fn ends_in_reserved(word: Str) -> Bool {
+  var rest = word
+  while not is_reserved(rest) { rest = rest.cut_in(word_ends).1 else return false }
+  true
+}
+
+const padding = ascii_set(" ,;()[]")
 
 fn bare(word: Str) -> Str { word.trim_chars(padding) }

@@ -26,6 +26,12 @@ test "all that says something about the plant is kept" {
   expect dropped_from("Poa CF. Annua L.") == "Poa CF. Annua"
 }
 
+test "a marker isn't dropped with the authority that it touches" {
+  name = "Festuca ovina {each("L.agg.", "(L.)s.l.", "L.,cf.", "(L.)non Smith", "Agg.;")}"
+  expect dropped_from(name) == name
+  expect dropped_from("Festuca ovina F.Bagg. & Cannon") == "Festuca ovina"
+}
+
 test "a subspecies' epithet can have an authority too" {
   expect dropped_from("Poa annua L. Var. Reptans Hausskn.") == "Poa annua Var. Reptans"
   expect dropped_from("Bombus terrestris audax (Harris, 1776)") == "Bombus terrestris audax"
