@@ -1,14 +1,17 @@
 # Notes
 
 ## Open questions about the spec
+- **May a doubt be refused where the table's own rows for "Carex sp." leave out the doubted species?**
+  The ticket gives no such limit. We refuse "Carex cf. flacca" then, but only beside another record that
+  could be *Carex flacca*, since the limits could come out too narrow. README.md has the rule.
 - **Is "Carex cf. alpina" refused if an `absent` row names *Carex alpina*?** We take it to be, as the
   plain name is, since the table has to explain both ways. Only a `could be` cell rules the species out.
 - **Does a modern name keep its genus in its wide sense?** We take it not to, since the ticket only says
   so of former names. So if a part of *Festuca ovina* is now a *Vulpia*, a new *Festuca* sp. may add a
   species beside "Festuca ovina agg.".
-- **Does "Carex sp." account for a later "Carex cf. flacca", or the other way around?** We take neither
-  to. A doubtful record is never listed as accounted for, and of two records that mean "Carex sp.", the
-  earlier one counts. The limits are the same in either order.
+- **Does "Carex cf. flacca" account for a "Carex sp." that's above it in the list?** We take it not to,
+  since it wouldn't both ways: of two broad records that mean the same, the earlier one counts. The
+  limits are the same in either order.
 
 ## Rules that must always hold
 1. The limits are firm and tight: however the records are read, the numbers lost and gained are
@@ -87,12 +90,13 @@
 - An epithet is known by its place, whatever its case: after the genus and any hybrid sign, or after
   "subsp.", "ssp.", "var." or "/". A word in lower case straight after one is a subspecies' epithet too.
 - An authority ends at "?" or "/", so "Carex flacca Schreb.?" is doubtful. Endings such as "indet." count
-  as markers, and a comma may follow any of an authority's words.
+  as markers, and so does a marker with no space before it. A comma or a semicolon may follow any of an
+  authority's words.
 - A reused name is refused in any form that's written with an authority, as in "cf. Orchis latifolia L.",
   and even if it would repeat another row. With no authority it means what the table says.
 - The table's row for a subspecies is used even if its species has none.
 - A pair gives its genus once, and has no marker. One of its names may be `absent`, as a split's part may.
 - A name of its own is only the same name as one that's written the same way, case aside. So "ssp." and
   "subsp." make two records. It still shows what it's narrowed to.
-- A record is doubtful even if its `could be` cell rules out the doubted species. It only lets "Carex
-  spp." through if it would both ways.
+- A record is doubtful even if its `could be` cell rules out the doubted species. It's never listed as
+  accounted for, and only lets "Carex spp." through if it would both ways.

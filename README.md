@@ -14,9 +14,11 @@ The report begins like this, and [example/report.txt](example/report.txt) has th
     Species gained             3 to 5
     Species that survived      5 to 7
 
-Add `--csv` for a row about each record, with no list cut short. The exit code is 1 if a file has to
-be mended (each problem is printed with its line), 2 if a file can't be read or the command line is
-wrong, and 3 if the output couldn't be written.
+Add `--csv` for a row about each record, with no list cut short, and `--field-names` to read names such
+as "Briza media L." and "Carex cf. panicea", as [below](#names-as-surveyors-write-them).
+
+The exit code is 1 if a file has to be mended (each problem is printed with its line), 2 if a file can't
+be read or the command line is wrong, and 3 if the output couldn't be written.
 
 ## The files
 All three are UTF-8 CSV with a header row, separated by commas, semicolons or tabs. Other columns are
@@ -70,6 +72,44 @@ missing link to any other kind of group, such as a tribe, an order or "Poaceae s
 - The limits are the least and the most over every way of reading the two lists. Each apparent change
   could be due to naming, but perhaps not all at once, and the limits allow for that.
 
+## Names as surveyors write them
+With `--field-names`, a name in a list that isn't understood without it is read by these rules, or else
+refused. The table and `could be` cells are read as before. A *species name* is one in the table, modern
+or former, that isn't broad. Markers such as "agg." match in any case.
+
+**Authorities** are dropped first, and what's left is looked up before the forms below are tried. An
+authority follows a species' or subspecies' epithet. Brackets aside, its first word begins with a capital,
+and each later one with a capital or a digit, or is "&", "et", "al.", "ex", "f.", "de", "van" or "von".
+It never includes "?", "/", "auct.", "non", "sensu" or a marker. If the table also has the remaining name
+followed by an authority or "auct.", the name was reused, and is refused.
+
+| A species name, written as | Means |
+|-|-|
+| `Festuca ovina agg.` or `s.l.` | What the name means in the old list, in either list. It's refused unless the name is split, or is a synonym or merged name of one that is |
+| `Festuca ovina s.str.` | What the plain name means in its own list. That settles no split, which may be later than the survey |
+| `Poa annua subsp. reptans`, `ssp.` or `var.` | Its own row in the table, where "ssp." and "subsp." are the same. With no row, what the species name means in the old list, in either list |
+| `Agrostis capillaris/vinealis` | One or more of all that those names mean in its list |
+| `Carex cf. flacca`, `cf. Carex flacca` or `Carex flacca?` | Either the species name or "Carex sp.". The table has to explain both |
+
+A name can have only one of these forms, and is then a name of its own, with no note such as "(split)". A
+`could be` cell narrows any of them, and a former name in any of them keeps its genus in the new list. A
+record is shown, and repeats are found, by its name without authorities.
+
+The limits cover both ways of reading each doubt, independently. So beside *Carex nigra*, "Carex cf.
+flacca" may or may not be a second species. It accounts for a broad record only if it would both ways.
+Unless it's a certain survivor or has no possible counterpart, its verdict is `doubtful`, and it's listed
+in the report's last section.
+
+**What this can't do:**
+- A capitalized remark passes for an authority, and is dropped. So "Carex flacca Doubtful" and "Festuca
+  ovina Agg", with no full stop, are read as the plain names. Put remarks in a column of their own.
+- Authorities aren't compared. A name that was reused is only noticed if the table has both uses.
+- "Carex L.", "Carex sp. A" and "Carex sp. 1" are still refused, and so are other markers, such as "aff.".
+- A subspecies with no row is taken to be one of its species' parts. If it's now some other species, it
+  needs a row, or a split of its species, to say so.
+- If the table has rows for "Carex sp." itself that leave out a doubted species, that record is refused
+  beside another that could be the species, other than a broad record that could mean more than it does.
+
 [NOTES.md](NOTES.md) has the finer points.
 
 ## What's proved, and what's tested
@@ -89,39 +129,49 @@ The proofs are about runs that give an answer. That good input gets one is only 
 
 **Proved of a list,** starting from its parsed rows:
 - Every row has a record or repeats a row that has one, and every record comes from a row.
-- A record's name is in the table, or is a group there with an ending such as "sp.".
-- A record could mean all that its name could, except what its own `could be` cell leaves out.
+- A name that's in the table, or is a group there with an ending such as "sp.", is read as that, with or
+  without `--field-names`. Without the option, no record has any other name.
+- A record could mean all that its name could, except what its own `could be` cell leaves out. For one
+  of the forms above, that's what its row says of the names in it, and a doubtful record doubts all that's
+  left of its species name. Telling which form it has, and finding those names, are only tested.
 - If its name could mean an unlisted species, and so could a name in that cell, the record still could.
 
 **Proved of the comparison,** given what each record could mean:
 - The limits are firm and tight. However the two lists are read, each count is within its limits, and
   some reading reaches each limit.
+- They're exactly the widest that the ways of reading the doubtful records give, where each is either a
+  name for its doubted species, or a broad record of all that it could mean. That the second way gives
+  the same limits as writing "Carex sp." is only tested.
 - Nothing is counted as lost if the new list is certain of every species that the old one could mean.
   The same goes for gains.
-- Adding a broad record to a list changes no reading and no limit, if another record there can only
-  mean members of that group.
+- Adding a broad record that isn't doubtful to a list changes no reading and no limit, if another record
+  there can only mean members of that group.
 - A split name can be read as any choice of its parts, unless a record in its list can only mean the
   others, and the limits allow for each such choice. If no old record is certain of some part, and no
-  old broad record could mean it, the old total is a range. So are the gains and the survivors if the
-  new list is certain of that part, and the losses if it isn't.
+  old broad or doubtful record could mean it, the old total is a range. So are the gains and the
+  survivors if the new list is certain of that part, and the losses if it isn't.
 - A record is a certain survivor just when it can only be one species and the other survey has that
   species in every reading. One with no possible counterpart shares no species with any reading of the
   other survey, and nor does an outmatched one. A possible match shares one with some reading. A record
-  that's accounted for has another in its list that can only mean members of its group.
+  that's accounted for has another in its list that can only mean members of its group. Just the
+  doubtful records that are neither of the first two have the verdict `doubtful`.
 - Each group has two stand-ins for its unlisted members, and adding another changes no limit. That
-  assumes that only broad records could mean a stand-in, and each could mean both, which is tested.
+  assumes that only broad records could mean a stand-in, that each could mean both, and that none doubts
+  one, which is tested.
 
 **Only tested:**
 - Reading CSV, matching names whatever their case, recognizing an ending such as "sp.", and telling when
   one row repeats another. The proofs above take these as given.
 - Refusing a faulty table, an uncountable "spp." or split, a ditto mark, or names that need quotes.
+- Dropping authorities, and refusing a reused name or a form that the table doesn't explain.
+- That lists which are accepted without `--field-names` get the same whole answer with it.
 - The warning about families.
 - Which members a group has, and which names are broad. These are compared with a separate model on
   randomly drawn tables.
-- Passing the files' contents from each stage to the next, and printing. On drawn tables and lists, the
-  printed limits, every section of the report, every row of `--csv` and the lines that are refused are
-  compared with that model, which tries every reading. It follows this page and NOTES.md, so it can't
-  show that they read the spec rightly.
+- Passing the files' contents from each stage to the next, and printing. On drawn tables and lists, with
+  and without field names, the printed limits, every section of the report, every row of `--csv` and the
+  lines that are refused are compared with that model, which tries every reading. It follows this page
+  and NOTES.md, so it can't show that they read the spec rightly.
 
 **Checked at run time:** indexes, overflow and the limit on open possibilities. It isn't proved that a
 run never panics, or that it ends.
