@@ -275,6 +275,8 @@ pub proof fn limits_are_the_widest_of_the_ways(
       if is_reading(old_way, before) and is_reading(new_way, after) { found.admit(before, after) }
     } by {
       readings.settling_adds_no_reading(old_way, old_records, before)
+
+      // Likewise in the new survey.
       readings.settling_adds_no_reading(new_way, new_records, after)
     }
   }
@@ -293,6 +295,8 @@ pub proof fn limits_are_the_widest_of_the_ways(
     }
   } by {
     readings.each_reading_has_a_way(old_records, truth.before)
+
+    // Likewise in the new survey.
     readings.each_reading_has_a_way(new_records, truth.after)
   }
 }

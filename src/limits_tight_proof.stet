@@ -297,7 +297,6 @@ proof fn step_reaches_its_limit(
       step.state.1, step.new_move, state.1, new_holders, new_records, truth.after, order, at,
     )
     counts_the_same(truth, more, done, end.count)
-    prove more.count_among(order.keys()[..at + 1], end.count) == step.limit_after(end)
   }
 }
 

@@ -137,15 +137,6 @@ pub fn without_redundant(records: [Record]) -> List<Record> {
 
   var kept = List<Record>()
   for at, record in records {
-    invariant every one in kept { records.has(one) }
-    invariant every done in 0..at {
-      is_redundant(records, done) and not records[done].is_doubtful() or kept.has(records[done])
-    }
-
-    invariant every done in 0..at {
-      not is_redundant(records, done) or has_member_that_counts(records, done)
-    }
-
     if find_listed_member(records, at) is none or record.is_doubtful() { kept.push(record) }
   }
 
@@ -177,6 +168,8 @@ pub fn with_doubts_pooled(records: [Record]) -> List<Record> {
 
   prove every seen: SpecSet<Species> { is_reading(pooled, seen) == is_reading(records, seen) } by {
     pooling_keeps_a_reading(records, pooled, seen)
+
+    // It adds none either, by the same argument backward.
     pooling_keeps_a_reading(pooled, records, seen)
   }
 

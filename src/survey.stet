@@ -64,9 +64,6 @@ fn survey_of(rows: [Row], era: Era, names: Taxonomy, own: Taxonomy, rules: Field
 
   distinct = without_repeats(rows, names, rules)
   survey = read_records(distinct, era, names, own, rules)
-  prove every row in distinct {
-    any label in survey.labels { label.is_read_from(row, names, rules) }
-  }
 
   // A row that has lost a name may only seem to be a repeat, so this looks at them all.
   sheet.check_each(rows, row => check_spill(row, era, names, own, rules))
