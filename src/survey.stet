@@ -98,12 +98,13 @@ fn without_repeats(rows: [Row], names: Taxonomy, rules: FieldRules?) -> List<Row
 }
 
 fn key_of(row: Row, names: Taxonomy, rules: FieldRules?) -> (Text, Text) {
-  name = match read_name(row.cell("name"), names, rules) {
-    :understood(shown, _) => shown
-    :refused(_) => row.cell("name")
+  written = row.cell("name")
+  could_be = unicode.name_key(row.cell("could be"))
+  if rules is not none and read_name(written, names, rules) is :understood(name, _) {
+    return (unicode.name_key(name), could_be)
   }
 
-  (unicode.name_key(name), unicode.name_key(row.cell("could be")))
+  (unicode.name_key(written), could_be)
 }
 
 fn read_records(
