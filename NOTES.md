@@ -1,17 +1,16 @@
 # Notes
 
 ## Open questions about the spec
-- **May a doubt be refused where the table's own rows for "Carex sp." leave out the doubted species?**
-  The ticket gives no such limit. We refuse "Carex cf. flacca" then, but only beside another record that
-  could be *Carex flacca*, since the limits could come out too narrow. README.md has the rule.
-- **Is "Carex cf. alpina" refused if an `absent` row names *Carex alpina*?** We take it to be, as the
-  plain name is, since the table has to explain both ways. Only a `could be` cell rules the species out.
-- **Does a modern name keep its genus in its wide sense?** We take it not to, since the ticket only says
-  so of former names. So if a part of *Festuca ovina* is now a *Vulpia*, a new *Festuca* sp. may add a
-  species beside "Festuca ovina agg.".
-- **Does "Carex cf. flacca" account for a "Carex sp." that's above it in the list?** We take it not to,
-  since it wouldn't both ways: of two broad records that mean the same, the earlier one counts. The
-  limits are the same in either order.
+- **Does a left-out record still have a say where one that stays in could be the same species?** The
+  ticket compares only the records that stay in, but there that would break rules 1, 3 and 5, so we keep
+  those. With *Sphagnum* left out, "Bryophyta indet." still adds nothing beside *Sphagnum palustre*. And an
+  old *Carex* sp. isn't a certain loss if the new list has a left-out *Carex nigra*: it gives 0 to 1 lost.
+- **May a split name count a part that a left-out record in its own list could be?** We take it not to,
+  since that record would then count as a loss. So beside a left-out *Festuca filiformis*, an old *Festuca
+  ovina* is 0 to 1 species, and not 1 to 2.
+- **Does a record that stays in count as a species within `--leave-out`'s names, if no left-out record could
+  be that species?** We take it to, since the ticket leaves out records. So with *Picea abies* left out,
+  a lone "Picea sp." or "Picea cf. abies" is exactly 1 species.
 
 ## Rules that must always hold
 1. The limits are firm and tight: however the records are read, the numbers lost and gained are
@@ -25,6 +24,9 @@
 7. A doubt is never hidden: the limits are exactly the widest that the ways of reading the doubtful
    records give.
 8. Lists that are accepted without `--field-names` get the same answer with it.
+9. A left-out record never counts as a loss, a gain or a survivor.
+10. No record vanishes: each is either compared or shown as left out.
+11. Without `--leave-out`, no record is left out and every species is counted.
 
 ## Other rules
 - A "listed member" has to be on the broad record's own list. Beside an old *Carex nigra*, an old
@@ -100,3 +102,19 @@
   "subsp." make two records. It still shows what it's narrowed to.
 - A record is doubtful even if its `could be` cell rules out the doubted species. It's never listed as
   accounted for, and only lets "Carex spp." through if it would both ways.
+- A doubt about a species that an `absent` row names is refused, as the plain name is, since the table
+  has to explain both ways. Only a `could be` cell rules the species out.
+- If the table's own rows for "Carex sp." leave out *Carex flacca*, "Carex cf. flacca" is refused beside
+  another record that could be that species, since the limits could come out too narrow.
+- "Carex cf. flacca" doesn't account for a "Carex sp." that's above it in the list, since it wouldn't both
+  ways: of two broad records that mean the same, the earlier one counts. The limits are the same.
+- A modern name doesn't keep its genus in its wide sense. So if a part of *Festuca ovina* is now a
+  *Vulpia*, a new *Festuca* sp. may add a species beside "Festuca ovina agg.".
+
+## Other rules, with `--leave-out`
+- Each NAME is one name in the table, so "Carex sp." and "Briza media L." are refused unless they have rows.
+  An `absent` species is accepted, and leaves nothing out.
+- The names are looked up after the table is checked, and before the lists are. Each unknown one is named.
+- Listing all of a group's species doesn't leave out a broad record of it, unless the group is `complete`.
+- A former name that's left out still keeps its genus in the new list.
+- Left-out records count toward the limit on open possibilities, as they do without the option.
