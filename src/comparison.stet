@@ -1,7 +1,7 @@
 // Puts the two surveys side by side.
 part comparison_rules, comparison_stand_ins
 
-import ./limits { End, Limits, Truth }
+import ./limits { End, Limits, Truth, Uncounted }
 import ./ordering
 import ./readings { Record, Species, has_a_way, is_certain, is_reading, is_settled_from }
 import ./survey { Survey }
@@ -28,14 +28,14 @@ pub fn compare(take before: Survey, take after: Survey) -> Comparison {
   }
 
   claim if succeeds {
-    result.limits.are_exact((old before).records, (old after).records)
+    result.limits.are_exact((old before).records, (old after).records, Uncounted {})
   }
 
   claim if succeeds {
     result.before.is_judged_against(result.after) and result.after.is_judged_against(result.before)
   }
 
-  found = find_limits(before.records, after.records) catch e {
+  found = find_limits(before.records, after.records, Uncounted {}) catch e {
     fail Tangle { names: before.names_for(e.species) + after.names_for(e.species) }
   }
 
@@ -50,11 +50,11 @@ pub fn compare(take before: Survey, take after: Survey) -> Comparison {
 
 // Leaving out redundant records saves the sweep from walking through every member of a large group.
 // Pooling the doubts saves it from remembering which of them added a species.
-fn find_limits(old_records: [Record], new_records: [Record]) -> Limits {
-  claim if succeeds { result.are_exact(old_records, new_records) }
+fn find_limits(old_records: [Record], new_records: [Record], uncounted: Uncounted) -> Limits {
+  claim if succeeds { result.are_exact(old_records, new_records, uncounted) }
 
   old_counted = readings.with_doubts_pooled(readings.without_redundant(old_records))
   new_counted = readings.with_doubts_pooled(readings.without_redundant(new_records))
   order = ordering.species_order(old_counted + new_counted)
-  limits.sweep(old_counted, new_counted, order, max_frontier)
+  limits.sweep(old_counted, new_counted, order, max_frontier, uncounted)
 }

@@ -11,15 +11,16 @@ pub proof fn limits_allow_any_parts(
   split: Record,
   parts: SpecSet<Species>,
   after: SpecSet<Species>,
+  uncounted: Uncounted,
 ) {
-  require found.are_exact(old_records, new_records), is_reading(new_records, after)
+  require found.are_exact(old_records, new_records, uncounted), is_reading(new_records, after)
   require old_records.has(split), not split.is_broad
   require readings.can_avoid(old_records, readings.other_parts(split, parts))
 
   claim any before: SpecSet<Species> {
     is_reading(old_records, before)
       and readings.is_read_as(split, parts, before)
-      and found.admit(before, after)
+      and found.admit(before, after, uncounted)
   }
 
   readings.any_parts_can_be_read(old_records, split, parts)
@@ -34,10 +35,12 @@ pub proof fn split_leaves_limits_open(
   new_records: [Record],
   split: Record,
   piece: Species,
+  uncounted: Uncounted,
 ) {
-  require found.are_exact(old_records, new_records)
+  require found.are_exact(old_records, new_records, uncounted)
   require old_records.has(split), not split.is_broad, split.species.has(piece)
   require not is_certain(old_records, piece)
+  require not uncounted.in_old.has(piece), not uncounted.in_new.has(piece)
 
   claim allows_both(found, is_certain(new_records, piece))
   claim has_broad_record_for(old_records, piece) or is_open(found, is_certain(new_records, piece))
@@ -55,8 +58,8 @@ pub proof fn split_leaves_limits_open(
     }
   } by {
     prove fullest.has(piece)
-    counts_a_species(Truth { before: without, after }, piece)
-    counts_a_species(Truth { before: fullest, after }, piece)
+    counts_a_species(Truth { before: without, after }, piece, uncounted)
+    counts_a_species(Truth { before: fullest, after }, piece, uncounted)
   }
 
   prove every without: SpecSet<Species>, after: SpecSet<Species> {
@@ -67,8 +70,9 @@ pub proof fn split_leaves_limits_open(
     }
   } by {
     can_add_a_part(old_records, without, split, piece)
-    prove found.admit(without, after) and found.admit(without.with_key(piece), after)
-    counts_one_more(without, after, piece)
+    prove found.admit(without, after, uncounted)
+      and found.admit(without.with_key(piece), after, uncounted)
+    counts_one_more(without, after, piece, uncounted)
   }
 }
 
@@ -104,22 +108,32 @@ proof fn can_add_a_part(records: [Record], seen: SpecSet<Species>, split: Record
   }
 }
 
-proof fn counts_a_species(truth: Truth, species: Species) {
+proof fn counts_a_species(truth: Truth, species: Species, uncounted: Uncounted) {
+  require not uncounted.in_old.has(species), not uncounted.in_new.has(species)
+
   claim if truth.before.has(species) {
-    truth.count(if truth.after.has(species) { :survived } else { :lost }) > 0
+    truth.count(if truth.after.has(species) { :survived } else { :lost }, uncounted) > 0
   }
 
-  claim if truth.after.has(species) and not truth.before.has(species) { truth.count(:gained) > 0 }
+  claim if truth.after.has(species) and not truth.before.has(species) {
+    truth.count(:gained, uncounted) > 0
+  }
 }
 
-proof fn counts_one_more(before: SpecSet<Species>, after: SpecSet<Species>, extra: Species) {
-  require not before.has(extra)
+proof fn counts_one_more(
+  before: SpecSet<Species>,
+  after: SpecSet<Species>,
+  extra: Species,
+  uncounted: Uncounted,
+) {
+  require not before.has(extra), not uncounted.in_old.has(extra), not uncounted.in_new.has(extra)
 
   spec fewer = Truth { before, after }
   spec more = Truth { before: before.with_key(extra), after }
-  claim more.count(:lost) == fewer.count(:lost) + Int(not after.has(extra))
-  claim more.count(:survived) == fewer.count(:survived) + Int(after.has(extra))
-  claim more.count(:gained) == fewer.count(:gained) - Int(after.has(extra))
+  claim more.count(:lost, uncounted) == fewer.count(:lost, uncounted) + Int(not after.has(extra))
+  claim more.count(:survived, uncounted)
+    == fewer.count(:survived, uncounted) + Int(after.has(extra))
+  claim more.count(:gained, uncounted) == fewer.count(:gained, uncounted) - Int(after.has(extra))
 }
 
 // ## A broad identification adds no species when a listed member could account for it
@@ -132,8 +146,10 @@ pub proof fn same_readings_give_same_limits(
   second: Limits,
   second_old: [Record],
   second_new: [Record],
+  uncounted: Uncounted,
 ) {
-  require first.are_exact(first_old, first_new), second.are_exact(second_old, second_new)
+  require first.are_exact(first_old, first_new, uncounted),
+    second.are_exact(second_old, second_new, uncounted)
   require every seen: SpecSet<Species> {
     is_reading(first_old, seen) == is_reading(second_old, seen)
       and is_reading(first_new, seen) == is_reading(second_new, seen)
@@ -161,11 +177,13 @@ pub proof fn broad_record_changes_no_limit(
   member: Record,
   broad: Record,
   with_broad: Limits,
+  uncounted: Uncounted,
 ) {
-  require found.are_exact(old_records, new_records)
+  require found.are_exact(old_records, new_records, uncounted)
   require broad.is_broad, not broad.is_doubtful(), broad.species.has_all(member.species)
 
-  claim if old_records.has(member) and with_broad.are_exact(old_records + [broad], new_records) {
+  claim if old_records.has(member)
+      and with_broad.are_exact(old_records + [broad], new_records, uncounted) {
     with_broad == found
   } by {
     prove every seen: SpecSet<Species> {
@@ -181,10 +199,12 @@ pub proof fn broad_record_changes_no_limit(
       found,
       old_records,
       new_records,
+      uncounted,
     )
   }
 
-  claim if new_records.has(member) and with_broad.are_exact(old_records, new_records + [broad]) {
+  claim if new_records.has(member)
+      and with_broad.are_exact(old_records, new_records + [broad], uncounted) {
     with_broad == found
   } by {
     same_readings_give_same_limits(
@@ -194,6 +214,7 @@ pub proof fn broad_record_changes_no_limit(
       found,
       old_records,
       new_records,
+      uncounted,
     )
   }
 }
@@ -202,8 +223,13 @@ pub proof fn broad_record_changes_no_limit(
 
 // Whatever names were written, nothing is reported lost if the new survey certainly has all that
 // the old one could mean. The same goes for gains.
-pub proof fn no_change_is_made_up(found: Limits, old_records: [Record], new_records: [Record]) {
-  require found.are_exact(old_records, new_records)
+pub proof fn no_change_is_made_up(
+  found: Limits,
+  old_records: [Record],
+  new_records: [Record],
+  uncounted: Uncounted,
+) {
+  require found.are_exact(old_records, new_records, uncounted)
 
   claim if are_all_certain(old_records, new_records) {
     found.lost.least == 0 and found.lost.most == 0
@@ -215,8 +241,8 @@ pub proof fn no_change_is_made_up(found: Limits, old_records: [Record], new_reco
 
   prove every truth: Truth {
     if truth.is_read_from(old_records, new_records) {
-      (if are_all_certain(old_records, new_records) { truth.count(:lost) == 0 })
-        and if are_all_certain(new_records, old_records) { truth.count(:gained) == 0 }
+      (if are_all_certain(old_records, new_records) { truth.count(:lost, uncounted) == 0 })
+        and if are_all_certain(new_records, old_records) { truth.count(:gained, uncounted) == 0 }
     }
   } by {
     has_all_that_is_certain(old_records, new_records, truth.before, truth.after)
@@ -245,7 +271,7 @@ proof fn has_all_that_is_certain(
   require is_reading(records, seen), is_reading(others, seen_by_others)
 
   claim if are_all_certain(records, others) {
-    seen.keys().count(species => not seen_by_others.has(species)) == 0
+    every species in seen.keys() { seen_by_others.has(species) }
   }
 }
 
@@ -263,16 +289,19 @@ pub proof fn limits_are_the_widest_of_the_ways(
   found: Limits,
   old_records: [Record],
   new_records: [Record],
+  uncounted: Uncounted,
 ) {
-  require found.are_exact(old_records, new_records)
+  require found.are_exact(old_records, new_records, uncounted)
 
   claim every old_way: [Record], new_way: [Record] {
     if is_settled_from(old_way, old_records) and is_settled_from(new_way, new_records) {
-      found.are_firm(old_way, new_way)
+      found.are_firm(old_way, new_way, uncounted)
     }
   } by {
     prove every before: SpecSet<Species>, after: SpecSet<Species> {
-      if is_reading(old_way, before) and is_reading(new_way, after) { found.admit(before, after) }
+      if is_reading(old_way, before) and is_reading(new_way, after) {
+        found.admit(before, after, uncounted)
+      }
     } by {
       readings.settling_adds_no_reading(old_way, old_records, before)
 
@@ -283,7 +312,7 @@ pub proof fn limits_are_the_widest_of_the_ways(
 
   claim every end: End {
     any truth: Truth {
-      truth.count(end.count) == found.at(end)
+      truth.count(end.count, uncounted) == found.at(end)
         and has_a_way(old_records, truth.before)
         and has_a_way(new_records, truth.after)
     }

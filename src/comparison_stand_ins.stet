@@ -31,6 +31,11 @@ pub spec fn has_one_more(
   }
 }
 
+pub spec fn are_counted_alike(uncounted: Uncounted, first: Species, second: Species) -> Bool {
+  uncounted.in_old.has(first) == uncounted.in_old.has(second)
+    and uncounted.in_new.has(first) == uncounted.in_new.has(second)
+}
+
 pub proof fn another_stand_in_changes_no_limit(
   found: Limits,
   old_records: [Record],
@@ -40,13 +45,15 @@ pub proof fn another_stand_in_changes_no_limit(
   first: Species,
   second: Species,
   extra: Species,
+  uncounted: Uncounted,
 ) {
-  require found.are_exact(old_records, new_records), extra != first, extra != second
+  require found.are_exact(old_records, new_records, uncounted), extra != first, extra != second
   require are_a_pair(old_records, first, second), are_a_pair(new_records, first, second)
   require has_one_more(old_wider, old_records, first, extra),
     has_one_more(new_wider, new_records, first, extra)
+  require are_counted_alike(uncounted, first, extra), are_counted_alike(uncounted, second, extra)
 
-  claim found.are_exact(old_wider, new_wider)
+  claim found.are_exact(old_wider, new_wider, uncounted)
 
   prove every truth: Truth {
     if truth.is_read_from(old_records, new_records) { truth.is_read_from(old_wider, new_wider) }
@@ -56,7 +63,9 @@ pub proof fn another_stand_in_changes_no_limit(
   }
 
   prove every before: SpecSet<Species>, after: SpecSet<Species> {
-    if is_reading(old_wider, before) and is_reading(new_wider, after) { found.admit(before, after) }
+    if is_reading(old_wider, before) and is_reading(new_wider, after) {
+      found.admit(before, after, uncounted)
+    }
   } by {
     reads_alike_without_extra(old_wider, old_records, first, second, extra, before)
     reads_alike_without_extra(new_wider, new_records, first, second, extra, after)
@@ -69,8 +78,8 @@ pub proof fn another_stand_in_changes_no_limit(
       can_be_replaced(new_wider, new_records, first, second, extra, free, after)
 
       // That gives readings of the original lists, which the limits admit.
-      prove found.admit(replaced(before, extra, free), replaced(after, extra, free))
-      replacing_keeps_the_counts(found, before, after, extra, free)
+      prove found.admit(replaced(before, extra, free), replaced(after, extra, free), uncounted)
+      replacing_keeps_the_counts(found, before, after, extra, free, uncounted)
     }
   }
 }
@@ -167,11 +176,12 @@ proof fn replacing_keeps_the_counts(
   after: SpecSet<Species>,
   extra: Species,
   free: Species,
+  uncounted: Uncounted,
 ) {
-  require not before.has(free), not after.has(free)
+  require not before.has(free), not after.has(free), are_counted_alike(uncounted, free, extra)
 
-  claim found.admit(before, after)
-    == found.admit(replaced(before, extra, free), replaced(after, extra, free))
+  claim found.admit(before, after, uncounted)
+    == found.admit(replaced(before, extra, free), replaced(after, extra, free), uncounted)
 
   replacing_keeps_the_overlap(before, after, extra, free)
   replacing_keeps_the_overlap(after, before, extra, free)

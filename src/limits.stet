@@ -11,20 +11,44 @@ pub data Span { least: Int, most: Int }
 
 pub data Limits { lost: Span, gained: Span, survived: Span, in_old: Span, in_new: Span }
 
+// The species that aren't counted in each survey, even if it saw them. It still has them, so they
+// can account for its broad records, and the other survey can't have lost or gained them.
+pub data Uncounted { in_old: Set<Species> = Set(), in_new: Set<Species> = Set() }
+
+// Whether one species is uncounted in each survey.
+data Skip { in_old: Bool, in_new: Bool }
+
+fn Uncounted.skip(self, species: Species) -> Skip {
+  Skip { in_old: @in_old.has(species), in_new: @in_new.has(species) }
+}
+
 pub spec fn Span.has(self, count: Int) -> Bool { @least <= count <= @most }
 
 // Whether each count is within its limits, if these are the species that the surveys saw.
-pub spec fn Limits.admit(self, before: SpecSet<Species>, after: SpecSet<Species>) -> Bool {
-  @lost.has(before.keys().count(species => not after.has(species)))
-    and @gained.has(after.keys().count(species => not before.has(species)))
-    and @survived.has(before.keys().count(species => after.has(species)))
-    and @in_old.has(before.size())
-    and @in_new.has(after.size())
+pub spec fn Limits.admit(
+  self,
+  before: SpecSet<Species>,
+  after: SpecSet<Species>,
+  uncounted: Uncounted,
+) -> Bool {
+  truth = Truth { before, after }
+  @lost.has(truth.count(:lost, uncounted))
+    and @gained.has(truth.count(:gained, uncounted))
+    and @survived.has(truth.count(:survived, uncounted))
+    and @in_old.has(truth.count(:in_old, uncounted))
+    and @in_new.has(truth.count(:in_new, uncounted))
 }
 
-pub spec fn Limits.are_firm(self, old_records: [Record], new_records: [Record]) -> Bool {
+pub spec fn Limits.are_firm(
+  self,
+  old_records: [Record],
+  new_records: [Record],
+  uncounted: Uncounted,
+) -> Bool {
   every before: SpecSet<Species>, after: SpecSet<Species> {
-    if is_reading(old_records, before) and is_reading(new_records, after) { @admit(before, after) }
+    if is_reading(old_records, before) and is_reading(new_records, after) {
+      @admit(before, after, uncounted)
+    }
   }
 }
 
@@ -37,13 +61,17 @@ pub spec fn Truth.is_read_from(self, old_records: [Record], new_records: [Record
 
 pub spec type Count = lost | gained | survived | in_old | in_new
 
-pub spec fn Truth.count(self, count: Count) -> Int {
+pub spec fn Truth.count(self, count: Count, uncounted: Uncounted) -> Int {
+  before = @before.keys()
+  after = @after.keys()
   match count {
-    :lost => @before.keys().count(species => not @after.has(species))
-    :gained => @after.keys().count(species => not @before.has(species))
-    :survived => @before.keys().count(species => @after.has(species))
-    :in_old => @before.size()
-    :in_new => @after.size()
+    :lost => before.count(it => not uncounted.in_old.has(it) and not @after.has(it))
+    :gained => after.count(it => not uncounted.in_new.has(it) and not @before.has(it))
+    :survived => before.count(
+      it => not uncounted.in_old.has(it) and not uncounted.in_new.has(it) and @after.has(it)
+    )
+    :in_old => before.count(it => not uncounted.in_old.has(it))
+    :in_new => after.count(it => not uncounted.in_new.has(it))
   }
 }
 
@@ -63,16 +91,26 @@ pub spec fn Limits.at(self, end: End) -> Int {
 }
 
 // Whether some way of reading the surveys reaches each limit.
-pub spec fn Limits.are_tight(self, old_records: [Record], new_records: [Record]) -> Bool {
+pub spec fn Limits.are_tight(
+  self,
+  old_records: [Record],
+  new_records: [Record],
+  uncounted: Uncounted,
+) -> Bool {
   every end: End {
     any truth: Truth {
-      truth.is_read_from(old_records, new_records) and truth.count(end.count) == @at(end)
+      truth.is_read_from(old_records, new_records) and truth.count(end.count, uncounted) == @at(end)
     }
   }
 }
 
-pub spec fn Limits.are_exact(self, old_records: [Record], new_records: [Record]) -> Bool {
-  @are_firm(old_records, new_records) and @are_tight(old_records, new_records)
+pub spec fn Limits.are_exact(
+  self,
+  old_records: [Record],
+  new_records: [Record],
+  uncounted: Uncounted,
+) -> Bool {
+  @are_firm(old_records, new_records, uncounted) and @are_tight(old_records, new_records, uncounted)
 }
 
 // The sweep had too many possibilities to remember when it came to this species.
@@ -103,8 +141,9 @@ pub fn sweep(
   new_records: [Record],
   order: Set<Species>,
   max_frontier: Int,
+  uncounted: Uncounted = Uncounted {},
 ) -> Limits {
-  claim if succeeds { result.are_exact(old_records, new_records) }
+  claim if succeeds { result.are_exact(old_records, new_records, uncounted) }
 
   old_holders = holders_along(old_records, order)
   new_holders = holders_along(new_records, order)
@@ -119,19 +158,20 @@ pub fn sweep(
     in_new: zero,
   }
 
-  proof starts_on_track(frontier, at_rest, old_records, new_records, order)
-  proof starts_reached(frontier, old_records, new_records, order)
+  proof starts_on_track(frontier, at_rest, old_records, new_records, order, uncounted)
+  proof starts_reached(frontier, old_records, new_records, order, uncounted)
   for at in 0..order.size {
     // Whichever readings are the true ones, the frontier has a state that fits them so far.
-    invariant tracks_all(frontier, old_records, new_records, order, at)
+    invariant tracks_all(frontier, old_records, new_records, order, at, uncounted)
 
     // And each limit of each state is reached by some readings that fit it.
-    invariant are_all_reached(frontier, old_records, new_records, order, at)
+    invariant are_all_reached(frontier, old_records, new_records, order, at, uncounted)
 
-    next = advance(frontier, old_holders[at], new_holders[at])
+    skip = uncounted.skip(order.key_at(at))
+    next = advance(frontier, old_holders[at], new_holders[at], skip)
     if next.size > max_frontier { fail TooTangled { species: order.key_at(at) } }
     proof stays_on_track(
-      frontier, next, old_records, new_records, old_holders, new_holders, order, at,
+      frontier, next, old_records, new_records, old_holders, new_holders, order, at, uncounted,
     )
     proof stays_reached(
       frontier,
@@ -142,12 +182,13 @@ pub fn sweep(
       new_holders[at],
       order,
       at,
+      uncounted,
     )
     frontier = next
   }
 
-  proof ends_firm(frontier, at_rest, old_records, new_records, order)
-  proof ends_tight(frontier, at_rest, old_records, new_records, order)
+  proof ends_firm(frontier, at_rest, old_records, new_records, order, uncounted)
+  proof ends_tight(frontier, at_rest, old_records, new_records, order, uncounted)
   frontier.get(at_rest) else panic("every survey has a reading")
 }
 
@@ -191,9 +232,14 @@ fn steps_of(record: Record, order: Set<Species>) -> List<Int> {
   record.species.map(species => order.position(species) else panic("the order has every species"))
 }
 
-fn advance(frontier: Frontier, old_holders: [Holder], new_holders: [Holder]) -> Frontier {
-  claim follows(result, frontier, old_holders, new_holders)
-  claim comes_from(result, frontier, old_holders, new_holders)
+fn advance(
+  frontier: Frontier,
+  old_holders: [Holder],
+  new_holders: [Holder],
+  skip: Skip,
+) -> Frontier {
+  claim follows(result, frontier, old_holders, new_holders, skip)
+  claim comes_from(result, frontier, old_holders, new_holders, skip)
 
   var next: Frontier = Map()
   for state, limits in frontier {
@@ -201,13 +247,13 @@ fn advance(frontier: Frontier, old_holders: [Holder], new_holders: [Holder]) -> 
       if frontier.get(step.state) == step.limits
           and not _rest.has(step.state)
           and step.is_allowed(old_holders, new_holders) {
-        step.lands_in(next, old_holders, new_holders)
+        step.lands_in(next, old_holders, new_holders, skip)
       }
     }
 
-    invariant comes_from(next, frontier, old_holders, new_holders)
+    invariant comes_from(next, frontier, old_holders, new_holders, skip)
 
-    merge(edit next, successors(state, limits, old_holders, new_holders))
+    merge(edit next, successors(state, limits, old_holders, new_holders, skip))
   }
 
   next
@@ -218,15 +264,18 @@ fn successors(
   limits: Limits,
   old_holders: [Holder],
   new_holders: [Holder],
+  skip: Skip,
 ) -> List<(State, Limits)> {
   claim every step: Step {
     if step.state == state and step.limits == limits and step.is_allowed(old_holders, new_holders) {
-      any entry in result { step.reaches(entry.0, entry.1, old_holders, new_holders) }
+      any entry in result {
+        step.reaches(entry.0, entry.1, old_holders, new_holders, skip)
+      }
     }
   }
 
   claim every entry in result {
-    is_successor(entry.0, entry.1, state, limits, old_holders, new_holders)
+    is_successor(entry.0, entry.1, state, limits, old_holders, new_holders, skip)
   }
 
   new_moves = state.1.moves(new_holders)
@@ -234,7 +283,7 @@ fn successors(
   old_moves = state.0.moves(old_holders)
   for i, old_move in old_moves {
     invariant every entry in found {
-      is_successor(entry.0, entry.1, state, limits, old_holders, new_holders)
+      is_successor(entry.0, entry.1, state, limits, old_holders, new_holders, skip)
     }
 
     for j, new_move in new_moves {
@@ -243,22 +292,25 @@ fn successors(
             and step.limits == limits
             and (old_moves[..i].has(step.old_move) and new_moves.has(step.new_move)
               or step.old_move == old_move and new_moves[..j].has(step.new_move)) {
-          any entry in found { step.reaches(entry.0, entry.1, old_holders, new_holders) }
+          any entry in found {
+            step.reaches(entry.0, entry.1, old_holders, new_holders, skip)
+          }
         }
       }
 
       invariant every entry in found {
-        is_successor(entry.0, entry.1, state, limits, old_holders, new_holders)
+        is_successor(entry.0, entry.1, state, limits, old_holders, new_holders, skip)
       }
 
       next = (state.0.after(old_move, old_holders), state.1.after(new_move, new_holders))
-      counted = limits.counting(old_move is not :unseen, new_move is not :unseen)
+      counted = limits.counting(old_move is not :unseen, new_move is not :unseen, skip)
       proof is_a_successor(
         Step { state, limits, old_move, new_move },
         next,
         counted,
         old_holders,
         new_holders,
+        skip,
       )
       found.push((next, counted))
     }
@@ -326,17 +378,19 @@ fn unfinished(records: [Int], holders: [Holder]) -> List<Int> {
 }
 
 // Counts one more species, given which of the surveys saw it.
-fn Limits.counting(self, in_old: Bool, in_new: Bool) -> Limits {
+fn Limits.counting(self, in_old: Bool, in_new: Bool, skip: Skip) -> Limits {
   claim every end: End {
-    result.at(end) == @at(end) + Int(end.count.includes(in_old, in_new))
+    result.at(end) == @at(end) + Int(end.count.includes(in_old, in_new, skip))
   }
 
+  counts_in_old = in_old and not skip.in_old
+  counts_in_new = in_new and not skip.in_new
   Limits {
-    lost: @lost.plus_one_if(in_old and not in_new),
-    gained: @gained.plus_one_if(in_new and not in_old),
-    survived: @survived.plus_one_if(in_old and in_new),
-    in_old: @in_old.plus_one_if(in_old),
-    in_new: @in_new.plus_one_if(in_new),
+    lost: @lost.plus_one_if(counts_in_old and not in_new),
+    gained: @gained.plus_one_if(counts_in_new and not in_old),
+    survived: @survived.plus_one_if(counts_in_old and counts_in_new),
+    in_old: @in_old.plus_one_if(counts_in_old),
+    in_new: @in_new.plus_one_if(counts_in_new),
   }
 }
 

@@ -1,7 +1,7 @@
 import random
 import ./samples {
-  FieldSamples, Samples, all_readings, broad, doubtful, field_records_of, named, records_of,
-  species_count,
+  FewSpecies, FieldSamples, Samples, all_readings, broad, doubtful, field_records_of, named,
+  records_of, species_count, species_set,
 }
 
 fn span(least: Int, most: Int) -> Span { Span { least, most } }
@@ -11,15 +11,21 @@ fn span_of(counts: [Int]) -> Span {
 }
 
 // Compares every reading of the old survey with every reading of the new one.
-fn model_limits(old_records: [Record], new_records: [Record]) -> Limits {
+fn model_limits(
+  old_records: [Record],
+  new_records: [Record],
+  uncounted: Uncounted = Uncounted {},
+) -> Limits {
   befores = all_readings(old_records)
   afters = all_readings(new_records)
+  in_old = befores.map(before => before.difference(uncounted.in_old))
+  in_new = afters.map(after => after.difference(uncounted.in_new))
   Limits {
-    lost: span_of(befores.flat_map(before => afters.map(after => before.difference(after).size))),
-    gained: span_of(befores.flat_map(before => afters.map(after => after.difference(before).size))),
-    survived: span_of(befores.flat_map(before => afters.map(it => it.intersection(before).size))),
-    in_old: span_of(befores.map(before => before.size)),
-    in_new: span_of(afters.map(after => after.size)),
+    lost: span_of(in_old.flat_map(before => afters.map(after => before.difference(after).size))),
+    gained: span_of(befores.flat_map(before => in_new.map(after => after.difference(before).size))),
+    survived: span_of(in_old.flat_map(before => in_new.map(it => it.intersection(before).size))),
+    in_old: span_of(in_old.map(before => before.size)),
+    in_new: span_of(in_new.map(after => after.size)),
   }
 }
 
@@ -44,6 +50,30 @@ test "with doubts, they're the widest that the ways give" (
   rng.shuffle(edit order)
   expect sweep(field_records_of(before), field_records_of(after), Set.of(order), 1_000_000)
     == model_limits(field_records_of(before), field_records_of(after))
+}
+
+test "with uncounted species, they're still those of the model" (
+  before: FieldSamples,
+  after: FieldSamples,
+  in_old: List<FewSpecies>,
+  in_new: List<FewSpecies>,
+) {
+  order = Set.of(List.filled_by(species_count, at => at))
+  uncounted = Uncounted { in_old: species_set(in_old), in_new: species_set(in_new) }
+  expect sweep(field_records_of(before), field_records_of(after), order, 1_000_000, uncounted)
+    == model_limits(field_records_of(before), field_records_of(after), uncounted)
+}
+
+test "an uncounted species still accounts for a broad record, and still matches one" {
+  uncounted = Uncounted { in_old: Set.of([1]) }
+  found = sweep([named([1]), broad([1, 2])], [broad([1, 2])], Set.of([1, 2]), 1000, uncounted)
+  expect found == Limits {
+    lost: span(0, 0),
+    gained: span(0, 1),
+    survived: span(0, 0),
+    in_old: span(0, 0),
+    in_new: span(1, 1),
+  }
 }
 
 test "beside a member of its genus, a doubt may or may not add its own species" {

@@ -43,16 +43,17 @@ spec fn Span.includes(self, other: Span, plus_one: Bool) -> Bool {
 }
 
 // Whether these limits include the others, after a species that these surveys saw.
-spec fn Limits.includes(self, other: Limits, in_old: Bool, in_new: Bool) -> Bool {
-  @lost.includes(other.lost, in_old and not in_new)
-    and @gained.includes(other.gained, in_new and not in_old)
-    and @survived.includes(other.survived, in_old and in_new)
-    and @in_old.includes(other.in_old, in_old)
-    and @in_new.includes(other.in_new, in_new)
+spec fn Limits.includes(self, other: Limits, in_old: Bool, in_new: Bool, skip: Skip) -> Bool {
+  @lost.includes(other.lost, Count.lost.includes(in_old, in_new, skip))
+    and @gained.includes(other.gained, Count.gained.includes(in_old, in_new, skip))
+    and @survived.includes(other.survived, Count.survived.includes(in_old, in_new, skip))
+    and @in_old.includes(other.in_old, Count.in_old.includes(in_old, in_new, skip))
+    and @in_new.includes(other.in_new, Count.in_new.includes(in_old, in_new, skip))
 }
 
 spec fn covers(frontier: Frontier, state: State, limits: Limits) -> Bool {
-  frontier.get(state) is some(found) and found.includes(limits, false, false)
+  frontier.get(state) is some(found)
+    and found.includes(limits, false, false, Skip { in_old: false, in_new: false })
 }
 
 // One step from a state and its limits, by a move in each survey.
@@ -68,14 +69,21 @@ spec fn Step.reaches(
   limits: Limits,
   old_holders: [Holder],
   new_holders: [Holder],
+  skip: Skip,
 ) -> Bool {
   leads_to(@state.0, @old_move, old_holders, state.0)
     and leads_to(@state.1, @new_move, new_holders, state.1)
-    and limits.includes(@limits, @old_move is not :unseen, @new_move is not :unseen)
+    and limits.includes(@limits, @old_move is not :unseen, @new_move is not :unseen, skip)
 }
 
-spec fn Step.lands_in(self, next: Frontier, old_holders: [Holder], new_holders: [Holder]) -> Bool {
-  any state, limits in next { @reaches(state, limits, old_holders, new_holders) }
+spec fn Step.lands_in(
+  self,
+  next: Frontier,
+  old_holders: [Holder],
+  new_holders: [Holder],
+  skip: Skip,
+) -> Bool {
+  any state, limits in next { @reaches(state, limits, old_holders, new_holders, skip) }
 }
 
 spec fn follows(
@@ -83,11 +91,12 @@ spec fn follows(
   frontier: Frontier,
   old_holders: [Holder],
   new_holders: [Holder],
+  skip: Skip,
 ) -> Bool {
   opaque
   every step: Step {
     if frontier.get(step.state) == step.limits and step.is_allowed(old_holders, new_holders) {
-      step.lands_in(next, old_holders, new_holders)
+      step.lands_in(next, old_holders, new_holders, skip)
     }
   }
 }
@@ -207,12 +216,14 @@ spec fn Limits.admit_among(
   done: [Species],
   before: SpecSet<Species>,
   after: SpecSet<Species>,
+  uncounted: Uncounted,
 ) -> Bool {
-  @lost.has(done.count(species => before.has(species) and not after.has(species)))
-    and @gained.has(done.count(species => after.has(species) and not before.has(species)))
-    and @survived.has(done.count(species => before.has(species) and after.has(species)))
-    and @in_old.has(done.count(species => before.has(species)))
-    and @in_new.has(done.count(species => after.has(species)))
+  truth = Truth { before, after }
+  @lost.has(truth.count_among(done, :lost, uncounted))
+    and @gained.has(truth.count_among(done, :gained, uncounted))
+    and @survived.has(truth.count_among(done, :survived, uncounted))
+    and @in_old.has(truth.count_among(done, :in_old, uncounted))
+    and @in_new.has(truth.count_among(done, :in_new, uncounted))
 }
 
 spec fn Truth.is_at(
@@ -223,11 +234,12 @@ spec fn Truth.is_at(
   new_records: [Record],
   order: Set<Species>,
   count: Int,
+  uncounted: Uncounted,
 ) -> Bool {
   0 <= count <= order.size
     and fits(state.0, old_records, @before, order, count)
     and fits(state.1, new_records, @after, order, count)
-    and limits.admit_among(order.keys()[..count], @before, @after)
+    and limits.admit_among(order.keys()[..count], @before, @after, uncounted)
 }
 
 spec fn tracks(
@@ -237,10 +249,11 @@ spec fn tracks(
   new_records: [Record],
   order: Set<Species>,
   count: Int,
+  uncounted: Uncounted,
 ) -> Bool {
   opaque
   any state, limits in frontier {
-    truth.is_at(state, limits, old_records, new_records, order, count)
+    truth.is_at(state, limits, old_records, new_records, order, count, uncounted)
   }
 }
 
@@ -266,29 +279,36 @@ proof fn advancing_keeps_track(
   new_holders: [Holder],
   order: Set<Species>,
   at: Int,
+  uncounted: Uncounted,
 ) {
   require truth.is_read_from(old_records, new_records)
   require are_holders(old_holders, old_records, order, at),
     are_holders(new_holders, new_records, order, at)
-  require follows(next, frontier, old_holders, new_holders)
-  require tracks(frontier, truth, old_records, new_records, order, at)
+  require follows(next, frontier, old_holders, new_holders, uncounted.skip(order.key_at(at)))
+  require tracks(frontier, truth, old_records, new_records, order, at, uncounted)
 
-  claim tracks(next, truth, old_records, new_records, order, at + 1)
+  claim tracks(next, truth, old_records, new_records, order, at + 1, uncounted)
 
   old_move = move_for(old_holders, old_records, truth.before, order.key_at(at))
   new_move = move_for(new_holders, new_records, truth.after, order.key_at(at))
   prove every state, limits in frontier {
-    if truth.is_at(state, limits, old_records, new_records, order, at) {
-      tracks(next, truth, old_records, new_records, order, at + 1)
+    if truth.is_at(state, limits, old_records, new_records, order, at, uncounted) {
+      tracks(next, truth, old_records, new_records, order, at + 1, uncounted)
     }
   } by {
     reading_has_a_move(state.0, old_holders, old_records, truth.before, order, at)
     reading_has_a_move(state.1, new_holders, new_records, truth.after, order, at)
     step = Step { state, limits, old_move, new_move }
-    prove step.lands_in(next, old_holders, new_holders)
+    prove step.lands_in(next, old_holders, new_holders, uncounted.skip(order.key_at(at)))
     prove every reached, widened in next {
-      if step.reaches(reached, widened, old_holders, new_holders) {
-        truth.is_at(reached, widened, old_records, new_records, order, at + 1)
+      if step.reaches(
+        reached,
+        widened,
+        old_holders,
+        new_holders,
+        uncounted.skip(order.key_at(at)),
+      ) {
+        truth.is_at(reached, widened, old_records, new_records, order, at + 1, uncounted)
       }
     } by {
       move_keeps_the_fit(state.0, reached.0, old_holders, old_records, truth.before, order, at)
@@ -317,28 +337,25 @@ proof fn ends_within_limits(
   old_records: [Record],
   new_records: [Record],
   order: Set<Species>,
+  uncounted: Uncounted,
 ) {
   require truth.is_read_from(old_records, new_records)
   require every record in old_records { is_finished(record, order, order.size) }
   require every record in new_records { is_finished(record, order, order.size) }
-  require tracks(frontier, truth, old_records, new_records, order, order.size)
+  require tracks(frontier, truth, old_records, new_records, order, order.size, uncounted)
   require at_rest == (Progress {}, Progress {})
 
-  claim frontier.get(at_rest) is some(found) and found.admit(truth.before, truth.after)
+  claim frontier.get(at_rest) is some(found) and found.admit(truth.before, truth.after, uncounted)
 
   prove every state, limits in frontier {
-    if truth.is_at(state, limits, old_records, new_records, order, order.size) {
-      state == at_rest and limits.admit(truth.before, truth.after)
+    if truth.is_at(state, limits, old_records, new_records, order, order.size, uncounted) {
+      state == at_rest and limits.admit(truth.before, truth.after, uncounted)
     }
   } by {
     rests_at_the_end(state.0, old_records, truth.before, order)
     rests_at_the_end(state.1, new_records, truth.after, order)
     prove order.keys()[..order.size] == order.keys()
-    count_along(order, truth.before, species => not truth.after.has(species))
-    count_along(order, truth.after, species => not truth.before.has(species))
-    count_along(order, truth.before, species => truth.after.has(species))
-    count_along(order, truth.before, _ => true)
-    count_along(order, truth.after, _ => true)
+    counts_along(truth, order, uncounted)
   }
 }
 
@@ -350,11 +367,12 @@ spec fn tracks_all(
   new_records: [Record],
   order: Set<Species>,
   count: Int,
+  uncounted: Uncounted,
 ) -> Bool {
   opaque
   every truth: Truth {
     if truth.is_read_from(old_records, new_records) {
-      tracks(frontier, truth, old_records, new_records, order, count)
+      tracks(frontier, truth, old_records, new_records, order, count, uncounted)
     }
   }
 }
@@ -365,11 +383,13 @@ proof fn starts_on_track(
   old_records: [Record],
   new_records: [Record],
   order: Set<Species>,
+  uncounted: Uncounted,
 ) {
   require at_rest == (Progress {}, Progress {})
-  require frontier.get(at_rest) is some(found) and found.admit_among([], SpecSet(), SpecSet())
+  require frontier.get(at_rest) is some(found)
+    and found.admit_among([], SpecSet(), SpecSet(), uncounted)
 
-  claim tracks_all(frontier, old_records, new_records, order, 0)
+  claim tracks_all(frontier, old_records, new_records, order, 0, uncounted)
 }
 
 proof fn stays_on_track(
@@ -381,17 +401,24 @@ proof fn stays_on_track(
   new_holders: [List<Holder>],
   order: Set<Species>,
   at: Int,
+  uncounted: Uncounted,
 ) {
   require 0 <= at < old_holders.size, are_holders(old_holders[at], old_records, order, at)
   require at < new_holders.size, are_holders(new_holders[at], new_records, order, at)
-  require follows(next, frontier, old_holders[at], new_holders[at])
-  require tracks_all(frontier, old_records, new_records, order, at)
+  require follows(
+    next,
+    frontier,
+    old_holders[at],
+    new_holders[at],
+    uncounted.skip(order.key_at(at)),
+  )
+  require tracks_all(frontier, old_records, new_records, order, at, uncounted)
 
-  claim tracks_all(next, old_records, new_records, order, at + 1)
+  claim tracks_all(next, old_records, new_records, order, at + 1, uncounted)
 
   prove every truth: Truth {
     if truth.is_read_from(old_records, new_records) {
-      tracks(next, truth, old_records, new_records, order, at + 1)
+      tracks(next, truth, old_records, new_records, order, at + 1, uncounted)
     }
   } by {
     advancing_keeps_track(
@@ -404,6 +431,7 @@ proof fn stays_on_track(
       new_holders[at],
       order,
       at,
+      uncounted,
     )
   }
 }
@@ -414,20 +442,23 @@ proof fn ends_firm(
   old_records: [Record],
   new_records: [Record],
   order: Set<Species>,
+  uncounted: Uncounted,
 ) {
   require every record in old_records { is_finished(record, order, order.size) }
   require every record in new_records { is_finished(record, order, order.size) }
-  require tracks_all(frontier, old_records, new_records, order, order.size)
+  require tracks_all(frontier, old_records, new_records, order, order.size, uncounted)
   require at_rest == (Progress {}, Progress {})
 
-  claim if frontier.get(at_rest) is some(found) { found.are_firm(old_records, new_records) }
+  claim if frontier.get(at_rest) is some(found) {
+    found.are_firm(old_records, new_records, uncounted)
+  }
 
   prove every before: SpecSet<Species>, after: SpecSet<Species> {
     if is_reading(old_records, before) and is_reading(new_records, after) {
-      frontier.get(at_rest) is some(found) and found.admit(before, after)
+      frontier.get(at_rest) is some(found) and found.admit(before, after, uncounted)
     }
   } by {
     truth = Truth { before, after }
-    ends_within_limits(frontier, at_rest, truth, old_records, new_records, order)
+    ends_within_limits(frontier, at_rest, truth, old_records, new_records, order, uncounted)
   }
 }

@@ -5,13 +5,13 @@ part of limits
 // ## Where each limit comes from
 
 // Whether the count includes a species that these surveys saw.
-spec fn Count.includes(self, in_old: Bool, in_new: Bool) -> Bool {
+spec fn Count.includes(self, in_old: Bool, in_new: Bool, skip: Skip) -> Bool {
   match self {
-    :lost => in_old and not in_new
-    :gained => in_new and not in_old
-    :survived => in_old and in_new
-    :in_old => in_old
-    :in_new => in_new
+    :lost => in_old and not skip.in_old and not in_new
+    :gained => in_new and not skip.in_new and not in_old
+    :survived => in_old and not skip.in_old and in_new and not skip.in_new
+    :in_old => in_old and not skip.in_old
+    :in_new => in_new and not skip.in_new
   }
 }
 
@@ -22,8 +22,9 @@ spec fn Step.goes_to(self, state: State, old_holders: [Holder], new_holders: [Ho
     and leads_to(@state.1, @new_move, new_holders, state.1)
 }
 
-spec fn Step.limit_after(self, end: End) -> Int {
-  @limits.at(end) + Int(end.count.includes(@old_move is not :unseen, @new_move is not :unseen))
+spec fn Step.limit_after(self, end: End, skip: Skip) -> Int {
+  @limits.at(end)
+    + Int(end.count.includes(@old_move is not :unseen, @new_move is not :unseen, skip))
 }
 
 spec fn is_successor(
@@ -33,13 +34,14 @@ spec fn is_successor(
   limits: Limits,
   old_holders: [Holder],
   new_holders: [Holder],
+  skip: Skip,
 ) -> Bool {
   opaque
   any step: Step {
     step.state == state
       and step.limits == limits
       and step.goes_to(next, old_holders, new_holders)
-      and every end: End { counted.at(end) == step.limit_after(end) }
+      and every end: End { counted.at(end) == step.limit_after(end, skip) }
   }
 }
 
@@ -49,11 +51,12 @@ proof fn is_a_successor(
   counted: Limits,
   old_holders: [Holder],
   new_holders: [Holder],
+  skip: Skip,
 ) {
   require step.goes_to(next, old_holders, new_holders)
-  require every end: End { counted.at(end) == step.limit_after(end) }
+  require every end: End { counted.at(end) == step.limit_after(end, skip) }
 
-  claim is_successor(next, counted, step.state, step.limits, old_holders, new_holders)
+  claim is_successor(next, counted, step.state, step.limits, old_holders, new_holders, skip)
 }
 
 spec fn is_merged_from(merged: Frontier, frontier: Frontier, entries: [(State, Limits)]) -> Bool {
@@ -72,11 +75,12 @@ spec fn has_source(
   frontier: Frontier,
   old_holders: [Holder],
   new_holders: [Holder],
+  skip: Skip,
 ) -> Bool {
   any step: Step {
     frontier.get(step.state) == step.limits
       and step.goes_to(state, old_holders, new_holders)
-      and step.limit_after(end) == limit
+      and step.limit_after(end, skip) == limit
   }
 }
 
@@ -85,11 +89,12 @@ spec fn comes_from(
   frontier: Frontier,
   old_holders: [Holder],
   new_holders: [Holder],
+  skip: Skip,
 ) -> Bool {
   opaque
   every state, limits in next {
     every end: End {
-      has_source(state, end, limits.at(end), frontier, old_holders, new_holders)
+      has_source(state, end, limits.at(end), frontier, old_holders, new_holders, skip)
     }
   }
 }
@@ -196,8 +201,10 @@ proof fn move_continues_a_reading(
 
 // ## Building two that reach a limit
 
-spec fn Truth.count_among(self, done: [Species], count: Count) -> Int {
-  done.count(species => count.includes(@before.has(species), @after.has(species)))
+spec fn Truth.count_among(self, done: [Species], count: Count, uncounted: Uncounted) -> Int {
+  done.count(
+    species => count.includes(@before.has(species), @after.has(species), uncounted.skip(species))
+  )
 }
 
 spec fn Truth.begins(
@@ -220,11 +227,12 @@ spec fn is_reached(
   new_records: [Record],
   order: Set<Species>,
   at: Int,
+  uncounted: Uncounted,
 ) -> Bool {
   opaque
   0 <= at <= order.size and any truth: Truth {
     truth.begins(state, old_records, new_records, order, at)
-      and truth.count_among(order.keys()[..at], count) == limit
+      and truth.count_among(order.keys()[..at], count, uncounted) == limit
   }
 }
 
@@ -234,22 +242,29 @@ spec fn are_all_reached(
   new_records: [Record],
   order: Set<Species>,
   at: Int,
+  uncounted: Uncounted,
 ) -> Bool {
   opaque
   every state, limits in frontier {
     every end: End {
-      is_reached(state, end.count, limits.at(end), old_records, new_records, order, at)
+      is_reached(state, end.count, limits.at(end), old_records, new_records, order, at, uncounted)
     }
   }
 }
 
-proof fn counts_the_same(first: Truth, second: Truth, done: [Species], count: Count) {
+proof fn counts_the_same(
+  first: Truth,
+  second: Truth,
+  done: [Species],
+  count: Count,
+  uncounted: Uncounted,
+) {
   require every species in done {
     first.before.has(species) == second.before.has(species)
       and first.after.has(species) == second.after.has(species)
   }
 
-  claim first.count_among(done, count) == second.count_among(done, count)
+  claim first.count_among(done, count, uncounted) == second.count_among(done, count, uncounted)
 }
 
 proof fn step_reaches_its_limit(
@@ -262,6 +277,7 @@ proof fn step_reaches_its_limit(
   new_holders: [Holder],
   order: Set<Species>,
   at: Int,
+  uncounted: Uncounted,
 ) {
   require are_holders(old_holders, old_records, order, at),
     are_holders(new_holders, new_records, order, at)
@@ -274,15 +290,35 @@ proof fn step_reaches_its_limit(
     new_records,
     order,
     at,
+    uncounted,
   )
 
-  claim is_reached(state, end.count, step.limit_after(end), old_records, new_records, order, at + 1)
+  spec skip = uncounted.skip(order.key_at(at))
+  claim is_reached(
+    state,
+    end.count,
+    step.limit_after(end, skip),
+    old_records,
+    new_records,
+    order,
+    at + 1,
+    uncounted,
+  )
 
   done = order.keys()[..at]
   prove every truth: Truth {
     if truth.begins(step.state, old_records, new_records, order, at)
-        and truth.count_among(done, end.count) == step.limits.at(end) {
-      is_reached(state, end.count, step.limit_after(end), old_records, new_records, order, at + 1)
+        and truth.count_among(done, end.count, uncounted) == step.limits.at(end) {
+      is_reached(
+        state,
+        end.count,
+        step.limit_after(end, skip),
+        old_records,
+        new_records,
+        order,
+        at + 1,
+        uncounted,
+      )
     }
   } by {
     more = Truth {
@@ -296,7 +332,7 @@ proof fn step_reaches_its_limit(
     move_continues_a_reading(
       step.state.1, step.new_move, state.1, new_holders, new_records, truth.after, order, at,
     )
-    counts_the_same(truth, more, done, end.count)
+    counts_the_same(truth, more, done, end.count, uncounted)
   }
 }
 
@@ -305,20 +341,21 @@ proof fn starts_reached(
   old_records: [Record],
   new_records: [Record],
   order: Set<Species>,
+  uncounted: Uncounted,
 ) {
   require every state, limits in frontier {
     state == (Progress {}, Progress {}) and every end: End { limits.at(end) == 0 }
   }
 
-  claim are_all_reached(frontier, old_records, new_records, order, 0)
+  claim are_all_reached(frontier, old_records, new_records, order, 0, uncounted)
 
   nothing = Truth { before: SpecSet(), after: SpecSet() }
   at_rest = (Progress {}, Progress {})
   prove nothing.begins(at_rest, old_records, new_records, order, 0)
   prove every count: Count {
-    is_reached(at_rest, count, 0, old_records, new_records, order, 0)
+    is_reached(at_rest, count, 0, old_records, new_records, order, 0, uncounted)
   } by {
-    prove nothing.count_among(order.keys()[..0], count) == 0
+    prove nothing.count_among(order.keys()[..0], count, uncounted) == 0
   }
 }
 
@@ -331,21 +368,32 @@ proof fn stays_reached(
   new_holders: [Holder],
   order: Set<Species>,
   at: Int,
+  uncounted: Uncounted,
 ) {
   require are_holders(old_holders, old_records, order, at),
     are_holders(new_holders, new_records, order, at)
-  require comes_from(next, frontier, old_holders, new_holders)
-  require are_all_reached(frontier, old_records, new_records, order, at)
+  require comes_from(next, frontier, old_holders, new_holders, uncounted.skip(order.key_at(at)))
+  require are_all_reached(frontier, old_records, new_records, order, at, uncounted)
 
-  claim are_all_reached(next, old_records, new_records, order, at + 1)
+  claim are_all_reached(next, old_records, new_records, order, at + 1, uncounted)
 
+  skip = uncounted.skip(order.key_at(at))
   prove every step: Step, state: State, end: End {
     if frontier.get(step.state) == step.limits and step.goes_to(state, old_holders, new_holders) {
-      is_reached(state, end.count, step.limit_after(end), old_records, new_records, order, at + 1)
+      is_reached(
+        state,
+        end.count,
+        step.limit_after(end, skip),
+        old_records,
+        new_records,
+        order,
+        at + 1,
+        uncounted,
+      )
     }
   } by {
     step_reaches_its_limit(
-      step, state, end, old_records, new_records, old_holders, new_holders, order, at,
+      step, state, end, old_records, new_records, old_holders, new_holders, order, at, uncounted,
     )
   }
 }
@@ -362,18 +410,25 @@ proof fn ends_as_a_reading(
   claim is_reading(records, seen), every species in seen.keys() { order.has(species) }
 }
 
-proof fn counts_along(truth: Truth, count: Count, order: Set<Species>) {
+proof fn counts_along(truth: Truth, order: Set<Species>, uncounted: Uncounted) {
   require every species in truth.before.keys() { order.has(species) }
   require every species in truth.after.keys() { order.has(species) }
 
-  claim truth.count_among(order.keys(), count) == truth.count(count)
+  claim every count: Count {
+    truth.count_among(order.keys(), count, uncounted) == truth.count(count, uncounted)
+  } by {
+    cases count
+  }
 
-  count_along(order, truth.before, species => not truth.after.has(species))
-  count_along(order, truth.after, species => not truth.before.has(species))
-  count_along(order, truth.before, species => truth.after.has(species))
-  count_along(order, truth.before, _ => true)
-  count_along(order, truth.after, _ => true)
-  cases count
+  count_along(order, truth.before, it => not uncounted.in_old.has(it) and not truth.after.has(it))
+  count_along(order, truth.after, it => not uncounted.in_new.has(it) and not truth.before.has(it))
+  count_along(
+    order,
+    truth.before,
+    it => not uncounted.in_old.has(it) and not uncounted.in_new.has(it) and truth.after.has(it),
+  )
+  count_along(order, truth.before, it => not uncounted.in_old.has(it))
+  count_along(order, truth.after, it => not uncounted.in_new.has(it))
 }
 
 proof fn ends_tight(
@@ -382,17 +437,20 @@ proof fn ends_tight(
   old_records: [Record],
   new_records: [Record],
   order: Set<Species>,
+  uncounted: Uncounted,
 ) {
   require every record in old_records { is_finished(record, order, order.size) }
   require every record in new_records { is_finished(record, order, order.size) }
-  require are_all_reached(frontier, old_records, new_records, order, order.size)
+  require are_all_reached(frontier, old_records, new_records, order, order.size, uncounted)
 
-  claim if frontier.get(at_rest) is some(found) { found.are_tight(old_records, new_records) }
+  claim if frontier.get(at_rest) is some(found) {
+    found.are_tight(old_records, new_records, uncounted)
+  }
 
   prove every truth: Truth, count: Count {
     if truth.begins(at_rest, old_records, new_records, order, order.size) {
       truth.is_read_from(old_records, new_records)
-        and truth.count(count) == truth.count_among(order.keys(), count)
+        and truth.count(count, uncounted) == truth.count_among(order.keys(), count, uncounted)
     }
   } by {
     // Once every record is finished, the start of a reading is a whole one.
@@ -400,6 +458,6 @@ proof fn ends_tight(
 
     // Likewise in the new survey.
     ends_as_a_reading(at_rest.1, new_records, truth.after, order)
-    counts_along(truth, count, order)
+    counts_along(truth, order, uncounted)
   }
 }

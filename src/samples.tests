@@ -14,6 +14,11 @@ pub type FewSpecies = Int where 0 <= it < species_count
 pub data Sample { first: FewSpecies, others: [FewSpecies?; 3], is_broad: Bool }
 pub type Samples = List<Sample> where it.size <= 5
 
+// Takes only the first few, or a long list would have them all.
+pub fn species_set(drawn: [FewSpecies]) -> Set<Species> {
+  Set.of(drawn.first_items(4).map(species => Int(species)))
+}
+
 // Half of these are doubtful, and doubt those of their species whose bits are set.
 pub data FieldSample { sample: Sample, is_doubtful: Bool, bits: u8 }
 pub type FieldSamples = List<FieldSample> where it.size <= 5
