@@ -366,3 +366,57 @@ test "a pure renaming is no loss or gain, however its names are written" (list: 
   found = field_limits(before, exact.map(name => name.text + form), names)
   expect found.lost == span(0, 0) and found.gained == span(0, 0)
 }
+
+// ## Leaving out
+
+fn compared_without(excluded: Str, before: [Str], after: [Str]) -> Comparison {
+  names = taxonomy.read_table(names_table)
+  compare(
+    survey.read_survey("name\n" + before.join("\n"), :old, names),
+    survey.read_survey("name\n" + after.join("\n"), :new, names),
+    names.meaning(names.find(excluded) else panic("it's in the table"), :new),
+  )
+}
+
+test "leaving out a whole family is the same as deleting its rows" (
+  before: List<Name>,
+  after: List<Name>,
+) {
+  expect compared_without("Poaceae", texts(before), texts(after)).limits == limits_of(
+    texts(before.filter(name => not name.is_grass)),
+    texts(after.filter(name => not name.is_grass)),
+  )
+}
+
+test "leaving out never makes a loss or a gain larger" (
+  before: List<Name>,
+  after: List<Name>,
+  excluded: Name,
+) {
+  whole = spans(limits_of(texts(before), texts(after)))
+  for at, less in spans(compared_without(excluded.synonym, texts(before), texts(after)).limits) {
+    expect less.least <= whole[at].least and less.most <= whole[at].most
+  }
+}
+
+test "a left-out member still accounts for a broad record, even an spp." {
+  list = [each("Poaceae indet.", "Poaceae spp."), "Poa annua"]
+  expect compared_without("Poa", list, []).limits.lost == span(0, 0)
+  expect compared_without("Poa", [], list).limits.gained == span(0, 0)
+}
+
+test "a split name isn't a certain loss because its namesake is left out" {
+  compared = compared_without("Poa pratensis", ["Poa pratensis"], ["Poa pratensis"])
+  expect compared.limits.lost == span(0, 1) and compared.limits.survived == span(0, 0)
+  expect compared.before.findings[0].verdict is :possible_match
+  expect compared.after.findings[0].verdict is :left_out
+}
+
+test "a split name doesn't make a loss of a left-out record" {
+  expect compared_without("Poa humilis", ["Poa pratensis", "Poa humilis"], []).limits.lost
+    == span(0, 1)
+}
+
+test "a record that stays in is counted as usual if no left-out one could be the same" {
+  expect compared_without("Poa annua", ["Poa sp."], []).limits.lost == span(1, 1)
+}

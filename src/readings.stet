@@ -19,6 +19,9 @@ pub data Record { species: Set<Species>, is_broad: Bool, doubted: Set<Species>? 
 pub fn Record.is_exact(self) -> Bool { @species.size == 1 }
 pub fn Record.is_doubtful(self) -> Bool { @doubted is not none }
 
+// A record is left out if all that it could mean is among the `excluded` species.
+pub fn Record.is_left_out(self, excluded: Set<Species>) -> Bool { excluded.has_all(@species) }
+
 pub fn Record.doubts(self, species: Species) -> Bool {
   @doubted is some(named) and named.has(species)
 }
@@ -123,6 +126,21 @@ pub fn find_listed_member(records: [Record], at: Size) -> Size? {
         }
       }
     }
+  }
+
+  best
+}
+
+// The same, among the records that stay in.
+pub fn find_member_that_stays(records: [Record], at: Size, excluded: Set<Species>) -> Size? {
+  require at < records.size
+  claim if result is some(member) { member < records.size and accounts_for(records, member, at) }
+
+  var best: Size? = none
+  for member, record in records {
+    if record.is_left_out(excluded) or not accounts_for(records, member, at) { continue }
+    if best is some(rival) and vagueness(records[rival]) <= vagueness(record) { continue }
+    best = member
   }
 
   best

@@ -2,6 +2,7 @@
 import ./readings { Record, Species, is_reading, is_redundant }
 
 pub type Verdict =
+  | left_out        // All that it could mean is excluded, so it isn't compared.
   | survivor        // Both surveys certainly have its species.
   | no_counterpart  // Nothing in the other survey could be the same species.
   | doubtful        // It's a doubtful record, and neither of those.
@@ -12,25 +13,26 @@ pub type Verdict =
 // `counterparts` are the other survey's records that could be the same species, in order.
 pub data Finding { verdict: Verdict, counterparts: List<Size>, accounted_by: Size? }
 
-// Returns a finding for each of `records`.
-pub fn judge(records: [Record], others: [Record]) -> List<Finding> {
+// Returns a finding for each of `records`. One that stays in has the verdict that it would have if
+// none were left out, but its finding only names a left-out record if it can't do without.
+pub fn judge(records: [Record], others: [Record], excluded: Set<Species> = Set()) -> List<Finding> {
   claim result.size == records.size
-  claim every at, finding in result { finding.is_right(records, at, others) }
+  claim every at, finding in result { finding.is_right(records, at, others, excluded) }
 
   index = index_by_species(others)
   is_counted = List.filled_by(others.size, at => readings.find_listed_member(others, at) is none)
   var findings = List<Finding>()
   for at, record in records {
     invariant findings.size == at
-    invariant every done, finding in findings { finding.is_right(records, done, others) }
+    invariant every done, finding in findings { finding.is_right(records, done, others, excluded) }
 
-    counterparts = find_counterparts(record, others, index)
-    accounted_by = if record.is_doubtful() {
-      none
-    } else {
-      readings.find_listed_member(records, at)
+    if record.is_left_out(excluded) {
+      findings.push(Finding { verdict: :left_out, counterparts: [], accounted_by: none })
+      continue
     }
 
+    counterparts = find_counterparts(record, others, index)
+    accounted_by = find_accounting_member(records, at, excluded)
     verdict: Verdict = if counterparts.is_empty() {
       :no_counterpart
     } else if record.is_exact() and counterparts.any(other => others[other].is_exact()) {
@@ -39,16 +41,32 @@ pub fn judge(records: [Record], others: [Record]) -> List<Finding> {
       :doubtful
     } else if accounted_by is not none {
       :accounted_for
-    } else if counterparts.any(other => is_counted[other] or is_doubted_by(record, others[other])) {
+    } else if has_match(record, counterparts, others, is_counted) {
       :possible_match
     } else {
       :outmatched
     }
 
-    findings.push(Finding { verdict, counterparts, accounted_by })
+    staying = counterparts.filter(other => not others[other].is_left_out(excluded))
+    are_enough = not staying.is_empty()
+      and (verdict is not :possible_match or has_match(record, staying, others, is_counted))
+    named = if are_enough { staying } else { counterparts }
+    findings.push(Finding { verdict, counterparts: named, accounted_by })
   }
 
   findings
+}
+
+fn find_accounting_member(records: [Record], at: Size, excluded: Set<Species>) -> Size? {
+  if records[at].is_doubtful() { return none }
+  member = try readings.find_listed_member(records, at)
+  if not records[member].is_left_out(excluded) { return member }
+  readings.find_member_that_stays(records, at, excluded) else member
+}
+
+// Whether one of these counterparts can be read as one of the record's species.
+fn has_match(record: Record, counterparts: [Size], others: [Record], is_counted: [Bool]) -> Bool {
+  counterparts.any(other => is_counted[other] or is_doubted_by(record, others[other]))
 }
 
 // A doubtful record can be read by name, whatever would account for it as a broad one.
@@ -59,21 +77,35 @@ fn is_doubted_by(record: Record, other: Record) -> Bool {
 }
 
 // Whether this is all that there is to say about the record at `at`.
-pub spec fn Finding.is_right(self, records: [Record], at: Int, others: [Record]) -> Bool {
-  0 <= at < records.size
-    and is_right(@verdict, records[at], others)
+pub spec fn Finding.is_right(
+  self,
+  records: [Record],
+  at: Int,
+  others: [Record],
+  excluded: Set<Species>,
+) -> Bool {
+  if not 0 <= at < records.size { return false }
+  if every species in records[at].species { excluded.has(species) } {
+    return @verdict is :left_out and @counterparts.size == 0 and @accounted_by is none
+  }
+
+  is_right(@verdict, records[at], others)
     and (every other in @counterparts {
       other < others.size and overlap(records[at], others[other])
     })
     and (every position, other in others {
-      if overlap(records[at], other) { @counterparts.has(position) }
+      if overlap(records[at], other) and not other.is_left_out(excluded) {
+        @counterparts.has(position)
+      }
     })
+    and (@counterparts.size == 0) == (@verdict is :no_counterpart)
     and (@accounted_by is not none) == (is_redundant(records, at) and not records[at].is_doubtful())
     and (if @accounted_by is some(member) {
       member < records.size and readings.accounts_for(records, member, at)
     })
     and (@verdict is :survivor | :no_counterpart | :doubtful or not records[at].is_doubtful())
     and match @verdict {
+      :left_out => false
       :survivor | :no_counterpart => true
       :doubtful => records[at].is_doubtful()
       :accounted_for => is_redundant(records, at)
@@ -127,8 +159,9 @@ pub proof fn uncertain_verdicts_hold(
   records: [Record],
   at: Size,
   others: [Record],
+  excluded: Set<Species>,
 ) {
-  require at < records.size, finding.is_right(records, at, others)
+  require at < records.size, finding.is_right(records, at, others, excluded)
 
   spec record = records[at]
   claim if finding.verdict is :possible_match { could_match(record, others) }

@@ -1,5 +1,6 @@
 import ./samples {
-  FieldSamples, Samples, all_readings, broad, doubtful, field_records_of, named, records_of,
+  FewSpecies, FieldSamples, Samples, all_readings, broad, doubtful, field_records_of, named,
+  records_of, species_set,
 }
 
 fn verdicts(records: [Record], others: [Record]) -> List<Verdict> {
@@ -30,6 +31,7 @@ fn expect_verdicts_hold(records: [Record], others: [Record]) {
     }
 
     match finding.verdict {
+      :left_out => panic("nothing is excluded")
       :survivor | :possible_match => expect could_match
       :no_counterpart | :outmatched => expect not could_match
       :doubtful => expect record.is_doubtful() and not finding.counterparts.is_empty()
@@ -68,4 +70,31 @@ test "a doubt accounts for a broad record only if it would both ways" {
   expect verdicts([doubt, broad([1, 2, 3])], [named([1])]) == [:doubtful, :accounted_for]
   expect verdicts([broad([1, 2, 3]), doubt], [named([1])]) == [:possible_match, :doubtful]
   expect verdicts([doubt, broad([1, 2])], [named([1])]) == [:doubtful, :possible_match]
+}
+
+test "leaving out some records changes no other's verdict" (
+  own: FieldSamples,
+  other: FieldSamples,
+  drawn: List<FewSpecies>,
+) {
+  (records, others) = (field_records_of(own), field_records_of(other))
+  excluded = species_set(drawn)
+  whole = verdicts(records, others)
+  for at, finding in judge(records, others, excluded) {
+    if excluded.has_all(records[at].species) {
+      expect finding == Finding { verdict: :left_out, counterparts: [], accounted_by: none }
+    } else {
+      expect finding.verdict == whole[at]
+    }
+  }
+}
+
+test "a left-out record is only named if those that stay in don't explain the verdict" {
+  excluded = Set.of([1])
+  genus = broad([1, 2, 3])
+  expect judge([genus], [named([1]), named([2])], excluded)[0].counterparts == [1]
+  expect judge([genus], [named([1])], excluded)[0].counterparts == [0]
+  expect judge([named([1, 2])], [named([1]), genus], excluded)[0].counterparts == [0, 1]
+  expect judge([genus, named([1]), named([2])], [], excluded)[0].accounted_by == 2
+  expect judge([genus, named([1])], [], excluded)[0].accounted_by == 1
 }
