@@ -7,6 +7,7 @@ import ./comparison
 import ./families
 import ./listing
 import ./naming { FieldRules }
+import ./readings { Species }
 import ./report
 import ./sheet
 import ./survey
@@ -22,14 +23,43 @@ data Options {
   old_list: cli.File,
   new_list: cli.File,
   names: cli.File,
-  csv: Bool,          // print a row of CSV for each record, in place of the report
-  field_names: Bool,  // read the lists' names as surveyors write them, such as "Briza media L."
+  csv: Bool,              // print a row of CSV for each record, in place of the report
+  field_names: Bool,      // read the lists' names as surveyors write them, such as "Briza media L."
+  leave_out: List<Text>,  // leave out the records that can only be this group or species
 }
 
-Options is cli.Cli { old_list as "OLD", new_list as "NEW", names as "TABLE" }
+Options is cli.Cli {
+  old_list as "OLD", new_list as "NEW", names as "TABLE", leave_out as "--leave-out NAME"
+}
 
 // The input has to be mended. Each complaint is one line for the user.
 data Refusal { complaints: List<Text> }
+
+// The command line has names to leave out that the table doesn't.
+data UnknownNames { names: List<Text> }
+
+// Takes each name in its modern sense, as a "could be" cell does.
+fn excluded_species(leave_out: [Text], names: taxonomy.Taxonomy) -> Set<Species> {
+  claim succeeds == every name in leave_out { names.find(name) is not none }
+  claim if succeeds {
+    every species: Species {
+      result.has(species) == any name in leave_out {
+        names.find(name) is some(id) and names.could_mean(id, :new, species)
+      }
+    }
+  }
+
+  var species = Set<Species>(), unknown = List<Text>()
+  for name in leave_out {
+    match names.find(name) {
+      some(id) => species.add_all(names.meaning(id, :new))
+      none => unknown.push(name)
+    }
+  }
+
+  if not unknown.is_empty() { fail UnknownNames { names: unknown } }
+  species
+}
 
 fn complaints_about(file: cli.File, bad: sheet.BadFile) -> List<Text> {
   bad.problems.map(problem => "{file.path()}:{problem.line}: {problem.message}")
@@ -43,6 +73,7 @@ fn run(options: Options) -> Text {
     fail Refusal { complaints: complaints_about(options.names, bad) }
   }
 
+  excluded = excluded_species(options.leave_out.map(name => sheet.tidy(name)), names)
   rules: FieldRules? = if options.field_names { FieldRules(names) } else { none }
 
   // Both lists are read before either is refused, so that one run shows every unknown name.
@@ -57,7 +88,7 @@ fn run(options: Options) -> Text {
 
   [before, after] = surveys else fail Refusal { complaints }
 
-  compared = comparison.compare(before, after) catch tangle {
+  compared = comparison.compare(before, after, excluded) catch tangle {
     advice =
       "too many ambiguous records overlap to work out the limits. Narrow some of those around"
     fail Refusal { complaints: ["resurvey: {advice} {tangle.names.join(", ")}"] }
@@ -67,7 +98,8 @@ fn run(options: Options) -> Text {
     io.print_error(warning)
   }
 
-  if options.csv { listing.text(compared, names) } else { report.text(compared, names) }
+  if options.csv { return listing.text(compared, names) }
+  report.text(compared, names, shows_left_out: not options.leave_out.is_empty())
 }
 
 fn main() -> u8 {
@@ -77,6 +109,13 @@ fn main() -> u8 {
       Refusal(refusal) => {
         for complaint in refusal.complaints { io.print_error(complaint) }
         return 1
+      }
+      UnknownNames(unknown) => {
+        for name in unknown.names {
+          io.print_error("resurvey: --leave-out: \"{name}\" isn't in the table")
+        }
+
+        return 2
       }
       io.Error(reason) => return io.report(2, "resurvey: {reason}")
     }

@@ -10,7 +10,7 @@ const max_names_shown = 6
 
 type Rows = List<List<Text>>
 
-pub fn text(compared: Comparison, names: Taxonomy) -> Text {
+pub fn text(compared: Comparison, names: Taxonomy, shows_left_out: Bool = false) -> Text {
   before = View { own: compared.before, other: compared.after, names }
   after = View { own: compared.after, other: compared.before, names }
   [
@@ -34,6 +34,7 @@ pub fn text(compared: Comparison, names: Taxonomy) -> Text {
     ),
     section_if_any("What the ambiguous records could mean", before.ambiguous() + after.ambiguous()),
     section_if_any("Doubtful records", before.doubtful() + after.doubtful()),
+    if shows_left_out { section("Left out", before.left_out() + after.left_out()) } else { "" },
   ].join("")
 }
 
@@ -53,7 +54,10 @@ fn span_text(span: Span) -> Text {
   if span.least == span.most { "exactly {span.least}" } else { "{span.least} to {span.most}" }
 }
 
-fn record_count(side: Side) -> Text { "({side.findings.size.with_noun("record", "records")})" }
+fn record_count(side: Side) -> Text {
+  compared = side.findings.count(finding => finding.verdict is not :left_out)
+  "({compared.with_noun("record", "records")})"
+}
 
 fn section(title: Str, rows: Rows) -> Text {
   if rows.is_empty() { return "\n{title}: none\n" }
@@ -161,15 +165,20 @@ fn View.outmatched(self) -> Rows {
 }
 
 fn View.ambiguous(self) -> Rows {
-  @records_where(at => not @own.survey.records[at].is_exact()).map(at => {
-    how_many = if @own.survey.records[at].is_broad { "one of" } else { "one or more of" }
-    [@era(), @label(at), how_many, abridged(@meaning(at))]
-  })
+  @records_where(at => @verdict(at) is not :left_out and not @own.survey.records[at].is_exact())
+    .map(at => {
+      how_many = if @own.survey.records[at].is_broad { "one of" } else { "one or more of" }
+      [@era(), @label(at), how_many, abridged(@meaning(at))]
+    })
 }
 
 fn View.doubtful(self) -> Rows {
   @records_where(at => @verdict(at) is :doubtful)
     .map(at => [@era(), @label(at), "could be", @matches_text(at)])
+}
+
+fn View.left_out(self) -> Rows {
+  @records_where(at => @verdict(at) is :left_out).map(at => [@era(), @label(at)])
 }
 
 // The name as it was written, with what has happened to it.
