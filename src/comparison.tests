@@ -420,3 +420,42 @@ test "a split name doesn't make a loss of a left-out record" {
 test "a record that stays in is counted as usual if no left-out one could be the same" {
   expect compared_without("Poa annua", ["Poa sp."], []).limits.lost == span(1, 1)
 }
+
+fn Survey.without(self, excluded: Set<Species>) -> Survey {
+  kept =
+    List.filled_by(@records.size, at => at).filter(at => not excluded.has_all(@records[at].species))
+  Survey { era: @era, labels: kept.map(at => @labels[at]), records: kept.map(at => @records[at]) }
+}
+
+// Returns each compared record's line and verdict, and the lines of the records that it names.
+fn Side.lines(self, other: Side) -> List<(Int, Verdict, List<Int>, Int?)> {
+  var lines = List<(Int, Verdict, List<Int>, Int?)>()
+  for at, finding in @findings {
+    if finding.verdict is :left_out { continue }
+    counterparts = finding.counterparts.map(it => other.survey.labels[it].line)
+    member = finding.accounted_by.map(it => @survey.labels[it].line)
+    lines.push((@survey.labels[at].line, finding.verdict, counterparts, member))
+  }
+
+  lines
+}
+
+test "left-out records have no say unless one that stays in could be the same" (seed: u64) {
+  meadow = draw_meadow(seed, in_field: true, leaves_out: true)
+  names = taxonomy.read_table(meadow.table.text())
+  before = survey.read_survey(list_text(meadow.before), :old, names, FieldRules(names))
+  after = survey.read_survey(list_text(meadow.after), :new, names, FieldRules(names))
+  ids = meadow.leave_out.filter_map(name => names.find(name))
+  excluded = Set.of(ids.flat_map(id => names.meaning(id, :new).keys()))
+  meanings = (before.records + after.records).map(record => record.species)
+  left_out = meanings.filter(species => excluded.has_all(species))
+  if meanings.any(it => not excluded.has_all(it) and left_out.any(other => it.has_any(other))) {
+    return
+  }
+
+  found = compare(before, after, excluded)
+  expected = compare(before.without(excluded), after.without(excluded))
+  expect found.limits == expected.limits
+  expect found.before.lines(found.after) == expected.before.lines(expected.after)
+  expect found.after.lines(found.before) == expected.after.lines(expected.before)
+}

@@ -2,7 +2,7 @@
 import csv
 import random
 import server/scenarios { CommandResult, run_command, write_file }
-import ./meadows { ListRow, draw_list, draw_table, list_text }
+import ./meadows { ListRow, draw_list, draw_names, draw_table, list_text }
 import ./model { Meadow, Model, cells_of, draw_meadow }
 
 const old_list: [u8] = embed "../example/1976.csv"
@@ -93,7 +93,10 @@ fn run_on(meadow: Meadow, options: Str = "") -> CommandResult {
   write_file("old", list_text(meadow.before))
   write_file("new", list_text(meadow.after))
   write_file("table", meadow.table.text())
-  run_command("old new table {options} {if meadow.in_field { "--field-names" } else { "" }}")
+  leave_out = meadow.leave_out.map(name => "--leave-out '{name}'").join(" ")
+  run_command(
+    "old new table {options} {leave_out} {if meadow.in_field { "--field-names" } else { "" }}"
+  )
 }
 
 fn printed_limits(meadow: Meadow) -> List<Text> {
@@ -108,25 +111,30 @@ fn printed_limits(meadow: Meadow) -> List<Text> {
     "Species in the new survey",
   ]
 
+  for (row, is_new) in [(rows[3], false), (rows[4], true)] {
+    compared = meadow.judged(is_new).count(judged => judged.verdict != "left out")
+    expect row[2] == "({compared} record{if compared == 1 { "" } else { "s" }})"
+  }
+
   rows.map(row => row[1])
 }
 
 test "the printed limits are the least and the most over every reading" (seed: u64) with scenarios {
-  meadow = draw_meadow(seed, in_field: each(false, true))
+  meadow = draw_meadow(seed, in_field: each(false, true), leaves_out: each(false, true))
   scenarios.run(main, autostart: false, () => {
     expect printed_limits(meadow) == meadow.limits(stand_ins: 2)
   })
 }
 
 test "more stand-ins for unlisted species would give the same limits" (seed: u64) with scenarios {
-  meadow = draw_meadow(seed, in_field: each(false, true))
+  meadow = draw_meadow(seed, in_field: each(false, true), leaves_out: each(false, true))
   scenarios.run(main, autostart: false, () => {
     expect printed_limits(meadow) == meadow.limits(stand_ins: 4)
   })
 }
 
 test "--csv has the model's row for every record of a drawn meadow" (seed: u64) with scenarios {
-  meadow = draw_meadow(seed, in_field: each(false, true))
+  meadow = draw_meadow(seed, in_field: each(false, true), leaves_out: each(false, true))
   var expected = List<List<Text>>()
   for era in taxonomy.Era.all {
     for judged in meadow.judged(era is :new) {
@@ -174,9 +182,10 @@ test "just the rows that a drawn table doesn't explain are refused" (seed: u64) 
   in_field = each(false, true)
   before = draw_list(edit rng, model.table, in_field)
   after = draw_list(edit rng, model.table, in_field)
+  leave_out = each(List<Text>(), draw_names(edit rng, model.table))
   expected = places_to_mend(model, before, :old) + places_to_mend(model, after, :new)
   scenarios.run(main, autostart: false, () => {
-    meadow = Meadow { table: model.table, before, after, in_field }
+    meadow = Meadow { table: model.table, before, after, in_field, leave_out }
     ran = run_on(meadow)
     if expected.is_empty() {
       expect ran.stderr == meadow.warning()
@@ -487,7 +496,7 @@ test "a second name isn't dropped as part of an authority" with scenarios {
 
 test "a list that's accepted without --field-names gets the same answer with it" (seed: u64)
     with scenarios {
-  meadow = draw_meadow(seed)
+  meadow = draw_meadow(seed, leaves_out: each(false, true))
   format = each("", "--csv")
   scenarios.run(main, autostart: false, () => {
     expect run_on(meadow, "{format} --field-names") == run_on(meadow, format)

@@ -164,6 +164,10 @@ fn Table.alias(self, edit rng: Rng, name: Str, relations: [Str]) -> Text {
   @alias(edit rng, former, relations)
 }
 
+pub fn draw_names(edit rng: Rng, table: Table) -> List<Text> {
+  List.filled_by(1 + rng.below(3), _ => pick(edit rng, table.names()))
+}
+
 // A row may repeat another, or be one that has to be refused.
 pub fn draw_list(edit rng: Rng, table: Table, in_field: Bool = false) -> List<ListRow> {
   names = table.names()

@@ -1,7 +1,7 @@
 // A slow model of the whole program, written from README.md and NOTES.md. It works on names and
 // rows as they're written, and shares no code with the program.
 import random { Rng }
-import ./meadows { ListRow, Table, draw_list, draw_table }
+import ./meadows { ListRow, Table, draw_list, draw_names, draw_table }
 
 // The program has two stand-ins for the unlisted members of each group. The model can have any
 // number. Their names begin with a question mark.
@@ -248,20 +248,36 @@ fn meets_all(records: [Way], seen: Set<Text>) -> Bool {
   records.all(record => record.species.has_any(seen))
 }
 
-// Three files that the program has to accept, with --field-names if they're `in_field`.
+// Three files that the program has to accept, with --field-names if they're `in_field`, and with
+// --leave-out for each name in `leave_out`.
 pub data Meadow {
   table: Table,
   before: List<ListRow>,
   after: List<ListRow>,
   in_field: Bool = false,
+  leave_out: List<Text> = [],
 }
 
-pub fn draw_meadow(seed: u64, in_field: Bool = false) -> Meadow {
+pub fn draw_meadow(seed: u64, in_field: Bool = false, leaves_out: Bool = false) -> Meadow {
   var rng = random.new(seed)
   model = Model { table: draw_table(edit rng), stand_ins: 2 }
   before = model.draw_valid_list(edit rng, false, in_field)
   after = model.draw_valid_list(edit rng, true, in_field)
-  Meadow { table: model.table, before, after, in_field }
+  leave_out = if leaves_out { draw_names(edit rng, model.table) } else { List<Text>() }
+  Meadow { table: model.table, before, after, in_field, leave_out }
+}
+
+fn Model.is_left_out(self, record: ModelRecord, leave_out: [Text]) -> Bool {
+  record.species.all(species => leave_out.any(name => @meaning(name, true).has(species)))
+}
+
+// Returns each reading of a list, with the part of it that's counted.
+fn Meadow.counted_readings(self, model: Model, is_new: Bool) -> List<(Set<Text>, Set<Text>)> {
+  records = model.records(if is_new { @after } else { @before }, is_new)
+  left_out = records.filter(record => model.is_left_out(record, @leave_out))
+  readings(records).map(seen => {
+    (seen, seen.filter(species => not left_out.any(record => record.species.has(species))))
+  })
 }
 
 fn Model.draw_valid_list(self, edit rng: Rng, is_new: Bool, in_field: Bool) -> List<ListRow> {
@@ -280,11 +296,12 @@ fn Model.draw_valid_list(self, edit rng: Rng, is_new: Bool, in_field: Bool) -> L
 // in the old survey and in the new one.
 pub fn Meadow.limits(self, stand_ins: Int) -> List<Text> {
   model = Model { table: @table, stand_ins }
-  afters = readings(model.records(@after, true))
-  counts = readings(model.records(@before, false)).flat_map(before => {
-    afters.map(after => {
-      both = before.count(species => after.has(species))
-      [before.size - both, after.size - both, both, before.size, after.size]
+  afters = @counted_readings(model, is_new: true)
+  counts = @counted_readings(model, is_new: false).flat_map(((all_before, before)) => {
+    afters.map(((all_after, after)) => {
+      lost = before.count(species => not all_after.has(species))
+      gained = after.count(species => not all_before.has(species))
+      [lost, gained, before.count(species => after.has(species)), before.size, after.size]
     })
   })
 
@@ -330,10 +347,16 @@ pub fn Meadow.judged(self, is_new: Bool) -> List<Judged> {
   others = model.records(if is_new { @before } else { @after }, not is_new)
   other_readings = readings(others)
   records.map(record => {
+    if model.is_left_out(record, @leave_out) {
+      return Judged { record, verdict: "left out", counterparts: [], accounted_by: none }
+    }
+
     counterparts = others.filter(other => other.species.has_any(record.species))
     accounted_by = records
       .filter(member => member.accounts_for(record))
-      .sorted_by(member => (member.is_broad, member.species.size))
+      .sorted_by(
+        member => (model.is_left_out(member, @leave_out), member.is_broad, member.species.size)
+      )
       .first()
     is_matched = other_readings.map(seen => seen.has_any(record.species))
     verdict = if counterparts.is_empty() {
@@ -350,7 +373,21 @@ pub fn Meadow.judged(self, is_new: Bool) -> List<Judged> {
       "outmatched"
     }
 
-    Judged { record, verdict, counterparts, accounted_by }
+    // Left-out counterparts are only named if the verdict rests on them.
+    staying = counterparts.filter(other => not model.is_left_out(other, @leave_out))
+    could_match = staying.any(other => other.could_be_read_as(record.species, others))
+    rests_on_left_out = staying.is_empty() or verdict == "possible match" and not could_match
+    named = if rests_on_left_out { counterparts } else { staying }
+    Judged { record, verdict, counterparts: named, accounted_by }
+  })
+}
+
+// Whether some way of reading it could add one of these species to its list.
+fn ModelRecord.could_be_read_as(self, species: Set<Text>, list: [ModelRecord]) -> Bool {
+  as_broad = ModelRecord { ..self, row: ListRow { name: @row.name } }
+  @ways.any(way => {
+    way.species.has_any(species)
+      and (not way.is_broad or not list.any(member => member.accounts_for(as_broad)))
   })
 }
 

@@ -79,11 +79,13 @@ type Sections = Map<Text, Rows>
 fn printed_sections(meadow: Meadow) -> Sections {
   names = taxonomy.read_table(meadow.table.text())
   rules: FieldRules? = if meadow.in_field { FieldRules(names) } else { none }
+  ids = meadow.leave_out.filter_map(name => names.find(name))
   compared = comparison.compare(
     survey.read_survey(list_text(meadow.before), :old, names, rules),
     survey.read_survey(list_text(meadow.after), :new, names, rules),
+    Set.of(ids.flat_map(id => names.meaning(id, :new).keys())),
   )
-  report = text(compared, names)
+  report = text(compared, names, shows_left_out: not ids.is_empty())
   var sections: Sections = Map()
   for paragraph in report.split_text("\n\n").list()[1..] {
     lines = paragraph.lines()
@@ -119,6 +121,7 @@ fn expected_rows(meadow: Meadow, judged: Judged, era: Era) -> List<(Text, List<T
   record = judged.record
   is_new = era is :new
   label = meadow.label(record.row, is_new)
+  if judged.verdict == "left out" { return [("Left out", [era.name, label])] }
   matches = judged.counterparts.filter(it => judged.verdict != "survivor" or it.species.size == 1)
   matches_text = matches.map(other => meadow.label(other.row, not is_new)).join(", ")
   is_in_both_lists = matches.any(other => is_same_name(other.row, record.row))
@@ -172,6 +175,6 @@ fn is_shown_by_old_namesake(meadow: Meadow, record: ModelRecord) -> Bool {
 }
 
 test "each record of a drawn meadow is shown in its own sections, and no others" (seed: u64) {
-  meadow = draw_meadow(seed, in_field: each(false, true))
+  meadow = draw_meadow(seed, in_field: each(false, true), leaves_out: each(false, true))
   expect printed_sections(meadow) == expected_sections(meadow)
 }
