@@ -21,6 +21,15 @@ grep -qx 'Species lost  *2000 to 4000' out
 grep -qx 'Species gained  *2000 to 4000' out
 grep -qx 'Certain survivors (2000)' out
 
+# Half of its genera are left out by name, and then all of it.
+"$PROGRAM" old.csv new.csv table.csv $(seq -f '--leave-out=G%g' 0 999) > out
+grep -qx 'Species lost  *1000 to 2000' out
+grep -qx 'Species in the old survey  *3000 to 4000  *(4,001 records)' out
+grep -qx 'Left out (7000)' out
+"$PROGRAM" old.csv new.csv table.csv --leave-out Plantae > out
+grep -qx 'Species in the old survey  *exactly 0  *(0 records)' out
+grep -qx 'Left out (14001)' out
+
 # The same size, between semicolons and with notes. Each genus has an aggregate and a species that has
 # left it, and every other one has no family. Both lists are the same.
 awk 'BEGIN {
