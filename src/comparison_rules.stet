@@ -45,11 +45,11 @@ pub proof fn split_leaves_limits_open(
   claim allows_both(found, is_certain(new_records, piece))
   claim has_broad_record_for(old_records, piece) or is_open(found, is_certain(new_records, piece))
 
+  readings.has_sparing_reading(new_records, piece)
+  readings.has_sparing_reading(old_records, piece)
   prove not split.is_broad_for(piece)
 
   readings.has_reading_without(old_records, SpecSet())
-  readings.has_sparing_reading(new_records, piece)
-  readings.has_sparing_reading(old_records, piece)
   prove every without: SpecSet<Species>, fullest: SpecSet<Species>, after: SpecSet<Species> {
     if readings.is_sparing(old_records, piece, without)
         and readings.is_sparing(new_records, piece, after)
@@ -131,9 +131,26 @@ proof fn counts_one_more(
   spec fewer = Truth { before, after }
   spec more = Truth { before: before.with_key(extra), after }
   claim more.count(:lost, uncounted) == fewer.count(:lost, uncounted) + Int(not after.has(extra))
+  claim more.count(:in_old, uncounted) == fewer.count(:in_old, uncounted) + 1
   claim more.count(:survived, uncounted)
     == fewer.count(:survived, uncounted) + Int(after.has(extra))
   claim more.count(:gained, uncounted) == fewer.count(:gained, uncounted) - Int(after.has(extra))
+
+  differ_by_one(fewer.counted(:in_old, uncounted), more.counted(:in_old, uncounted), extra)
+  differ_by_one(fewer.counted(:lost, uncounted), more.counted(:lost, uncounted), extra)
+  differ_by_one(fewer.counted(:survived, uncounted), more.counted(:survived, uncounted), extra)
+  differ_by_one(fewer.counted(:gained, uncounted), more.counted(:gained, uncounted), extra)
+}
+
+proof fn differ_by_one(first: SpecSet<Species>, second: SpecSet<Species>, extra: Species) {
+  require every species: Species {
+    species == extra or first.has(species) == second.has(species)
+  }
+
+  claim first.size() - Int(first.has(extra)) == second.size() - Int(second.has(extra))
+
+  pigeonhole(first.without(extra).keys(), it => it, second.without(extra).keys())
+  pigeonhole(second.without(extra).keys(), it => it, first.without(extra).keys())
 }
 
 // ## A broad identification adds no species when a listed member could account for it
@@ -249,6 +266,8 @@ pub proof fn no_change_is_made_up(
 
     // Gains are losses seen from the other side.
     has_all_that_is_certain(new_records, old_records, truth.after, truth.before)
+    counts_nothing(truth, :lost, uncounted)
+    counts_nothing(truth, :gained, uncounted)
   }
 
   prove if are_all_certain(old_records, new_records) {
@@ -260,6 +279,13 @@ pub proof fn no_change_is_made_up(
     found.at(End { count: :gained, is_most: false }) == 0
       and found.at(End { count: :gained, is_most: true }) == 0
   }
+}
+
+proof fn counts_nothing(truth: Truth, count: limits.Count, uncounted: Uncounted) {
+  spec counted = truth.counted(count, uncounted)
+  claim truth.count(count, uncounted) == 0 or any species in counted.keys() { counted.has(species) }
+
+  if counted.size() > 0 { prove counted.has(counted.keys()[0]) }
 }
 
 proof fn has_all_that_is_certain(

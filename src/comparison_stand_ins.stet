@@ -183,27 +183,33 @@ proof fn replacing_keeps_the_counts(
   claim found.admit(before, after, uncounted)
     == found.admit(replaced(before, extra, free), replaced(after, extra, free), uncounted)
 
-  replacing_keeps_the_overlap(before, after, extra, free)
-  replacing_keeps_the_overlap(after, before, extra, free)
+  first = Truth { before, after }
+  second = Truth { before: replaced(before, extra, free), after: replaced(after, extra, free) }
+  prove every count: limits.Count {
+    first.count(count, uncounted) == second.count(count, uncounted)
+  } by {
+    replacing_keeps_the_size(
+      first.counted(count, uncounted),
+      second.counted(count, uncounted),
+      extra,
+      free,
+    )
+  }
 }
 
-proof fn replacing_keeps_the_overlap(
+proof fn replacing_keeps_the_size(
   seen: SpecSet<Species>,
-  other: SpecSet<Species>,
+  seen_after: SpecSet<Species>,
   extra: Species,
   free: Species,
 ) {
-  require not seen.has(free), not other.has(free)
+  require not seen.has(free)
+  require every species: Species {
+    seen_after.has(species) == replaced(seen, extra, free).has(species)
+  }
 
-  spec seen_after = replaced(seen, extra, free)
-  spec other_after = replaced(other, extra, free)
   claim seen_after.size() == seen.size()
-  claim seen_after.keys().count(it => other_after.has(it)) == seen.keys().count(it => other.has(it))
-  claim seen_after.keys().count(it => not other_after.has(it))
-    == seen.keys().count(it => not other.has(it))
 
-  shared = seen.keys().filter(it => other.has(it))
-  shared_after = seen_after.keys().filter(it => other_after.has(it))
-  pigeonhole(shared, it => if it == extra { free } else { it }, shared_after)
-  pigeonhole(shared_after, it => if it == free { extra } else { it }, shared)
+  pigeonhole(seen.keys(), it => if it == extra { free } else { it }, seen_after.keys())
+  pigeonhole(seen_after.keys(), it => if it == free { extra } else { it }, seen.keys())
 }

@@ -61,18 +61,28 @@ pub spec fn Truth.is_read_from(self, old_records: [Record], new_records: [Record
 
 pub spec type Count = lost | gained | survived | in_old | in_new
 
-pub spec fn Truth.count(self, count: Count, uncounted: Uncounted) -> Int {
-  before = @before.keys()
-  after = @after.keys()
-  match count {
-    :lost => before.count(it => not uncounted.in_old.has(it) and not @after.has(it))
-    :gained => after.count(it => not uncounted.in_new.has(it) and not @before.has(it))
-    :survived => before.count(
-      it => not uncounted.in_old.has(it) and not uncounted.in_new.has(it) and @after.has(it)
-    )
-    :in_old => before.count(it => not uncounted.in_old.has(it))
-    :in_new => after.count(it => not uncounted.in_new.has(it))
+// Returns the species that are in that count.
+pub spec fn Truth.counted(self, count: Count, uncounted: Uncounted) -> SpecSet<Species> {
+  opaque
+
+  claim every species: Species {
+    result.has(species)
+      == count.includes(@before.has(species), @after.has(species), uncounted.skip(species))
   }
+
+  before = @before.difference(SpecSet.of(uncounted.in_old.keys()))
+  after = @after.difference(SpecSet.of(uncounted.in_new.keys()))
+  match count {
+    :lost => before.difference(@after)
+    :gained => after.difference(@before)
+    :survived => before.intersection(after)
+    :in_old => before
+    :in_new => after
+  }
+}
+
+pub spec fn Truth.count(self, count: Count, uncounted: Uncounted) -> Int {
+  @counted(count, uncounted).size()
 }
 
 // One of the ten numbers in a Limits.

@@ -318,16 +318,14 @@ proof fn advancing_keeps_track(
 }
 
 // Counting along the order is the same as counting a set that the order contains.
-proof fn count_along(order: Set<Species>, seen: SpecSet<Species>, counts: fn(Species) -> Bool) {
+proof fn count_along(order: Set<Species>, seen: SpecSet<Species>) {
   require every species in seen.keys() { order.has(species) }
 
-  claim order.keys().count(species => seen.has(species) and counts(species))
-    == seen.keys().count(counts)
+  claim order.keys().count(species => seen.has(species)) == seen.size()
 
-  along = order.keys().filter(species => seen.has(species) and counts(species))
-  within = seen.keys().filter(counts)
-  pigeonhole(along, species => species, within)
-  pigeonhole(within, species => species, along)
+  along = order.keys().filter(species => seen.has(species))
+  pigeonhole(along, species => species, seen.keys())
+  pigeonhole(seen.keys(), species => species, along)
 }
 
 proof fn ends_within_limits(

@@ -417,18 +417,8 @@ proof fn counts_along(truth: Truth, order: Set<Species>, uncounted: Uncounted) {
   claim every count: Count {
     truth.count_among(order.keys(), count, uncounted) == truth.count(count, uncounted)
   } by {
-    cases count
+    count_along(order, truth.counted(count, uncounted))
   }
-
-  count_along(order, truth.before, it => not uncounted.in_old.has(it) and not truth.after.has(it))
-  count_along(order, truth.after, it => not uncounted.in_new.has(it) and not truth.before.has(it))
-  count_along(
-    order,
-    truth.before,
-    it => not uncounted.in_old.has(it) and not uncounted.in_new.has(it) and truth.after.has(it),
-  )
-  count_along(order, truth.before, it => not uncounted.in_old.has(it))
-  count_along(order, truth.after, it => not uncounted.in_new.has(it))
 }
 
 proof fn ends_tight(
