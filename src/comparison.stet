@@ -1,5 +1,5 @@
 // Puts the two surveys side by side.
-part comparison_rules, comparison_stand_ins
+part comparison_rules, comparison_stand_ins, comparison_leaving_out
 
 import ./limits { End, Limits, Truth, Uncounted }
 import ./ordering
