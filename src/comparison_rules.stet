@@ -47,8 +47,6 @@ pub proof fn split_leaves_limits_open(
 
   readings.has_sparing_reading(new_records, piece)
   readings.has_sparing_reading(old_records, piece)
-  prove not split.is_broad_for(piece)
-
   readings.has_reading_without(old_records, SpecSet())
   prove every without: SpecSet<Species>, fullest: SpecSet<Species>, after: SpecSet<Species> {
     if readings.is_sparing(old_records, piece, without)
@@ -57,9 +55,9 @@ pub proof fn split_leaves_limits_open(
       allows_both(found, is_certain(new_records, piece))
     }
   } by {
-    prove fullest.has(piece)
-    counts_a_species(Truth { before: without, after }, piece, uncounted)
-    counts_a_species(Truth { before: fullest, after }, piece, uncounted)
+    has_every_part(old_records, fullest, split, piece)
+    prove found.admit(without, after, uncounted) and found.admit(fullest, after, uncounted)
+    admitting_both_allows_both(found, without, fullest, after, piece, uncounted)
   }
 
   prove every without: SpecSet<Species>, after: SpecSet<Species> {
@@ -106,6 +104,38 @@ proof fn can_add_a_part(records: [Record], seen: SpecSet<Species>, split: Record
   prove every record in records, species in seen.keys() {
     if readings.vouches_for(record, species, seen) { readings.vouches_for(record, species, more) }
   }
+}
+
+proof fn has_every_part(
+  records: [Record],
+  fullest: SpecSet<Species>,
+  split: Record,
+  piece: Species,
+) {
+  require readings.is_reading_without(records, SpecSet(), fullest)
+  require records.has(split), not split.is_broad, split.species.has(piece)
+
+  claim fullest.has(piece)
+
+  prove not split.is_broad_for(piece)
+}
+
+proof fn admitting_both_allows_both(
+  found: Limits,
+  without: SpecSet<Species>,
+  fullest: SpecSet<Species>,
+  after: SpecSet<Species>,
+  piece: Species,
+  uncounted: Uncounted,
+) {
+  require found.admit(without, after, uncounted), found.admit(fullest, after, uncounted)
+  require not without.has(piece), fullest.has(piece)
+  require not uncounted.in_old.has(piece), not uncounted.in_new.has(piece)
+
+  claim allows_both(found, after.has(piece))
+
+  counts_a_species(Truth { before: without, after }, piece, uncounted)
+  counts_a_species(Truth { before: fullest, after }, piece, uncounted)
 }
 
 proof fn counts_a_species(truth: Truth, species: Species, uncounted: Uncounted) {

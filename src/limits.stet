@@ -45,6 +45,7 @@ pub spec fn Limits.are_firm(
   new_records: [Record],
   uncounted: Uncounted,
 ) -> Bool {
+  opaque
   every before: SpecSet<Species>, after: SpecSet<Species> {
     if is_reading(old_records, before) and is_reading(new_records, after) {
       @admit(before, after, uncounted)
@@ -107,6 +108,7 @@ pub spec fn Limits.are_tight(
   new_records: [Record],
   uncounted: Uncounted,
 ) -> Bool {
+  opaque
   every end: End {
     any truth: Truth {
       truth.is_read_from(old_records, new_records) and truth.count(end.count, uncounted) == @at(end)
