@@ -56,7 +56,6 @@ pub proof fn split_leaves_limits_open(
     }
   } by {
     has_every_part(old_records, fullest, split, piece)
-    prove found.admit(without, after, uncounted) and found.admit(fullest, after, uncounted)
     admitting_both_allows_both(found, without, fullest, after, piece, uncounted)
   }
 
@@ -134,7 +133,6 @@ proof fn admitting_both_allows_both(
 
   claim allows_both(found, after.has(piece))
 
-  counts_a_species(Truth { before: without, after }, piece, uncounted)
   counts_a_species(Truth { before: fullest, after }, piece, uncounted)
 }
 
@@ -169,6 +167,8 @@ proof fn counts_one_more(
   differ_by_one(fewer.counted(:in_old, uncounted), more.counted(:in_old, uncounted), extra)
   differ_by_one(fewer.counted(:lost, uncounted), more.counted(:lost, uncounted), extra)
   differ_by_one(fewer.counted(:survived, uncounted), more.counted(:survived, uncounted), extra)
+
+  // Gains go the other way.
   differ_by_one(fewer.counted(:gained, uncounted), more.counted(:gained, uncounted), extra)
 }
 
@@ -314,8 +314,6 @@ pub proof fn no_change_is_made_up(
 proof fn counts_nothing(truth: Truth, count: limits.Count, uncounted: Uncounted) {
   spec counted = truth.counted(count, uncounted)
   claim truth.count(count, uncounted) == 0 or any species in counted.keys() { counted.has(species) }
-
-  if counted.size() > 0 { prove counted.has(counted.keys()[0]) }
 }
 
 proof fn has_all_that_is_certain(

@@ -170,6 +170,7 @@ pub fn sweep(
     in_new: zero,
   }
 
+  // Before any species is decided, that one state fits every reading.
   proof starts_on_track(frontier, at_rest, old_records, new_records, order, uncounted)
   proof starts_reached(frontier, old_records, new_records, order, uncounted)
   for at in 0..order.size {

@@ -352,7 +352,6 @@ proof fn ends_within_limits(
   } by {
     rests_at_the_end(state.0, old_records, truth.before, order)
     rests_at_the_end(state.1, new_records, truth.after, order)
-    prove order.keys()[..order.size] == order.keys()
     counts_along(truth, order, uncounted)
   }
 }
