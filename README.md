@@ -15,7 +15,8 @@ The report begins like this, and [example/report.txt](example/report.txt) has th
     Species that survived      5 to 7
 
 Add `--csv` for a row about each record, with no list cut short, and `--field-names` to read names such
-as "Briza media L." and "Carex cf. panicea", as [below](#names-as-surveyors-write-them).
+as "Briza media L." and "Carex cf. panicea", as [below](#names-as-surveyors-write-them). Add
+`--leave-out Bryophyta` to [leave out](#leaving-out-a-group) a group that only one survey recorded.
 
 The exit code is 1 if a file has to be mended (each problem is printed with its line), 2 if a file can't
 be read or the command line is wrong, and 3 if the output couldn't be written.
@@ -98,7 +99,7 @@ record is shown, and repeats are found, by its name without authorities.
 The limits cover both ways of reading each doubt, independently. So beside *Carex nigra*, "Carex cf.
 flacca" may or may not be a second species. It accounts for a broad record only if it would both ways.
 Unless it's a certain survivor or has no possible counterpart, its verdict is `doubtful`, and it's listed
-in the report's last section.
+under "Doubtful records".
 
 **What this can't do:**
 - A capitalized remark passes for an authority, and is dropped. So "Carex flacca Doubtful" and "Festuca
@@ -109,6 +110,26 @@ in the report's last section.
   needs a row, or a split of its species, to say so.
 - If the table has rows for "Carex sp." itself that leave out a doubted species, that record is refused
   beside another that could be the species, other than a broad record that could mean more than it does.
+
+## Leaving out a group
+`--leave-out NAME` may be given more than once. NAME is any group or species in the table, and is read as in
+a `could be` cell: in its modern sense, whatever its case. If the table doesn't have it, the exit code is 2.
+
+A record in either list is left out if all that it could mean, after any narrowing, is within those names
+taken together. The others stay in, and only they are counted in "(4 records)". The report ends with a
+section "Left out". In `--csv` such a record keeps its row, with the verdict `left out`. Both lists are
+still checked in full, and the warning about families is the same.
+
+The records that stay in are compared with each other. But one of them may be the same species as a
+left-out record, as "Bryophyta indet." may if only *Sphagnum* is left out. So that this makes up no loss or
+gain:
+- No species that a left-out record could mean is counted in that record's list.
+- A left-out record still accounts for a broad one in its list.
+- It can still be the counterpart of a record in the other list, which is then neither a change nor a
+  survivor. So an old *Carex* sp. and a new, left-out *Carex nigra* give 0 to 1 lost, and none that survived.
+
+So a record that stays in has the verdict that it has without the option. A left-out record is only named
+beside it if those that stay in don't explain the verdict.
 
 [NOTES.md](NOTES.md) has the finer points.
 
@@ -136,7 +157,9 @@ The proofs are about runs that give an answer. That good input gets one is only 
   left of its species name. Telling which form it has, and finding those names, are only tested.
 - If its name could mean an unlisted species, and so could a name in that cell, the record still could.
 
-**Proved of the comparison,** given what each record could mean:
+**Proved of the comparison,** given what each record could mean. With `--leave-out`, the limits are of the
+species that are counted, and each rule takes those as fixed. The verdicts are of the records that stay in,
+and "the other survey" includes its left-out records.
 - The limits are firm and tight. However the two lists are read, each count is within its limits, and
   some reading reaches each limit.
 - They're exactly the widest that the ways of reading the doubtful records give, where each is either a
@@ -149,7 +172,8 @@ The proofs are about runs that give an answer. That good input gets one is only 
 - A split name can be read as any choice of its parts, unless a record in its list can only mean the
   others, and the limits allow for each such choice. If no old record is certain of some part, and no
   old broad or doubtful record could mean it, the old total is a range. So are the gains and the
-  survivors if the new list is certain of that part, and the losses if it isn't.
+  survivors if the new list is certain of that part, and the losses if it isn't. That's for a part that no
+  left-out record could mean.
 - A record is a certain survivor just when it can only be one species and the other survey has that
   species in every reading. One with no possible counterpart shares no species with any reading of the
   other survey, and nor does an outmatched one. A possible match shares one with some reading. A record
@@ -157,7 +181,15 @@ The proofs are about runs that give an answer. That good input gets one is only 
   doubtful records that are neither of the first two have the verdict `doubtful`.
 - Each group has two stand-ins for its unlisted members, and adding another changes no limit. That
   assumes that only broad records could mean a stand-in, that each could mean both, and that none doubts
-  one, which is tested.
+  one, which is tested. It also assumes that a group's stand-ins are all counted or all not.
+
+**Proved of leaving out,** given what each name and record could mean:
+- The species to leave out are just those that the names mean today, and a name that isn't in the table
+  is refused.
+- Every record has a verdict, which is `left out` just when all that it could mean is among those species.
+- However the lists are read, a species is only counted as lost, gained, surviving or in a survey if a
+  record that stays in there could mean it, and no left-out record there could.
+- Any species outside those names counts just as it does without the option, and no limit is higher.
 
 **Only tested:**
 - Reading CSV, matching names whatever their case, recognizing an ending such as "sp.", and telling when
@@ -166,12 +198,14 @@ The proofs are about runs that give an answer. That good input gets one is only 
 - Dropping authorities, and refusing a reused name or a form that the table doesn't explain.
 - That lists which are accepted without `--field-names` get the same whole answer with it.
 - The warning about families.
+- That leaving out gives the same limits and verdicts as deleting those records, unless one that stays in
+  could be the same species as one of them. Also when a left-out record is named beside another.
 - Which members a group has, and which names are broad. These are compared with a separate model on
   randomly drawn tables.
 - Passing the files' contents from each stage to the next, and printing. On drawn tables and lists, with
-  and without field names, the printed limits, every section of the report, every row of `--csv` and the
-  lines that are refused are compared with that model, which tries every reading. It follows this page
-  and NOTES.md, so it can't show that they read the spec rightly.
+  and without field names and names to leave out, the printed limits, every section of the report, every
+  row of `--csv` and the lines that are refused are compared with that model, which tries every reading.
+  It follows this page and NOTES.md, so it can't show that they read the spec rightly.
 
 **Checked at run time:** indexes, overflow and the limit on open possibilities. It isn't proved that a
 run never panics, or that it ends.
