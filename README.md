@@ -142,66 +142,74 @@ The proofs are about runs that give an answer. That good input gets one is only 
   nothing else in the new survey, or in the old one unless a row splits it. So the old and the new name
   of a species that was only renamed mean that one species.
 - In the old survey, a split name could mean all that each of its parts could.
-- A group could mean an unlisted species, unless a `complete` row names it or a synonym of it.
-- A name could mean just the species that its links lead to. Which members a group is linked to, and
-  which names count as broad, are only tested.
-- All of that still holds once the new list's former names are kept in their genera, and doing so rules
-  out nothing that a name could mean. Which species it adds is only tested.
+- A modern group could mean an unlisted species, unless a `complete` row names it or a synonym of it.
+- A name could mean just the species that it leads to through renamings, splits and a group's members.
+- All of that still holds when a former name in the new list widens its genus there, as "Orchis morio"
+  does *Orchis*. Widening never rules a species out.
 
 **Proved of a list,** starting from its parsed rows:
 - Every row has a record or repeats a row that has one, and every record comes from a row.
 - A name that's in the table, or is a group there with an ending such as "sp.", is read as that, with or
   without `--field-names`. Without the option, no record has any other name.
-- A record could mean all that its name could, except what its own `could be` cell leaves out. For one
-  of the forms above, that's what its row says of the names in it, and a doubtful record doubts all that's
-  left of its species name. Telling which form it has, and finding those names, are only tested.
-- If its name could mean an unlisted species, and so could a name in that cell, the record still could.
+- A record could mean all that its name could, except what its own `could be` cell leaves out. If both
+  the name and that cell allow for an unlisted species, so does the record.
+- Once a field name has been recognized as a pair, a doubt or another of the forms above, it means what
+  this page says of that form.
 
-**Proved of the comparison,** given what each record could mean. With `--leave-out`, the limits are of the
-species that are counted, and each rule takes those as fixed. The verdicts are of the records that stay in,
-and "the other survey" includes its left-out records.
+**Proved of the comparison,** given what each record could mean. A *reading* of a list is a set of species
+that it could stand for, by [the rules above](#how-records-are-counted). So no limit allows for a
+misidentification, or for one "Carex sp." having been two species. A list is *certain* of a species if one of
+its records can mean nothing else.
 - The limits are firm and tight. However the two lists are read, each count is within its limits, and
   some reading reaches each limit.
-- They're exactly the widest that the ways of reading the doubtful records give, where each is either a
-  name for its doubted species, or a broad record of all that it could mean. That the second way gives
-  the same limits as writing "Carex sp." is only tested.
+- The limits are exactly the widest that come of reading each doubtful record either as its doubted
+  species, or as a broad record of all that it could mean.
 - Nothing is counted as lost if the new list is certain of every species that the old one could mean.
   The same goes for gains.
-- Adding a broad record that isn't doubtful to a list changes no reading and no limit, if another record
-  there can only mean members of that group.
-- A split name can be read as any choice of its parts, unless a record in its list can only mean the
-  others, and the limits allow for each such choice. If no old record is certain of some part, and no
-  old broad or doubtful record could mean it, the old total is a range. So are the gains and the
-  survivors if the new list is certain of that part, and the losses if it isn't. That's for a part that no
-  left-out record could mean.
-- A record is a certain survivor just when it can only be one species and the other survey has that
-  species in every reading. One with no possible counterpart shares no species with any reading of the
-  other survey, and nor does an outmatched one. A possible match shares one with some reading. A record
-  that's accounted for has another in its list that can only mean members of its group. Just the
-  doubtful records that are neither of the first two have the verdict `doubtful`.
-- Each group has two stand-ins for its unlisted members, and adding another changes no limit. That
-  assumes that only broad records could mean a stand-in, that each could mean both, and that none doubts
-  one, which is tested. It also assumes that a group's stand-ins are all counted or all not.
+- Adding a broad record that isn't doubtful changes no limit, if another record in its list can only mean
+  members of that group. With `--leave-out` that's not so of a left-out one, which can lower the limits.
+- An old split name can be read as any choice of its parts, and the limits allow for each choice, unless
+  an old record can only mean parts that weren't chosen.
+- A split leaves the old total a range if it has a part that the old list isn't certain of, and that no
+  left-out record, and no old broad or doubtful one, could mean. If the new list is certain of that part,
+  the gains and the survivors are ranges too. If it isn't, the losses are.
+- The limits are worked out with two unlisted species for each group, and allowing a third changes none.
+  That assumes that only broad records could mean those two, and that no record and no `--leave-out`
+  tells them apart, which is only tested.
+
+**Proved of the verdicts,** likewise. Here "the other list" includes its left-out records.
+- A record is a certain survivor just when it can only be one species, and the other list is certain of it.
+- One with no possible counterpart shares no species with any reading of the other list. Nor does one
+  that's "counted as a change" (`outmatched`).
+- A possible match shares a species with some reading of the other list.
+- A record that's accounted for has another in its list that can only mean members of its group.
+- Only a doubtful record has the verdict `doubtful`, and it always does unless it's a certain survivor, has
+  no possible counterpart or is left out.
 
 **Proved of leaving out,** given what each name and record could mean:
 - The species to leave out are just those that the names mean today, and a name that isn't in the table
   is refused.
 - Every record has a verdict, which is `left out` just when all that it could mean is among those species.
-- However the lists are read, a species is only counted as lost, gained, surviving or in a survey if a
-  record that stays in there could mean it, and no left-out record there could.
-- Any species outside those names counts just as it does without the option, and no limit is higher.
+- A species is only counted for a list, in its total or as a loss, a gain or a survivor, if a record that
+  stays in there could mean it, and no left-out record there could. So a species within those names can
+  still be counted, as *Picea abies* can for a lone "Picea cf. abies".
+- Any species outside those names counts just as it does without the option.
+- No limit is higher than it is without the option.
 
 **Only tested:**
 - Reading CSV, matching names whatever their case, recognizing an ending such as "sp.", and telling when
   one row repeats another. The proofs above take these as given.
 - Refusing a faulty table, an uncountable "spp." or split, a ditto mark, or names that need quotes.
-- Dropping authorities, and refusing a reused name or a form that the table doesn't explain.
+- Dropping authorities, recognizing a field name's form and the names in it, and refusing a reused name or
+  a form that the table doesn't explain.
+- That a doubt's broad reading gives the same limits as writing "Carex sp.".
 - That lists which are accepted without `--field-names` get the same whole answer with it.
 - The warning about families.
 - That leaving out gives the same limits and verdicts as deleting those records, unless one that stays in
   could be the same species as one of them. Also when a left-out record is named beside another.
-- Which members a group has, and which names are broad. These are compared with a separate model on
-  randomly drawn tables.
+- Which members a group has, which names are broad, which species a former name adds to its genus, and
+  that an `absent` or `complete` row takes effect. These are compared with a separate model on randomly
+  drawn tables.
 - Passing the files' contents from each stage to the next, and printing. On drawn tables and lists, with
   and without field names and names to leave out, the printed limits, every section of the report, every
   row of `--csv` and the lines that are refused are compared with that model, which tries every reading.
