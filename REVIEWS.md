@@ -60,3 +60,65 @@ give a firm answer that may be wrong, with no warning.
    With 300 species to a genus, 17 doubts in each list took 12 s, and 18 were refused after 17 s.
 9. **`Sphagnum spp.` alone is refused even with `--leave-out Sphagnum`,** as the ticket asks. So the user has to
    edit a row that wouldn't be counted.
+
+## 2027-01-09, a second look, of d2b9019
+
+The code hasn't changed since the review above, and its bug is still there.
+
+**Tried,** on the built program: authorities as a *table* writes them, hybrids, former names that link two genera,
+surveys to genus only, Unicode spaces, misspelt headers and odd command lines. 4,000 pairs of lists were written,
+in every field form, from a known history of names and known sets of species. None panicked or was refused, and
+the true counts were within the limits in all but 9, which are all gap 2 below.
+
+### Bug 1: a reused name goes unnoticed if the table has a note after its authority
+With `--field-names`, an old list of `Juncus sylvaticus Reichard`, a new list of `Juncus acutiflorus` and this table:
+
+    name,relation,target
+    Luzula sylvatica,species,
+    Juncus acutiflorus,species,
+    Juncus sylvaticus,synonym,Luzula sylvatica
+    Juncus sylvaticus Reichard nom. illeg.,synonym,Juncus acutiflorus
+
+- **Right:** a refusal, as when the last row has `Reichard non Huds.`, or else 0 lost and 0 gained, as when it has
+  just `Reichard`. README.md says that a name is refused "if the table also has the remaining name followed by an
+  authority", and the spec that a pure renaming is never a loss or a gain. "nom. illeg." is how floras mark the
+  second use of a name.
+- **It did:** exactly 1 lost and exactly 1 gained, with exit code 0 and no warning. Against a new list of `Luzula
+  sylvatica`, that species is a certain survivor, though the old survey never saw it.
+
+The counts are the same with `Reichard p.p.`, `Reichard in Sm.`, `Reichard emend. Sm.` or `auct.non Huds.` in that row.
+
+### Bug 2, a small one: a hybrid's epithet can't have a capital
+With `--field-names`, the row `Salix × smithiana,species,` in the table, and `Salix × Smithiana Willd.` in a list:
+
+- **Right:** it's read as that species, as `Salix × smithiana Willd.` and `Salix × Smithiana` both are. NOTES.md
+  says that an epithet is known "whatever its case: after the genus and any hybrid sign".
+- **It did:** exit code 1, saying that the name "isn't in the table". So do `SALIX × SMITHIANA WILLD.`,
+  `Salix × Smithiana var. alba` and, though the table has *Salix*, `Salix × Smithiana?`.
+
+### For the owner to decide
+These follow README.md or NOTES.md too. Each was seen, and all but the last give a firm answer with no warning.
+
+1. **Bringing a name up to date can make a certain gain,** which looks like what the spec forbids. With `Orchis
+   morio,synonym,Anacamptis morio`, lists that both have `Orchis sp.` and `Orchis morio` give exactly 0 gained.
+   Write `Anacamptis morio` in the new list, or in both so that they're identical, and it's exactly 1. The report
+   then counts the new "Orchis sp." as a change, since it "could only match Orchis sp.".
+2. **A synonym that neither list uses can make a gain certain.** An old `Festuca pratensis` and `Lolium sp.`, against
+   a new `Schedonorus pratensis` (its modern name) and `Lolium perenne`, give 0 to 1 gained. Add `Lolium
+   pratense,synonym,Schedonorus pratensis` and it's exactly 1, since the fescue now accounts for the old *Lolium*.
+   The table can't say that a name came after the old survey, so the fuller its synonymy, the likelier this is.
+3. **Other marks of a reused name aren't noticed.** Bug 1's lists also give exactly 1 lost and 1 gained if its last
+   row has `sensu Reichard`, `auct` or `auctt.`.
+4. **A split's part can slip into the table's notes.** Under `name,relation,target,notes`, the row `Festuca
+   ovina,split,Festuca filiformis, Festuca lemanii` makes a new *F. lemanii* exactly 1 gain beside an old *F. ovina*.
+5. **A misspelt `could be` title turns off all narrowing.** An old `Carex flacca`, with a `Carex sp.` narrowed to *Carex
+   nigra*, is exactly 1 lost against a new `Carex flacca`. Under `could be?` or `couldbe` it's exactly 0.
+6. **A family in a `could be` cell brings no warning.** `Plantae indet.` narrowed to Poaceae, against a *Briza media*
+   that has no family, is exactly 1 lost and 1 gained. `Poaceae indet.` gives the same, but with the warning.
+7. **A pair of hybrids is misread.** `Salix caprea × cinerea/aurita` can mean *Salix aurita*, and can't mean *Salix
+   caprea × aurita*, which is then a certain gain.
+8. **A small survey to genus can be too tangled with no doubts at all, and the order of its rows decides.** The lists
+   had one "sp." for each of 20 genera of 5 species, and 2 species in each genus had a synonym in a random other one.
+   Of 7 orders of the same rows, 2 were refused and 5 answered, most in about a second. Leaving out all 20 genera
+   doesn't lift the refusal. With 300 species and 40 such synonyms to a genus, 9 rows in each list took 68 s, and 10
+   were refused.
