@@ -1,16 +1,7 @@
 # Notes
 
 ## Open questions about the spec
-- **Does a left-out record still have a say where one that stays in could be the same species?** The
-  ticket compares only the records that stay in, but there that would break rules 1, 3 and 5, so we keep
-  those. With *Sphagnum* left out, "Bryophyta indet." still adds nothing beside *Sphagnum palustre*. And an
-  old *Carex* sp. isn't a certain loss if the new list has a left-out *Carex nigra*: it gives 0 to 1 lost.
-- **May a split name count a part that a left-out record in its own list could be?** We take it not to,
-  since that record would then count as a loss. So beside a left-out *Festuca filiformis*, an old *Festuca
-  ovina* is 0 to 1 species, and not 1 to 2.
-- **Does a record that stays in count as a species within `--leave-out`'s names, if no left-out record could
-  be that species?** We take it to, since the ticket leaves out records. So with *Picea abies* left out,
-  a lone "Picea sp." or "Picea cf. abies" is exactly 1 species.
+None.
 
 ## Rules that must always hold
 1. The limits are firm and tight: however the records are read, the numbers lost and gained are
@@ -112,6 +103,12 @@
   *Vulpia*, a new *Festuca* sp. may add a species beside "Festuca ovina agg.".
 
 ## Other rules, with `--leave-out`
+- A left-out record still has a say where one that stays in could be the same species, by rules 1, 3 and 5.
+  With *Sphagnum* left out, "Bryophyta indet." still adds nothing beside *Sphagnum palustre*.
+- A split name doesn't count a part that a left-out record in its own list could be. So beside a left-out
+  *Festuca filiformis*, an old *Festuca ovina* is 0 to 1 species, and not 1 to 2.
+- A record that stays in counts as a species within the option's names, if no left-out record could be that
+  species. So with *Picea abies* left out, a lone "Picea sp." or "Picea cf. abies" is exactly 1 species.
 - Each NAME is one name in the table, so "Carex sp." and "Briza media L." are refused unless they have rows.
   An `absent` species is accepted, and leaves nothing out.
 - The names are looked up after the table is checked, and before the lists are. Each unknown one is named.
