@@ -1,7 +1,7 @@
 // The spec's three rules, tried on generated lists from the table's text through to the limits.
 import random
 import ./limits { Span }
-import ./meadows { ListRow, Table, TableRow, list_text }
+import ./meadows { ListRow, Table, TableRow, has_epithet, list_text, pick, write_in_field }
 import ./model { Meadow, Model, draw_meadow }
 import ./naming { FieldRules }
 import ./sheet
@@ -365,6 +365,38 @@ test "a pure renaming is no loss or gain, however its names are written" (list: 
   form = each(forms)
   found = field_limits(before, exact.map(name => name.text + form), names)
   expect found.lost == span(0, 0) and found.gained == span(0, 0)
+}
+
+// Returns the limits and what each record could mean, or none if a list is refused.
+fn Meadow.answer(self) -> (Limits, List<List<Text>>)? {
+  names = taxonomy.read_table(@table.text())
+  rules = FieldRules(names)
+  before = survey.read_survey(list_text(@before), :old, names, rules) catch _ { return none }
+  after = survey.read_survey(list_text(@after), :new, names, rules) catch _ { return none }
+  meanings = (before.records + after.records).map(record => names.describe(record.species))
+  (compare(before, after).limits, meanings)
+}
+
+test "if both lists name a species, a synonym of it that neither uses changes no limit" (
+  seed: u64,
+) {
+  var rng = random.new(seed), meadow = draw_meadow(seed, in_field: true)
+  model = Model { table: meadow.table, stand_ins: 2 }
+  all = meadow.table.names()
+  species = model.original(pick(edit rng, all.filter(name => not model.is_broad(name))))
+  synonyms = all.filter(name => has_epithet(name) and model.original(name) == species)
+  genus = pick(edit rng, all.filter(name => not name.has(' ')))
+  for is_new in [false, true] {
+    var added: List<ListRow> = [ListRow { name: pick(edit rng, synonyms) }]
+    write_in_field(edit rng, edit added, synonyms)
+    edit list = if is_new { meadow.after } else { meadow.before }
+    list += added + [ListRow { name: genus, ending: " sp." }]
+  }
+
+  var fuller = copy meadow
+  fuller.table.add("{genus} unused", "synonym", pick(edit rng, synonyms))
+  fuller.table.add("{pick(edit rng, ["A", "B", "C"])} chained", "synonym", "{genus} unused")
+  expect fuller.answer() == meadow.answer()
 }
 
 // ## Leaving out

@@ -66,7 +66,7 @@ const former_groups: List<Text> = ["C", "Z", "A w"]
 
 fn one_in(edit rng: Rng, odds: Int) -> Bool { rng.below(odds) == 0 }
 
-fn pick(edit rng: Rng, names: [Text]) -> Text { names[rng.below(names.size)] }
+pub fn pick(edit rng: Rng, names: [Text]) -> Text { names[rng.below(names.size)] }
 
 pub fn draw_table(edit rng: Rng) -> Table {
   var table = Table { rows: [] }, narrow = copy modern_species, broad = copy modern_groups
@@ -117,7 +117,7 @@ pub fn draw_classification(edit rng: Rng) -> Table {
   table
 }
 
-fn Table.add(edit self, name: Str, relation: Str, target: Str = "") {
+pub fn Table.add(edit self, name: Str, relation: Str, target: Str = "") {
   @rows.push(TableRow { name, relation, target })
 }
 
@@ -157,7 +157,7 @@ fn Table.add_modern(
 }
 
 // Returns the name, or one that became it by those relations.
-fn Table.alias(self, edit rng: Rng, name: Str, relations: [Str]) -> Text {
+pub fn Table.alias(self, edit rng: Rng, name: Str, relations: [Str]) -> Text {
   earlier = @rows.filter(row => relations.has(row.relation) and row.target == name)
   if earlier.is_empty() or one_in(edit rng, 2) { return name }
   former = pick(edit rng, earlier.map(row => row.name))
@@ -190,9 +190,9 @@ pub fn draw_list(edit rng: Rng, table: Table, in_field: Bool = false) -> List<Li
   rows
 }
 
-fn has_epithet(name: Str) -> Bool { name.has(' ') and not name.has('.') }
+pub fn has_epithet(name: Str) -> Bool { name.has(' ') and not name.has('.') }
 
-fn write_in_field(edit rng: Rng, edit rows: List<ListRow>, binomials: [Text]) {
+pub fn write_in_field(edit rng: Rng, edit rows: List<ListRow>, binomials: [Text]) {
   authority = pick(edit rng, ["", " L.", " (L.) Sm. & Á.Löve"])
   for edit row in rows {
     if one_in(edit rng, 3) {

@@ -61,10 +61,24 @@ type Covered = Set<(Text, Bool)>
 // A name in the sense of the new list or of the old one.
 pub data Usage { name: Text, is_new: Bool }
 
-// `recorded` has the names that stay in their genus even in its modern sense.
+// What the name is another name for, or else itself.
+pub fn Model.original(self, name: Str) -> Text {
+  if @targets(name, ["synonym"]) is [next, ..] { @original(next) } else { name }
+}
+
+// Whether it's a synonym that the list doesn't use, of a species that it names.
+fn Model.is_passed_over(self, name: Str, recorded: [Usage]) -> Bool {
+  @table.says(name, "synonym")
+    and not @is_broad(@original(name))
+    and recorded.all(usage => usage.name != name)
+    and recorded.any(usage => @original(usage.name) == @original(name))
+}
+
+// `recorded` has the list's names, which stay in their genus even in its modern sense.
 fn Model.cover(self, name: Str, is_modern_sense: Bool, recorded: [Usage], edit covered: Covered) {
   if not covered.add((name, is_modern_sense)) { return }
   for member in @members(name) {
+    if @is_passed_over(member, recorded) { continue }
     if @is_modern(member) or not is_modern_sense {
       @cover(member, is_modern_sense, recorded, edit covered)
     } else {
