@@ -1,7 +1,12 @@
 # Notes
 
 ## Open questions about the spec
-None.
+- **Does a doubted name set its synonyms aside in both ways of reading the doubt?** We take it to, since the
+  ticket says "in any form", and the surveyor had that name whatever the plant was. So an old "Festuca cf.
+  pratensis" and "Lolium sp." are exactly 2 species. Rewriting the doubt as "Festuca sp." would give 1 to 2,
+  since both could then be *Lolium pratense*. Rule 7 is about ways of reading a list, and not of rewriting it.
+- **Which species does a merged or split name "name"?** We take it to be the former species, and not what
+  that became. So recording it sets aside its own unused synonyms, but not those of its target or its parts.
 
 ## Rules that must always hold
 1. The limits are firm and tight: however the records are read, the numbers lost and gained are
@@ -18,6 +23,7 @@ None.
 9. A left-out record never counts as a loss, a gain or a survivor.
 10. No record vanishes: each is either compared or shown as left out.
 11. Without `--leave-out`, no record is left out and every species is counted.
+12. If both lists name a species, adding a synonym of it that neither uses changes no limit.
 
 ## Other rules
 - A "listed member" has to be on the broad record's own list. Beside an old *Carex nigra*, an old
@@ -39,6 +45,8 @@ None.
 - In the new list, a recorded former name adds to its genus just what it means in that list, which is
   its old sense if it's written with "agg.", say. It doesn't widen a genus in a `could be` cell, which
   has modern names. So *Orchis* sp. narrowed to *Orchis* adds a species beside "Orchis morio".
+- A `could be` cell neither names a species nor uses a synonym. So alone, an old *Orchis* sp. can be narrowed
+  to *Anacamptis morio*, but beside a record of that name it's refused.
 - The table has no dates, so changes chain in every order that's possible. If A is a synonym of B and
   B was split, an old A could be any of B's parts.
 - A name that's out of use means the same in both lists, except that a synonym or a merged name in the

@@ -54,6 +54,15 @@ A name is in the group that its first word names, if there is one. So *Rubus fru
 "Orchis morio". A modern group stays out of its first word's if the rows make them the same, or put that
 one inside it, as `Festuca,group,Festuca s.l.` does. Any loop that's left is refused.
 
+If a list names a species, in any form, the synonyms of it that this list doesn't use don't put it in their
+genera, for that list. So an old *Orchis* sp. adds nothing beside "Orchis morio", but is a second species
+beside "Anacamptis morio", and `could be` can't make it that one. Only `synonym` rows count, chained or not.
+Modern members, merged and split names, and a group's synonyms stay in their genera.
+
+The table has no dates, so this can't help a species that the list doesn't name. Any synonym of that one
+still puts it in an old genus, even if the name came after the survey. And a list that's brought up to date
+loses the surveyor's names: rewriting just the new "Orchis morio" makes a gain of the *Orchis* sp. beside it.
+
 Nothing else is inferred, so give each genus its family. A family is a group whose modern name ends in
 "aceae" or "idae". If either list has a record of one, a warning on standard error gives the first word
 of each species that a record could mean and that's in no family, or of its group if it's unlisted. The

@@ -57,17 +57,19 @@ test "renaming every species loses and gains nothing" (names: List<Name>) {
   expect found.lost == span(0, 0) and found.gained == span(0, 0)
 }
 
-test "no limit depends on which synonym is written, unless it keeps a new genus wide" (
+test "no limit depends on which synonym is written, unless it keeps a genus wide" (
   before: List<Name>,
   after: List<Name>,
 ) {
-  expected = limits_of(texts(before), texts(after))
-  expect limits_of(synonyms(before).reversed(), texts(after)) == expected
-
-  // Written as Festuca pratensis, the fescue accounts for Festuca sp.
-  counted = after.filter(name => name is not :festuca or not after.has(:fescue))
+  expect limits_of(synonyms(before).reversed(), texts(after))
+    == limits_of(texts(counted(before)), texts(after))
   expect limits_of(texts(before), synonyms(after) + texts(after))
-    == limits_of(texts(before), texts(counted))
+    == limits_of(texts(before), texts(counted(after)))
+}
+
+// Written as Festuca pratensis, the fescue accounts for Festuca sp.
+fn counted(list: [Name]) -> List<Name> {
+  list.filter(name => name is not :festuca or not list.has(:fescue))
 }
 
 test "a broad record adds nothing to a list that has a member" (
@@ -322,6 +324,13 @@ fn rewritings(list: [Text]) -> List<List<Text>> {
   found
 }
 
+// Whichever way a doubt is settled, its surveyor had that name for the species.
+fn rewritten_surveys(list: [Text], era: taxonomy.Era, names: taxonomy.Taxonomy) -> List<Survey> {
+  doubted = list.filter_map(name => names.find(try name.strip_suffix("?")))
+  own = names.without_unused_synonyms(Set.of(doubted))
+  rewritings(list).map(way => survey.read_survey("name\n" + way.join("\n"), era, own))
+}
+
 // The doubted names are modern, since rewriting a former one would take it out of its genus.
 test "a doubt is never hidden: the limits are the widest that rewriting it gives" (seed: u64) {
   var rng = random.new(seed), drawn = draw_meadow(seed).table
@@ -347,8 +356,9 @@ test "a doubt is never hidden: the limits are the widest that rewriting it gives
     return
   }
 
-  ways = rewritings(before).flat_map(old_way => {
-    rewritings(after).map(new_way => spans(field_limits(old_way, new_way, names)))
+  afters = rewritten_surveys(after, :new, names)
+  ways = rewritten_surveys(before, :old, names).flat_map(old_way => {
+    afters.map(new_way => spans(compare(old_way, new_way).limits))
   })
 
   for at, widest in spans(found) {

@@ -30,15 +30,16 @@ pub fn Survey.names_for(self, species: Species) -> List<Text> {
 
 pub fn read_survey(text: Str, era: Era, names: Taxonomy, rules: FieldRules? = none) -> Survey {
   rows = sheet.read_rows(text, ["name"], ["could be"])
-  if era is :old { return survey_of(rows, era, names, names, rules) }
   var recorded = Set<(NameId, Era)>()
   for row in rows {
     :understood(_, sense) = read_name(row.cell("name"), names, rules) else continue
-    read_in: Era = if sense is :wide(_) { :old } else { :new }
+    read_in: Era = if sense is :wide(_) { :old } else { era }
     recorded.extend(sense.ids().map(id => (id, read_in)))
   }
 
-  survey_of(rows, era, names, names.keeping_in_genera(recorded), rules)
+  var own = names.without_unused_synonyms(Set.of(recorded.map(((id, _)) => id)))
+  if era is :new { own = own.keeping_in_genera(recorded) }
+  survey_of(rows, era, names, own, rules)
 }
 
 // No row is dropped or guessed at: each has a record, or the list is refused. None is made up.

@@ -54,6 +54,36 @@ test "a new genus covers just the former names that its list records, in their n
   expect meant(["Vignea sp.,Vignea", "Vignea nigra"], each(Era.all), rows)[0] == "Vignea alba"
 }
 
+const closed_genus = "Vignea,group\nVignea,complete\nVignea alba,species"
+
+test "a synonym leaves its genus in a list that has another name for its species" {
+  rows = "{closed_genus}\nVignea flacca,synonym,{each("Carex flacca", "Carex glauca")}"
+  other = each("Carex flacca", "Carex glauca")
+  expect meant(["Vignea sp.", other], :old, rows)[0] == "Vignea alba"
+  expect meant(["Vignea sp.", other, "Vignea flacca"], :old, rows)[0] == "Carex flacca,Vignea alba"
+  expect meant(["Vignea sp.", "Carex nigra"], :old, rows)[0] == "Carex flacca,Vignea alba"
+
+  // A "could be" cell can't put it back, and doesn't name it either.
+  narrowed_to = each("Carex flacca", "Vignea flacca")
+  expect problems(["Vignea sp.,{narrowed_to}", other], rows)
+    == ["2: \"Vignea sp.\" can't be \"{narrowed_to}\", according to the table"]
+  expect meant(["Vignea sp.,{narrowed_to}"], :old, rows) == ["Carex flacca"]
+}
+
+test "only a species' synonyms leave their genus, and only by synonym rows" {
+  (name, rows) = each(
+    ("Carex flacca", "Carex flacca,species,Vignea"),
+    ("Carex flacca", "Vignea a,merged,Carex flacca"),
+    ("Carex flacca", "Vignea a,split,Carex flacca\nVignea a,split,Vignea alba"),
+    ("Carex flacca", "Vignea a,synonym,Carex b\nCarex b,merged,Carex flacca"),
+    ("Carex b", "Vignea a,synonym,Carex flacca\nCarex b,merged,Carex flacca"),
+    ("Carex b", "Vignea a,merged,Carex flacca\nCarex b,synonym,Vignea a"),
+    ("G", "Vignea a,synonym,G\nG,group\nG,complete\nCarex flacca,species,G"),
+  )
+  expect meant(["Vignea sp.", name], :old, "{closed_genus}\n{rows}")[0]
+    == "Carex flacca,Vignea alba"
+}
+
 test "a group can be written in the usual ways" {
   expect meant([each("Carex", "Carex sp.", "carex SP", "Carex indet.")])
     == ["?,?,Carex flacca,Carex nigra"]

@@ -121,6 +121,16 @@ fn Taxonomy.current(self, id: NameId) -> NameId {
   latest
 }
 
+// Follows synonyms to their end, but no merger. So all the names for one taxon give the same one.
+pub fn Taxonomy.original(self, id: NameId) -> NameId {
+  var latest = id
+  while @entry(latest).status is :synonym and @entry(latest).successor is some(next) {
+    latest = next
+  }
+
+  latest
+}
+
 // Only the new survey can use a name in its modern sense, which is narrower if the name was split.
 fn Taxonomy.has_modern_sense(self, id: NameId, era: Era) -> Bool {
   era is :new and @entry(@current(id)).status.is_modern
@@ -136,6 +146,24 @@ pub fn Taxonomy.meaning(self, id: NameId, era: Era) -> Set<Species> {
   covered = @covered_by(latest, is_modern)
   proof has_one_current(self, id, latest)
   @species_among(covered)
+}
+
+// Returns the table for a survey that uses these names. Its surveyor had a name for each of those
+// species, and so wouldn't have put one in the genus of some other synonym.
+pub fn Taxonomy.without_unused_synonyms(self, used: Set<NameId>) -> Taxonomy {
+  claim result.only_drops_synonyms(self, used)
+
+  named = Set.of(used.map(id => @original(id)).filter(id => not @is_broad(id)))
+  var own = copy self
+  for genus in 0..@entries.size {
+    invariant own.only_drops_synonyms(self, used)
+
+    own.entry(genus).former_members.retain(id => {
+      @entry(id).status is not :synonym or used.has(id) or not named.has(@original(id))
+    })
+  }
+
+  own
 }
 
 // Returns the table for a new survey that records these names, each in the sense of that era. Its

@@ -160,7 +160,42 @@ pub proof fn group_stays_open(
   covers_itself(names, id, era is :new)
 }
 
-// ## The table that a new list is read by
+// ## The table that a list is read by
+
+// Nothing differs, except that a synonym which isn't used may have left its genus.
+spec fn Taxonomy.only_drops_synonyms(self, before: Taxonomy, used: Set<NameId>) -> Bool {
+  @has_same_names(before) and every id in 0..@entries.size {
+    @entry(id).only_drops_former_members(before.entry(id))
+      and every member in before.entry(id).former_members {
+        @entry(id).former_members.has(member)
+          or before.has(member) and before.entry(member).status is :synonym and not used.has(member)
+      }
+  }
+}
+
+spec fn Entry.only_drops_former_members(self, before: Entry) -> Bool {
+  @parts == before.parts
+    and @members == before.members
+    and @is_broad == before.is_broad
+    and @is_absent == before.is_absent
+    and @is_complete == before.is_complete
+    and @former_members.size <= before.former_members.size
+    and every member in @former_members { before.former_members.has(member) }
+}
+
+// So the rules above hold of it too.
+pub proof fn dropping_keeps_the_rows(
+  names: Taxonomy,
+  own: Taxonomy,
+  used: Set<NameId>,
+  facts: [Fact],
+) {
+  require names.agrees_with(facts), own.only_drops_synonyms(names, used)
+
+  claim own.agrees_with(facts)
+
+  same_synonyms(own, names)
+}
 
 // Only broad names differ, and only by having more members.
 spec fn Taxonomy.only_adds_members(self, before: Taxonomy) -> Bool {
