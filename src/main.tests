@@ -580,6 +580,33 @@ test "a second name isn't dropped as part of an authority" with scenarios {
   expect_run(before, after, names, CommandResult { exit_code: 1, stderr }, "--field-names")
 }
 
+test "a subspecies isn't dropped with the authority that it touches" with scenarios {
+  before = "name\nPoa pratensis L.subsp.angustifolia\n"
+  after = "name\nPoa angustifolia\n"
+  names = """
+    name,relation,target
+    Poa,group,
+    Poa pratensis,species,
+    Poa angustifolia,species,
+    Poa pratensis subsp. angustifolia,synonym,Poa angustifolia
+    """
+  stderr = "old:2: \"Poa pratensis L.subsp.angustifolia\" isn't in the table\n"
+  expect_run(before, after, names, CommandResult { exit_code: 1, stderr }, "--field-names")
+}
+
+test "a hybrid's other parent isn't dropped as an authority" with scenarios {
+  before = "name\nSalix caprea\n"
+  after = "name\nSalix caprea X Cinerea\n"
+  names = """
+    name,relation,target
+    Salix,group,
+    Salix caprea,species,
+    Salix cinerea,species,
+    """
+  stderr = "new:2: \"Salix caprea X Cinerea\" isn't in the table\n"
+  expect_run(before, after, names, CommandResult { exit_code: 1, stderr }, "--field-names")
+}
+
 test "a list that's accepted without --field-names gets the same answer with it" (seed: u64)
     with scenarios {
   meadow = draw_meadow(seed, leaves_out: each(false, true))

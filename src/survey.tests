@@ -284,6 +284,23 @@ test "what's left is looked up as any other name is" {
     == ["Rubus g indet. = Rubus b, an unlisted species"]
 }
 
+test "a name whose marker or hybrid sign looks like an authority needs its own row" {
+  name = each(
+    "Carex nigra L.subsp.alba",
+    "Carex nigra L.cf.flacca",
+    "CAREX NIGRA SUBSP.ALBA",
+    "CAREX NIGRA SSP.ALBA",
+    "CAREX NIGRA VAR.ALBA",
+    "CAREX NIGRA CF.FLACCA",
+    "Carex nigra L.×flacca",
+    "CAREX NIGRA X FLACCA",
+    "Carex nigra var. alba×flacca",
+  )
+  expect is_refused(name)
+  expect in_field([name], :old, "{name.lower_ascii()},synonym,Carex flacca")
+    == ["{name} = Carex flacca"]
+}
+
 test "a reused name is refused with another authority, even as a repeat" {
   other = "Carex nigra {each("All.", "auct.", "auct. non L.")}"
   rows = "{other},synonym,Carex flacca"
