@@ -61,9 +61,37 @@ test "a name is qualified by an authority or by auct." {
   expect qualified_in("Poa annua{each("", " agg.", " sensu lato", " var. reptans")}") is none
 }
 
-test "any text only ever loses characters, and never a ? or a /" (name: Text) {
+test "any text only ever loses characters, and never a ?, a / or a ×" (name: Text) {
   tidied = sheet.tidy(name)
   rest = dropped_from(tidied)
   expect rest.size <= tidied.size
-  expect rest.count("?") == tidied.count("?") and rest.count("/") == tidied.count("/")
+  expect ["?", "/", "×"].all(mark => rest.count(mark) == tidied.count(mark))
+}
+
+table Author | text: Str {
+  unnamed    | ""
+  short      | "L."
+  whole      | "Gaudin"
+  bracketed  | "(L.) Sm."
+  closed     | "(Huds.)"
+  dated      | "Linnaeus, 1758"
+  several    | "Sm. & Á.Löve,"
+}
+
+// The marker is kept however it's spaced, but only as a word of its own is an x a hybrid sign.
+test "a subspecies, a doubt or another parent is never dropped" (
+  first: Author,
+  last: Author,
+  spaces: [Bool; 3],
+  in_capitals: Bool,
+) {
+  marker = each("subsp.", "ssp.", "Var.", "cf.", "×", " x ", " X ")
+  epithet = each("alba", "Alba")
+  gaps = spaces.map(is_spaced => if is_spaced { " " } else { "" })
+  name = sheet.tidy("Poa annua {first.text}{gaps[0]}{marker}{gaps[1]}{epithet}{gaps[2]}{last.text}")
+  rest = dropped_from(if in_capitals { name.upper_ascii() } else { name }).lower_ascii()
+  expect rest.contains(marker.lower_ascii())
+
+  // After "cf.", a capital may begin an authority. The doubt is what has to stay.
+  expect marker == "cf." or rest.contains("alba")
 }
