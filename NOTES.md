@@ -24,6 +24,8 @@
 10. No record vanishes: each is either compared or shown as left out.
 11. Without `--leave-out`, no record is left out and every species is counted.
 12. If both lists name a species, adding a synonym of it that neither uses changes no limit.
+13. Dropping authorities never drops a subspecies, a doubt or a hybrid's other parent that's marked by
+    "subsp.", "ssp.", "var.", "cf.", "×", or "X" as a word.
 
 ## Other rules
 - A "listed member" has to be on the broad record's own list. Beside an old *Carex nigra*, an old
@@ -92,7 +94,9 @@
   "subsp.", "ssp.", "var." or "/". A word in lower case straight after one is a subspecies' epithet too.
 - An authority ends at "?" or "/", so "Carex flacca Schreb.?" is doubtful. Endings such as "indet." count
   as markers, and so does a marker with no space before it. A comma or a semicolon may follow any of an
-  authority's words.
+  authority's words. An author such as "Kovar." is taken to end in "var." if an epithet could follow.
+- The genus's initial is dropped after a hybrid sign, so "Salix caprea × S. cinerea" is "Salix caprea ×
+  cinerea". Any other genus there is part of the name.
 - A reused name is refused in any form that's written with an authority, as in "cf. Orchis latifolia L.",
   and even if it would repeat another row. With no authority it means what the table says.
 - The table's row for a subspecies is used even if its species has none.

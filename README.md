@@ -90,8 +90,12 @@ or former, that isn't broad. Markers such as "agg." match in any case.
 **Authorities** are dropped first, and what's left is looked up before the forms below are tried. An
 authority follows a species' or subspecies' epithet. Brackets aside, its first word begins with a capital,
 and each later one with a capital or a digit, or is "&", "et", "al.", "ex", "f.", "de", "van" or "von".
-It never includes "?", "/", "auct.", "non", "sensu" or a marker. If the table also has the remaining name
-followed by an authority or "auct.", the name was reused, and is refused.
+It never includes "?", "/", "auct.", "non", "sensu", a marker, "×", or "X" as a word. "subsp.", "ssp.",
+"var." and "cf." are found however they're spaced, so "Poa pratensis L.subsp.angustifolia" and "SALIX CAPREA
+X CINEREA" are refused unless the table has them.
+
+If the table also has the remaining name followed by an authority or "auct.", the name was reused, and is
+refused.
 
 | A species name, written as | Means |
 |-|-|
@@ -113,6 +117,8 @@ under "Doubtful records".
 **What this can't do:**
 - A capitalized remark passes for an authority, and is dropped. So "Carex flacca Doubtful" and "Festuca
   ovina Agg", with no full stop, are read as the plain names. Put remarks in a column of their own.
+- So does a subspecies or another parent that has a capital and isn't marked as above. "POA PRATENSIS
+  ANGUSTIFOLIA", "POA PRATENSIS VAR ANGUSTIFOLIA" and "SALIX CAPREA XCINEREA" are their first two words.
 - Authorities aren't compared. A name that was reused is only noticed if the table has both uses.
 - "Carex L.", "Carex sp. A" and "Carex sp. 1" are still refused, and so are other markers, such as "aff.".
 - A subspecies with no row is taken to be one of its species' parts. If it's now some other species, it

@@ -1,6 +1,7 @@
 // Finds the authorities in a name, such as the "L." of "Briza media L.".
 import unicode
 import ./endings
+import ./hybrids
 
 pub const ranks: List<Text> = ["subsp.", "ssp.", "var."]
 const other_markers: List<Text> = ["s.l.", "agg.", "s.str.", "cf."]
@@ -24,9 +25,17 @@ pub fn dropped_from(name: Str) -> Text {
     kept.add(piece)
     place = place.after(piece.trim())
     at += 1
+    if hybrids.is_sign(piece.trim()) and repeats_genus(pieces[at..], name) { at += 1 }
   }
 
   kept
+}
+
+// The "S." of "Salix caprea × S. cinerea" is no part of the other parent's epithet.
+fn repeats_genus(pieces: [Text], name: Str) -> Bool {
+  pieces is [initial, epithet, ..]
+    and initial == " {name.first_chars(1)}."
+    and is_epithet(epithet.trim())
 }
 
 // Returns the "Orchis latifolia" of "Orchis latifolia L." or "Orchis latifolia auct.", or none if
@@ -51,10 +60,14 @@ fn Place.after(self, word: Str) -> Place {
   lower = word.lower_ascii()
   if ["", "?", "cf."].has(lower) { return self }
   if self is :at_genus {
-    return if ["×", "x"].has(lower) { :at_genus } else { :at_epithet }
+    return if hybrids.is_sign(word) { :at_genus } else { :at_epithet }
   }
 
   if word == "/" or ranks.has(lower) { return :at_epithet }
+  if self is :after_epithet and hybrids.is_sign(word) or word.size > 2 and word.ends_with("×") {
+    return :at_epithet
+  }
+
   if self is not :elsewhere and is_epithet(word) { :after_epithet } else { :elsewhere }
 }
 
@@ -72,7 +85,7 @@ fn authority_size(pieces: [Text]) -> Size {
   for at, piece in pieces {
     word = bare(piece)
     if word.is_empty() { continue }
-    if not fits_authority(word, is_first: size == 0) { break }
+    if has_marker(pieces[at..]) or not fits_authority(word, is_first: size == 0) { break }
     size = at + 1
   }
 
@@ -88,6 +101,20 @@ fn fits_authority(word: Str, is_first: Bool) -> Bool {
   if ends_in_reserved(word) { return false }
   word.first_chars(1).chars.any(first => unicode.is_upper(first))
     or not is_first and (word[0].is_digit() or connectives.has(word))
+}
+
+// Whether the first piece has a rank, "cf." or a hybrid sign in it, however that's spaced.
+fn has_marker(pieces: [Text]) -> Bool {
+  word = bare(pieces[0]).lower_ascii()
+  next = pieces.get(1).map(piece => bare(piece)) else ""
+
+  // "Kovar." is an author, if no epithet can follow.
+  is_followed = next.first_chars(1).chars.any(unicode.is_letter) and not connectives.has(next)
+  rest = if is_followed { word[..] } else { word.trim_suffix("var.") }
+  ranks.any(rank => rest.contains(rank))
+    or word.contains("cf.")
+    or word.contains("×")
+    or word.split_in(padding).any(part => part == "x" or part.ends_with(".x"))
 }
 
 // Dropping one of these would change what the name means.

@@ -10,6 +10,10 @@ test "an authority is dropped after an epithet" {
     "(Linnaeus, 1758)",
     "Smith et al., 1990",
     "A. de Vries & von Humboldt",
+    "S.L.Welsh",
+    "X.C.Zhang & X. Y. Li",
+    "Kasp.",
+    "Kovar. ex Kovar.",
   )
   name = each("Briza media", "Carex Goodenowii", "Mentha × piperita", "× Festulolium loliaceum")
   expect dropped_from("{name} {authority}") == name
@@ -30,6 +34,14 @@ test "a marker isn't dropped with the authority that it touches" {
   name = "Festuca ovina {each("L.agg.", "(L.)s.l.", "L.,cf.", "(L.)non Smith", "Agg.;")}"
   expect dropped_from(name) == name
   expect dropped_from("Festuca ovina F.Bagg. & Cannon") == "Festuca ovina"
+}
+
+test "each of a hybrid's parents can have an authority" {
+  expect dropped_from("Salix caprea L. X Cinerea L.") == "Salix caprea X Cinerea"
+  expect dropped_from("Salix caprea L. × S. cinerea L.") == "Salix caprea × cinerea"
+  expect dropped_from("Festuca rubra L. × Vulpia myuros Gmel.") == "Festuca rubra × Vulpia myuros"
+  name = "Salix caprea {each("L.X Cinerea", "(X) Cinerea", "L.,X,Cinerea", "× V. Myuros")}"
+  expect dropped_from(name) == name
 }
 
 test "a subspecies' epithet can have an authority too" {
