@@ -430,3 +430,14 @@ test "a doubt is one species even if its genus was split into groups" {
   expect in_field(["Vignea cf. nigra"], each(Era.all), rows)
     == ["Vignea cf. nigra = Carex flacca, Carex nigra, Festuca filiformis, an unlisted species"]
 }
+
+const willows = "Salix,group\nSalix × smithiana,species\nSalix x rubens,species"
+
+test "a hybrid's epithet can have a capital" {
+  expect in_field(["Salix × Smithiana Willd.", "SALIX X RUBENS SCHRANK"], :old, willows)
+    == ["Salix × Smithiana = Salix × smithiana", "SALIX X RUBENS = Salix x rubens"]
+  expect in_field(["Salix × Smithiana var. alba"], :old, willows)
+    == ["Salix × Smithiana var. alba = Salix × smithiana"]
+  expect in_field(["Salix × Smithiana?"], :old, willows)
+    == ["Salix × Smithiana? = Salix x rubens, Salix × smithiana, an unlisted species"]
+}
