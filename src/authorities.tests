@@ -107,3 +107,15 @@ test "a subspecies, a doubt or another parent is never dropped" (
   // After "cf.", a capital may begin an authority. The doubt is what has to stay.
   expect marker == "cf." or rest.contains("alba")
 }
+
+test "just the authorities are dropped, whatever the case of the epithets" (
+  first: Author,
+  last: Author,
+  is_capital: [Bool; 2],
+) {
+  genus = each("Poa", "× Poa", "X Poa", "Poa ×", "Poa x", "cf. Poa X", "Poa cf. ×")
+  link = each("var.", "/", "×", "x", "subsp. ×", "/ ×")
+  [epithet, second] = is_capital.map(it => if it { "Alba" } else { "alba" }) else return
+  name = sheet.tidy("{genus} {epithet} {first.text} {link} {second} {last.text}")
+  expect dropped_from(name) == "{genus} {epithet} {link} {second}"
+}
