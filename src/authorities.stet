@@ -64,11 +64,9 @@ fn Place.after(self, word: Str) -> Place {
   }
 
   if word == "/" or ranks.has(lower) { return :at_epithet }
-  if self is :after_epithet and hybrids.is_sign(word) or word.size > 2 and word.ends_with("×") {
-    return :at_epithet
-  }
-
-  if self is not :elsewhere and is_epithet(word) { :after_epithet } else { :elsewhere }
+  if self is :elsewhere { return :elsewhere }
+  if hybrids.is_sign(word) or word.ends_with("×") { return :at_epithet }
+  if is_epithet(word) { :after_epithet } else { :elsewhere }
 }
 
 // Old lists give some epithets a capital, so case doesn't count.

@@ -61,7 +61,7 @@ pub fn list_text(rows: [ListRow]) -> Text {
 // group. The rows may put B inside "B s.l.", and never put A inside "A agg.".
 const modern_species: List<Text> = ["A a", "A b", "B c", "B d", "C e"]
 const modern_groups: List<Text> = ["Faceae", "B s.l.", "Gidae", "A", "B", "A agg."]
-const former_species: List<Text> = ["A x", "B y", "C z"]
+const former_species: List<Text> = ["A v", "B y", "C z"]
 const former_groups: List<Text> = ["C", "Z", "A w"]
 
 fn one_in(edit rng: Rng, odds: Int) -> Bool { rng.below(odds) == 0 }
