@@ -892,6 +892,71 @@ test "--csv has pairs and doubts, which could be can settle" with scenarios {
   expect_run(before, after, names, CommandResult { stdout }, "--field-names --csv")
 }
 
+test "a hybrid sign hides neither the epithet nor the genus" with scenarios {
+  before = """
+    name
+    Salix × Smithiana Willd.
+    Festulolium sp.
+    × Festulolium loliaceum
+    Poa annua var. reptans
+    Poa pratensis L.
+    Astragalus iselyi S.L.Welsh
+    """
+  after = """
+    name
+    Salix × smithiana
+    Poa annua
+    Poa pratensis
+    Astragalus iselyi
+    """
+  names = """
+    name,relation,target
+    Poa,group,
+    Poa pratensis,species,
+    Poa angustifolia,species,
+    Poa pratensis L. subsp. angustifolia (L.) Gaudin,synonym,Poa angustifolia
+    Poa annua,species,
+    Poa annua subsp. reptans Hausskn.,merged,Poa annua
+    Astragalus iselyi,species,
+    Salix × smithiana,species,
+    Festulolium,group,
+    × Festulolium loliaceum,species,
+    """
+  stdout = """
+    Species lost               exactly 1
+    Species gained             exactly 0
+    Species that survived      exactly 4
+    Species in the old survey  exactly 5  (6 records)
+    Species in the new survey  exactly 4  (4 records)
+
+    Certain survivors (4)
+      Astragalus iselyi
+      Poa annua
+      Poa pratensis
+      Salix × smithiana
+
+    Old records with no possible counterpart (2)
+      Festulolium sp.
+      × Festulolium loliaceum
+
+    New records with no possible counterpart: none
+
+    Apparent losses that naming alone could explain (1)
+      Poa annua var. reptans  is  Poa annua
+
+    Apparent gains that naming alone could explain (1)
+      Poa annua  is  Poa annua var. reptans
+
+    Broad records that add no species (1)
+      old  Festulolium sp.  is accounted for by  × Festulolium loliaceum
+
+    What the ambiguous records could mean (1)
+      old  Festulolium sp.  one of  × Festulolium loliaceum, an unlisted species
+
+    """
+  expect_run(before, after, names, CommandResult { stdout }, "--field-names")
+}
+
 // ## Leaving out
 
 const moss_table = """

@@ -44,6 +44,19 @@ test "a group is in its genus too, unless the rows make it the same or wider" {
     == [`2: "A" is classified inside itself, since a group is in the one that its first word names`]
 }
 
+test "a hybrid is in the group that its second word names, with or without the sign" {
+  hybrid = "{each("×", "x", "X")} A a"
+  group = each("A", "× A", "x A")
+  rows = ["{hybrid},species", "{group},group", "{group},complete"]
+  expect meant(rows, group, each(Era.all)) == hybrid
+}
+
+test "if the table has a genus both ways, its hybrids are in both" {
+  rows = ["× A a,species", "A,group", "× A,group", "x A,group"]
+  link = each("", "A,group,× A", "× A,group,A")
+  expect meant(rows + [link], each("A", "× A", "x A")).ends_with("?,× A a")
+}
+
 test "the table can rule out unlisted members, and absent species" {
   rows = ["Poa,group", "Poa,complete", "Poa annua,species", "Poa alpina,species"]
   expect meant(rows, "Poa") == "Poa alpina,Poa annua"
