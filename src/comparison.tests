@@ -409,6 +409,35 @@ test "if both lists name a species, a synonym of it that neither uses changes no
   expect fuller.answer() == meadow.answer()
 }
 
+test "a hybrid sign before a genus changes nothing" (seed: u64, group_has_sign: Bool) {
+  meadow = draw_meadow(seed, in_field: true)
+  sign = each("× ", "x ")
+  var signed = copy meadow
+  for edit row in signed.table.rows {
+    row.name = with_sign(row.name, sign, group_has_sign)
+    row.target = with_sign(row.target, sign, group_has_sign)
+  }
+
+  for is_new in [false, true] {
+    edit list = if is_new { signed.after } else { signed.before }
+    for edit row in list {
+      row.name = with_sign(row.name, sign, group_has_sign)
+      row.could_be = row.could_be.map(name => with_sign(name, sign, group_has_sign))
+    }
+  }
+
+  (limits, meanings) = meadow.answer() else panic("a drawn meadow is accepted")
+  expected = meanings.map(names => {
+    names.map(name => if name == "an unlisted species" { name } else { sign + name })
+  })
+
+  expect signed.answer() == (limits, expected)
+}
+
+fn with_sign(name: Str, sign: Str, group_has_sign: Bool) -> Text {
+  if name.has(' ') or group_has_sign and name.size == 1 { sign + name } else { name }
+}
+
 // ## Leaving out
 
 fn compared_without(excluded: Str, before: [Str], after: [Str]) -> Comparison {

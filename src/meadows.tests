@@ -45,9 +45,12 @@ fn ListRow.written_with(self, authority: Str) -> Text {
     :wide(marker) => "{name} {marker}"
     :strict => "{name} s.str."
     :subspecies(marker) => "{name} {marker} alba{authority}"
-    :pair(second) => "{name}/{second[2..]}{authority}"
+    :pair(second) => "{name}/{second.cut_last(' ').1 else second}{authority}"
     :doubt(:before_genus) => "cf. {name}"
-    :doubt(:before_epithet) => name.replace_first(" ", " cf. ")
+    :doubt(:before_epithet) => {
+      (genus, epithet) = @name.cut_last(' ')
+      "{genus} cf. {epithet else ""}{authority}"
+    }
     :doubt(:question) => "{name}?"
   }
 }
