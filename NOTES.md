@@ -39,8 +39,12 @@
 - An unlisted species is a direct member of just one group, and is in others only as that group is. So
   two groups that merely share a listed species share no unlisted one, and an old *Orchis* sp. can't be
   an unlisted *Anacamptis*. List the species, or write `Orchis,split,Anacamptis`, to allow it.
-- A taxon is outside every group that neither the rows nor first words put it in. "× Festulolium
-  loliaceum" needs a row for its genus, since its first word is "×".
+- A taxon is outside every group that neither the rows nor first words put it in. "×Festulolium
+  loliaceum", with no space after the sign, is only in a group that's written "×Festulolium".
+- "×" and "x" are the same sign in finding a hybrid's genus, and otherwise make different names. If the table
+  has the genus both with a sign and without, the hybrid is in both, and a doubt takes the one with the sign.
+- A sign and the genus after it count as one word, in a pair, a doubt, the warning about families and the
+  refusal of a name that was split into groups.
 - The warning about families goes by today's classification. So it names a species that only a former
   name links to a family, and a recorded group that's above the families, unless that's `complete`.
 - A family that was split and is out of use has no one modern name, so a record of it brings no warning.

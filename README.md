@@ -52,7 +52,8 @@ name or a third one is still lost. A note that's just such a name, even a family
 A name is in the group that its first word names, if there is one. So *Rubus fruticosus* agg. is in
 *Rubus*, and an old *Orchis* sp. could be *Anacamptis morio*. A new one could only if its list records
 "Orchis morio". A modern group stays out of its first word's if the rows make them the same, or put that
-one inside it, as `Festuca,group,Festuca s.l.` does. Any loop that's left is refused.
+one inside it, as `Festuca,group,Festuca s.l.` does. Any loop that's left is refused. A name whose first
+word is "×" or "x" is likewise in the group that its second word names, with or without that sign.
 
 If a list names a species, in any form, the synonyms of it that this list doesn't use don't put it in their
 genera, for that list. So an old *Orchis* sp. adds nothing beside "Orchis morio", but is a second species

@@ -1,6 +1,7 @@
 // Warns of a table that may have left out a family. A record of the family would then look like a
 // certain loss or gain beside its own members.
 import unicode
+import ./hybrids
 import ./readings { Species }
 import ./survey { Survey }
 import ./taxonomy { Taxonomy }
@@ -13,7 +14,7 @@ pub fn warning(before: Survey, after: Survey, names: Taxonomy) -> Text? {
   for record in before.records { meant.add_all(record.species) }
   for record in after.records { meant.add_all(record.species) }
 
-  var words: List<Text> = names.without_family(meant).map(name => "{name.cut(' ').0}")
+  var words: List<Text> = names.without_family(meant).map(name => "{hybrids.cut_genus(name).0}")
   if words.is_empty() { return none }
   words.sort_by(word => (alphabetical_key(word), copy word))
   words.dedup_by(word => alphabetical_key(word))

@@ -40,3 +40,8 @@ test "each first word is given once, in alphabetical order" {
   expect warned(["Poaceae"], species, rows.map(row => row[..]))
     == "acer, Briza, Carex, Isoëtes, Isolepis"
 }
+
+test "a hybrid sign isn't given without its genus" {
+  rows = ["Poaceae,group", "× Festulolium loliaceum,species"]
+  expect warned(["Poaceae"], ["× Festulolium loliaceum"], rows) == "× Festulolium"
+}

@@ -2,6 +2,7 @@
 import unicode
 import ./authorities
 import ./endings
+import ./hybrids
 import ./taxonomy { NameId, Taxonomy }
 
 // How a name is built on the table's. All but the plain ones are names of their own.
@@ -111,7 +112,7 @@ fn read_subspecies(name: Str, names: Taxonomy) -> Outcome? {
 
 // "Agrostis capillaris/vinealis"
 fn read_pair(name: Str, names: Taxonomy) -> Outcome? {
-  (genus, some(epithets)) = name.cut(' ') else return none
+  (genus, some(epithets)) = hybrids.cut_genus(name) else return none
 
   // A marker could be meant for one of the names or for them all.
   if not epithets.has('/') or epithets.has('.') { return none }
@@ -127,16 +128,17 @@ fn read_pair(name: Str, names: Taxonomy) -> Outcome? {
 fn read_doubt(name: Str, names: Taxonomy) -> Outcome? {
   species = try without_doubt(name)
   id = try find_species(species, names)
-  broad = "{species.cut(' ').0} sp."
-  genus = find_written(broad, names)
-    else return :refused("could be \"{broad}\", which isn't in the table")
+  broad = hybrids.genus_names(species).map(genus => "{genus} sp.")
+  genus = broad.filter_map(written => find_written(written, names)).first()
+    else return :refused("could be \"{broad[0]}\", which isn't in the table")
   :understood(name, :doubt(id, genus))
 }
 
 fn without_doubt(name: Str) -> Text? {
   if name.strip_suffix("?") is some(rest) { return rest.trim() }
   var words = name.split(' ').list()
-  _ = words.remove(try words.first_items(2).find_where(word => word.lower_ascii() == "cf."))
+  places = if hybrids.is_sign(words[0]) { 3 } else { 2 }
+  _ = words.remove(try words.first_items(places).find_where(word => word.lower_ascii() == "cf."))
   words.join(" ")
 }
 

@@ -1,6 +1,7 @@
 // Reads a species list, and works out what each of its records could mean.
 import unicode
 import ./endings
+import ./hybrids
 import ./naming { FieldRules, Sense, find_written, read_name }
 import ./readings { Record, Species }
 import ./sheet { Problem, Row }
@@ -283,7 +284,7 @@ fn Label.meaning(self, era: Era, own: Taxonomy) -> Set<Species> {
 // written as a species is, the surveyor would have written it once for any number of those parts.
 fn Label.check_split(self, names: Taxonomy) {
   :plain(id) | :alike(id) = @sense else return
-  is_like_species = @name.has(' ') and endings.group_in(@name) is none
+  is_like_species = hybrids.cut_genus(@name).1 is not none and endings.group_in(@name) is none
   if not is_like_species or not names.is_split_into_group(id) { return }
   doubt = "was split into parts that include a group, so it could be any number of species"
   advice = "list species as its parts in the table, or write \"{@name} indet.\" to count it as one"

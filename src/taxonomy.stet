@@ -4,6 +4,7 @@ part taxonomy_reading, taxonomy_facts, taxonomy_rules, taxonomy_proof
 import graph
 import unicode
 import ./endings
+import ./hybrids
 import ./readings { Species }
 import ./sheet { Problem, Row }
 
@@ -177,9 +178,10 @@ pub fn Taxonomy.keeping_in_genera(self, recorded: Set<(NameId, Era)>) -> Taxonom
     invariant widened.only_adds_members(self)
 
     if @entry(id).status.is_modern { continue }
-    genus = @genus_of(id) else continue
-    covered = @covered_by(@current(id), @has_modern_sense(id, era))
-    widened.entry(genus).members.extend(covered.keys())
+    for genus in @genera_of(id) {
+      covered = @covered_by(@current(id), @has_modern_sense(id, era))
+      widened.entry(genus).members.extend(covered.keys())
+    }
   }
 
   widened

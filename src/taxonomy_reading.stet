@@ -320,27 +320,30 @@ fn Taxonomy.place_in_genera(edit self) {
   claim @only_adds_to_groups(old self)
 
   // This is settled before any is placed, so that it depends on the rows alone.
-  is_left_out = List.filled_by(@entries.size, id => @holds_own_genus(id))
+  held = List.filled_by(@entries.size, id => @own_genera_held_by(id))
   for id in 0..@entries.size {
     invariant @only_adds_to_groups(old self)
 
-    if is_left_out[id] { continue }
-    genus = @genus_of(id) else continue
     is_modern = @entry(id).status.is_modern
-    edit entry = @entry(genus)
-    if is_modern { entry.members.push(id) } else { entry.former_members.push(id) }
+    for genus in @genera_of(id) {
+      if held[id].has(genus) { continue }
+      edit entry = @entry(genus)
+      if is_modern { entry.members.push(id) } else { entry.former_members.push(id) }
+    }
   }
 }
 
-// Returns the group that the name's first word names, by its latest name.
-fn Taxonomy.genus_of(self, id: NameId) -> NameId? {
-  genus = @current(try @find(@entry(id).name.cut(' ').0))
-  if @is_broad(genus) { genus } else { none }
+// Returns the group that the name's first word names, by its latest name. A hybrid can have
+// several, if the table has its genus both with the sign and without.
+fn Taxonomy.genera_of(self, id: NameId) -> List<NameId> {
+  hybrids.genus_names(@entry(id).name)
+    .filter_map(name => @find(name))
+    .map(genus => @current(genus))
+    .filter(genus => @is_broad(genus))
 }
 
 // A modern group such as "Festuca s.l." may be the same as its first word, or wider.
-fn Taxonomy.holds_own_genus(self, id: NameId) -> Bool {
-  @entry(id).status is :group
-    and @genus_of(id) is some(genus)
-    and (genus == id or @covered_by(id, is_modern: true).has(genus))
+fn Taxonomy.own_genera_held_by(self, id: NameId) -> List<NameId> {
+  if @entry(id).status is not :group { return [] }
+  @genera_of(id).filter(genus => genus == id or @covered_by(id, is_modern: true).has(genus))
 }
