@@ -565,6 +565,22 @@ test "an authority isn't dropped from a name that was reused" with scenarios {
   expect_run(before, after, names, CommandResult { exit_code: 1, stderr }, "--field-names")
 }
 
+test "a note after the table's authority doesn't hide a reused name" with scenarios {
+  before = "name\nJuncus sylvaticus Reichard\n"
+  after = "name\nJuncus acutiflorus\n"
+  names = """
+    name,relation,target
+    Luzula sylvatica,species,
+    Juncus acutiflorus,species,
+    Juncus sylvaticus,synonym,Luzula sylvatica
+    Juncus sylvaticus Reichard nom. illeg.,synonym,Juncus acutiflorus
+    """
+  stderr = `old:2: "Juncus sylvaticus Reichard" has a name that was reused, since the table also `
+    + `has it with an authority or "auct.": write it just as the table does`
+    + "\n"
+  expect_run(before, after, names, CommandResult { exit_code: 1, stderr }, "--field-names")
+}
+
 test "a second name isn't dropped as part of an authority" with scenarios {
   before = "name\nCarex flacca Schreb. or Carex panicea L.\n"
   after = "name\nCarex flacca\n"
