@@ -310,6 +310,63 @@ test "a reused name is refused with another authority, even as a repeat" {
     and problem.starts_with(`3: "Carex nigra L." has a name that was reused`)
 }
 
+table Citation | text: Str {
+  author       | "Reichard"
+  authors      | "(Kovar.) Hook. f. & Sm."
+  auct         | "auct"
+  auctt        | "AUCTT."
+  auct_non     | "auct.non Huds."
+  sensu        | "sensu Reichard"
+}
+
+table Note | text: Str {
+  illeg    | " nom. illeg."
+  in_part  | " p.p."
+  pro      | " pro parte"
+  source   | " in Sm."
+  emended  | " emend. Sm."
+  first    | " sp. nov."
+  work     | ", Sp. Pl. 1/2"
+  unsure   | " (nom. nud.?)"
+  denied   | ",non Huds."
+}
+
+fn is_reused_by(name: Str, row: Str) -> Bool {
+  rows = "{name},merged,Carex nigra\n\"{row}\",synonym,Carex flacca"
+  found = in_field(["{name} L."], :old, rows)
+  if found == ["{name} = Carex nigra"] { return false }
+  expect found is [problem] and problem.contains("has a name that was reused")
+  true
+}
+
+test "a name was reused whatever notes follow its second use" (cited: Citation, notes: [Note?; 3]) {
+  name = each("Carex alba", "Carex × Alba", "Carex alba subsp. minor", "Carex alba minor")
+  note = notes.filter_map(note => note?.text).join("")
+  expect is_reused_by(name, "{name} {cited.text}{note}")
+}
+
+test "a row that goes on to a marker or a hybrid sign isn't a second use" (
+  cited: Citation?,
+  note: Note?,
+) {
+  start = if cited is some(it) { "Carex alba {it.text}{note?.text else ""}" } else { "Carex alba" }
+  rest = each(
+    "sensu lato",
+    "Sensu Lato Sm.",
+    "agg.",
+    "S.L.",
+    "s.str.",
+    "indet.",
+    "subsp. minor Sm.",
+    "VAR.MINOR",
+    "cf. minor",
+    "× minor",
+    "x Minor L.",
+    "X C. MINOR",
+  )
+  expect not is_reused_by("Carex alba", "{start} {rest}")
+}
+
 test "a former name keeps its genus in the new list, with an authority too" {
   rows = "Vignea,group\nVignea,complete\nVignea nigra,synonym,Carex nigra"
   expect in_field(["Vignea sp.", "Vignea nigra L."], :new, rows)[0] == "Vignea sp. = Carex nigra"
