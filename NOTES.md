@@ -103,6 +103,9 @@
   cinerea". Any other genus there is part of the name.
 - A reused name is refused in any form that's written with an authority, as in "cf. Orchis latifolia L.",
   and even if it would repeat another row. With no authority it means what the table says.
+- A marker after "auct." or "non" is part of the note, so "auct. non L. s.str." still marks a reuse. So is an
+  ending that isn't last, as in "sp. nov.". A row whose authority is followed by "?" or "/" isn't a reuse.
+- "auct" and "auctt." are like "auct.", in any case, and are never dropped from a list's name.
 - The table's row for a subspecies is used even if its species has none.
 - A pair gives its genus once, and has no marker. One of its names may be `absent`, as a split's part may.
 - A name of its own is only the same name as one that's written the same way, case aside. So "ssp." and

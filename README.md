@@ -95,8 +95,9 @@ It never includes "?", "/", "auct.", "non", "sensu", a marker, "×", or "X" as a
 "var." and "cf." are found however they're spaced, so "Poa pratensis L.subsp.angustifolia" and "SALIX CAPREA
 X CINEREA" are refused unless the table has them.
 
-If the table also has the remaining name followed by an authority or "auct.", the name was reused, and is
-refused.
+If the table also has the remaining name followed by an authority, "auct.", "auctt.", "non" or "sensu
+Reichard", the name was reused, and is refused. That's so whatever note comes next, such as "nom. illeg." or
+"in Sm.". But a row with "sensu lato", or that goes on to a marker or a hybrid sign, isn't a reuse.
 
 | A species name, written as | Means |
 |-|-|
@@ -120,7 +121,9 @@ under "Doubtful records".
   ovina Agg", with no full stop, are read as the plain names. Put remarks in a column of their own.
 - So does a subspecies or another parent that has a capital and isn't marked as above. "POA PRATENSIS
   ANGUSTIFOLIA", "POA PRATENSIS VAR ANGUSTIFOLIA" and "SALIX CAPREA XCINEREA" are their first two words.
-- Authorities aren't compared. A name that was reused is only noticed if the table has both uses.
+- Authorities aren't compared. A name that was reused is only noticed if the table has both uses, and
+  a note with no authority before it, as in "Juncus sylvaticus p.p.", doesn't count as one. Any words after the
+  table's authority pass for a note, so a row for "Poa annua L. f. reptans" gets "Poa annua L." refused.
 - "Carex L.", "Carex sp. A" and "Carex sp. 1" are still refused, and so are other markers, such as "aff.".
 - A subspecies with no row is taken to be one of its species' parts. If it's now some other species, it
   needs a row, or a split of its species, to say so.

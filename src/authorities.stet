@@ -7,7 +7,7 @@ pub const ranks: List<Text> = ["subsp.", "ssp.", "var."]
 const other_markers: List<Text> = ["s.l.", "agg.", "s.str.", "cf."]
 
 // These say that the name was used for something other than its author meant.
-const misuses: List<Text> = ["auct.", "non", "sensu"]
+const misuses: List<Text> = ["auct", "auctt", "non", "sensu"]
 
 // An authority's later words can be these, though they have no capital.
 const connectives: List<Text> = ["&", "et", "al.", "ex", "f.", "de", "van", "von"]
@@ -17,10 +17,28 @@ type Place = at_genus | at_epithet | after_epithet | elsewhere
 
 // Returns the name without its authorities. The rest is left as it was written.
 pub fn dropped_from(name: Str) -> Text {
+  without(name, (pieces, place) => if place is :after_epithet { authority_size(pieces) } else { 0 })
+}
+
+// Returns the names that one in the table is a second use of. That's the "Orchis latifolia" of
+// "Orchis latifolia L.", "Orchis latifolia L. nom. illeg." or "Orchis latifolia auct.".
+pub fn qualified_in(name: Str) -> List<Text> {
+  if name.count(" ") < 2 { return [] }
+  uncited = without(name, citation_size)
+  if uncited == name { return [] }
+
+  // What passed for a note may be a subspecies' epithet, as in "Bombus terrestris L. audax".
+  rest = dropped_from(name)
+  is_other = rest != name and rest != uncited and not rest.words().any(word => has_misuse(word))
+  if is_other { [uncited, rest] } else { [uncited] }
+}
+
+// `size_to_drop` is given the pieces from each place on.
+fn without(name: Str, size_to_drop: fn([Text], Place) -> Size) -> Text {
   pieces = pieces_of(name)
   var kept = "", place = Place.at_genus, at = 0
   while at < pieces.size {
-    if place is :after_epithet { at += authority_size(pieces[at..]) }
+    at += size_to_drop(pieces[at..], place)
     piece = pieces.get(at) else break
     kept.add(piece)
     place = place.after(piece.trim())
@@ -36,18 +54,6 @@ fn repeats_genus(pieces: [Text], name: Str) -> Bool {
   pieces is [initial, epithet, ..]
     and initial == " {name.first_chars(1)}."
     and is_epithet(epithet.trim())
-}
-
-// Returns the "Orchis latifolia" of "Orchis latifolia L." or "Orchis latifolia auct.", or none if
-// the name has neither an authority nor "auct.".
-pub fn qualified_in(name: Str) -> Text? {
-  if name.count(" ") < 2 { return none }
-  words = name.split(' ').list()
-  end = words.find_where(word => misuses.has(bare(word).lower_ascii())) else words.size
-  before_misuse = words[..end].join(" ")
-  rest = dropped_from(before_misuse)
-  is_auct = words.get(end) is some(word) and bare(word).lower_ascii() == "auct."
-  if is_auct or rest != before_misuse { rest } else { none }
 }
 
 // Each word keeps the space before it, and "/" and "?" are pieces of their own.
@@ -73,7 +79,8 @@ fn Place.after(self, word: Str) -> Place {
 pub fn is_epithet(word: Str) -> Bool {
   word.first_chars(1).chars.any(first => unicode.is_letter(first) or first == '×')
     and not word.chars.any(char => char is '.' | '?' | '/')
-    and not is_reserved(word)
+    and not is_marker(word)
+    and not has_misuse(word)
     and not connectives.has(word)
 }
 
@@ -96,18 +103,47 @@ fn authority_size(pieces: [Text]) -> Size {
 }
 
 fn fits_authority(word: Str, is_first: Bool) -> Bool {
-  if ends_in_reserved(word) { return false }
+  if ends_in_marker(word) or has_misuse(word) { return false }
   word.first_chars(1).chars.any(first => unicode.is_upper(first))
     or not is_first and (word[0].is_digit() or connectives.has(word))
+}
+
+// Returns how many of the first pieces make up a citation. That's an authority or a word such as
+// "auct.", and any notes after it, as far as where the name goes on.
+fn citation_size(pieces: [Text], place: Place) -> Size {
+  if place is :at_genus | :at_epithet { return 0 }
+  size = if place is :after_epithet { authority_size(pieces) } else { 0 }
+  is_misuse = has_misuse(bare(pieces[0])) and not is_sense(pieces, ["lato", "stricto"])
+  if size == 0 and not is_misuse { return 0 }
+  if pieces[size..].first_where(piece => piece != " ") is some("?" | "/") { return size }
+  for at in size..pieces.size {
+    word = bare(pieces[at]).lower_ascii()
+
+    // A marker after these is about the other use, as in "auct. non L. s.str.".
+    if word is "auct." | "non" { break }
+
+    // An ending only counts at the end, and not in "sp. nov.".
+    is_marked = ends_in_marker(word) and (not endings.has(word) or at == pieces.size - 1)
+    if is_marked or has_marker(pieces[at..]) or is_sense(pieces[at..], ["lato"]) { return at }
+  }
+
+  pieces.size
+}
+
+// Whether the pieces begin with "sensu" and one of these words.
+fn is_sense(pieces: [Text], senses: [Str]) -> Bool {
+  pieces[0].lower_ascii().ends_with("sensu") and senses.has(second_word(pieces).lower_ascii())
 }
 
 // Whether the first piece has a rank, "cf." or a hybrid sign in it, however that's spaced.
 fn has_marker(pieces: [Text]) -> Bool {
   word = bare(pieces[0]).lower_ascii()
-  next = pieces.get(1).map(piece => bare(piece)) else ""
+  next = second_word(pieces)
 
   // "Kovar." is an author, if no epithet can follow.
-  is_followed = next.first_chars(1).chars.any(unicode.is_letter) and not connectives.has(next)
+  is_followed = pieces[0].ends_with(".")
+    and next.first_chars(1).chars.any(unicode.is_letter)
+    and not connectives.has(next)
   rest = if is_followed { word[..] } else { word.trim_suffix("var.") }
   ranks.any(rank => rest.contains(rank))
     or word.contains("cf.")
@@ -116,20 +152,28 @@ fn has_marker(pieces: [Text]) -> Bool {
 }
 
 // Dropping one of these would change what the name means.
-fn is_reserved(word: Str) -> Bool {
+fn is_marker(word: Str) -> Bool {
   lower = word.lower_ascii()
-  ranks.has(lower) or other_markers.has(lower) or misuses.has(lower) or endings.has(word)
+  ranks.has(lower) or other_markers.has(lower) or endings.has(word)
 }
 
 const word_ends = ascii_set(".,;()[]")
 
 // The space before it may have been left out, as in "L.agg.".
-fn ends_in_reserved(word: Str) -> Bool {
+fn ends_in_marker(word: Str) -> Bool {
   var rest = word
-  while not is_reserved(rest) { rest = rest.cut_in(word_ends).1 else return false }
+  while not is_marker(rest) { rest = rest.cut_in(word_ends).1 else return false }
   true
+}
+
+fn has_misuse(word: Str) -> Bool {
+  word.lower_ascii().split_in(word_ends).any(part => misuses.has(part))
 }
 
 const padding = ascii_set(" ,;()[]")
 
 fn bare(word: Str) -> Str { word.trim_chars(padding) }
+
+fn second_word(pieces: [Text]) -> Str {
+  if pieces.size > 1 { bare(pieces[1]) } else { "" }
+}

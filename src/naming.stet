@@ -27,7 +27,7 @@ pub fn Sense.ids(self) -> List<NameId> {
 pub type FieldRules { reused: Set<Text> }
 
 pub fn FieldRules.new(names: Taxonomy) -> FieldRules {
-  qualified = names.all_names().filter_map(name => authorities.qualified_in(name))
+  qualified = names.all_names().flat_map(name => authorities.qualified_in(name))
   FieldRules { reused: Set.of(qualified.map(name => reuse_key(name))) }
 }
 
