@@ -701,6 +701,42 @@ test "authorities are dropped, and a subspecies is read by its row or its specie
   expect_run(before, after, names, CommandResult { stdout }, "--field-names")
 }
 
+test "a variety isn't read as its species if the table has it as a subspecies" with scenarios {
+  before = "name\nPoa pratensis var. angustifolia\n"
+  after = "name\nPoa angustifolia\n"
+  names = """
+    name,relation,target
+    Poa,group,
+    Poa pratensis,species,
+    Poa angustifolia,species,
+    Poa pratensis subsp. angustifolia,synonym,Poa angustifolia
+    """
+  stderr = nearly_listed("Poa pratensis var. angustifolia", "Poa pratensis subsp. angustifolia")
+  expect_run(before, after, names, CommandResult { exit_code: 1, stderr }, "--field-names")
+}
+
+test "nor is a subspecies whose row has authorities" with scenarios {
+  before = "name\nPoa pratensis subsp. angustifolia\n"
+  after = "name\nPoa angustifolia\n"
+  names = """
+    name,relation,target
+    Poa,group,
+    Poa pratensis,species,
+    Poa angustifolia,species,
+    Poa pratensis L. subsp. angustifolia (L.) Gaudin,synonym,Poa angustifolia
+    """
+  stderr = nearly_listed(
+    "Poa pratensis subsp. angustifolia",
+    "Poa pratensis L. subsp. angustifolia (L.) Gaudin",
+  )
+  expect_run(before, after, names, CommandResult { exit_code: 1, stderr }, "--field-names")
+}
+
+fn nearly_listed(name: Str, row: Str) -> Text {
+  "old:2: \"{name}\" could be the table's \"{row}\", which may be another species: "
+    + "write it just as the table does, or give it a row of its own if the epithet was reused\n"
+}
+
 test "senses and subspecies leave a split open in either list" with scenarios {
   before = """
     name
