@@ -415,6 +415,71 @@ test "a subspecies' row needs none for its species, and is refused as its own sp
   expect is_refused("Carex nigra ssp. b L.", "Carex nigra subsp. b auct.,synonym,Carex flacca")
 }
 
+table Rank   | text: Str {
+  subspecies | "subsp. "
+  short      | "SSP. "
+  variety    | "var. "
+  unspaced   | "var."
+  form       | "f. "
+  unmarked   | ""
+}
+
+table Author | text: Str {
+  unnamed    | ""
+  plain      | " L."
+  several    | " (L.) Hook.f. & X.C.Zhang"
+}
+
+// All these are one species, and the last only has a row with its authority.
+const one_species: List<Text> = ["Festuca ovina", "Bromus × ovinus", "× Poa ovina", "Avena ovina"]
+const its_synonyms = """
+  Bromus × ovinus,synonym,Festuca ovina
+  × Poa ovina,synonym,Bromus × ovinus
+  Avena ovina Salisb.,synonym,Festuca ovina
+  """
+
+test "a subspecies that the table has in any spelling is never read as less than that row" (
+  rank: Rank,
+  authors: [Author; 2],
+  note: Note?,
+  era: Era,
+) {
+  row = "{each(one_species)}{authors[0].text} {rank.text}tenuis{authors[1].text}"
+    + if note is some(it) { " Sm.{it.text}" } else { "" }
+  name = "{each(one_species[..3])} {each("subsp.", "var.")} Tenuis"
+  found = in_field([name], era, "{its_synonyms}\n\"{row}\",synonym,Carex nigra")
+  expect found == ["{name} = Carex nigra"]
+    or found is [problem] and problem.starts_with("2: \"{name}\" could be the table's \"{row}\"")
+}
+
+test "a row that's only like a subspecies' own leaves it as it was" {
+  row = each(
+    "Festuca ovina subsp. tenuis L.,merged,Festuca ovina",
+    "Festuca ovina subsp. tenuis,synonym,Festuca filiformis",
+    "Festuca ovina subsp. tenuis,synonym,Festuca alpina",
+    "Festuca ovina subsp. tenuifolia,synonym,Carex nigra",
+    "Festuca filiformis subsp. tenuis,synonym,Carex nigra",
+    "Festuca a subsp. tenuis,synonym,Carex nigra\nFestuca a,merged,Festuca ovina",
+    "Festuca ovina × tenuis,species",
+    "Festuca ovina × rubra var. tenuis,species",
+  )
+  expect in_field(["Festuca ovina var. tenuis"], each(Era.all), row)
+    == ["Festuca ovina var. tenuis = {fescues}"]
+}
+
+test "each row that a subspecies could be is named, unless it has its own" {
+  rows = """
+    Carex nigra subsp. a,merged,Carex nigra
+    Carex nigra var. a,synonym,Carex flacca
+    Carex nigra subsp. b,synonym,Carex flacca
+    Carex nigra subsp. c var. b,species
+    """
+  expect in_field(["Carex nigra ssp. a"], :old, rows) == ["Carex nigra ssp. a = Carex nigra"]
+  name = each("Carex nigra var. b", "Carex nigra L. var. b Sm.", "Carex nigra subsp. a var. b")
+  expect in_field([name], :old, rows) is [problem]
+    and problem.contains(`"Carex nigra subsp. b" or "Carex nigra subsp. c var. b"`)
+}
+
 test "a subspecies needs a species name and an epithet, and nothing more" {
   expect is_refused(each("Carex subsp. nigra", "Carex alba var. nigra", "Carex nigra subsp."))
   ending = each("L.", "1", "indet", "a?", "a/b", "a agg.", "a var. b", "cf. a")
