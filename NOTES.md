@@ -107,6 +107,8 @@
   ending that isn't last, as in "sp. nov.". A row whose authority is followed by "?" or "/" isn't a reuse.
 - "auct" and "auctt." are like "auct.", in any case, and are never dropped from a list's name.
 - The table's row for a subspecies is used even if its species has none.
+- A row that may get a subspecies refused can have any rank, even "f." or none. It's taken in its old sense,
+  as the record is, and the record's `could be` cell doesn't lift the refusal.
 - A pair gives its genus once, and has no marker. One of its names may be `absent`, as a split's part may.
 - A name of its own is only the same name as one that's written the same way, case aside. So "ssp." and
   "subsp." make two records. It still shows what it's narrowed to.

@@ -103,9 +103,13 @@ Reichard", the name was reused, and is refused. That's so whatever note comes ne
 |-|-|
 | `Festuca ovina agg.` or `s.l.` | What the name means in the old list, in either list. It's refused unless the name is split, or is a synonym or merged name of one that is |
 | `Festuca ovina s.str.` | What the plain name means in its own list. That settles no split, which may be later than the survey |
-| `Poa annua subsp. reptans`, `ssp.` or `var.` | Its own row in the table, where "ssp." and "subsp." are the same. With no row, what the species name means in the old list, in either list |
+| `Poa annua subsp. reptans`, `ssp.` or `var.` | Its own row in the table, where "ssp." and "subsp." are the same. With no row, what the species name means in the old list, in either list, unless it's refused as below |
 | `Agrostis capillaris/vinealis` | One or more of all that those names mean in its list |
 | `Carex cf. flacca`, `cf. Carex flacca` or `Carex flacca?` | Either the species name or "Carex sp.". The table has to explain both |
+
+A subspecies or variety with no row of its own is refused if the table has one with the same epithet, under
+that species or a synonym of it, whatever its rank and authorities, that could mean a species that the record
+otherwise couldn't. The message gives the table's name.
 
 A name can have only one of these forms, and is then a name of its own, with no note such as "(split)". A
 `could be` cell narrows any of them, and a former name in any of them keeps its genus in the new list. A
@@ -126,7 +130,8 @@ under "Doubtful records".
   table's authority pass for a note, so a row for "Poa annua L. f. reptans" gets "Poa annua L." refused.
 - "Carex L.", "Carex sp. A" and "Carex sp. 1" are still refused, and so are other markers, such as "aff.".
 - A subspecies with no row is taken to be one of its species' parts. If it's now some other species, it
-  needs a row, or a split of its species, to say so.
+  needs a row, or a split of its species, to say so. A row isn't noticed if its epithet is spelled another
+  way, as "apennina" is for "apenninum", or if it's under a name that's merged or split and not a synonym.
 - If the table has rows for "Carex sp." itself that leave out a doubted species, that record is refused
   beside another that could be the species, other than a broad record that could mean more than it does.
 

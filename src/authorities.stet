@@ -33,6 +33,36 @@ pub fn qualified_in(name: Str) -> List<Text> {
   if is_other { [uncited, rest] } else { [uncited] }
 }
 
+// A name below a species has that species' name, without authorities, and one or more epithets.
+pub data Subspecies { species: Text, epithets: List<Text> }
+
+// Takes such a name apart, whatever its ranks, authorities, notes and spacing.
+pub fn subspecies_in(name: Str) -> Subspecies? {
+  if name.count(" ") < 2 { return none }
+  rest = dropped_from(name.replace(". ", ".").replace(".", ". "))
+  words = rest.words().list()
+  var place = Place.at_genus, size = 0
+  for word in words {
+    if place is :elsewhere or place is :after_epithet and not hybrids.is_sign(word) { break }
+    place = place.after(word)
+    size += 1
+  }
+
+  var epithets = List<Text>()
+  for at in size..words.size {
+    is_in_place = at == size or is_any_rank(bare(words[at - 1]).lower_ascii())
+    if is_in_place and is_epithet(bare(words[at])) { epithets.push(bare(words[at])) }
+  }
+
+  if epithets.is_empty() { return none }
+  Subspecies { species: words[..size].join(" "), epithets }
+}
+
+// A table may have ranks that a list can't, such as "subvar." and "f.".
+fn is_any_rank(word: Str) -> Bool {
+  ranks.any(rank => word.ends_with(rank)) or word is "f." | "forma"
+}
+
 // `size_to_drop` is given the pieces from each place on.
 fn without(name: Str, size_to_drop: fn([Text], Place) -> Size) -> Text {
   pieces = pieces_of(name)

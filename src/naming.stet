@@ -23,12 +23,38 @@ pub fn Sense.ids(self) -> List<NameId> {
 }
 
 // What it takes to read names as surveyors write them. `reused` has the key of each name that the
-// table also has with an authority or "auct.".
-pub type FieldRules { reused: Set<Text> }
+// table also has with an authority or "auct.", and those other uses. `subspecies` has the table's
+// names below each species, by `Taxonomy.original` and the key of their epithet.
+pub type FieldRules {
+  reused: Map<Text, List<NameId>>,
+  subspecies: Map<(NameId, Text), List<NameId>>,
+}
 
 pub fn FieldRules.new(names: Taxonomy) -> FieldRules {
-  qualified = names.all_names().flat_map(name => authorities.qualified_in(name))
-  FieldRules { reused: Set.of(qualified.map(name => reuse_key(name))) }
+  var rules = FieldRules { reused: Map(), subspecies: Map() }
+  all = names.all_names()
+  for id, name in all {
+    for plain in authorities.qualified_in(name) {
+      rules.reused.get_or_insert(reuse_key(plain), []).push(id)
+    }
+  }
+
+  for id, name in all {
+    below = authorities.subspecies_in(name) else continue
+
+    // The table may only have the species with an authority.
+    var uses = List<NameId>()
+    if rules.reused.get(reuse_key(below.species)) is some(cited) { uses.extend(cited) }
+    if names.find(below.species) is some(plain) { uses.push(plain) }
+    for species in uses {
+      for epithet in below.epithets {
+        key = (names.original(species), unicode.name_key(epithet))
+        rules.subspecies.get_or_insert(key, []).push(id)
+      }
+    }
+  }
+
+  rules
 }
 
 // A name that's understood has no authorities, unless the table has it with them.
@@ -54,7 +80,7 @@ fn FieldRules.read(self, written: Str, names: Taxonomy) -> Outcome {
   name = authorities.dropped_from(written)
   outcome = read_plain(name, names)
     else read_sense(name, names)
-    else read_subspecies(name, names)
+    else @read_subspecies(name, names)
     else read_pair(name, names)
     else read_doubt(name, names)
     else unknown()
@@ -93,7 +119,7 @@ fn read_sense(name: Str, names: Taxonomy) -> Outcome? {
 }
 
 // "Poa annua subsp. reptans", or the same with "ssp." or "var."
-fn read_subspecies(name: Str, names: Taxonomy) -> Outcome? {
+fn FieldRules.read_subspecies(self, name: Str, names: Taxonomy) -> Outcome? {
   (start, some(epithet)) = name.cut_last(' ') else return none
   (species, some(marker)) = start.cut_last(' ') else return none
   rank = marker.lower_ascii()
@@ -107,7 +133,32 @@ fn read_subspecies(name: Str, names: Taxonomy) -> Outcome? {
   }
 
   // If the species was split, this may now be any of its parts.
-  :understood(name, :wide(try find_species(species, names)))
+  id = try find_species(species, names)
+  others = @rows_beyond(id, epithet, names)
+  if others.is_empty() { return :understood(name, :wide(id)) }
+  rows = others.map(row => "\"{names.name(row)}\"").sorted().join(" or ")
+  advice = "write it just as the table does, or give it a row of its own if the epithet was reused"
+  :refused("could be the table's {rows}, which may be another species: {advice}")
+}
+
+// Returns the names with that epithet, below the species or a synonym of it, that could mean a
+// species which it can't.
+fn FieldRules.rows_beyond(self, species: NameId, epithet: Str, names: Taxonomy) -> List<NameId> {
+  // A variety may be written below a subspecies that has a row.
+  var above: List<NameId> = [species]
+  if authorities.subspecies_in(names.name(species)) is some(below)
+      and names.find(below.species) is some(id) {
+    above.push(id)
+  }
+
+  var rows = Set<NameId>()
+  for id in above {
+    if @subspecies.get((names.original(id), unicode.name_key(epithet))) is some(found) {
+      rows.extend(found)
+    }
+  }
+
+  rows.keys().filter(row => not names.meaning(species, :old).has_all(names.meaning(row, :old)))
 }
 
 // "Agrostis capillaris/vinealis"
