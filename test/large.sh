@@ -73,6 +73,32 @@ grep -qx 'Species in the old survey  *4001 to 10400  *(8,400 records)' out
 grep -qx 'Certain survivors (2000)' out
 grep -qx 'Doubtful records (4800)' out
 
+# The same size, with a synonym for every species in the next genus, as a flora cites it. Each genus has
+# a hybrid, and a subspecies that's now another species.
+awk 'BEGIN {
+  print "name,relation,target" > "table.csv"
+  print "name" > "old.csv"
+  print "name" > "varieties.csv"
+  for (g = 0; g < 2000; g++) {
+    print "G" g ",group\nH" g ",group\n× H" g " h,species" > "table.csv"
+    print "G" g " s1 L. subsp. a Sm.,synonym,G" g " s2" > "table.csv"
+    for (s = 0; s < 50; s++) {
+      print "G" g " s" s ",species" > "table.csv"
+      print "H" (g + 1) % 2000 " t" s " (L.) Sm. nom. illeg.,synonym,G" g " s" s > "table.csv"
+    }
+    print "G" g " s0 L.\nH" g " sp." > "old.csv"
+    if (g % 2) print "× H" g " H Sm." > "old.csv"
+    print "G" g " s1 var. a" > "varieties.csv"
+  }
+}'
+"$PROGRAM" old.csv old.csv table.csv --field-names > out
+grep -qx 'Species in the old survey  *exactly 4000  *(5,000 records)' out
+grep -qx 'Species gained  *0 to 1000' out
+code=0
+"$PROGRAM" old.csv varieties.csv table.csv --field-names > out 2> err || code=$?
+test "$code" = 1
+test "$(grep -c "could be the table's \"G[0-9]* s1 L. subsp. a Sm.\"" err)" -eq 2000
+
 # Every pair of 30 old names shares a part, so no order keeps the sweep small.
 awk 'BEGIN {
   print "name,relation,target" > "table.csv"
