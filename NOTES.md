@@ -57,7 +57,7 @@
   B was split, an old A could be any of B's parts.
 - A name that's out of use means the same in both lists, except that a synonym or a merged name in the
   new list takes its target's modern sense. So a genus that was split and is out of use covers all of
-  its former names in the new list too, whether or not they're recorded there.
+  its former names in the new list too, recorded or not, but for unused synonyms of a species that it names.
 - A modern name can't also be a synonym. If a name was reused for another species, write the old use
   differently in the old list and the table, as in "Orchis latifolia auct.".
 - An old record of a group could be any of its modern members, or of the group that it was merged into,
@@ -65,7 +65,7 @@
 - A split group can have species among its parts, to say that it used to hold them. A former name
   that leads to a group is a broad identification, unless README.md says that it's refused. For that
   refusal, a part such as "Carex sp." counts as a group, and listing another part doesn't lift it.
-- Every former name is in the genus that its first word names, even "Poa or Festuca indet.". To keep such
+- Any former name can be in the genus that its first word names, even "Poa or Festuca indet.". To keep such
   a record from widening Poa, write it as Poaceae with a `could be` cell.
 - A name with an ending such as "sp." can't have a `species` or `group` row. Other rows can say what it
   covers, and unless it ends in "spp." it's then still a broad identification.

@@ -170,6 +170,8 @@ The proofs are about runs that give an answer. That good input gets one is only 
 - A name could mean just the species that it leads to through renamings, splits and a group's members.
 - All of that still holds when a former name in the new list widens its genus there, as "Orchis morio"
   does *Orchis*. Widening never rules a species out.
+- It also holds when a list's unused synonyms leave their genera. Only a synonym that the list doesn't use can
+  leave one, and nothing else in the table changes. That the right ones do leave is only tested.
 
 **Proved of a list,** starting from its parsed rows:
 - Every row has a record or repeats a row that has one, and every record comes from a row.
@@ -224,9 +226,13 @@ its records can mean nothing else.
 - Reading CSV, matching names whatever their case, recognizing an ending such as "sp.", and telling when
   one row repeats another. The proofs above take these as given.
 - Refusing a faulty table, an uncountable "spp." or split, a ditto mark, or names that need quotes.
-- Dropping authorities, recognizing a field name's form and the names in it, and refusing a reused name or
-  a form that the table doesn't explain.
-- That a doubt's broad reading gives the same limits as writing "Carex sp.".
+- Dropping authorities, recognizing a field name's form and the names in it, and refusing a reused name, a
+  subspecies that the table spells otherwise or a form that the table doesn't explain. Drawn names try markers,
+  hybrid signs, authorities and notes in many places and spacings.
+- That if both lists name a species, adding a synonym of it that neither uses changes no limit.
+- That a hybrid sign before a genus changes nothing, on drawn tables and lists.
+- That a doubt's broad reading gives the same limits as writing "Carex sp.", in a list that still counts as
+  naming the doubted species.
 - That lists which are accepted without `--field-names` get the same whole answer with it.
 - The warning about families.
 - That leaving out gives the same limits and verdicts as deleting those records, unless one that stays in
