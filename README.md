@@ -170,8 +170,9 @@ The proofs are about runs that give an answer. That good input gets one is only 
 - A name could mean just the species that it leads to through renamings, splits and a group's members.
 - All of that still holds when a former name in the new list widens its genus there, as "Orchis morio"
   does *Orchis*. Widening never rules a species out.
-- It also holds when a list's unused synonyms leave their genera. Only a synonym that the list doesn't use can
-  leave one, and nothing else in the table changes. That the right ones do leave is only tested.
+- It also holds when a list's unused synonyms leave their genera. Given the names that the list uses, only
+  other synonyms can leave, and nothing else in the table changes. Finding those names, and that the right
+  synonyms do leave, is only tested.
 
 **Proved of a list,** starting from its parsed rows:
 - Every row has a record or repeats a row that has one, and every record comes from a row.
