@@ -1,13 +1,5 @@
 # Notes
 
-## Open questions about the spec
-- **Does a doubted name set its synonyms aside in both ways of reading the doubt?** We take it to, since the
-  ticket says "in any form", and the surveyor had that name whatever the plant was. So an old "Festuca cf.
-  pratensis" and "Lolium sp." are exactly 2 species. Rewriting the doubt as "Festuca sp." would give 1 to 2,
-  since both could then be *Lolium pratense*. Rule 7 is about ways of reading a list, and not of rewriting it.
-- **Which species does a merged or split name "name"?** We take it to be the former species, and not what
-  that became. So recording it sets aside its own unused synonyms, but not those of its target or its parts.
-
 ## Rules that must always hold
 1. The limits are firm and tight: however the records are read, the numbers lost and gained are
    within them, and some reading reaches each limit.
@@ -18,7 +10,7 @@
    counterpart shares no species with the other survey.
 6. A name that the table doesn't explain is never guessed at or dropped. The run is refused.
 7. A doubt is never hidden: the limits are exactly the widest that the ways of reading the doubtful
-   records give.
+   records give. That's about ways of reading a list, and not of rewriting it.
 8. Lists that are accepted without `--field-names` get the same answer with it.
 9. A left-out record never counts as a loss, a gain or a survivor.
 10. No record vanishes: each is either compared or shown as left out.
@@ -51,6 +43,11 @@
 - In the new list, a recorded former name adds to its genus just what it means in that list, which is
   its old sense if it's written with "agg.", say. It doesn't widen a genus in a `could be` cell, which
   has modern names. So *Orchis* sp. narrowed to *Orchis* adds a species beside "Orchis morio".
+- A doubt names its species in both ways of reading it, so that species' unused synonyms leave their genera.
+  An old "Festuca cf. pratensis" and "Lolium sp." are exactly 2 species, though with "Festuca sp." in place of
+  the doubt they'd be 1 to 2, since both could then be *Lolium pratense*.
+- A merged or split name names the former species, and not what that became. So recording it takes its own
+  unused synonyms out of their genera, but not those of its target or its parts.
 - A `could be` cell neither names a species nor uses a synonym. So alone, an old *Orchis* sp. can be narrowed
   to *Anacamptis morio*, but beside a record of that name it's refused.
 - The table has no dates, so changes chain in every order that's possible. If A is a synonym of B and
