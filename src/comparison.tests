@@ -1,9 +1,10 @@
-// The spec's three rules, tried on generated lists from the table's text through to the limits.
+// What no renaming, broad record, split, doubt or leaving out may do to the limits. Most of these
+// run on generated lists, from the table's text on, and compare two runs that have to agree.
 import random
+import ./comparing { compare_lists, compare_meadow, list_of, names_of, species_within }
 import ./limits { Span }
-import ./meadows { ListRow, Table, TableRow, has_epithet, list_text, pick, write_in_field }
+import ./meadows { ListRow, Table, TableRow, has_epithet, pick, write_in_field }
 import ./model { Meadow, Model, draw_meadow }
-import ./naming { FieldRules }
 import ./sheet
 import ./taxonomy
 import ./verdicts { Verdict }
@@ -39,12 +40,9 @@ table Name  | text: Str               | synonym: Str        | is_exact: Bool | i
   daisy     | "Bellis perennis"       | "Bellis hortensis"  | true           | false
 }
 
-fn limits_of(before: [Str], after: [Str], extra_row: Str = "") -> Limits {
-  names = taxonomy.read_table("{names_table}\n{extra_row}")
-  compare(
-    survey.read_survey("name\n" + before.join("\n"), :old, names),
-    survey.read_survey("name\n" + after.join("\n"), :new, names),
-  ).limits
+fn limits_of(before: [Str], after: [Str], extra_rows: Str = "", in_field: Bool = false) -> Limits {
+  names = taxonomy.read_table("{names_table}\n{extra_rows}")
+  compare_lists(names, list_of(before), list_of(after), in_field).limits
 }
 
 fn texts(names: [Name]) -> List<Str> { names.map(name => name.text) }
@@ -126,11 +124,7 @@ test "a split stays ambiguous until the table settles it" {
 data Outcome { limits: Limits, old_verdicts: List<Verdict>, new_verdicts: List<Verdict> }
 
 fn outcome_of(meadow: Meadow) -> Outcome {
-  names = taxonomy.read_table(meadow.table.text())
-  compared = compare(
-    survey.read_survey(list_text(meadow.before), :old, names),
-    survey.read_survey(list_text(meadow.after), :new, names),
-  )
+  compared = compare_meadow(meadow)
   Outcome {
     limits: compared.limits,
     old_verdicts: compared.before.findings.map(finding => finding.verdict),
@@ -194,7 +188,7 @@ test "adding the genus of a listed species changes no limit" (seed: u64, is_new:
 
 test "a name accounts for the genus that it's written in" (seed: u64, is_new: Bool) {
   meadow = draw_meadow(seed)
-  model = Model { table: meadow.table, stand_ins: 2 }
+  model = Model { table: meadow.table }
   names = meadow.table.names()
   for name in names {
     genus = name.cut(' ').0
@@ -240,7 +234,7 @@ test "no row in the table can make an sp. add a species beside a member" (seed: 
   }
 
   // A table that's refused misleads nobody, but only these rows may be.
-  _ = taxonomy.read_table(meadow.table.text()) catch _ {
+  _ = names_of(meadow) catch _ {
     expect meadow.table.says(name, "species") or meadow.table.says(name, "group")
     return
   }
@@ -279,7 +273,7 @@ test "neither a broad record nor finding one part settles a split" (seed: u64) {
 
 test "a split binomial is refused, or could be all of its parts" (seed: u64, is_new: Bool) {
   drawn = draw_meadow(seed).table
-  model = Model { table: drawn, stand_ins: 2 }
+  model = Model { table: drawn }
   for name in drawn.names().filter(name => model.is_split_binomial(ListRow { name })) {
     parts = model.meaning(name, is_new).keys().filter(species => not species.starts_with("?"))
     listed = parts.map(species => ListRow { name: species })
@@ -295,13 +289,6 @@ test "a split binomial is refused, or could be all of its parts" (seed: u64, is_
 }
 
 // ## Names as surveyors write them
-
-fn field_limits(before: [Text], after: [Text], names: taxonomy.Taxonomy) -> Limits {
-  compare(
-    survey.read_survey("name\n" + before.join("\n"), :old, names, FieldRules(names)),
-    survey.read_survey("name\n" + after.join("\n"), :new, names, FieldRules(names)),
-  ).limits
-}
 
 fn spans(found: Limits) -> List<Span> {
   [found.lost, found.gained, found.survived, found.in_old, found.in_new]
@@ -328,7 +315,7 @@ fn rewritings(list: [Text]) -> List<List<Text>> {
 fn rewritten_surveys(list: [Text], era: taxonomy.Era, names: taxonomy.Taxonomy) -> List<Survey> {
   doubted = list.filter_map(name => names.find(try name.strip_suffix("?")))
   own = names.without_unused_synonyms(Set.of(doubted))
-  rewritings(list).map(way => survey.read_survey("name\n" + way.join("\n"), era, own))
+  rewritings(list).map(way => survey.read_survey(list_of(way), era, own))
 }
 
 // The doubted names are modern, since rewriting a former one would take it out of its genus.
@@ -350,7 +337,12 @@ test "a doubt is never hidden: the limits are the widest that rewriting it gives
     .map(name => "{name}")
   before = List.filled_by(rng.below(5), _ => choices[rng.below(choices.size)])
   after = List.filled_by(rng.below(4), _ => choices[rng.below(choices.size)])
-  found = field_limits(before, after, names) catch sheet.BadFile(bad) {
+  found = compare_lists(
+    names,
+    list_of(before),
+    list_of(after),
+    in_field: true,
+  ) catch sheet.BadFile(bad) {
     expect has_own_rows
     expect bad.problems.all(problem => problem.message.contains(`which "A sp." can't be`))
     return
@@ -361,7 +353,7 @@ test "a doubt is never hidden: the limits are the widest that rewriting it gives
     afters.map(new_way => spans(compare(old_way, new_way).limits))
   })
 
-  for at, widest in spans(found) {
+  for at, widest in spans(found.limits) {
     expect ways.map(way => way[at].least).min() == widest.least
     expect ways.map(way => way[at].most).max() == widest.most
   }
@@ -369,29 +361,27 @@ test "a doubt is never hidden: the limits are the widest that rewriting it gives
 
 test "a pure renaming is no loss or gain, however its names are written" (list: List<Name>) {
   exact = list.filter(name => name.is_exact)
-  names = taxonomy.read_table(names_table)
   forms = ["", " (L.) Smith", " s.str.", " L. var. alba Sm."]
   before = exact.flat_map(name => forms.map(form => name.synonym + form))
   form = each(forms)
-  found = field_limits(before, exact.map(name => name.text + form), names)
+  after = exact.map(name => name.text + form)
+  found = limits_of(before, after, in_field: true)
   expect found.lost == span(0, 0) and found.gained == span(0, 0)
 }
 
 // Returns the limits and what each record could mean, or none if a list is refused.
 fn Meadow.answer(self) -> (Limits, List<List<Text>>)? {
-  names = taxonomy.read_table(@table.text())
-  rules = FieldRules(names)
-  before = survey.read_survey(list_text(@before), :old, names, rules) catch _ { return none }
-  after = survey.read_survey(list_text(@after), :new, names, rules) catch _ { return none }
-  meanings = (before.records + after.records).map(record => names.describe(record.species))
-  (compare(before, after).limits, meanings)
+  names = names_of(self)
+  compared = compare_meadow(self) catch sheet.BadFile(_) { return none }
+  records = compared.before.survey.records + compared.after.survey.records
+  (compared.limits, records.map(record => names.describe(record.species)))
 }
 
 test "if both lists name a species, a synonym of it that neither uses changes no limit" (
   seed: u64,
 ) {
   var rng = random.new(seed), meadow = draw_meadow(seed, in_field: true)
-  model = Model { table: meadow.table, stand_ins: 2 }
+  model = Model { table: meadow.table }
   all = meadow.table.names()
   species = model.original(pick(edit rng, all.filter(name => not model.is_broad(name))))
   synonyms = all.filter(name => has_epithet(name) and model.original(name) == species)
@@ -441,12 +431,9 @@ fn with_sign(name: Str, sign: Str, group_has_sign: Bool) -> Text {
 // ## Leaving out
 
 fn compared_without(excluded: Str, before: [Str], after: [Str]) -> Comparison {
-  names = taxonomy.read_table(names_table)
-  compare(
-    survey.read_survey("name\n" + before.join("\n"), :old, names),
-    survey.read_survey("name\n" + after.join("\n"), :new, names),
-    names.meaning(names.find(excluded) else panic("it's in the table"), :new),
-  )
+  compare_lists(taxonomy.read_table(names_table), list_of(before), list_of(after), leave_out: [
+    excluded,
+  ])
 }
 
 test "leaving out a whole family is the same as deleting its rows" (
@@ -513,18 +500,15 @@ fn Side.lines(self, other: Side) -> List<(Int, Verdict, List<Int>, Int?)> {
 
 test "left-out records have no say unless one that stays in could be the same" (seed: u64) {
   meadow = draw_meadow(seed, in_field: true, leaves_out: true)
-  names = taxonomy.read_table(meadow.table.text())
-  before = survey.read_survey(list_text(meadow.before), :old, names, FieldRules(names))
-  after = survey.read_survey(list_text(meadow.after), :new, names, FieldRules(names))
-  ids = meadow.leave_out.filter_map(name => names.find(name))
-  excluded = Set.of(ids.flat_map(id => names.meaning(id, :new).keys()))
+  found = compare_meadow(meadow)
+  (before, after) = (found.before.survey, found.after.survey)
+  excluded = species_within(meadow.leave_out, names_of(meadow))
   meanings = (before.records + after.records).map(record => record.species)
   left_out = meanings.filter(species => excluded.has_all(species))
   if meanings.any(it => not excluded.has_all(it) and left_out.any(other => it.has_any(other))) {
     return
   }
 
-  found = compare(before, after, excluded)
   expected = compare(before.without(excluded), after.without(excluded))
   expect found.limits == expected.limits
   expect found.before.lines(found.after) == expected.before.lines(expected.after)

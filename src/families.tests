@@ -1,11 +1,10 @@
+import ./comparing { compare_lists, list_of }
+
 // Returns the words that the warning lists.
 fn warned(before: [Str], after: [Str], rows: [Str]) -> Text? {
   names = taxonomy.read_table("name,relation,target\n" + rows.join("\n"))
-  line = try warning(
-    survey.read_survey("name\n" + before.join("\n"), :old, names),
-    survey.read_survey("name\n" + after.join("\n"), :new, names),
-    names,
-  )
+  compared = compare_lists(names, list_of(before), list_of(after))
+  line = try warning(compared.before.survey, compared.after.survey, names)
   "{(try line.cut_last(':').1).trim()}"
 }
 

@@ -121,9 +121,7 @@ fn printed_limits(meadow: Meadow) -> List<Text> {
 
 test "the printed limits are the least and the most over every reading" (seed: u64) with scenarios {
   meadow = draw_meadow(seed, in_field: each(false, true), leaves_out: each(false, true))
-  scenarios.run(main, autostart: false, () => {
-    expect printed_limits(meadow) == meadow.limits(stand_ins: 2)
-  })
+  scenarios.run(main, autostart: false, () => { expect printed_limits(meadow) == meadow.limits() })
 }
 
 test "more stand-ins for unlisted species would give the same limits" (seed: u64) with scenarios {
@@ -178,7 +176,7 @@ fn places_to_mend(model: Model, rows: [ListRow], era: taxonomy.Era) -> List<Text
 
 test "just the rows that a drawn table doesn't explain are refused" (seed: u64) with scenarios {
   var rng = random.new(seed)
-  model = Model { table: draw_table(edit rng), stand_ins: 2 }
+  model = Model { table: draw_table(edit rng) }
   in_field = each(false, true)
   before = draw_list(edit rng, model.table, in_field)
   after = draw_list(edit rng, model.table, in_field)

@@ -3,9 +3,11 @@
 import random { Rng }
 import ./meadows { ListRow, Table, draw_list, draw_names, draw_table }
 
-// The program has two stand-ins for the unlisted members of each group. The model can have any
-// number. Their names begin with a question mark.
-pub data Model { table: Table, stand_ins: Int }
+// The program has this many stand-ins for the unlisted members of each group.
+const usual_stand_ins = 2
+
+// The model can have any number of stand-ins. Their names begin with a question mark.
+pub data Model { table: Table, stand_ins: Int = usual_stand_ins }
 
 fn Model.is_modern(self, name: Str) -> Bool {
   @table.says(name, "species") or @table.says(name, "group")
@@ -274,7 +276,7 @@ pub data Meadow {
 
 pub fn draw_meadow(seed: u64, in_field: Bool = false, leaves_out: Bool = false) -> Meadow {
   var rng = random.new(seed)
-  model = Model { table: draw_table(edit rng), stand_ins: 2 }
+  model = Model { table: draw_table(edit rng) }
   before = model.draw_valid_list(edit rng, false, in_field)
   after = model.draw_valid_list(edit rng, true, in_field)
   leave_out = if leaves_out { draw_names(edit rng, model.table) } else { List<Text>() }
@@ -308,7 +310,7 @@ fn Model.draw_valid_list(self, edit rng: Rng, is_new: Bool, in_field: Bool) -> L
 
 // Returns the limits as the report words them, from every pair of readings: lost, gained, survived,
 // in the old survey and in the new one.
-pub fn Meadow.limits(self, stand_ins: Int) -> List<Text> {
+pub fn Meadow.limits(self, stand_ins: Int = usual_stand_ins) -> List<Text> {
   model = Model { table: @table, stand_ins }
   afters = @counted_readings(model, is_new: true)
   counts = @counted_readings(model, is_new: false).flat_map(((all_before, before)) => {
@@ -333,7 +335,7 @@ fn Model.is_family(self, name: Str) -> Bool {
 
 // Returns all that a run which isn't refused prints on standard error.
 pub fn Meadow.warning(self) -> Text {
-  model = Model { table: @table, stand_ins: 2 }
+  model = Model { table: @table }
   records = model.records(@before, false) + model.records(@after, true)
   if not records.any(record => model.is_family(record.row.name)) { return "" }
   in_families =
@@ -356,7 +358,7 @@ pub data Judged {
 }
 
 pub fn Meadow.judged(self, is_new: Bool) -> List<Judged> {
-  model = Model { table: @table, stand_ins: 2 }
+  model = Model { table: @table }
   records = model.records(if is_new { @after } else { @before }, is_new)
   others = model.records(if is_new { @before } else { @after }, not is_new)
   other_readings = readings(others)
@@ -420,7 +422,7 @@ pub fn ModelRecord.described(self) -> List<Text> {
 
 // The row as the report shows it, with what has happened to its name.
 pub fn Meadow.label(self, row: ListRow, is_new: Bool) -> Text {
-  model = Model { table: @table, stand_ins: 2 }
+  model = Model { table: @table }
   current = model.current(row.name)
   var notes = List<Text>()
   if @table.says(current, "split") and not (is_new and model.is_modern(current)) {

@@ -1,6 +1,5 @@
-import ./meadows { list_text }
+import ./comparing { compare_lists, compare_meadow, list_of, names_of }
 import ./model { Judged, Meadow, ModelRecord, cells_of, draw_meadow, is_same_name }
-import ./naming { FieldRules }
 import ./taxonomy { Era }
 
 const names_table: [u8] = embed "../example/names.csv"
@@ -12,12 +11,7 @@ fn report_for(
   in_field: Bool = false,
 ) -> Text {
   names = taxonomy.read_table(names_table.utf8_lossy() + extra_rows.join("\n"))
-  rules: FieldRules? = if in_field { FieldRules(names) } else { none }
-  compared = comparison.compare(
-    survey.read_survey("name\n" + before.join("\n"), :old, names, rules),
-    survey.read_survey("name\n" + after.join("\n"), :new, names, rules),
-  )
-  text(compared, names)
+  text(compare_lists(names, list_of(before), list_of(after), in_field), names)
 }
 
 test "a renamed species is a survivor, and explains both of its apparent changes" {
@@ -77,15 +71,8 @@ test "a name with a sense is a name of its own, with no note" {
 type Sections = Map<Text, Rows>
 
 fn printed_sections(meadow: Meadow) -> Sections {
-  names = taxonomy.read_table(meadow.table.text())
-  rules: FieldRules? = if meadow.in_field { FieldRules(names) } else { none }
-  ids = meadow.leave_out.filter_map(name => names.find(name))
-  compared = comparison.compare(
-    survey.read_survey(list_text(meadow.before), :old, names, rules),
-    survey.read_survey(list_text(meadow.after), :new, names, rules),
-    Set.of(ids.flat_map(id => names.meaning(id, :new).keys())),
-  )
-  report = text(compared, names, shows_left_out: not ids.is_empty())
+  shows_left_out = not meadow.leave_out.is_empty()
+  report = text(compare_meadow(meadow), names_of(meadow), shows_left_out)
   var sections: Sections = Map()
   for paragraph in report.split_text("\n\n").list()[1..] {
     lines = paragraph.lines()

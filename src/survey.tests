@@ -224,7 +224,7 @@ test "two names without quotes are refused just if the second one matters" (
   era: Era,
   is_repeat: Bool,
 ) {
-  model = Model { table: draw_meadow(seed).table, stand_ins: 2 }
+  model = Model { table: draw_meadow(seed).table }
   names = taxonomy.read_table(model.table.text())
   all = model.table.names()
   name = all[Int(which) % all.size]

@@ -169,7 +169,7 @@ fn Taxonomy.spelled_meaning(self, name: Str, era: Era) -> Set<Text> {
 }
 
 test "each name in a drawn table means what it does in the model" (seed: u64) {
-  model = Model { table: drawn_table(seed), stand_ins: 2 }
+  model = Model { table: drawn_table(seed) }
   taxonomy = read_table(model.table.text())
   for name in model.table.names() {
     expect taxonomy.is_broad(taxonomy.known(name)) == model.is_broad(name)
@@ -185,9 +185,7 @@ test "an old record of a genus could mean all that any name in it could" (seed: 
   for name in drawn.names() {
     genus = name.cut(' ').0
     if not drawn.names().has(genus) { continue }
-    if name == "B s.l." and (Model { table: drawn, stand_ins: 2 }).is_within_by_rows("B", name) {
-      continue
-    }
+    if name == "B s.l." and (Model { table: drawn }).is_within_by_rows("B", name) { continue }
 
     expect taxonomy.spelled_meaning(genus, :old).has_all(taxonomy.spelled_meaning(name, :old))
   }
@@ -195,7 +193,7 @@ test "an old record of a genus could mean all that any name in it could" (seed: 
 
 test "a group and its genus are never apart, and just the loops are refused" (seed: u64) {
   var rng = random.new(seed)
-  model = Model { table: draw_classification(edit rng), stand_ins: 2 }
+  model = Model { table: draw_classification(edit rng) }
   if model.has_loop() {
     expect read_table(model.table.text()) fails sheet.BadFile { .. }
     return
