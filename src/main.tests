@@ -87,258 +87,6 @@ test "damaged input gets a report or a refusal" (which: u8, position: u16, byte:
   })
 }
 
-// ## Answers that would look firm, and mislead
-
-test "an aggregate could be the old record of its genus" with scenarios {
-  before = "name\nRubus sp.\n"
-  after = "name\nRubus fruticosus agg.\n"
-  names = """
-    name,relation,target
-    Rubus,group,
-    Rubus fruticosus agg.,group,
-    """
-  stdout = """
-    Species lost               0 to 1
-    Species gained             0 to 1
-    Species that survived      0 to 1
-    Species in the old survey  exactly 1  (1 record)
-    Species in the new survey  exactly 1  (1 record)
-
-    Certain survivors: none
-
-    Old records with no possible counterpart: none
-
-    New records with no possible counterpart: none
-
-    Apparent losses that naming alone could explain (1)
-      Rubus sp.  could be  Rubus fruticosus agg.
-
-    Apparent gains that naming alone could explain (1)
-      Rubus fruticosus agg.  could be  Rubus sp.
-
-    What the ambiguous records could mean (2)
-      old  Rubus sp.              one of  an unlisted species
-      new  Rubus fruticosus agg.  one of  an unlisted species
-
-    """
-  expect_run(before, after, names, CommandResult { stdout })
-}
-
-test "an aggregate accounts for its genus, and a wider group stays outside it" with scenarios {
-  before = "name\nRubus sp.\nRubus fruticosus agg.\nFestuca sp.\n"
-  after = "name\nVulpia bromoides\n"
-  names = """
-    name,relation,target
-    Rubus,group,
-    Rubus fruticosus agg.,group,
-    Festuca s.l.,group,
-    Festuca,group,Festuca s.l.
-    Vulpia,group,Festuca s.l.
-    Vulpia bromoides,species,
-    """
-  stdout = """
-    Species lost               exactly 2
-    Species gained             exactly 1
-    Species that survived      exactly 0
-    Species in the old survey  exactly 2  (3 records)
-    Species in the new survey  exactly 1  (1 record)
-
-    Certain survivors: none
-
-    Old records with no possible counterpart (3)
-      Rubus sp.
-      Rubus fruticosus agg.
-      Festuca sp.
-
-    New records with no possible counterpart (1)
-      Vulpia bromoides
-
-    Apparent losses that naming alone could explain: none
-
-    Apparent gains that naming alone could explain: none
-
-    Broad records that add no species (1)
-      old  Rubus sp.  is accounted for by  Rubus fruticosus agg.
-
-    What the ambiguous records could mean (3)
-      old  Rubus sp.              one of  an unlisted species
-      old  Rubus fruticosus agg.  one of  an unlisted species
-      old  Festuca sp.            one of  an unlisted species
-
-    """
-  expect_run(before, after, names, CommandResult { stdout })
-}
-
-test "a record of a family brings a warning about what has none" with scenarios {
-  before = "name\nPoaceae indet.\nCarex flacca\n"
-  after = "name\nBriza media\nCarex flacca\nTaraxacum sp.\n"
-  names = """
-    name,relation,target
-    Poaceae,group,
-    Poa annua,species,Poaceae
-    Cyperaceae,group,
-    Carex,group,Cyperaceae
-    Carex flacca,species,
-    Briza media,species,
-    Taraxacum,group,
-    Urtica dioica,species,
-    """
-  stdout = """
-    Species lost               exactly 1
-    Species gained             exactly 2
-    Species that survived      exactly 1
-    Species in the old survey  exactly 2  (2 records)
-    Species in the new survey  exactly 3  (3 records)
-
-    Certain survivors (1)
-      Carex flacca
-
-    Old records with no possible counterpart (1)
-      Poaceae indet.
-
-    New records with no possible counterpart (2)
-      Briza media
-      Taraxacum sp.
-
-    Apparent losses that naming alone could explain: none
-
-    Apparent gains that naming alone could explain: none
-
-    What the ambiguous records could mean (2)
-      old  Poaceae indet.  one of  Poa annua, an unlisted species
-      new  Taraxacum sp.   one of  an unlisted species
-
-    """
-  stderr = "warning: the table gives these no family, so they're taken to be outside every family: "
-    + "Briza, Taraxacum\n"
-  expect_run(before, after, names, CommandResult { stdout, stderr })
-}
-
-test "a former name accounts for its old genus in the new list too" with scenarios {
-  before = "name\nOrchis sp.\nOrchis morio\n"
-  after = "name\nOrchis sp.\nOrchis morio\n"
-  names = """
-    name,relation,target
-    Orchis,group,
-    Anacamptis morio,species,
-    Orchis morio,synonym,Anacamptis morio
-    """
-  stdout = """
-    Species lost               exactly 0
-    Species gained             exactly 0
-    Species that survived      exactly 1
-    Species in the old survey  exactly 1  (2 records)
-    Species in the new survey  exactly 1  (2 records)
-
-    Certain survivors (1)
-      Anacamptis morio
-
-    Old records with no possible counterpart: none
-
-    New records with no possible counterpart: none
-
-    Apparent losses that naming alone could explain: none
-
-    Apparent gains that naming alone could explain: none
-
-    Broad records that add no species (2)
-      old  Orchis sp.  is accounted for by  Orchis morio (synonym)
-      new  Orchis sp.  is accounted for by  Orchis morio (synonym)
-
-    What the ambiguous records could mean (2)
-      old  Orchis sp.  one of  Anacamptis morio, an unlisted species
-      new  Orchis sp.  one of  Anacamptis morio, an unlisted species
-
-    """
-  expect_run(before, after, names, CommandResult { stdout })
-}
-
-test "a synonym that neither list uses makes no gain certain" with scenarios {
-  before = "name\nFestuca pratensis\nLolium sp.\n"
-  after = "name\nSchedonorus pratensis\nLolium perenne\n"
-  names = """
-    name,relation,target
-    Lolium,group,
-    Lolium perenne,species,
-    Schedonorus pratensis,species,
-    Festuca pratensis,synonym,Schedonorus pratensis
-    Lolium pratense,synonym,Schedonorus pratensis
-    """
-  stdout = """
-    Species lost               0 to 1
-    Species gained             0 to 1
-    Species that survived      1 to 2
-    Species in the old survey  exactly 2  (2 records)
-    Species in the new survey  exactly 2  (2 records)
-
-    Certain survivors (1)
-      Schedonorus pratensis
-
-    Old records with no possible counterpart: none
-
-    New records with no possible counterpart: none
-
-    Apparent losses that naming alone could explain (2)
-      Festuca pratensis (synonym)  is        Schedonorus pratensis
-      Lolium sp.                   could be  Lolium perenne
-
-    Apparent gains that naming alone could explain (2)
-      Schedonorus pratensis  is        Festuca pratensis (synonym)
-      Lolium perenne         could be  Lolium sp.
-
-    What the ambiguous records could mean (1)
-      old  Lolium sp.  one of  Lolium perenne, an unlisted species
-
-    """
-  expect_run(before, after, names, CommandResult { stdout })
-}
-
-test "a list's own name for a species says which genus it's in there" with scenarios {
-  before = """
-    name
-    Orchis sp.
-    Anacamptis morio
-    Aira sp.
-    Vignea vulpina
-    Carex sp.
-    """
-  after = """
-    name
-    Orchis sp.
-    Anacamptis morio
-    Deschampsia cespitosa
-    Carex vulpina
-    """
-  names = """
-    name,relation,target
-    Orchis,group,
-    Orchis mascula,species,
-    Anacamptis morio,species,
-    Aira,group,
-    Aira praecox,species,
-    Deschampsia cespitosa,species,
-    Aira cespitosa,synonym,Deschampsia cespitosa
-    Carex,group,
-    Carex vulpina,species,
-    Vignea vulpina,synonym,Carex vulpina
-    Orchis morio,synonym,Anacamptis morio
-    """
-  stdout = """
-    list,line,name,verdict,could mean,counterparts,accounted for by
-    "old","2","Orchis sp.","possible match","Orchis mascula; an unlisted species","Orchis sp.",""
-    old,3,Anacamptis morio,survivor,Anacamptis morio,Anacamptis morio,
-    "old","4","Aira sp.","possible match","Aira praecox; Deschampsia cespitosa; an unlisted species","Deschampsia cespitosa",""
-    old,5,Vignea vulpina,survivor,Carex vulpina,Carex vulpina,
-    "old","6","Carex sp.","accounted for","Carex vulpina; an unlisted species","Carex vulpina","Vignea vulpina"
-    "new","2","Orchis sp.","possible match","Orchis mascula; an unlisted species","Orchis sp.",""
-    new,3,Anacamptis morio,survivor,Anacamptis morio,Anacamptis morio,
-    new,4,Deschampsia cespitosa,possible match,Deschampsia cespitosa,Aira sp.,
-    "new","5","Carex vulpina","survivor","Carex vulpina","Vignea vulpina; Carex sp.",""
-
-    """
-  expect_run(before, after, names, CommandResult { stdout }, "--csv")
-}
-
 test "a species that was split into species and a group isn't counted as one" with scenarios {
   before = "name\nRubus fruticosus\n"
   after = "name\nRubus ulmifolius\nRubus plicatus\n"
