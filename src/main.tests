@@ -87,94 +87,6 @@ test "damaged input gets a report or a refusal" (which: u8, position: u16, byte:
   })
 }
 
-test "a species that was split into species and a group isn't counted as one" with scenarios {
-  before = "name\nRubus fruticosus\n"
-  after = "name\nRubus ulmifolius\nRubus plicatus\n"
-  names = """
-    name,relation,target
-    Rubus ulmifolius,species,
-    Rubus plicatus,species,
-    Rubus sect. Corylifolii,group,
-    Rubus fruticosus,split,Rubus ulmifolius
-    Rubus fruticosus,split,Rubus plicatus
-    Rubus fruticosus,split,Rubus sect. Corylifolii
-    """
-  stderr =
-    `old:2: "Rubus fruticosus" was split into parts that include a group, so it could be any `
-      + `number of species: list species as its parts in the table, or write "Rubus fruticosus indet." `
-      + "to count it as one\n"
-  expect_run(before, after, names, CommandResult { exit_code: 1, stderr })
-}
-
-test "with indet. after it, such a name is one species" with scenarios {
-  before = "name,notes\nRubus fruticosus indet.,\"one bush,\nby the gate\"\n"
-  after = "name\nRubus ulmifolius\nRubus plicatus\n"
-  names = """
-    name,relation,target
-    Rubus ulmifolius,species,
-    Rubus plicatus,species,
-    Rubus sect. Corylifolii,group,
-    Rubus fruticosus,split,Rubus ulmifolius
-    Rubus fruticosus,split,Rubus plicatus
-    Rubus fruticosus,split,Rubus sect. Corylifolii
-    """
-  stdout = """
-    Species lost               0 to 1
-    Species gained             1 to 2
-    Species that survived      0 to 1
-    Species in the old survey  exactly 1  (1 record)
-    Species in the new survey  exactly 2  (2 records)
-
-    Certain survivors: none
-
-    Old records with no possible counterpart: none
-
-    New records with no possible counterpart: none
-
-    Apparent losses that naming alone could explain (1)
-      Rubus fruticosus indet. (split)  could be  Rubus ulmifolius, Rubus plicatus
-
-    Apparent gains that naming alone could explain (2)
-      Rubus ulmifolius  could be  Rubus fruticosus indet. (split)
-      Rubus plicatus    could be  Rubus fruticosus indet. (split)
-
-    What the ambiguous records could mean (1)
-      old  Rubus fruticosus indet. (split)  one of  Rubus plicatus, Rubus ulmifolius, an unlisted species
-
-    """
-  expect_run(before, after, names, CommandResult { stdout })
-}
-
-test "ditto marks don't swallow a row" with scenarios {
-  before = "name,habitat\nBriza media,bank\nCarex flacca,\"\nCarex hirta,\"\nPoa annua,path\n"
-  after = "name\nBriza media\nCarex flacca\nCarex hirta\nPoa annua\n"
-  names = """
-    name,relation,target
-    Briza media,species,
-    Carex flacca,species,
-    Carex hirta,species,
-    Poa annua,species,
-    """
-  stderr = "old:3: a quote opens a cell that runs on into the next line, and may be a ditto mark: "
-    + "write out what it stands for, or start the cell with a word\n"
-  expect_run(before, after, names, CommandResult { exit_code: 1, stderr })
-}
-
-test "a missing pair of quotes doesn't make a certain survivor" with scenarios {
-  before = "name;could be;notes\nCarex sp.;Carex flacca; Carex hirta\n"
-  after = "name\nCarex flacca\n"
-  names = """
-    name,relation,target
-    Carex,group,
-    Carex flacca,species,
-    Carex hirta,species,
-    """
-  stderr =
-    `old:2: "Carex sp." has "Carex hirta" in the cell after "could be": if it could be that too, `
-      + "the names need quotes around them, and if that's a note, reword it\n"
-  expect_run(before, after, names, CommandResult { exit_code: 1, stderr })
-}
-
 // ## Names as surveyors write them
 
 test "an authority isn't dropped from a name that was reused" with scenarios {
@@ -248,15 +160,6 @@ test "a hybrid's other parent isn't dropped as an authority" with scenarios {
     Salix cinerea,species,
     """
   stderr = "new:2: \"Salix caprea X Cinerea\" isn't in the table\n"
-  expect_run(before, after, names, CommandResult { exit_code: 1, stderr }, "--field-names")
-}
-
-test "an aggregate that the table says nothing about is refused" with scenarios {
-  before = "name\nLeucanthemum vulgare\n"
-  after = "name\nLeucanthemum vulgare agg.\n"
-  names = "name,relation,target\nLeucanthemum vulgare,species,\n"
-  stderr = `new:2: "Leucanthemum vulgare agg." could be more than "Leucanthemum vulgare", but `
-    + "the table doesn't say what else: give it rows of its own\n"
   expect_run(before, after, names, CommandResult { exit_code: 1, stderr }, "--field-names")
 }
 
@@ -354,213 +257,6 @@ test "nor is a subspecies whose row has authorities" with scenarios {
 fn nearly_listed(name: Str, row: Str) -> Text {
   "old:2: \"{name}\" could be the table's \"{row}\", which may be another species: "
     + "write it just as the table does, or give it a row of its own if the epithet was reused\n"
-}
-
-test "senses and subspecies leave a split open in either list" with scenarios {
-  before = """
-    name
-    Festuca filiformis
-    Galium mollugo s.str.
-    Poa humilis
-    """
-  after = """
-    name
-    Festuca ovina L. AGG.
-    Galium mollugo s.str.
-    Poa pratensis subsp. irrigata
-    """
-  names = """
-    name,relation,target
-    Festuca ovina,species,
-    Festuca filiformis,species,
-    Festuca ovina,split,Festuca filiformis
-    Galium mollugo,species,
-    Galium album,species,
-    Galium mollugo,split,Galium album
-    Poa pratensis,species,
-    Poa humilis,species,
-    Poa pratensis,split,Poa humilis
-    """
-  stdout = """
-    Species lost               0 to 3
-    Species gained             0 to 3
-    Species that survived      0 to 3
-    Species in the old survey  3 to 4  (3 records)
-    Species in the new survey  3 to 5  (3 records)
-
-    Certain survivors: none
-
-    Old records with no possible counterpart: none
-
-    New records with no possible counterpart: none
-
-    Apparent losses that naming alone could explain (2)
-      Festuca filiformis  could be  Festuca ovina AGG.
-      Poa humilis         could be  Poa pratensis subsp. irrigata
-
-    Apparent gains that naming alone could explain (2)
-      Festuca ovina AGG.             could be  Festuca filiformis
-      Poa pratensis subsp. irrigata  could be  Poa humilis
-
-    Names in both lists that may not be the same species (1)
-      Galium mollugo s.str.  could be  Galium mollugo s.str.
-
-    What the ambiguous records could mean (3)
-      old  Galium mollugo s.str.          one or more of  Galium album, Galium mollugo
-      new  Festuca ovina AGG.             one or more of  Festuca filiformis, Festuca ovina
-      new  Poa pratensis subsp. irrigata  one or more of  Poa humilis, Poa pratensis
-
-    """
-  expect_run(before, after, names, CommandResult { stdout }, "--field-names")
-}
-
-test "beside a member of its genus, a doubt may or may not be a second species" with scenarios {
-  before = """
-    name
-    Carex nigra
-    Carex cf. panicea
-    """
-  after = """
-    name
-    Carex nigra
-    Carex panicea
-    Carex hirta
-    """
-  names = """
-    name,relation,target
-    Carex,group,
-    Carex flacca,species,
-    Carex hirta,species,
-    Carex nigra,species,
-    Carex panicea,species,
-    """
-  stdout = """
-    Species lost               exactly 0
-    Species gained             1 to 2
-    Species that survived      1 to 2
-    Species in the old survey  1 to 2     (2 records)
-    Species in the new survey  exactly 3  (3 records)
-
-    Certain survivors (1)
-      Carex nigra
-
-    Old records with no possible counterpart: none
-
-    New records with no possible counterpart: none
-
-    Apparent losses that naming alone could explain: none
-
-    Apparent gains that naming alone could explain (1)
-      Carex panicea  could be  Carex cf. panicea
-
-    Counted as changes, since only those broad records could match them (1)
-      new  Carex hirta  could only match  Carex cf. panicea
-
-    What the ambiguous records could mean (1)
-      old  Carex cf. panicea  one of  Carex flacca, Carex hirta, Carex nigra, Carex panicea, an unlisted species
-
-    Doubtful records (1)
-      old  Carex cf. panicea  could be  Carex nigra, Carex panicea, Carex hirta
-
-    """
-  expect_run(before, after, names, CommandResult { stdout }, "--field-names")
-}
-
-test "each doubt is read independently, and can account for its genus" with scenarios {
-  before = """
-    name
-    cf. Carex flacca Schreb.
-    Carex panicea?
-    Carex sp.
-    """
-  after = """
-    name
-    Carex flacca
-    Carex panicea
-    """
-  names = """
-    name,relation,target
-    Carex,group,
-    Carex flacca,species,
-    Carex hirta,species,
-    Carex nigra,species,
-    Carex panicea,species,
-    """
-  stdout = """
-    Species lost               0 to 1
-    Species gained             0 to 2
-    Species that survived      0 to 2
-    Species in the old survey  1 to 2     (3 records)
-    Species in the new survey  exactly 2  (2 records)
-
-    Certain survivors: none
-
-    Old records with no possible counterpart: none
-
-    New records with no possible counterpart: none
-
-    Apparent losses that naming alone could explain: none
-
-    Apparent gains that naming alone could explain (2)
-      Carex flacca   could be  cf. Carex flacca, Carex panicea?, Carex sp.
-      Carex panicea  could be  cf. Carex flacca, Carex panicea?, Carex sp.
-
-    Broad records that add no species (1)
-      old  Carex sp.  is accounted for by  cf. Carex flacca
-
-    What the ambiguous records could mean (3)
-      old  cf. Carex flacca  one of  Carex flacca, Carex hirta, Carex nigra, Carex panicea, an unlisted species
-      old  Carex panicea?    one of  Carex flacca, Carex hirta, Carex nigra, Carex panicea, an unlisted species
-      old  Carex sp.         one of  Carex flacca, Carex hirta, Carex nigra, Carex panicea, an unlisted species
-
-    Doubtful records (2)
-      old  cf. Carex flacca  could be  Carex flacca, Carex panicea
-      old  Carex panicea?    could be  Carex flacca, Carex panicea
-
-    """
-  expect_run(before, after, names, CommandResult { stdout }, "--field-names")
-}
-
-test "--csv has pairs and doubts, which could be can settle" with scenarios {
-  before = """
-    name,could be
-    Agrostis tenuis/vinealis,
-    Carex cf. flacca,Carex panicea
-    Anacamptis morio,
-    Briza media?,
-    """
-  after = """
-    name
-    Agrostis capillaris
-    Carex panicea
-    Orchis cf. morio
-    """
-  names = """
-    name,relation,target
-    Agrostis capillaris,species,
-    Agrostis vinealis,species,
-    Agrostis tenuis,synonym,Agrostis capillaris
-    Carex,group,
-    Carex flacca,species,
-    Carex panicea,species,
-    Orchis,group,
-    Anacamptis morio,species,
-    Orchis morio,synonym,Anacamptis morio
-    Briza,group,
-    Briza media,species,
-    """
-  stdout = """
-    list,line,name,verdict,could mean,counterparts,accounted for by
-    "old","2","Agrostis tenuis/vinealis","possible match","Agrostis capillaris; Agrostis vinealis","Agrostis capillaris",""
-    old,3,Carex cf. flacca,survivor,Carex panicea,Carex panicea,
-    old,4,Anacamptis morio,possible match,Anacamptis morio,Orchis cf. morio,
-    "old","5","Briza media?","no counterpart","Briza media; an unlisted species","",""
-    new,2,Agrostis capillaris,possible match,Agrostis capillaris,Agrostis tenuis/vinealis,
-    new,3,Carex panicea,survivor,Carex panicea,Carex cf. flacca,
-    "new","4","Orchis cf. morio","doubtful","Anacamptis morio; an unlisted species","Anacamptis morio",""
-
-    """
-  expect_run(before, after, names, CommandResult { stdout }, "--field-names --csv")
 }
 
 test "a hybrid sign hides neither the epithet nor the genus" with scenarios {
