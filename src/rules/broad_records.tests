@@ -127,3 +127,48 @@ test "a record of a family brings a warning about what has none" with scenarios 
     + "Briza, Taraxacum\n"
   expect_run(before, after, names, CommandResult { stdout, stderr })
 }
+
+test "an spp. is accepted beside a listed member, and adds nothing" with scenarios {
+  before = "name\nCarex spp.\nCarex hirta\n"
+  after = "name\nCarex sp.\n"
+  names = """
+    name,relation,target
+    Carex,group,
+    Carex caryophyllea,species,
+    Carex disticha,species,
+    Carex flacca,species,
+    Carex hirta,species,
+    Carex nigra,species,
+    Carex panicea,species,
+    """
+  stdout = """
+    Species lost               0 to 1
+    Species gained             0 to 1
+    Species that survived      0 to 1
+    Species in the old survey  exactly 1  (2 records)
+    Species in the new survey  exactly 1  (1 record)
+
+    Certain survivors: none
+
+    Old records with no possible counterpart: none
+
+    New records with no possible counterpart: none
+
+    Apparent losses that naming alone could explain (1)
+      Carex hirta  could be  Carex sp.
+
+    Apparent gains that naming alone could explain: none
+
+    Names in both lists that may not be the same species (1)
+      Carex sp.  could have been  Carex spp., Carex hirta
+
+    Broad records that add no species (1)
+      old  Carex spp.  is accounted for by  Carex hirta
+
+    What the ambiguous records could mean (2)
+      old  Carex spp.  one of  Carex caryophyllea, Carex disticha, Carex flacca, Carex hirta, Carex nigra and 2 more
+      new  Carex sp.   one of  Carex caryophyllea, Carex disticha, Carex flacca, Carex hirta, Carex nigra and 2 more
+
+    """
+  expect_run(before, after, names, CommandResult { stdout })
+}

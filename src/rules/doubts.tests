@@ -135,3 +135,11 @@ test "--csv has pairs and doubts, which could be can settle" with scenarios {
     """
   expect_run(before, after, names, CommandResult { stdout }, "--field-names --csv")
 }
+
+test "a doubt doesn't account for an spp. of its genus" with scenarios {
+  before = "name\nCarex cf. flacca\nCarex spp.\n"
+  after = "name\nCarex nigra\n"
+  stderr = `old:3: "Carex spp." could be any number of species: write sp. to count it as one, or `
+    + "split it in the table\n"
+  expect_run(before, after, carex_table, CommandResult { exit_code: 1, stderr }, "--field-names")
+}

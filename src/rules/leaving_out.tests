@@ -295,3 +295,35 @@ test "leaving out a record makes no loss or gain of one that could be the same" 
   options = "--leave-out Sphagnum --leave-out 'Carex nigra'"
   expect_run(before, after, moss_table, CommandResult { stdout }, options)
 }
+
+test "a broad record could still be a left-out record of the other list" with scenarios {
+  before = "name\nCarex sp.\nBriza media\n"
+  after = "name\nCarex nigra\nBriza media\n"
+  stdout = """
+    Species lost               0 to 1
+    Species gained             exactly 0
+    Species that survived      exactly 1
+    Species in the old survey  exactly 2  (2 records)
+    Species in the new survey  exactly 1  (1 record)
+
+    Certain survivors (1)
+      Briza media
+
+    Old records with no possible counterpart: none
+
+    New records with no possible counterpart: none
+
+    Apparent losses that naming alone could explain (1)
+      Carex sp.  could be  Carex nigra
+
+    Apparent gains that naming alone could explain: none
+
+    What the ambiguous records could mean (1)
+      old  Carex sp.  one of  Carex flacca, Carex nigra, an unlisted species
+
+    Left out (1)
+      new  Carex nigra
+
+    """
+  expect_run(before, after, moss_table, CommandResult { stdout }, "--leave-out 'Carex nigra'")
+}

@@ -127,3 +127,82 @@ test "a list's own name for a species says which genus it's in there" with scena
     """
   expect_run(before, after, names, CommandResult { stdout }, "--csv")
 }
+
+test "a doubt names its species, so an unused synonym of it leaves its genus" with scenarios {
+  before = "name\nFestuca cf. pratensis\nLolium sp.\n"
+  after = "name\nSchedonorus pratensis\nLolium perenne\n"
+  names = """
+    name,relation,target
+    Festuca,group,
+    Lolium,group,
+    Lolium perenne,species,
+    Schedonorus pratensis,species,
+    Festuca pratensis,synonym,Schedonorus pratensis
+    Lolium pratense,synonym,Schedonorus pratensis
+    """
+  stdout = """
+    Species lost               0 to 2
+    Species gained             0 to 2
+    Species that survived      0 to 2
+    Species in the old survey  exactly 2  (2 records)
+    Species in the new survey  exactly 2  (2 records)
+
+    Certain survivors: none
+
+    Old records with no possible counterpart: none
+
+    New records with no possible counterpart: none
+
+    Apparent losses that naming alone could explain (1)
+      Lolium sp.  could be  Lolium perenne
+
+    Apparent gains that naming alone could explain (2)
+      Schedonorus pratensis  could be  Festuca cf. pratensis
+      Lolium perenne         could be  Lolium sp.
+
+    What the ambiguous records could mean (2)
+      old  Festuca cf. pratensis  one of  Schedonorus pratensis, an unlisted species
+      old  Lolium sp.             one of  Lolium perenne, an unlisted species
+
+    Doubtful records (1)
+      old  Festuca cf. pratensis  could be  Schedonorus pratensis
+
+    """
+  expect_run(before, after, names, CommandResult { stdout }, "--field-names")
+}
+
+test "a merged name takes its own unused synonyms out of their genera, and not its target's"
+    with scenarios {
+  before = """
+    name
+    Festuca apennina
+    Lolium sp.
+    Deschampsia alpina
+    Aira sp.
+    """
+  after = "name\nSchedonorus pratensis\nDeschampsia cespitosa\n"
+  names = """
+    name,relation,target
+    Lolium,group,
+    Lolium perenne,species,
+    Schedonorus pratensis,species,
+    Festuca apennina,merged,Schedonorus pratensis
+    Lolium pratense,synonym,Schedonorus pratensis
+    Aira,group,
+    Aira praecox,species,
+    Deschampsia cespitosa,species,
+    Deschampsia alpina,merged,Deschampsia cespitosa
+    Aira alpina,synonym,Deschampsia alpina
+    """
+  stdout = """
+    list,line,name,verdict,could mean,counterparts,accounted for by
+    old,2,Festuca apennina,survivor,Schedonorus pratensis,Schedonorus pratensis,
+    "old","3","Lolium sp.","accounted for","Lolium perenne; Schedonorus pratensis; an unlisted species","Schedonorus pratensis","Festuca apennina"
+    old,4,Deschampsia alpina,survivor,Deschampsia cespitosa,Deschampsia cespitosa,
+    "old","5","Aira sp.","no counterpart","Aira praecox; an unlisted species","",""
+    "new","2","Schedonorus pratensis","survivor","Schedonorus pratensis","Festuca apennina; Lolium sp.",""
+    new,3,Deschampsia cespitosa,survivor,Deschampsia cespitosa,Deschampsia alpina,
+
+    """
+  expect_run(before, after, names, CommandResult { stdout }, "--csv")
+}

@@ -118,3 +118,71 @@ test "an aggregate that the table says nothing about is refused" with scenarios 
     + "the table doesn't say what else: give it rows of its own\n"
   expect_run(before, after, names, CommandResult { exit_code: 1, stderr }, "--field-names")
 }
+
+test "absent and complete rows settle a split and a broad record" with scenarios {
+  before = """
+    name
+    Festuca ovina
+    Briza sp.
+    Rhinanthus minor
+    Rhinanthus stenophyllus
+    """
+  after = """
+    name
+    Festuca filiformis
+    Briza media
+    Rhinanthus minor
+    """
+  names = """
+    name,relation,target
+    Festuca ovina,species,
+    Festuca filiformis,species,
+    Festuca ovina,split,Festuca filiformis
+    Festuca ovina,absent,
+    Briza,group,
+    Briza,complete,
+    Briza media,species,
+    Rhinanthus minor,species,
+    Rhinanthus stenophyllus,merged,Rhinanthus minor
+    """
+  stdout = """
+    Species lost               exactly 0
+    Species gained             exactly 0
+    Species that survived      exactly 3
+    Species in the old survey  exactly 3  (4 records)
+    Species in the new survey  exactly 3  (3 records)
+
+    Certain survivors (3)
+      Briza media
+      Festuca filiformis
+      Rhinanthus minor
+
+    Old records with no possible counterpart: none
+
+    New records with no possible counterpart: none
+
+    Apparent losses that naming alone could explain (3)
+      Festuca ovina (split)             is  Festuca filiformis
+      Briza sp.                         is  Briza media
+      Rhinanthus stenophyllus (merged)  is  Rhinanthus minor
+
+    Apparent gains that naming alone could explain (2)
+      Festuca filiformis  is  Festuca ovina (split)
+      Briza media         is  Briza sp.
+
+    """
+  expect_run(before, after, names, CommandResult { stdout })
+}
+
+test "a split with only one part is refused" with scenarios {
+  before = "name\nFestuca tenuifolia\n"
+  after = "name\nFestuca filiformis\n"
+  names = """
+    name,relation,target
+    Festuca filiformis,species,
+    Festuca tenuifolia,split,Festuca filiformis
+    """
+  stderr = `table:3: "Festuca tenuifolia" is split into only one part: add a row for each of the `
+    + "others\n"
+  expect_run(before, after, names, CommandResult { exit_code: 1, stderr })
+}
