@@ -41,7 +41,7 @@ test "the limits are those of the model, in any order" (before: Samples, after: 
     == model_limits(records_of(before), records_of(after))
 }
 
-test "with doubts, they're the widest that the ways give" (
+test "with doubts, the limits are the widest that the ways give" (
   before: FieldSamples,
   after: FieldSamples,
   seed: u8,
@@ -52,7 +52,7 @@ test "with doubts, they're the widest that the ways give" (
     == model_limits(field_records_of(before), field_records_of(after))
 }
 
-test "with uncounted species, they're still those of the model" (
+test "with uncounted species, the limits are still those of the model" (
   before: FieldSamples,
   after: FieldSamples,
   in_old: List<FewSpecies>,

@@ -18,7 +18,7 @@ test "a split name is never redundant, and only accounts for a group that has al
   expect find_listed_member(records, each(0..3)) is none
 }
 
-test "leaving out the records that are accounted for changes no reading" (samples: Samples) {
+test "dropping the records that are accounted for changes no reading" (samples: Samples) {
   records = records_of(samples)
   for at in 0..records.size {
     if find_listed_member(records, at) is some(member) {
@@ -29,7 +29,9 @@ test "leaving out the records that are accounted for changes no reading" (sample
   expect all_readings(without_redundant(records)) == all_readings(records)
 }
 
-test "nor does it where there are doubts, and nor does pooling those" (samples: FieldSamples) {
+test "dropping accounted-for records and pooling doubts changes no reading" (
+  samples: FieldSamples,
+) {
   records = field_records_of(samples)
   expect all_readings(with_doubts_pooled(without_redundant(records))) == all_readings(records)
 }

@@ -171,7 +171,7 @@ test "a binomial whose parts lead to a group is refused in either list, even bes
   }
 }
 
-test "it's accepted with an ending, as one word, or if it can only be one species" {
+test "a name split into a group is accepted with an ending, as one word, or as one species" {
   expect meant([each("Rubus f indet.", "Rubus h sp.", "Bramble")], :old, brambles)
     == ["?,?,Rubus a,Rubus b"]
   expect meant(["Rubus f,Rubus a"], :old, brambles) == ["Rubus a"]
@@ -209,7 +209,7 @@ test "the cell after could be is refused if it has a synonym or a group, under a
   expect size_of_first("{header}\nCarex sp.;Carex nigra;{spill}\n") fails sheet.BadFile { .. }
 }
 
-test "it's left alone if no name can have been lost to it" {
+test "the cell after could be is left alone if no name can have been lost to it" {
   note = each("", "near Carex flacca", "Carex nigra", "Festuca ovina", ";Carex flacca")
   expect size_of_first("name;could be;notes;more\nCarex sp.;Carex nigra;{note}\n") == 1
   expect size_of_first("name;could be;notes\nCarex sp.;;Carex flacca\n") == 4
@@ -277,7 +277,7 @@ test "a record is shown, and repeats are found, by its name without authorities"
     == ["Carex glauca = Carex flacca"]
 }
 
-test "what's left is looked up as any other name is" {
+test "what's left of a name without its authorities is looked up as any other is" {
   expect is_refused(each("Carex L.", "Carex sp. A", "Carex sp. 1", "Carex nigra L. sp."))
   expect is_refused(each("Rubus f L.", "Rubus f L. spp."), brambles)
   expect in_field(["Rubus g L. indet."], :old, brambles)

@@ -11,7 +11,7 @@ test "each verdict holds in the readings that it speaks of" (own: Samples, other
   expect_verdicts_hold(records_of(own), records_of(other))
 }
 
-test "and over the readings of both ways, if there are doubts" (
+test "each verdict holds in the readings of both ways of a doubt" (
   own: FieldSamples,
   other: FieldSamples,
 ) {
