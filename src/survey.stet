@@ -33,23 +33,17 @@ pub fn Survey.names_for(self, species: Species) -> List<Text> {
 
 pub fn read_survey(text: Str, era: Era, names: Taxonomy, rules: FieldRules? = none) -> Survey {
   rows = sheet.read_rows(text, ["name"], ["could be"])
-  var recorded = Set<(NameId, Era)>()
+  var senses = List<Sense>()
   for row in rows {
-    :understood(_, sense) = read_name(row.cell("name"), names, rules) else continue
-    read_in: Era = if sense is :wide(_) { :old } else { era }
-    recorded.extend(sense.ids().map(id => (id, read_in)))
+    if read_name(row.cell("name"), names, rules) is :understood(_, sense) { senses.push(sense) }
   }
 
-  var own = names.without_unused_synonyms(Set.of(recorded.map(((id, _)) => id)))
-  if era is :new { own = own.keeping_in_genera(recorded) }
-  survey_of(rows, era, names, own, rules)
+  survey_of(rows, Surveyor(senses, era, names), rules)
 }
 
 // No row is dropped or guessed at: each has a record, or the list is refused. None is made up.
-//
-// `own` is the table as this list's surveyor used it, and says what a record's name could mean. A
-// "could be" cell has modern names, so it's read by `names` in either list.
-fn survey_of(rows: [Row], era: Era, names: Taxonomy, own: Taxonomy, rules: FieldRules?) -> Survey {
+fn survey_of(rows: [Row], surveyor: Surveyor, rules: FieldRules?) -> Survey {
+  spec names = surveyor.full_table
   claim if succeeds {
     every row in rows {
       any same in rows {
@@ -60,22 +54,14 @@ fn survey_of(rows: [Row], era: Era, names: Taxonomy, own: Taxonomy, rules: Field
   }
 
   claim if succeeds {
-    result.era == era and every at, label in result.labels {
-      label.means(result.records[at], era, names, own)
+    result.era == surveyor.era and every at, label in result.labels {
+      label.means(result.records[at], surveyor)
         and any row in rows { label.is_read_from(row, names, rules) }
     }
   }
 
-  distinct = without_repeats(rows, names, rules)
-  survey = read_records(distinct, era, names, own, rules)
-
-  // A row that has lost a name may only seem to be a repeat, so this looks at them all.
-  sheet.check_each(rows, row => check_spill(row, era, names, own, rules))
-  sheet.check_each(List.filled_by(survey.labels.size, at => at), at => {
-    survey.check_plural(at)
-    survey.check_doubt(at, own)
-  })
-
+  survey = read_records(without_repeats(rows, surveyor.full_table, rules), surveyor, rules)
+  surveyor.check_list(rows, survey, rules)
   survey
 }
 
@@ -111,18 +97,15 @@ fn key_of(row: Row, names: Taxonomy, rules: FieldRules?) -> (Text, Text) {
   (unicode.name_key(written), could_be)
 }
 
-fn read_records(
-  rows: [Row],
-  era: Era,
-  names: Taxonomy,
-  own: Taxonomy,
-  rules: FieldRules?,
-) -> Survey {
-  claim if succeeds { result.era == era and result.labels.size == rows.size }
+fn read_records(rows: [Row], surveyor: Surveyor, rules: FieldRules?) -> Survey {
+  claim if succeeds {
+    result.era == surveyor.era and result.labels.size == rows.size
+  }
+
   claim if succeeds {
     every at, label in result.labels {
-      label.is_read_from(rows[at], names, rules)
-        and label.means(result.records[at], era, names, own)
+      label.is_read_from(rows[at], surveyor.full_table, rules)
+        and label.means(result.records[at], surveyor)
     }
   }
 
@@ -132,18 +115,19 @@ fn read_records(
     invariant labels.size == records.size and labels.size <= tried <= rows.size
     invariant if labels.size == tried {
       every at, label in labels {
-        label.is_read_from(rows[at], names, rules) and label.means(records[at], era, names, own)
+        label.is_read_from(rows[at], surveyor.full_table, rules)
+          and label.means(records[at], surveyor)
       }
     }
 
     prove tried < rows.size and row == rows[tried]
     spec tried += 1
-    label = read_label(row, names, rules)
-    records.push(interpret(label, era, names, own))
+    label = read_label(row, surveyor.full_table, rules)
+    records.push(surveyor.interpret(label))
     labels.push(label)
   })
 
-  Survey { era, labels, records }
+  Survey { era: surveyor.era, labels, records }
 }
 
 fn Label.problem(self, complaint: Str) -> Problem {

@@ -20,33 +20,35 @@ spec fn Label.is_read_from(self, row: Row, names: Taxonomy, rules: FieldRules?) 
 
 // The record has all that the name could mean, unless its own "could be" cell rules some out. It
 // can't be pinned to the table's species by two names that each allow for others.
-spec fn Label.means(self, record: Record, era: Era, names: Taxonomy, own: Taxonomy) -> Bool {
+spec fn Label.means(self, record: Record, surveyor: Surveyor) -> Bool {
   opaque
+  names = surveyor.full_table
   record.is_broad == @is_broad(names)
-    and @keeps_its_doubt(record, era, own)
-    and @stays_open(record, era, names, own)
+    and @keeps_its_doubt(record, surveyor)
+    and @stays_open(record, surveyor)
     and every species: Species {
       record.species.has(species)
-        == (@could_mean(species, era, own)
+        == (surveyor.could_mean(@sense, species)
           and (@could_be.size == 0
             or any written in @could_be.split(';') { allows(written, species, names) }))
     }
 }
 
 // A doubtful record doubts all that's left of what its species name could mean.
-spec fn Label.keeps_its_doubt(self, record: Record, era: Era, own: Taxonomy) -> Bool {
+spec fn Label.keeps_its_doubt(self, record: Record, surveyor: Surveyor) -> Bool {
   :doubt(id, _) = @sense else return not record.is_doubtful()
   record.is_doubtful() and every species in record.species {
-    record.doubts(species) == own.could_mean(id, era, species)
+    record.doubts(species) == surveyor.own_table.could_mean(id, surveyor.era, species)
   }
 }
 
-spec fn Label.could_mean(self, species: Species, era: Era, own: Taxonomy) -> Bool {
-  match @sense {
-    :plain(id) | :alike(id) => own.could_mean(id, era, species)
-    :wide(id) => own.could_mean(id, :old, species)
-    :pair(ids) => any id in ids { own.could_mean(id, era, species) }
-    :doubt(id, genus) => own.could_mean(id, era, species) or own.could_mean(genus, era, species)
+spec fn Surveyor.could_mean(self, sense: Sense, species: Species) -> Bool {
+  match sense {
+    :plain(id) | :alike(id) => @own_table.could_mean(id, @era, species)
+    :wide(id) => @own_table.could_mean(id, :old, species)
+    :pair(ids) => any id in ids { @own_table.could_mean(id, @era, species) }
+    :doubt(id, genus) =>
+      @own_table.could_mean(id, @era, species) or @own_table.could_mean(genus, @era, species)
   }
 }
 
@@ -58,10 +60,11 @@ spec fn Label.is_broad(self, names: Taxonomy) -> Bool {
   }
 }
 
-spec fn Label.stays_open(self, record: Record, era: Era, names: Taxonomy, own: Taxonomy) -> Bool {
+spec fn Label.stays_open(self, record: Record, surveyor: Surveyor) -> Bool {
+  names = surveyor.full_table
   if @could_be.size > 0
       and (any species: Species {
-        names.is_unlisted(species) and @could_mean(species, era, own)
+        names.is_unlisted(species) and surveyor.could_mean(@sense, species)
       })
       and any written in @could_be.split(';') { allows_unlisted(written, names) } {
     any species in record.species { names.is_unlisted(species) }

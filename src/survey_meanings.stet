@@ -1,39 +1,56 @@
 // Works out which species a record could mean, from its name and its "could be" cell.
 part of survey
 
-fn interpret(label: Label, era: Era, names: Taxonomy, own: Taxonomy) -> Record {
-  claim if succeeds { label.means(result, era, names, own) }
+// How one list's surveyor used the names. `own_table` says what a record's name could mean, and
+// only differs from `full_table` in which names are in which genera. A "could be" cell has modern
+// names, so it's read by `full_table` in either list.
+type Surveyor { era: Era, full_table: read Taxonomy, own_table: Taxonomy }
 
-  var species = label.meaning(era, own)
-  if species.is_empty() {
-    fail label.problem("can't be any species that the table allows")
+// `senses` are those of all the names in the list.
+fn Surveyor.new(senses: [Sense], era: Era, names: Taxonomy) -> Surveyor {
+  claim result.era == era and identical(result.full_table, names)
+
+  var recorded = Set<(NameId, Era)>()
+  for sense in senses {
+    read_in: Era = if sense is :wide(_) { :old } else { era }
+    recorded.extend(sense.ids().map(id => (id, read_in)))
   }
 
-  label.check_both_ways(era, own)
-
-  if not label.could_be.is_empty() { species = narrowed(label, species, names) }
-  if species.size > 1 { label.check_split(names) }
-  :doubt(id, _) = label.sense
-    else return Record { species, is_broad: label.sense.ids().any(id => names.is_broad(id)) }
-
-  Record { species, is_broad: true, doubted: own.meaning(id, era).intersection(species) }
+  var own_table = names.without_unused_synonyms(Set.of(recorded.map(((id, _)) => id)))
+  if era is :new { own_table = own_table.keeping_in_genera(recorded) }
+  Surveyor { era, full_table: names, own_table }
 }
 
-// Returns all that the name could mean, before it's narrowed.
-fn Label.meaning(self, era: Era, own: Taxonomy) -> Set<Species> {
-  claim every species: Species { result.has(species) == @could_mean(species, era, own) }
+fn Surveyor.interpret(self, label: Label) -> Record {
+  claim if succeeds { label.means(result, self) }
 
-  match @sense {
-    :plain(id) | :alike(id) => own.meaning(id, era)
-    :wide(id) => own.meaning(id, :old)
-    :doubt(id, genus) => own.meaning(id, era).union(own.meaning(genus, era))
+  var species = @meaning(label.sense)
+  @check_possible(label, species)
+  if not label.could_be.is_empty() { species = narrowed(label, species, @full_table) }
+  @check_split(label, species)
+  :doubt(id, _) = label.sense
+    else return Record { species, is_broad: label.sense.ids().any(id => @full_table.is_broad(id)) }
+
+  Record { species, is_broad: true, doubted: @plain_meaning(id).intersection(species) }
+}
+
+// Returns all that a name in this sense could mean, before it's narrowed.
+fn Surveyor.meaning(self, sense: Sense) -> Set<Species> {
+  claim every species: Species { result.has(species) == @could_mean(sense, species) }
+
+  match sense {
+    :plain(id) | :alike(id) => @plain_meaning(id)
+    :wide(id) => @own_table.meaning(id, :old)
+    :doubt(id, genus) => @plain_meaning(id).union(@plain_meaning(genus))
     :pair(ids) => {
       var species = Set<Species>()
-      for id in ids { species.add_all(own.meaning(id, era)) }
+      for id in ids { species.add_all(@plain_meaning(id)) }
       species
     }
   }
 }
+
+fn Surveyor.plain_meaning(self, id: NameId) -> Set<Species> { @own_table.meaning(id, @era) }
 
 // The names in "could be" are taken in their modern sense. They can't widen what the record means.
 fn narrowed(label: Label, meaning: Set<Species>, names: Taxonomy) -> Set<Species> {
