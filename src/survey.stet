@@ -1,10 +1,10 @@
 // Reads a species list, and works out what each of its records could mean.
-part survey_meanings, survey_refusals, survey_facts
+part survey_rows, survey_meanings, survey_refusals, survey_facts
 
 import unicode
 import ./endings
 import ./hybrids
-import ./naming { FieldRules, Sense, find_written, read_name }
+import ./naming { FieldRules, Outcome, Sense, find_written, read_name }
 import ./readings { Record, Species }
 import ./sheet { Problem, Row }
 import ./taxonomy { Era, NameId, Taxonomy }
@@ -16,6 +16,10 @@ pub data Label { line: Int, name: Text, could_be: Text, sense: Sense, is_plural:
 pub fn Label.has_same_name(self, other: Label) -> Bool {
   @sense == other.sense
     and (@sense is :plain(_) or unicode.name_key(@name) == unicode.name_key(other.name))
+}
+
+fn Label.problem(self, complaint: Str) -> Problem {
+  Problem { line: @line, message: "\"{@name}\" {complaint}" }
 }
 
 pub data Survey { era: Era, labels: List<Label>, records: List<Record> }
@@ -32,18 +36,11 @@ pub fn Survey.names_for(self, species: Species) -> List<Text> {
 }
 
 pub fn read_survey(text: Str, era: Era, names: Taxonomy, rules: FieldRules? = none) -> Survey {
-  rows = sheet.read_rows(text, ["name"], ["could be"])
-  var senses = List<Sense>()
-  for row in rows {
-    if read_name(row.cell("name"), names, rules) is :understood(_, sense) { senses.push(sense) }
-  }
-
-  survey_of(rows, Surveyor(senses, era, names), rules)
+  survey_of(sheet.read_rows(text, ["name"], ["could be"]), era, names, rules)
 }
 
 // No row is dropped or guessed at: each has a record, or the list is refused. None is made up.
-fn survey_of(rows: [Row], surveyor: Surveyor, rules: FieldRules?) -> Survey {
-  spec names = surveyor.full_table
+fn survey_of(rows: [Row], era: Era, names: Taxonomy, rules: FieldRules?) -> Survey {
   claim if succeeds {
     every row in rows {
       any same in rows {
@@ -54,96 +51,43 @@ fn survey_of(rows: [Row], surveyor: Surveyor, rules: FieldRules?) -> Survey {
   }
 
   claim if succeeds {
-    result.era == surveyor.era and every at, label in result.labels {
-      label.means(result.records[at], surveyor)
+    result.era == era and every at, label in result.labels {
+      label.means(result.records[at], Surveyor(read_names(rows, names, rules), era, names))
         and any row in rows { label.is_read_from(row, names, rules) }
     }
   }
 
-  survey = read_records(without_repeats(rows, surveyor.full_table, rules), surveyor, rules)
-  surveyor.check_list(rows, survey, rules)
+  named_rows = read_names(rows, names, rules)
+  surveyor = Surveyor(named_rows, era, names)
+  survey = surveyor.read_records(without_repeats(named_rows))
+  surveyor.check_list(named_rows, survey)
   survey
 }
 
-// A row that repeats an earlier one, as when a list covers several plots, isn't a second record.
-fn without_repeats(rows: [Row], names: Taxonomy, rules: FieldRules?) -> List<Row> {
-  claim every kept in result {
-    any row in rows { identical(row, kept) }
-  }
-
-  claim every row in rows {
-    any kept in result { key_of(kept, names, rules) == key_of(row, names, rules) }
-  }
-
-  var kept = List<Row>(), seen = Set<(Text, Text)>()
-  for row in rows {
-    invariant every key in seen {
-      any earlier in kept { key_of(earlier, names, rules) == key }
-    }
-
-    if seen.add(key_of(row, names, rules)) { kept.push(row) }
-  }
-
-  kept
-}
-
-fn key_of(row: Row, names: Taxonomy, rules: FieldRules?) -> (Text, Text) {
-  written = row.cell("name")
-  could_be = unicode.name_key(row.cell("could be"))
-  if rules is not none and read_name(written, names, rules) is :understood(name, _) {
-    return (unicode.name_key(name), could_be)
-  }
-
-  (unicode.name_key(written), could_be)
-}
-
-fn read_records(rows: [Row], surveyor: Surveyor, rules: FieldRules?) -> Survey {
-  claim if succeeds {
-    result.era == surveyor.era and result.labels.size == rows.size
-  }
-
+fn Surveyor.read_records(self, rows: [read NamedRow]) -> Survey {
+  claim if succeeds { result.era == @era and result.labels.size == rows.size }
   claim if succeeds {
     every at, label in result.labels {
-      label.is_read_from(rows[at], surveyor.full_table, rules)
-        and label.means(result.records[at], surveyor)
+      label.is_made_from(rows[at]) and label.means(result.records[at], self)
     }
   }
 
   var labels = List<Label>(), records = List<Record>()
   spec var tried = 0
-  sheet.check_each(rows, row => {
+  sheet.check_each(rows, named => {
     invariant labels.size == records.size and labels.size <= tried <= rows.size
     invariant if labels.size == tried {
       every at, label in labels {
-        label.is_read_from(rows[at], surveyor.full_table, rules)
-          and label.means(records[at], surveyor)
+        label.is_made_from(rows[at]) and label.means(records[at], self)
       }
     }
 
-    prove tried < rows.size and row == rows[tried]
+    prove tried < rows.size and named == rows[tried]
     spec tried += 1
-    label = read_label(row, surveyor.full_table, rules)
-    records.push(surveyor.interpret(label))
+    label = named.label(@full_table)
+    records.push(@interpret(label))
     labels.push(label)
   })
 
-  Survey { era: surveyor.era, labels, records }
-}
-
-fn Label.problem(self, complaint: Str) -> Problem {
-  Problem { line: @line, message: "\"{@name}\" {complaint}" }
-}
-
-fn read_label(row: Row, names: Taxonomy, rules: FieldRules?) -> Label {
-  claim if succeeds { result.is_read_from(row, names, rules) }
-
-  written = row.cell("name")
-  if written.is_empty() { fail row.problem("this row has no name") }
-  match read_name(written, names, rules) {
-    :refused(complaint) => fail row.problem("\"{written}\" {complaint}")
-    :understood(name, sense) => {
-      is_plural = sense is :plain(id) and names.is_broad(id) and endings.is_plural(name)
-      Label { line: row.line, name, could_be: row.cell("could be"), sense, is_plural }
-    }
-  }
+  Survey { era: @era, labels, records }
 }

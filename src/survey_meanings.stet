@@ -6,12 +6,12 @@ part of survey
 // names, so it's read by `full_table` in either list.
 type Surveyor { era: Era, full_table: read Taxonomy, own_table: Taxonomy }
 
-// `senses` are those of all the names in the list.
-fn Surveyor.new(senses: [Sense], era: Era, names: Taxonomy) -> Surveyor {
+fn Surveyor.new(rows: [NamedRow], era: Era, names: Taxonomy) -> Surveyor {
   claim result.era == era and identical(result.full_table, names)
 
   var recorded = Set<(NameId, Era)>()
-  for sense in senses {
+  for named in rows {
+    :understood(_, sense) = named.outcome else continue
     read_in: Era = if sense is :wide(_) { :old } else { era }
     recorded.extend(sense.ids().map(id => (id, read_in)))
   }

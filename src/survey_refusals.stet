@@ -36,8 +36,8 @@ fn Surveyor.check_split(self, label: Label, species: Set<Species>) {
 // ## Then every row, and last each record beside the others
 
 // A row that has lost a name may only seem to be a repeat, so `rows` has the repeats too.
-fn Surveyor.check_list(self, rows: [Row], survey: Survey, rules: FieldRules?) {
-  sheet.check_each(rows, row => @check_spill(row, rules))
+fn Surveyor.check_list(self, rows: [NamedRow], survey: Survey) {
+  sheet.check_each(rows, named => @check_spill(named))
   sheet.check_each(List.filled_by(survey.labels.size, at => at), at => {
     check_plural(survey, at)
     @check_doubt(survey, at)
@@ -45,11 +45,11 @@ fn Surveyor.check_list(self, rows: [Row], survey: Survey, rules: FieldRules?) {
 }
 
 // A name that has spilled out of "could be" would leave the record more certain than it is.
-fn Surveyor.check_spill(self, row: Row, rules: FieldRules?) {
-  spill = row.spills.get("could be") else return
-  if row.cell("could be").is_empty() { return }
+fn Surveyor.check_spill(self, named: NamedRow) {
+  spill = named.row.spills.get("could be") else return
+  if named.row.cell("could be").is_empty() { return }
   spilled = find_written(spill, @full_table) else return
-  label = read_label(row, @full_table, rules)
+  label = named.label(@full_table)
   ruled_out = @meaning(label.sense).difference(@interpret(label).species)
   if not ruled_out.has_any(@full_table.meaning(spilled, :new)) { return }
   advice =
