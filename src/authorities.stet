@@ -101,18 +101,20 @@ fn Place.after(self, word: Str) -> Place {
 
   if word == "/" or ranks.has(lower) { return :at_epithet }
   if self is :elsewhere { return :elsewhere }
-  if hybrids.is_sign(word) or word.ends_with("×") { return :at_epithet }
+  if hybrids.ends_with_sign(word) { return :at_epithet }
   if is_epithet(word) { :after_epithet } else { :elsewhere }
 }
 
 // Old lists give some epithets a capital, so case doesn't count.
 pub fn is_epithet(word: Str) -> Bool {
-  word.first_chars(1).chars.any(first => unicode.is_letter(first) or first == '×')
+  (starts_with_letter(word) or hybrids.starts_with_sign(word))
     and not word.chars.any(char => char is '.' | '?' | '/')
     and not is_marker(word)
     and not has_misuse(word)
     and not connectives.has(word)
 }
+
+fn starts_with_letter(word: Str) -> Bool { word.first_chars(1).chars.any(unicode.is_letter) }
 
 // Returns how many of the first pieces make up an authority, which may be none.
 fn authority_size(pieces: [Text]) -> Size {
@@ -171,14 +173,11 @@ fn has_marker(pieces: [Text]) -> Bool {
   next = second_word(pieces)
 
   // "Kovar." is an author, if no epithet can follow.
-  is_followed = pieces[0].ends_with(".")
-    and next.first_chars(1).chars.any(unicode.is_letter)
-    and not connectives.has(next)
+  is_followed = pieces[0].ends_with(".") and starts_with_letter(next) and not connectives.has(next)
   rest = if is_followed { word[..] } else { word.trim_suffix("var.") }
   ranks.any(rank => rest.contains(rank))
     or word.contains("cf.")
-    or word.contains("×")
-    or word.split_in(padding).any(part => part == "x" or part.ends_with(".x"))
+    or word.split_in(padding).any(part => hybrids.has_sign(part))
 }
 
 // Dropping one of these would change what the name means.

@@ -124,9 +124,7 @@ fn FieldRules.read_subspecies(self, name: Str, names: Taxonomy) -> Outcome? {
   (species, some(marker)) = start.cut_last(' ') else return none
   rank = marker.lower_ascii()
   if not authorities.ranks.has(rank) or not authorities.is_epithet(epithet) { return none }
-
-  // "alba×cinerea" goes on to a hybrid's other parent.
-  if epithet.trim_prefix("×").contains("×") { return none }
+  if hybrids.joins_parents(epithet) { return none }
   if rank != "var." {
     row = names.find("{species} subsp. {epithet}") else names.find("{species} ssp. {epithet}")
     if row is some(id) { return :understood(name, :alike(id)) }
