@@ -3,6 +3,8 @@ import unicode
 import ./authorities
 import ./endings
 import ./hybrids
+import ./markers
+import ./name_parts
 import ./taxonomy { NameId, Taxonomy }
 
 // How a name is built on the table's. All but the plain ones are names of their own.
@@ -96,7 +98,7 @@ fn FieldRules.read(self, written: Str, names: Taxonomy) -> Outcome {
 
 fn FieldRules.is_reused(self, name: Str) -> Bool { @reused.has(reuse_key(name)) }
 
-fn reuse_key(name: Str) -> Text { unicode.name_key(name).replace(" ssp. ", " subsp. ") }
+fn reuse_key(name: Str) -> Text { markers.with_rank_spelled_out(unicode.name_key(name)) }
 
 // Each of these returns none if the name doesn't have its form, or isn't built on the table's.
 
@@ -123,11 +125,13 @@ fn FieldRules.read_subspecies(self, name: Str, names: Taxonomy) -> Outcome? {
   (start, some(epithet)) = name.cut_last(' ') else return none
   (species, some(marker)) = start.cut_last(' ') else return none
   rank = marker.lower_ascii()
-  if not authorities.ranks.has(rank) or not authorities.is_epithet(epithet) { return none }
+  if not markers.ranks.has(rank) or not name_parts.is_epithet(epithet) { return none }
   if hybrids.joins_parents(epithet) { return none }
-  if rank != "var." {
-    row = names.find("{species} subsp. {epithet}") else names.find("{species} ssp. {epithet}")
-    if row is some(id) { return :understood(name, :alike(id)) }
+  if markers.subspecies_ranks.has(rank) {
+    for spelling in markers.subspecies_ranks {
+      id = names.find("{species} {spelling} {epithet}") else continue
+      return :understood(name, :alike(id))
+    }
   }
 
   // If the species was split, this may now be any of its parts.
