@@ -1,32 +1,11 @@
 // Finds the authorities in a name, such as the "L." of "Briza media L.".
 import unicode
-import ./endings
 import ./hybrids
 import ./markers
-import ./name_parts { Place, bare, is_epithet, second_word }
+import ./name_parts { Place, bare, is_epithet }
 
 // Returns the name without its authorities. The rest is left as it was written.
-pub fn dropped_from(name: Str) -> Text {
-  name_parts.without(name, (pieces, place) => if place is :after_epithet {
-    authority_size(pieces)
-  } else {
-    0
-  })
-}
-
-// Returns the names that one in the table is a second use of. That's the "Orchis latifolia" of
-// "Orchis latifolia L.", "Orchis latifolia L. nom. illeg." or "Orchis latifolia auct.".
-pub fn qualified_in(name: Str) -> List<Text> {
-  if name_parts.is_short(name) { return [] }
-  uncited = name_parts.without(name, citation_size)
-  if uncited == name { return [] }
-
-  // What passed for a note may be a subspecies' epithet, as in "Bombus terrestris L. audax".
-  rest = dropped_from(name)
-  is_other =
-    rest != name and rest != uncited and not rest.words().any(word => markers.has_misuse(word))
-  if is_other { [uncited, rest] } else { [uncited] }
-}
+pub fn dropped_from(name: Str) -> Text { name_parts.without(name, size_at) }
 
 // A name below a species has that species' name, without authorities, and one or more epithets.
 pub data Subspecies { species: Text, epithets: List<Text> }
@@ -59,7 +38,8 @@ fn is_any_rank(word: Str) -> Bool {
 }
 
 // Returns how many of the first pieces make up an authority, which may be none.
-fn authority_size(pieces: [Text]) -> Size {
+pub fn size_at(pieces: [Text], place: Place) -> Size {
+  if place is not :after_epithet { return 0 }
   var size = 0
   for at, piece in pieces {
     word = bare(piece)
@@ -84,33 +64,4 @@ fn fits_authority(word: Str, is_first: Bool) -> Bool {
   if markers.ends_in_marker(word) or markers.has_misuse(word) { return false }
   word.first_chars(1).chars.any(first => unicode.is_upper(first))
     or not is_first and (word[0].is_digit() or name_parts.connectives.has(word))
-}
-
-// Returns how many of the first pieces make up a citation. That's an authority or a word such as
-// "auct.", and any notes after it, as far as where the name goes on.
-fn citation_size(pieces: [Text], place: Place) -> Size {
-  if place is :at_genus | :at_epithet { return 0 }
-  size = if place is :after_epithet { authority_size(pieces) } else { 0 }
-  is_misuse = markers.has_misuse(bare(pieces[0])) and not is_sense(pieces, ["lato", "stricto"])
-  if size == 0 and not is_misuse { return 0 }
-  if pieces[size..].first_where(piece => piece != " ") is some("?" | "/") { return size }
-  for at in size..pieces.size {
-    word = bare(pieces[at]).lower_ascii()
-    if markers.speaks_of_other_use(word) { break }
-
-    // An ending only counts at the end, and not in "sp. nov.".
-    is_marked = markers.ends_in_marker(word) and (not endings.has(word) or at == pieces.size - 1)
-    if is_marked
-        or name_parts.introduces_epithet(pieces[at..])
-        or is_sense(pieces[at..], ["lato"]) {
-      return at
-    }
-  }
-
-  pieces.size
-}
-
-// Whether the pieces begin with "sensu" and one of these words.
-fn is_sense(pieces: [Text], senses: [Str]) -> Bool {
-  pieces[0].lower_ascii().ends_with("sensu") and senses.has(second_word(pieces).lower_ascii())
 }

@@ -5,6 +5,7 @@ import ./endings
 import ./hybrids
 import ./markers
 import ./name_parts
+import ./reuse { ReusedNames }
 import ./taxonomy { NameId, Taxonomy }
 
 // How a name is built on the table's. All but the plain ones are names of their own.
@@ -24,29 +25,18 @@ pub fn Sense.ids(self) -> List<NameId> {
   }
 }
 
-// What it takes to read names as surveyors write them. `reused` has the key of each name that the
-// table also has with an authority or "auct.", and those other uses. `subspecies` has the table's
-// names below each species, by `Taxonomy.original` and the key of their epithet.
-pub type FieldRules {
-  reused: Map<Text, List<NameId>>,
-  subspecies: Map<(NameId, Text), List<NameId>>,
-}
+// What it takes to read names as surveyors write them. `subspecies` has the table's names below
+// each species, by `Taxonomy.original` and the key of their epithet.
+pub type FieldRules { reused: ReusedNames, subspecies: Map<(NameId, Text), List<NameId>> }
 
 pub fn FieldRules.new(names: Taxonomy) -> FieldRules {
-  var rules = FieldRules { reused: Map(), subspecies: Map() }
   all = names.all_names()
-  for id, name in all {
-    for plain in authorities.qualified_in(name) {
-      rules.reused.get_or_insert(reuse_key(plain), []).push(id)
-    }
-  }
-
+  var rules = FieldRules { reused: ReusedNames(all), subspecies: Map() }
   for id, name in all {
     below = authorities.subspecies_in(name) else continue
 
     // The table may only have the species with an authority.
-    var uses = List<NameId>()
-    if rules.reused.get(reuse_key(below.species)) is some(cited) { uses.extend(cited) }
+    var uses = rules.reused.other_uses(below.species)
     if names.find(below.species) is some(plain) { uses.push(plain) }
     for species in uses {
       for epithet in below.epithets {
@@ -88,17 +78,13 @@ fn FieldRules.read(self, written: Str, names: Taxonomy) -> Outcome {
     else unknown()
   if name == written { return outcome }
   :understood(_, sense) = outcome else return outcome
-  if not @is_reused(name) and not sense.ids().any(id => @is_reused(names.name(id))) {
+  if not @reused.has(name) and not sense.ids().any(id => @reused.has(names.name(id))) {
     return outcome
   }
 
   reason = "has a name that was reused, since the table also has it with an authority or \"auct.\""
   :refused("{reason}: write it just as the table does")
 }
-
-fn FieldRules.is_reused(self, name: Str) -> Bool { @reused.has(reuse_key(name)) }
-
-fn reuse_key(name: Str) -> Text { markers.with_rank_spelled_out(unicode.name_key(name)) }
 
 // Each of these returns none if the name doesn't have its form, or isn't built on the table's.
 
