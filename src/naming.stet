@@ -1,11 +1,9 @@
 // Reads the name that a list gives a record.
-import unicode
 import ./authorities
 import ./endings
 import ./hybrids
-import ./markers
-import ./name_parts
 import ./reuse { ReusedNames }
+import ./subspecies { SubspeciesRows }
 import ./taxonomy { NameId, Taxonomy }
 
 // How a name is built on the table's. All but the plain ones are names of their own.
@@ -25,28 +23,14 @@ pub fn Sense.ids(self) -> List<NameId> {
   }
 }
 
-// What it takes to read names as surveyors write them. `subspecies` has the table's names below
-// each species, by `Taxonomy.original` and the key of their epithet.
-pub type FieldRules { reused: ReusedNames, subspecies: Map<(NameId, Text), List<NameId>> }
+// What it takes to read names as surveyors write them.
+pub type FieldRules { reused: ReusedNames, subspecies_rows: SubspeciesRows }
 
 pub fn FieldRules.new(names: Taxonomy) -> FieldRules {
-  all = names.all_names()
-  var rules = FieldRules { reused: ReusedNames(all), subspecies: Map() }
-  for id, name in all {
-    below = authorities.subspecies_in(name) else continue
-
-    // The table may only have the species with an authority.
-    var uses = rules.reused.other_uses(below.species)
-    if names.find(below.species) is some(plain) { uses.push(plain) }
-    for species in uses {
-      for epithet in below.epithets {
-        key = (names.original(species), unicode.name_key(epithet))
-        rules.subspecies.get_or_insert(key, []).push(id)
-      }
-    }
-  }
-
-  rules
+  all_names = names.all_names()
+  reused = ReusedNames(all_names)
+  subspecies_rows = SubspeciesRows(all_names, names, reused)
+  FieldRules { reused, subspecies_rows }
 }
 
 // A name that's understood has no authorities, unless the table has it with them.
@@ -108,45 +92,16 @@ fn read_sense(name: Str, names: Taxonomy) -> Outcome? {
 
 // "Poa annua subsp. reptans", or the same with "ssp." or "var."
 fn FieldRules.read_subspecies(self, name: Str, names: Taxonomy) -> Outcome? {
-  (start, some(epithet)) = name.cut_last(' ') else return none
-  (species, some(marker)) = start.cut_last(' ') else return none
-  rank = marker.lower_ascii()
-  if not markers.ranks.has(rank) or not name_parts.is_epithet(epithet) { return none }
-  if hybrids.joins_parents(epithet) { return none }
-  if markers.subspecies_ranks.has(rank) {
-    for spelling in markers.subspecies_ranks {
-      id = names.find("{species} {spelling} {epithet}") else continue
-      return :understood(name, :alike(id))
-    }
-  }
+  ranked = try subspecies.ranked_name(name)
+  if ranked.find_respelled(names) is some(id) { return :understood(name, :alike(id)) }
 
   // If the species was split, this may now be any of its parts.
-  id = try find_species(species, names)
-  others = @rows_beyond(id, epithet, names)
+  id = try find_species(ranked.above, names)
+  others = @subspecies_rows.beyond(id, ranked.epithet, names)
   if others.is_empty() { return :understood(name, :wide(id)) }
   rows = others.map(row => "\"{names.name(row)}\"").sorted().join(" or ")
   advice = "write it just as the table does, or give it a row of its own if the epithet was reused"
   :refused("could be the table's {rows}, which may be another species: {advice}")
-}
-
-// Returns the names with that epithet, below the species or a synonym of it, that could mean a
-// species which it can't.
-fn FieldRules.rows_beyond(self, species: NameId, epithet: Str, names: Taxonomy) -> List<NameId> {
-  // A variety may be written below a subspecies that has a row.
-  var above: List<NameId> = [species]
-  if authorities.subspecies_in(names.name(species)) is some(below)
-      and names.find(below.species) is some(id) {
-    above.push(id)
-  }
-
-  var rows = Set<NameId>()
-  for id in above {
-    if @subspecies.get((names.original(id), unicode.name_key(epithet))) is some(found) {
-      rows.extend(found)
-    }
-  }
-
-  rows.keys().filter(row => not names.meaning(species, :old).has_all(names.meaning(row, :old)))
 }
 
 // "Agrostis capillaris/vinealis"
