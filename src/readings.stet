@@ -102,22 +102,7 @@ pub fn find_listed_member(records: [Record], at: Size) -> Size? {
   }
 
   if not records[at].is_broad { return none }
-  var best: Size? = none
-  for member, record in records {
-    invariant if best is some(found) { found < member and accounts_for(records, found, at) }
-    invariant every other in 0..member {
-      if accounts_for(records, other, at) {
-        best is some(found)
-          and (vagueness(records[found]) < vagueness(records[other])
-            or vagueness(records[found]) == vagueness(records[other]) and found <= other)
-      }
-    }
-
-    if not accounts_for(records, member, at) { continue }
-    if best is some(rival) and vagueness(records[rival]) <= vagueness(record) { continue }
-    best = member
-  }
-
+  best = find_narrowest_member(records, at, excluded: Set())
   prove if best is some(found) { not is_redundant(records, found) } by {
     if best is some(found) {
       prove every other in 0..records.size { not accounts_for(records, other, found) } by {
@@ -131,19 +116,37 @@ pub fn find_listed_member(records: [Record], at: Size) -> Size? {
   best
 }
 
-// The same, among the records that stay in.
-pub fn find_member_that_stays(records: [Record], at: Size, excluded: Set<Species>) -> Size? {
+// Searches the records that stay in for the narrowest that accounts for the one at `at`. Of several
+// as narrow as each other, it finds the first.
+pub fn find_narrowest_member(records: [Record], at: Size, excluded: Set<Species>) -> Size? {
   require at < records.size
   claim if result is some(member) { member < records.size and accounts_for(records, member, at) }
+  claim every other in 0..records.size {
+    if accounts_for(records, other, at) and not records[other].is_left_out(excluded) {
+      result is some(found) and comes_first(records, found, other)
+    }
+  }
 
   var best: Size? = none
   for member, record in records {
-    if record.is_left_out(excluded) or not accounts_for(records, member, at) { continue }
+    invariant if best is some(found) { found < member and accounts_for(records, found, at) }
+    invariant every other in 0..member {
+      if accounts_for(records, other, at) and not records[other].is_left_out(excluded) {
+        best is some(found) and comes_first(records, found, other)
+      }
+    }
+
+    if not accounts_for(records, member, at) or record.is_left_out(excluded) { continue }
     if best is some(rival) and vagueness(records[rival]) <= vagueness(record) { continue }
     best = member
   }
 
   best
+}
+
+spec fn comes_first(records: [Record], found: Size, other: Size) -> Bool {
+  vagueness(records[found]) < vagueness(records[other])
+    or vagueness(records[found]) == vagueness(records[other]) and found <= other
 }
 
 fn vagueness(record: Record) -> (Bool, Int) { (record.is_broad, record.species.size) }

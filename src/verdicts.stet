@@ -1,4 +1,6 @@
 // Matches each record of one survey with the records of the other.
+part verdicts_leaving_out
+
 import ./readings { Record, Species, is_reading, is_redundant }
 
 pub type Verdict =
@@ -19,8 +21,7 @@ pub fn judge(records: [Record], others: [Record], excluded: Set<Species> = Set()
   claim result.size == records.size
   claim every at, finding in result { finding.is_right(records, at, others, excluded) }
 
-  index = index_by_species(others)
-  is_counted = List.filled_by(others.size, at => readings.find_listed_member(others, at) is none)
+  other = OtherSurvey(others)
   var findings = List<Finding>()
   for at, record in records {
     invariant findings.size == at
@@ -28,45 +29,55 @@ pub fn judge(records: [Record], others: [Record], excluded: Set<Species> = Set()
 
     if record.is_left_out(excluded) {
       findings.push(Finding { verdict: :left_out, counterparts: [], accounted_by: none })
-      continue
-    }
-
-    counterparts = find_counterparts(record, others, index)
-    accounted_by = find_accounting_member(records, at, excluded)
-    verdict: Verdict = if counterparts.is_empty() {
-      :no_counterpart
-    } else if record.is_exact() and counterparts.any(other => others[other].is_exact()) {
-      :survivor
-    } else if record.is_doubtful() {
-      :doubtful
-    } else if accounted_by is not none {
-      :accounted_for
-    } else if has_match(record, counterparts, others, is_counted) {
-      :possible_match
     } else {
-      :outmatched
+      finding = judge_one(records, at, other)
+      findings.push(finding.naming_those_that_stay(records, at, other, excluded))
     }
-
-    staying = counterparts.filter(other => not others[other].is_left_out(excluded))
-    are_enough = not staying.is_empty()
-      and (verdict is not :possible_match or has_match(record, staying, others, is_counted))
-    named = if are_enough { staying } else { counterparts }
-    findings.push(Finding { verdict, counterparts: named, accounted_by })
   }
 
   findings
 }
 
-fn find_accounting_member(records: [Record], at: Size, excluded: Set<Species>) -> Size? {
-  if records[at].is_doubtful() { return none }
-  member = try readings.find_listed_member(records, at)
-  if not records[member].is_left_out(excluded) { return member }
-  readings.find_member_that_stays(records, at, excluded) else member
+// The survey that a record is judged against. A record there is needed if nothing accounts for it.
+type OtherSurvey { records: [Record], index: Index, is_needed: List<Bool> }
+  claim is_index_of(@index, @records) and @is_needed.size == @records.size
+  claim every at, is_needed in @is_needed { is_needed == not is_redundant(@records, at) }
+
+fn OtherSurvey.new(records: [Record]) -> OtherSurvey {
+  claim identical(result.records, records)
+
+  is_needed = List.filled_by(records.size, at => readings.find_listed_member(records, at) is none)
+  OtherSurvey { records, index: index_by_species(records), is_needed }
+}
+
+// Returns the finding for the record at `at`, as if none were left out.
+fn judge_one(records: [Record], at: Size, other: OtherSurvey) -> Finding {
+  require at < records.size
+  claim result.is_right(records, at, other.records, Set())
+
+  record = records[at]
+  counterparts = find_counterparts(record, other.records, other.index)
+  accounted_by = if record.is_doubtful() { none } else { readings.find_listed_member(records, at) }
+  verdict: Verdict = if counterparts.is_empty() {
+    :no_counterpart
+  } else if record.is_exact() and counterparts.any(it => other.records[it].is_exact()) {
+    :survivor
+  } else if record.is_doubtful() {
+    :doubtful
+  } else if accounted_by is not none {
+    :accounted_for
+  } else if other.has_match(record, counterparts) {
+    :possible_match
+  } else {
+    :outmatched
+  }
+
+  Finding { verdict, counterparts, accounted_by }
 }
 
 // Whether one of these counterparts can be read as one of the record's species.
-fn has_match(record: Record, counterparts: [Size], others: [Record], is_counted: [Bool]) -> Bool {
-  counterparts.any(other => is_counted[other] or is_doubted_by(record, others[other]))
+fn OtherSurvey.has_match(self, record: Record, counterparts: [Size]) -> Bool {
+  counterparts.any(at => @is_needed[at] or is_doubted_by(record, @records[at]))
 }
 
 // A doubtful record can be read by name, whatever would account for it as a broad one.
