@@ -98,8 +98,8 @@ pub spec fn are_left_out_of(
 fn find_limits(old_records: [Record], new_records: [Record], uncounted: Uncounted) -> Limits {
   claim if succeeds { result.are_exact(old_records, new_records, uncounted) }
 
-  old_counted = readings.with_doubts_pooled(readings.without_redundant(old_records))
-  new_counted = readings.with_doubts_pooled(readings.without_redundant(new_records))
-  order = ordering.species_order(old_counted + new_counted)
-  limits.sweep(old_counted, new_counted, order, max_frontier, uncounted)
+  old_reduced = readings.with_doubts_pooled(readings.without_redundant(old_records))
+  new_reduced = readings.with_doubts_pooled(readings.without_redundant(new_records))
+  order = ordering.species_order(old_reduced + new_reduced)
+  limits.sweep(old_reduced, new_reduced, order, max_frontier, uncounted)
 }

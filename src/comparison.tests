@@ -60,13 +60,13 @@ test "no limit depends on which synonym is written, unless it keeps a genus wide
   after: List<Name>,
 ) {
   expect limits_of(synonyms(before).reversed(), texts(after))
-    == limits_of(texts(counted(before)), texts(after))
+    == limits_of(texts(without_needless_genus(before)), texts(after))
   expect limits_of(texts(before), synonyms(after) + texts(after))
-    == limits_of(texts(before), texts(counted(after)))
+    == limits_of(texts(before), texts(without_needless_genus(after)))
 }
 
 // Written as Festuca pratensis, the fescue accounts for Festuca sp.
-fn counted(list: [Name]) -> List<Name> {
+fn without_needless_genus(list: [Name]) -> List<Name> {
   list.filter(name => name is not :festuca or not list.has(:fescue))
 }
 

@@ -201,7 +201,7 @@ pub spec fn is_redundant(records: [Record], at: Int) -> Bool {
   any member in 0..records.size { accounts_for(records, member, at) }
 }
 
-spec fn has_member_that_counts(records: [Record], at: Int) -> Bool {
+spec fn has_needed_member(records: [Record], at: Int) -> Bool {
   any member in 0..records.size {
     accounts_for(records, member, at) and not is_redundant(records, member)
   }
@@ -214,12 +214,12 @@ proof fn keeps_reading(records: [Record], kept: [Record], seen: SpecSet<Species>
   }
 
   require every at in 0..records.size {
-    not is_redundant(records, at) or has_member_that_counts(records, at)
+    not is_redundant(records, at) or has_needed_member(records, at)
   }
 
   claim is_reading(kept, seen) == is_reading(records, seen)
 
-  // Each record that was left out has all the species of one that was kept.
+  // Each record that was dropped has all the species of one that was kept.
   prove every record in records {
     kept.has(record)
       or record.is_broad

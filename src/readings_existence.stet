@@ -42,7 +42,7 @@ spec fn species_of(records: [Record]) -> SpecSet<Species> {
   species_of(records[..records.size - 1]).union(SpecSet.of(last.species.keys()))
 }
 
-// Leaves out the species that nothing vouches for, one at a time.
+// Drops the species that nothing vouches for, one at a time.
 proof fn trims_to_a_reading(
   records: [Record],
   ruled_out: SpecSet<Species>,
@@ -134,27 +134,28 @@ pub proof fn any_species_can_be_read(records: [Record], at: Size, species: Speci
 }
 
 // A record that's accounted for never brings in a species, unless it's one that it doubts.
-pub proof fn is_seen_by_a_record_that_counts(records: [Record], seen: SpecSet<Species>) {
+pub proof fn each_seen_species_is_brought_in(records: [Record], seen: SpecSet<Species>) {
   require is_reading(records, seen)
 
-  claim every species in seen.keys() { is_counted(records, species) }
+  claim every species in seen.keys() { can_bring_in(records, species) }
 
   prove every species in seen.keys() {
     every at, record in records {
-      if vouches_for(record, species, seen) { is_counted(records, species) }
+      if vouches_for(record, species, seen) { can_bring_in(records, species) }
     }
   } by {
-    leads_to_a_record_that_counts(records, seen, at, species)
+    vouched_species_is_brought_in(records, seen, at, species)
   }
 }
 
-pub spec fn is_counted(records: [Record], species: Species) -> Bool {
+// Whether a record doubts the species, or could mean it and has nothing to account for it.
+pub spec fn can_bring_in(records: [Record], species: Species) -> Bool {
   any at, record in records {
     record.species.has(species) and (record.doubts(species) or not is_redundant(records, at))
   }
 }
 
-proof fn leads_to_a_record_that_counts(
+proof fn vouched_species_is_brought_in(
   records: [Record],
   seen: SpecSet<Species>,
   at: Size,
@@ -163,7 +164,7 @@ proof fn leads_to_a_record_that_counts(
   require at < records.size, vouches_for(records[at], species, seen)
   require every record in records { is_met(record, seen) }
 
-  claim is_counted(records, species)
+  claim can_bring_in(records, species)
 
   if not records[at].doubts(species) and find_listed_member(records, at) is some(member) {
     prove is_met(records[member], seen)

@@ -88,7 +88,7 @@ fn View.label(self, at: Size) -> Text { label(@own.survey, at, @names) }
 
 fn View.meaning(self, at: Size) -> List<Text> { @names.describe(@own.survey.records[at].species) }
 
-// A survivor's vaguer counterparts are left out, since it doesn't depend on them.
+// A survivor's vaguer counterparts aren't shown, since it doesn't depend on them.
 fn View.matches(self, at: Size) -> List<Size> {
   @own.findings[at].counterparts.filter(other => {
     @verdict(at) is not :survivor or @other.survey.records[other].is_exact()
@@ -139,7 +139,7 @@ fn View.same_names(self) -> Rows {
     .map(at => [@label(at), "could be", @matches_text(at)])
 }
 
-// The records that the other survey's `same_names` leave out, since their namesakes there have
+// The records that the other survey's `same_names` don't show, since their namesakes there have
 // another verdict.
 fn View.same_names_left_over(self) -> Rows {
   @records_where(at => @verdict(at) is :possible_match and @matches_own_name(at))

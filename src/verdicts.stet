@@ -120,15 +120,13 @@ pub spec fn Finding.is_right(
       :survivor | :no_counterpart => true
       :doubtful => records[at].is_doubtful()
       :accounted_for => is_redundant(records, at)
-      :possible_match =>
-        not is_redundant(records, at) and has_match_that_counts(records[at], others)
-      :outmatched =>
-        not is_redundant(records, at) and not has_match_that_counts(records[at], others)
+      :possible_match => not is_redundant(records, at) and can_bring_in_a_match(records[at], others)
+      :outmatched => not is_redundant(records, at) and not can_bring_in_a_match(records[at], others)
     }
 }
 
-spec fn has_match_that_counts(record: Record, others: [Record]) -> Bool {
-  any species in record.species { readings.is_counted(others, species) }
+spec fn can_bring_in_a_match(record: Record, others: [Record]) -> Bool {
+  any species in record.species { readings.can_bring_in(others, species) }
 }
 
 // The two verdicts that a reader takes as certain are given when they apply, and only then.
@@ -195,10 +193,10 @@ pub proof fn uncertain_verdicts_hold(
 
   prove every seen: SpecSet<Species> {
     if is_reading(others, seen) and readings.is_met(record, seen) {
-      has_match_that_counts(record, others)
+      can_bring_in_a_match(record, others)
     }
   } by {
-    readings.is_seen_by_a_record_that_counts(others, seen)
+    readings.each_seen_species_is_brought_in(others, seen)
   }
 }
 
