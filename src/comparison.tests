@@ -383,8 +383,8 @@ test "if both lists name a species, a synonym of it that neither uses changes no
   var rng = random.new(seed), meadow = draw_meadow(seed, in_field: true)
   model = Model { table: meadow.table }
   all = meadow.table.names()
-  species = model.original(pick(edit rng, all.filter(name => not model.is_broad(name))))
-  synonyms = all.filter(name => has_epithet(name) and model.original(name) == species)
+  species = model.after_renamings(pick(edit rng, all.filter(name => not model.is_broad(name))))
+  synonyms = all.filter(name => has_epithet(name) and model.after_renamings(name) == species)
   genus = pick(edit rng, all.filter(name => not name.has(' ')))
   for is_new in [false, true] {
     var added: List<ListRow> = [ListRow { name: pick(edit rng, synonyms) }]

@@ -64,16 +64,16 @@ type Covered = Set<(Text, Bool)>
 pub data Usage { name: Text, is_new: Bool }
 
 // What the name is another name for, or else itself.
-pub fn Model.original(self, name: Str) -> Text {
-  if @targets(name, ["synonym"]) is [next, ..] { @original(next) } else { name }
+pub fn Model.after_renamings(self, name: Str) -> Text {
+  if @targets(name, ["synonym"]) is [next, ..] { @after_renamings(next) } else { name }
 }
 
 // Whether it's a synonym that the list doesn't use, of a species that it names.
 fn Model.is_passed_over(self, name: Str, recorded: [Usage]) -> Bool {
   @table.says(name, "synonym")
-    and not @is_broad(@original(name))
+    and not @is_broad(@after_renamings(name))
     and recorded.all(usage => usage.name != name)
-    and recorded.any(usage => @original(usage.name) == @original(name))
+    and recorded.any(usage => @after_renamings(usage.name) == @after_renamings(name))
 }
 
 // `recorded` has the list's names, which stay in their genus even in its modern sense.

@@ -59,25 +59,6 @@ pub proof fn broad_record_adds_nothing(
   claim is_reading(records + [broad], seen) == is_reading(records, seen)
 }
 
-// Whatever else is listed by name, a split name can still have been any choice of its parts.
-pub proof fn split_stays_ambiguous(
-  records: [Record],
-  seen: SpecSet<Species>,
-  split: Record,
-  parts: SpecSet<Species>,
-  both: SpecSet<Species>,
-) {
-  require is_reading(records, seen), every record in records { not record.is_broad }
-  require not split.is_broad,
-    not parts.is_empty(),
-    every one in parts.keys() { split.species.has(one) }
-  require every species: Species {
-    both.has(species) == (seen.has(species) or parts.has(species))
-  }
-
-  claim is_reading(records + [split], both)
-}
-
 // Whether the record at `member` makes the one at `broad` redundant. Of two broad records that mean
 // the same, the earlier one counts. A doubtful record is taken as a broad one here. If it accounts
 // for another that way, it does so by name too.

@@ -108,6 +108,28 @@ pub proof fn any_parts_can_be_read(records: [Record], split: Record, parts: Spec
   has_reading_without(records, other_parts(split, parts))
 }
 
+// `any_parts_can_be_read` only gives one reading for each choice of parts. This adds that the
+// choice doesn't depend on how the rest of the list is read. That needn't hold beside a broad
+// record, since a part could account for it, and so take the place of the species that it stood
+// for.
+pub proof fn any_parts_can_join_a_reading(
+  records: [Record],
+  seen: SpecSet<Species>,
+  split: Record,
+  parts: SpecSet<Species>,
+  both: SpecSet<Species>,
+) {
+  require is_reading(records, seen), every record in records { not record.is_broad }
+  require not split.is_broad,
+    not parts.is_empty(),
+    every one in parts.keys() { split.species.has(one) }
+  require every species: Species {
+    both.has(species) == (seen.has(species) or parts.has(species))
+  }
+
+  claim is_reading(records + [split], both)
+}
+
 // A record that nothing accounts for can be read as any of its species, and a doubtful one as any
 // that it doubts.
 pub proof fn any_species_can_be_read(records: [Record], at: Size, species: Species) {

@@ -39,7 +39,7 @@ pub fn RankedName.find_respelled(self, names: Taxonomy) -> NameId? {
 
 // ## As a table may write one
 
-// The table's names below each species, by `Taxonomy.original` and the key of their epithet.
+// The table's names below each species, by `Taxonomy.after_renamings` and the key of their epithet.
 pub type SubspeciesRows { by_epithet: Map<(NameId, Text), List<NameId>> }
 
 // `all_names` are the table's, in order.
@@ -83,7 +83,7 @@ pub fn SubspeciesRows.beyond(self, species: NameId, epithet: Str, names: Taxonom
 }
 
 fn key_of(species: NameId, epithet: Str, names: Taxonomy) -> (NameId, Text) {
-  (names.original(species), unicode.name_key(epithet))
+  (names.after_renamings(species), unicode.name_key(epithet))
 }
 
 // The name of the species, without authorities, and the one or more epithets below it.

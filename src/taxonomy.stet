@@ -122,8 +122,9 @@ fn Taxonomy.current(self, id: NameId) -> NameId {
   latest
 }
 
-// Follows synonyms to their end, but no merger. So all the names for one taxon give the same one.
-pub fn Taxonomy.original(self, id: NameId) -> NameId {
+// Follows synonyms forward to their end, but no merger. So all the names for one taxon give the
+// same one.
+pub fn Taxonomy.after_renamings(self, id: NameId) -> NameId {
   var latest = id
   while @entry(latest).status is :synonym and @entry(latest).successor is some(next) {
     latest = next
@@ -154,13 +155,13 @@ pub fn Taxonomy.meaning(self, id: NameId, era: Era) -> Set<Species> {
 pub fn Taxonomy.without_unused_synonyms(self, used: Set<NameId>) -> Taxonomy {
   claim result.only_drops_synonyms(self, used)
 
-  named = Set.of(used.map(id => @original(id)).filter(id => not @is_broad(id)))
+  named = Set.of(used.map(id => @after_renamings(id)).filter(id => not @is_broad(id)))
   var own = copy self
   for genus in 0..@entries.size {
     invariant own.only_drops_synonyms(self, used)
 
     own.entry(genus).former_members.retain(id => {
-      @entry(id).status is not :synonym or used.has(id) or not named.has(@original(id))
+      @entry(id).status is not :synonym or used.has(id) or not named.has(@after_renamings(id))
     })
   }
 
