@@ -13,6 +13,7 @@ const other_markers: List<Text> = ["s.l.", "agg.", "s.str.", "cf."]
 
 // Returns a name that's in lower case, with "subsp." for each "ssp.".
 pub fn with_rank_spelled_out(name: Str) -> Text {
+  if not name.contains(short_subspecies) { return name }
   name.replace(" {short_subspecies} ", " {subspecies} ")
 }
 

@@ -109,7 +109,7 @@ fn read_lines(text: Str, separator: csv.Separator) -> List<Line> {
 
 fn next_line(edit reader: csv.Reader) -> Line? {
   while reader.next() {
-    last = reader.row.find_last_where(cell => not tidy(cell).is_empty()) else continue
+    last = reader.row.find_last_where(cell => not unicode.trim(cell).is_empty()) else continue
     return Line { number: reader.line, cells: reader.row[..=last].map(cell => tidy(cell)) }
   }
 

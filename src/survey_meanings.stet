@@ -13,7 +13,7 @@ fn Surveyor.new(rows: [NamedRow], era: Era, names: Taxonomy) -> Surveyor {
   for named in rows {
     :understood(_, sense) = named.outcome else continue
     read_in: Era = if sense is :wide(_) { :old } else { era }
-    recorded.extend(sense.ids().map(id => (id, read_in)))
+    for id in sense.ids() { recorded.add((id, read_in)) }
   }
 
   var own_table = names.without_unused_synonyms(Set.of(recorded.map(((id, _)) => id)))
