@@ -44,16 +44,23 @@ fn survey_of(rows: [Row], era: Era, names: Taxonomy, rules: FieldRules?) -> Surv
   claim if succeeds {
     every row in rows {
       any same in rows {
-        key_of(same, names, rules) == key_of(row, names, rules)
+        NamedRow(same, names, rules).key() == NamedRow(row, names, rules).key()
           and any label in result.labels { label.is_read_from(same, names, rules) }
       }
     }
   }
 
   claim if succeeds {
-    result.era == era and every at, label in result.labels {
-      label.means(result.records[at], Surveyor(read_names(rows, names, rules), era, names))
-        and any row in rows { label.is_read_from(row, names, rules) }
+    result.era == era and every label in result.labels {
+      any row in rows { label.is_read_from(row, names, rules) }
+    }
+  }
+
+  // Each record means what its name does to this list's surveyor.
+  claim if succeeds {
+    any surveyor: Surveyor {
+      identical(surveyor, Surveyor(read_names(rows, names, rules), era, names))
+        and every at, label in result.labels { label.means(result.records[at], surveyor) }
     }
   }
 

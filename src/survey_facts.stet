@@ -1,17 +1,6 @@
 // What it means for a survey to say what its list does.
 part of survey
 
-// Two rows repeat each other if they have the same key.
-spec fn key_of(row: Row, names: Taxonomy, rules: FieldRules?) -> (Text, Text) {
-  written = row.cell("name")
-  could_be = unicode.name_key(row.cell("could be"))
-  if rules is not none and read_name(written, names, rules) is :understood(name, _) {
-    return (unicode.name_key(name), could_be)
-  }
-
-  (unicode.name_key(written), could_be)
-}
-
 // The name is in the table as it's written, or else is a group there with an ending such as "sp.".
 // Only if it's neither do any field rules have a say.
 spec fn Label.is_read_from(self, row: Row, names: Taxonomy, rules: FieldRules?) -> Bool {
@@ -95,7 +84,9 @@ spec fn allows(written: Str, species: Species, names: Taxonomy) -> Bool {
 // ## What holds between the stages
 
 spec fn NamedRow.is_read_from(self, row: Row, names: Taxonomy, rules: FieldRules?) -> Bool {
-  identical(@row, row) and @outcome == read_name(row.cell("name"), names, rules)
+  every label: Label {
+    if label.is_made_from(self) { label.is_read_from(row, names, rules) }
+  }
 }
 
 spec fn Label.is_made_from(self, named: NamedRow) -> Bool {

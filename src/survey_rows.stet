@@ -4,11 +4,20 @@ part of survey
 // A name that's refused isn't reported until the row is made into a label.
 type NamedRow { row: read Row, outcome: Outcome }
 
+fn NamedRow.new(row: Row, names: Taxonomy, rules: FieldRules?) -> NamedRow {
+  from row
+  claim result.is_read_from(row, names, rules)
+
+  NamedRow { row, outcome: read_name(row.cell("name"), names, rules) }
+}
+
 fn read_names(rows: [Row], names: Taxonomy, rules: FieldRules?) -> List<NamedRow> {
+  from rows
   claim result.size == rows.size
   claim every at, named in result { named.is_read_from(rows[at], names, rules) }
+  claim every at, named in result { named.key() == NamedRow(rows[at], names, rules).key() }
 
-  rows.map(row => NamedRow { row, outcome: read_name(row.cell("name"), names, rules) })
+  rows.map(row => NamedRow(row, names, rules))
 }
 
 // A row that repeats an earlier one, as when a list covers several plots, isn't a second record.
