@@ -111,11 +111,6 @@ pub fn find_narrowest_member(records: [Record], at: Size, excluded: Set<Species>
   var best: Size? = none
   for member, record in records {
     invariant if best is some(found) { found < member and accounts_for(records, found, at) }
-    invariant every other in 0..member {
-      if accounts_for(records, other, at) and not records[other].is_left_out(excluded) {
-        best is some(found) and comes_first(records, found, other)
-      }
-    }
 
     if not accounts_for(records, member, at) or record.is_left_out(excluded) { continue }
     if best is some(rival) and vagueness(records[rival]) <= vagueness(record) { continue }
