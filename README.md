@@ -1,22 +1,85 @@
 # resurvey
 
-Compares an old and a new species list through renamings, splits, mergers and incomplete
-identifications, and gives firm limits on how many species were lost and gained. It lists the certain
-survivors, the records with no possible counterpart, and the apparent changes that naming alone could
-explain.
+When a site is surveyed again after decades, many of the names have changed, and some records were never
+identified to species. This command compares the old list with the new one through a table of names, and gives
+firm limits on how many species were lost and gained. It also lists the certain survivors, the records with no
+possible counterpart, and the apparent changes that naming alone could explain.
+
+The limits are only firm if three things are true:
+- Every record is rightly identified.
+- The table is right.
+- A broad record beside a listed member is never another species. So a list that has both "Carex sp." and
+  "Carex flacca" is taken to have just one sedge.
+
+Given what each record could mean, the limits are [proved](#whats-proved-and-whats-tested) to cover every way
+of reading the two lists. Reading the files, recognizing the names in them and printing are only tested. Before
+you rely on an answer, read [what it can't do](#what-it-cant-do).
+
+## An example
+You supply three CSV files. The old list, [example/1976.csv](example/1976.csv), has a row for each record,
+under the name that its surveyor used. These are some of its rows:
+
+    name,could be,notes
+    Briza media,,
+    Carex glauca,,
+    Carex sp.,,not in fruit
+    Festuca ovina,,
+    Galium mollugo,Galium album,voucher checked in 2026
+
+The new list, [example/2026.csv](example/2026.csv), has the same form. Only the `name` column is needed:
+
+    name
+    Carex flacca
+    Carex hirta
+    Festuca filiformis
+
+The table, [example/names.csv](example/names.csv), says what each name is today:
+
+    name,relation,target
+    Carex,group,
+    Festuca ovina,species,
+    Festuca filiformis,species,
+    Festuca ovina,split,Festuca filiformis
+    Carex flacca,species,
+    Carex glauca,synonym,Carex flacca
+
+From the top of this project, build the command and give it the three files:
 
     stet build -o tmp/resurvey
     tmp/resurvey example/1976.csv example/2026.csv example/names.csv
 
-The report begins like this, and [example/report.txt](example/report.txt) has the rest.
+The report begins like this, and [example/report.txt](example/report.txt) has all of it.
 
     Species lost               2 to 4
     Species gained             3 to 5
     Species that survived      5 to 7
+    Species in the old survey  9 to 10     (11 records)
+    Species in the new survey  exactly 10  (10 records)
 
-Add `--csv` for a row about each record, with no list cut short, and `--field-names` to read names such
-as "Briza media L." and "Carex cf. panicea", as [below](#names-as-surveyors-write-them). Add
-`--leave-out Bryophyta` to [leave out](#leaving-out-a-group) a group that only one survey recorded.
+### Reading the answer
+"2 to 4" means that at least two species were lost, and at most four, whatever the ambiguous records were. *Briza
+media* and *Orchis morio* are certainly gone. The old "Euphrasia sp." may or may not be the new *Euphrasia
+nemorosa*. *Festuca ovina* has since been split, so the old record may have been only the part that was found
+again, or may have covered one that wasn't.
+
+The sections after the counts show which records are behind them.
+
+| Section | What it lists |
+|-|-|
+| Certain survivors | These species are in both surveys, and are given their modern names. |
+| Old or new records with no possible counterpart | Nothing in the other list could be the same species as these. |
+| Apparent losses or gains that naming alone could explain | Each of these "is", or "could be", a record with another name in the other list. |
+| Names in both lists that may not be the same species | These names are too broad or ambiguous to show that a species survived. |
+| Broad records that add no species | Each of these is accounted for by a member of its group in its own list. |
+| Counted as changes, since only those broad records could match them | These rest on the third assumption above. The new *Carex hirta* is a gain only because the old "Carex sp." is taken to add nothing to *Carex glauca*. |
+| What the ambiguous records could mean | These records could be more than one species. Narrowing them may narrow the limits. |
+
+### Options and exit codes
+- `--csv` prints a row about each record in place of the report, with no list cut short. Its verdict
+  `outmatched` is the report's "counted as changes".
+- `--field-names` reads [names as surveyors write them](#names-as-surveyors-write-them), such as "Briza media
+  L." and "Carex cf. panicea".
+- `--leave-out Bryophyta` [leaves out a group](#leaving-out-a-group), such as one that only one survey recorded.
 
 The exit code is 1 if a file has to be mended (each problem is printed with its line), 2 if a file can't
 be read or the command line is wrong, and 3 if the output couldn't be written.
@@ -85,7 +148,7 @@ missing link to any other kind of group, such as a tribe, an order or "Poaceae s
 
 ## Names as surveyors write them
 With `--field-names`, a name in a list that isn't understood without it is read by these rules, or else
-refused. The table and `could be` cells are read as before. A *species name* is one in the table, modern
+refused. The option doesn't affect the table or `could be` cells. A *species name* is one in the table, modern
 or former, that isn't broad. Markers such as "agg." match in any case.
 
 **Authorities** are dropped first, and what's left is looked up before the forms below are tried. An
@@ -248,3 +311,18 @@ its records can mean nothing else.
 
 **Checked at run time:** indexes, overflow and the limit on open possibilities. It isn't proved that a
 run never panics, or that it ends.
+
+## Changing the program
+`stet test --scripts` runs the tests, and `stet prove` proves the claims. [NOTES.md](NOTES.md) has the rules
+that must always hold.
+
+[src/main.stet](src/main.stet) calls the stages in order: `taxonomy` reads the table, `survey` reads each list,
+`comparison` finds the limits and verdicts, and `report` or `listing` prints them.
+
+| Tests | What they try |
+|-|-|
+| [src/rules/](src/rules) | Each file has the worked cases of one rule, as whole runs of the command. |
+| [src/comparison.tests](src/comparison.tests) | These try the rules on generated lists, mostly as two runs that have to agree. |
+| [src/drawn_runs.tests](src/drawn_runs.tests) | These compare whole runs on drawn input with the slow model in src/model.tests. |
+| Other .tests files in src/ | Each tries the module of the same name, or holds helpers if there's no such module. |
+| [test/](test) | These scripts run the built command on the example and on large floras. |
