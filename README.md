@@ -88,17 +88,9 @@ be read or the command line is wrong, and 3 if the output couldn't be written.
 All three are UTF-8 CSV with a header row, separated by commas, semicolons or tabs. Other columns are
 ignored, and so are case and extra spaces in names.
 
-A quoted cell can run over several lines. It's refused if its opening quote is followed, spaces aside, by
-the separator or the line's end, since that may be a ditto mark (`"`), which would swallow rows. That
-doesn't catch a ditto mark with other text after it, as in `" but wetter`, or two in the same row.
-
-**A list** has a `name` column, and every row means that it was found. Write a broad identification as
-`Carex sp.`, `Poaceae indet.` or just `Carex`. If a voucher or a note narrows a record, put the modern
-names that are left in a `could be` column, with `;` between them. If the file itself is separated
-by semicolons, that cell needs quotes. So there a row with a `could be` cell is refused if the next cell
-is in an ignored column, and names something that the record could mean and `could be` leaves out. Only
-that one cell is checked, and only if all of it is a name that the table explains, so a misspelt second
-name or a third one is still lost. A note that's just such a name, even a family's, has to be reworded.
+**A list** has a `name` column, and every row means that it was found. Repeated rows are one record. Write a
+broad identification as `Carex sp.`, `Poaceae indet.` or just `Carex`. If a voucher or a note narrows a record,
+put the modern names that are left in a `could be` column, with `;` between them.
 
 **The table** has the columns `name`, `relation` and `target`, and has to explain every name.
 
@@ -110,8 +102,9 @@ name or a third one is still lost. A note that's just such a name, even a family
 | `Rhinanthus stenophyllus,merged,Rhinanthus minor` | It's now part of the target |
 | `Festuca ovina,split,Festuca filiformis` | One row for each part. A name that's still modern is one of its own parts |
 | `Festuca ovina,absent,` | This species was at the site in neither survey, which may settle a split |
-| `Briza,complete,` | The table has every direct member of this group that could be at the site |
+| `Briza,complete,` | The table has every direct member of this group that could be at the site. Without this row, a group may have others |
 
+### Which groups a name is in
 A name is in the group that its first word names, if there is one. So *Rubus fruticosus* agg. is in
 *Rubus*, and an old *Orchis* sp. could be *Anacamptis morio*. A new one could only if its list records
 "Orchis morio". A modern group stays out of its first word's if the rows make them the same, or put that
@@ -123,15 +116,18 @@ genera, for that list. So an old *Orchis* sp. adds nothing beside "Orchis morio"
 beside "Anacamptis morio", and `could be` can't make it that one. Only `synonym` rows count, chained or not.
 Modern members, merged and split names, and a group's synonyms stay in their genera.
 
-The table has no dates, so this can't help a species that the list doesn't name. Any synonym of that one
-still puts it in an old genus, even if the name came after the survey. And a list that's brought up to date
-loses the surveyor's names: rewriting just the new "Orchis morio" makes a gain of the *Orchis* sp. beside it.
-
 Nothing else is inferred, so give each genus its family. A family is a group whose modern name ends in
 "aceae" or "idae". If either list has a record of one, a warning on standard error gives the first word
 of each species that a record could mean and that's in no family, or of its group if it's unlisted. The
-answer and the exit code are the same. There's no warning of a genus that's in the wrong family, or of a
-missing link to any other kind of group, such as a tribe, an order or "Poaceae s.l.".
+answer and the exit code are the same.
+
+### Quotes and semicolons
+A quoted cell can run over several lines. It's refused if its opening quote is followed, spaces aside, by
+the separator or the line's end, since that may be a ditto mark (`"`), which would swallow rows.
+
+If a list is separated by semicolons, a `could be` cell with several names needs quotes. So in such a list, a
+row with a `could be` cell is refused if the next cell is in an ignored column, and names something that the
+record could mean and `could be` leaves out. A note that's just such a name, even a family's, has to be reworded.
 
 ## How records are counted
 - A split name stands for one or more of its parts. If the name is still in use, the old list means
@@ -183,21 +179,6 @@ flacca" may or may not be a second species. It accounts for a broad record only 
 Unless it's a certain survivor or has no possible counterpart, its verdict is `doubtful`, and it's listed
 under "Doubtful records".
 
-**What this can't do:**
-- A capitalized remark passes for an authority, and is dropped. So "Carex flacca Doubtful" and "Festuca
-  ovina Agg", with no full stop, are read as the plain names. Put remarks in a column of their own.
-- So does a subspecies or another parent that has a capital and isn't marked as above. "POA PRATENSIS
-  ANGUSTIFOLIA", "POA PRATENSIS VAR ANGUSTIFOLIA" and "SALIX CAPREA XCINEREA" are their first two words.
-- Authorities aren't compared. A name that was reused is only noticed if the table has both uses, and
-  a note with no authority before it, as in "Juncus sylvaticus p.p.", doesn't count as one. Any words after the
-  table's authority pass for a note, so a row for "Poa annua L. f. reptans" gets "Poa annua L." refused.
-- "Carex L.", "Carex sp. A" and "Carex sp. 1" are still refused, and so are other markers, such as "aff.".
-- A subspecies with no row is taken to be one of its species' parts. If it's now some other species, it
-  needs a row, or a split of its species, to say so. A row isn't noticed if its epithet is spelled another
-  way, as "apennina" is for "apenninum", or if it's under a name that's merged or split and not a synonym.
-- If the table has rows for "Carex sp." itself that leave out a doubted species, that record is refused
-  beside another that could be the species, other than a broad record that could mean more than it does.
-
 ## Leaving out a group
 `--leave-out NAME` may be given more than once. NAME is any group or species in the table, and is read as in
 a `could be` cell: in its modern sense, whatever its case. If the table doesn't have it, the exit code is 2.
@@ -218,7 +199,68 @@ gain:
 So a record that stays in has the verdict that it has without the option. A left-out record is only named
 beside it if those that stay in don't explain the verdict.
 
-[NOTES.md](NOTES.md) has the finer points.
+[NOTES.md](NOTES.md) has the finer points of all these rules.
+
+## What it can't do
+Unless it says that something is refused, each of these can give an answer that looks firm and is wrong, with
+no warning.
+
+### Slips in the files
+- A name can slip out of `could be` after a comma. Under `name,could be,notes`, the row `Carex sp.,Carex flacca,
+  Carex nigra` is read as exactly *Carex flacca*, with a note.
+- Between semicolons only the next cell is checked for such a slip, and only if all of it is a name that the
+  table explains. So a misspelt second name, or a third one, is still lost.
+- A split's part can slip into the table's notes in the same way, as *Festuca lemanii* does in `Festuca
+  ovina,split,Festuca filiformis, Festuca lemanii`. Give each part its own row.
+- A misspelt `could be` title, such as `couldbe` or `could be?`, is an ignored column, so nothing is narrowed.
+- A ditto mark isn't caught if other text follows it, as in `" but wetter`, or if two are in the same row. It
+  then swallows the rows up to the next quote.
+
+### Gaps in the table
+- A missing link makes a certain loss and gain. An old "Poales indet." can't be a new *Briza media* unless a row
+  puts Poaceae in Poales. Likewise `--leave-out Bryophyta` keeps *Sphagnum* in if nothing links the two.
+- Only a missing family brings a warning. There's none for a genus that's in the wrong family, for a missing link
+  to a tribe, an order or "Poaceae s.l.", or for a family that's only named in a `could be` cell.
+- The table has no dates. If a list doesn't name a species, any synonym of it still puts it in an old genus, even
+  if that name came after the survey.
+- A list that's brought up to date loses the surveyor's names. If both lists have "Orchis sp." and "Orchis
+  morio", writing "Anacamptis morio" in the new one, or in both, makes a gain of the *Orchis* sp.
+
+### With `--field-names`
+- A capitalized remark passes for an authority, and is dropped. So "Carex flacca Doubtful", "CAREX FLACCA OR
+  NIGRA", "Festuca ovina Agg" with no full stop and "Festuca ovina S. L." with a space are read as the plain
+  names. Lists in capitals are most at risk. Put remarks in a column of their own.
+- A subspecies or another parent passes for one too, if it has a capital and no marker that's recognized. "POA
+  PRATENSIS ANGUSTIFOLIA", "POA PRATENSIS VAR ANGUSTIFOLIA" and "SALIX CAPREA XCINEREA" are their first two words.
+- Authorities aren't compared. A name that was reused is only noticed if the table has both uses, and
+  a note with no authority before it, as in "Juncus sylvaticus p.p.", doesn't count as one.
+- Any words after the table's authority pass for a note, so a row for "Poa annua L. f. reptans" gets "Poa annua
+  L." refused.
+- A subspecies with no row is taken to be one of its species' parts. If it's now some other species, it
+  needs a row, or a split of its species, to say so. A row isn't noticed if its epithet is spelled another
+  way, as "apennina" is for "apenninum", or if it's under a name that's merged or split and not a synonym.
+- "Festuca ovina s.l." doesn't use the table's rows for "Festuca ovina agg.", even if those are wider.
+- A pair of hybrids is misread. "Salix caprea × cinerea/aurita" can mean *Salix aurita*, and can't mean *Salix
+  caprea × aurita*.
+- "Carex L.", "Carex sp. A" and "Carex sp. 1" are refused, and so are other markers, such as "aff.".
+- If the table has rows for "Carex sp." itself that leave out a doubted species, that record is refused
+  beside another that could be the species, other than a broad record that could mean more than it does.
+
+### With `--leave-out`
+- Leaving out isn't the same as deleting the rows. With *Carex nigra* left out, an old *Carex flacca* against a
+  new "Carex nigra" and "Carex sp." is exactly 1 lost, where deleting that row gives 0 to 1.
+- The counts needn't add up. A species that may match a left-out record can be in its own list's total, and be
+  neither a change nor a survivor.
+- A species within the names can still be counted, if no left-out record could be that species. With *Picea
+  abies* left out, a lone "Picea sp." or "Picea cf. abies" is exactly 1 species.
+- A lone "Sphagnum spp." is refused even with `--leave-out Sphagnum`, though it wouldn't be counted.
+
+### Large or tangled surveys
+- If so many ambiguous records overlap that over 500,000 possibilities are open at once, the run is refused with
+  exit code 1, and names some records to narrow. It never prints approximate limits.
+- A small survey can be refused in that way, if synonyms link many of its genera. An "sp." or a "cf." for each of
+  20 such genera can be enough, and the order of the rows may decide it. Leaving those genera out doesn't help.
+- Short of that there's no limit on time, and a large table can take minutes.
 
 ## What's proved, and what's tested
 The proofs are about runs that give an answer. That good input gets one is only tested.
@@ -281,8 +323,7 @@ its records can mean nothing else.
   is refused.
 - Every record has a verdict, which is `left out` just when all that it could mean is among those species.
 - A species is only counted for a list, in its total or as a loss, a gain or a survivor, if a record that
-  stays in there could mean it, and no left-out record there could. So a species within those names can
-  still be counted, as *Picea abies* can for a lone "Picea cf. abies".
+  stays in there could mean it, and no left-out record there could.
 - Any species outside those names counts just as it does without the option.
 - No limit is higher than it is without the option.
 
