@@ -127,7 +127,8 @@ the separator or the line's end, since that may be a ditto mark (`"`), which wou
 
 If a list is separated by semicolons, a `could be` cell with several names needs quotes. So in such a list, a
 row with a `could be` cell is refused if the next cell is in an ignored column, and names something that the
-record could mean and `could be` leaves out. A note that's just such a name, even a family's, has to be reworded.
+record could mean and `could be` leaves out, such as a wider group. A note that's just such a name, even a
+family's, has to be reworded.
 
 ## How records are counted
 - A split name stands for one or more of its parts. If the name is still in use, the old list means
@@ -138,7 +139,8 @@ record could mean and `could be` leaves out. A note that's just such a name, eve
   with an ending such as "sp.", is never refused for this, and nor is a modern group. Those are broad
   records, and what's proved below of counting a split name doesn't apply to them.
 - A broad record adds nothing if its own list has a member of the group. Otherwise it stands for one
-  species, which may be one that the table doesn't list.
+  species, which may be one that the table doesn't list. A member in the other list is only a possible match,
+  so an old *Carex* sp. and a new *Carex nigra* give 0 to 1 lost.
 - The limits are the least and the most over every way of reading the two lists. Each apparent change
   could be due to naming, but perhaps not all at once, and the limits allow for that.
 
@@ -191,7 +193,8 @@ still checked in full, and the warning about families is the same.
 The records that stay in are compared with each other. But one of them may be the same species as a
 left-out record, as "Bryophyta indet." may if only *Sphagnum* is left out. So that this makes up no loss or
 gain:
-- No species that a left-out record could mean is counted in that record's list.
+- No species that a left-out record could mean is counted in that record's list. So beside a left-out *Festuca
+  filiformis*, an old *Festuca ovina* that was split is 0 to 1 species, and not 1 to 2.
 - A left-out record still accounts for a broad one in its list.
 - It can still be the counterpart of a record in the other list, which is then neither a change nor a
   survivor. So an old *Carex* sp. and a new, left-out *Carex nigra* give 0 to 1 lost, and none that survived.
