@@ -9,8 +9,8 @@
 4. An old name that was split stays ambiguous unless the supplied data settles it.
 5. A certain survivor is in both surveys however the records are read, and a record with no possible
    counterpart shares no species with the other survey.
-6. No record vanishes or is guessed at. A name that the table doesn't explain gets the run refused. Any other
-   record is compared, or is shown as left out if `--leave-out` covers it.
+6. No record vanishes or is guessed at. A name that the table doesn't explain gets the run refused, and in an
+   answer each record is compared, or is shown as left out if `--leave-out` covers it.
 7. A left-out record never counts as a loss, a gain or a survivor.
 8. Lists that are accepted without `--field-names` get the same answer with it.
 9. Dropping authorities never drops a subspecies, a doubt or a hybrid's other parent that's marked by

@@ -186,7 +186,7 @@ under "Doubtful records".
 a `could be` cell: in its modern sense, whatever its case. If the table doesn't have it, the exit code is 2.
 
 A record in either list is left out if all that it could mean, after any narrowing, is within those names
-taken together. The others stay in, and only they are counted in "(4 records)". The report ends with a
+taken together. The others stay in, and only they are counted in "(11 records)". The report ends with a
 section "Left out". In `--csv` such a record keeps its row, with the verdict `left out`. Both lists are
 still checked in full, and the warning about families is the same.
 
