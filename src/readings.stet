@@ -82,7 +82,6 @@ pub fn find_listed_member(records: [Record], at: Size) -> Size? {
       and not is_redundant(records, member)
   }
 
-  if not records[at].is_broad { return none }
   best = find_narrowest_member(records, at, excluded: Set())
   prove if best is some(found) { not is_redundant(records, found) } by {
     if best is some(found) {
@@ -108,13 +107,14 @@ pub fn find_narrowest_member(records: [Record], at: Size, excluded: Set<Species>
     }
   }
 
+  if not records[at].is_broad { return none }
   var best: Size? = none
   for member, record in records {
     invariant if best is some(found) { found < member and accounts_for(records, found, at) }
 
-    if not accounts_for(records, member, at) or record.is_left_out(excluded) { continue }
+    // This is tested first, since it's much quicker than comparing their species.
     if best is some(rival) and vagueness(records[rival]) <= vagueness(record) { continue }
-    best = member
+    if accounts_for(records, member, at) and not record.is_left_out(excluded) { best = member }
   }
 
   best
